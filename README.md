@@ -1,0 +1,3 @@
+# Dinner in Deep Time
+
+A terminal game, as SPEC.md describes.
