@@ -1,0 +1,82 @@
+// Turns a day's meals into a dropping.
+import ./world { Food, Mouthful, Place, Remnant }
+
+pub table Day | title: Str {
+  monday      | "Monday"
+  tuesday     | "Tuesday"
+  wednesday   | "Wednesday"
+  thursday    | "Thursday"
+  friday      | "Friday"
+  saturday    | "Saturday"
+  sunday      | "Sunday"
+}
+
+// `helping` is how the story tells it, such as "3 fish".
+pub data Meal { place: Place, helping: Text, mouthful: Mouthful }
+
+// `meal` is a position in the dropping's meals, and `source` is the food that the scrap was part
+// of.
+pub data Scrap { remnant: Remnant, meal: Size, source: Food }
+
+spec fn contains(meal: Meal, food: Food) -> Bool {
+  food == meal.mouthful.dish or meal.mouthful.swallowed.has(food)
+}
+
+spec fn traces_back(scrap: Scrap, meals: [Meal]) -> Bool {
+  scrap.meal < meals.size
+    and contains(meals[scrap.meal], scrap.source)
+    and scrap.source.remnant == scrap.remnant
+}
+
+spec fn spares(scraps: [Scrap], meal: Int, food: Food) -> Bool {
+  food.remnant is none or any scrap in scraps { scrap.meal == meal and scrap.source == food }
+}
+
+pub type Dropping {
+  pub readonly day: Day,
+  pub readonly meals: List<Meal>,
+  pub readonly scraps: List<Scrap>,
+}
+  // Every scrap is the hard part of something in one particular meal, so soft food leaves none.
+  claim every scrap in @scraps { traces_back(scrap, @meals) }
+
+  // Every hard part survives, whether it was the dish's own or inside the dish.
+  claim every at, meal in @meals {
+    every food: Food {
+      if contains(meal, food) { spares(@scraps, at, food) }
+    }
+  }
+
+fn hard_parts(meal: Meal, at: Size) -> List<Scrap> {
+  claim every scrap in result {
+    scrap.meal == at and contains(meal, scrap.source) and scrap.source.remnant == scrap.remnant
+  }
+
+  claim every food: Food {
+    if contains(meal, food) { spares(result, at, food) }
+  }
+
+  meal.mouthful.foods()
+    .filter_map(source => { Scrap { remnant: try source.remnant, meal: at, source } })
+}
+
+pub fn digest(day: Day, take meals: List<Meal>) -> Dropping {
+  claim result.day == day and result.meals == old meals
+
+  var scraps = List<Scrap>()
+  for at, meal in meals { scraps.append(hard_parts(meal, at)) }
+
+  // Like scraps go together, so that their order says nothing about which shared a meal.
+  scraps.sort_by(scrap => Int(scrap.remnant))
+  Dropping { day, meals, scraps }
+}
+
+// All that the rock keeps of a dropping: no day, no meals and no sources.
+pub data Fossil { remnants: List<Remnant> }
+
+pub fn Dropping.fossil(self) -> Fossil {
+  claim result.remnants.size == @scraps.size
+  claim every at, scrap in @scraps { result.remnants[at] == scrap.remnant }
+
+  Fossil { remnants: @scraps.map(scrap => scrap.remnant) }
+}
