@@ -1,0 +1,108 @@
+// The fossils that the professor has been shown, and every way in which she could read each scrap.
+import ./digestion { Fossil }
+import ./world { Food, Mouthful, Remnant, mouthfuls }
+
+// Which scrap: a fossil's position in the order shown, and the scrap's position in that fossil.
+pub data Label { fossil: Size, scrap: Size }
+
+// A guess that the scrap was left by the innermost food of `story`.
+pub data Reading { label: Label, remnant: Remnant, story: Mouthful }
+
+// Every reading of one kind of scrap in one fossil, with the simplest first.
+pub type Clue = List<Reading> where it.size > 0
+
+spec fn left_its_mark(food: Food, fossil: Fossil) -> Bool {
+  if food.remnant is some(remnant) { fossil.remnants.has(remnant) } else { true }
+}
+
+// The reading names a scrap that was shown. Its story could happen, would leave that scrap, and
+// would leave nothing that's missing from the same fossil: there's no fish without fish scales.
+pub spec fn is_sound(reading: Reading, fossils: [Fossil]) -> Bool {
+  reading.label.fossil < fossils.size and fits(reading, fossils[reading.label.fossil])
+}
+
+spec fn fits(reading: Reading, fossil: Fossil) -> Bool {
+  reading.label.scrap < fossil.remnants.size
+    and fossil.remnants[reading.label.scrap] == reading.remnant
+    and mouthfuls.has(reading.story)
+    and reading.story.innermost().remnant == reading.remnant
+    and left_its_mark(reading.story.dish, fossil)
+    and every food in reading.story.swallowed { left_its_mark(food, fossil) }
+}
+
+pub spec fn is_about(reading: Reading, fossil: Int, remnant: Remnant) -> Bool {
+  reading.label.fossil == fossil and reading.remnant == remnant
+}
+
+pub spec fn has_clue(clues: [Clue], fossil: Int, remnant: Remnant) -> Bool {
+  any clue in clues {
+    every reading in clue { is_about(reading, fossil, remnant) }
+  }
+}
+
+fn could_be_in(food: Food, fossil: Fossil) -> Bool {
+  claim result == left_its_mark(food, fossil)
+
+  remnant = food.remnant else return true
+  fossil.remnants.has(remnant)
+}
+
+fn clue_for(fossil: Fossil, label: Label) -> Clue {
+  require label.scrap < fossil.remnants.size
+  claim every reading in result { reading.label == label and fits(reading, fossil) }
+
+  remnant = fossil.remnants[label.scrap]
+  stories = mouthfuls.filter(story => {
+    story.innermost().remnant == remnant
+      and could_be_in(story.dish, fossil)
+      and story.swallowed.all(food => could_be_in(food, fossil))
+  })
+
+  Clue.of(stories.map(story => Reading { label, remnant, story }))
+    else panic("every remnant belongs to some food, which could have been eaten by itself")
+}
+
+pub type Evidence { pub readonly fossils: List<Fossil> = [], pub readonly clues: List<Clue> = [] }
+  claim every clue in @clues {
+    every reading in clue { is_sound(reading, @fossils) }
+  }
+
+  // No scrap is overlooked.
+  claim every at, fossil in @fossils {
+    every remnant in fossil.remnants { has_clue(@clues, at, remnant) }
+  }
+
+pub fn Evidence.new() -> Evidence {
+  claim result.fossils.is_empty()
+
+  Evidence {}
+}
+
+fn clues_in(fossil: Fossil, at: Size) -> List<Clue> {
+  claim every clue in result {
+    every reading in clue { reading.label.fossil == at and fits(reading, fossil) }
+  }
+
+  claim every remnant in fossil.remnants { has_clue(result, at, remnant) }
+
+  var clues = List<Clue>(), seen = Set<Remnant>()
+  for scrap, remnant in fossil.remnants {
+    invariant every earlier in fossil.remnants[..scrap] { seen.has(earlier) }
+    invariant every kind: Remnant {
+      if seen.has(kind) { has_clue(clues, at, kind) }
+    }
+
+    if seen.has(remnant) { continue }
+    seen.add(remnant)
+    clues.push(clue_for(fossil, Label { fossil: at, scrap }))
+  }
+
+  clues
+}
+
+pub fn Evidence.add(edit self, fossil: Fossil) {
+  claim @fossils == old @fossils + [fossil]
+
+  @clues.append(clues_in(fossil, @fossils.size))
+  @fossils.push(fossil)
+}
