@@ -1,0 +1,48 @@
+// Chooses a short menu, and one reading of each clue to go with it.
+import ./evidence { Clue, Reading }
+import ./menus
+import ./world { Food }
+
+pub data Theory { menu: List<Food> = [], readings: List<Reading> = [] }
+
+pub spec fn explains(menu: [Food], clues: [Clue]) -> Bool {
+  every clue in clues {
+    any reading in clue { menu.has(reading.story.dish) }
+  }
+}
+
+// The dishes that would explain a clue. Those in `favored` come first, and then the simplest.
+fn suspects(clue: Clue, favored: [Food]) -> List<Food> {
+  claim every reading in clue { result.has(reading.story.dish) }
+  claim every dish in result {
+    any reading in clue { reading.story.dish == dish }
+  }
+
+  claim result.size > 0
+
+  var dishes = List<Food>()
+  for reading in clue { dishes.push_unique(reading.story.dish) }
+  dishes.sorted_by(dish => not favored.has(dish))
+}
+
+fn reading_on(menu: [Food], clue: Clue) -> Reading {
+  proved require any reading in clue { menu.has(reading.story.dish) }
+  claim clue.has(result) and menu.has(result.story.dish)
+
+  clue.first_where(reading => menu.has(reading.story.dish)) else panic("the menu explains the clue")
+}
+
+// Among the shortest menus, this leans toward `favored`, so that nobody changes her mind for
+// nothing.
+pub fn simplest(clues: [Clue], favored: [Food]) -> Theory {
+  claim result.readings.size == clues.size
+  claim every at, clue in clues { clue.has(result.readings[at]) }
+  claim every reading in result.readings { result.menu.has(reading.story.dish) }
+  claim every menu: List<Food> {
+    if explains(menu, clues) { menu.size >= result.menu.size }
+  }
+
+  needs = clues.map(clue => suspects(clue, favored))
+  menu = menus.shortest(needs)
+  Theory { menu, readings: clues.map(clue => reading_on(menu, clue)) }
+}
