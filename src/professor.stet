@@ -1,4 +1,5 @@
 // The professor's mind. Fossils are all that she's ever given, so she can't know the real week.
+import ./claims { Claim }
 import ./digestion { Fossil }
 import ./evidence { Evidence, Reading, is_about, is_sound }
 import ./theory { Theory }
@@ -28,4 +29,13 @@ pub fn Professor.examine(edit self, fossil: Fossil) {
 
   @evidence.add(fossil)
   @theory = theory.simplest(@evidence.clues, favored: @theory.menu)
+}
+
+pub fn Professor.claims(self) -> List<Claim> {
+  // Every claim follows from a sound reading of a scrap that she has been shown.
+  claim every made in result {
+    is_sound(made.grounds, @evidence.fossils) and made.point.follows_from(made.grounds)
+  }
+
+  claims.made_from(@theory)
 }
