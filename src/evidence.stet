@@ -30,6 +30,15 @@ spec fn fits(reading: Reading, fossil: Fossil) -> Bool {
     and every food in reading.story.swallowed { left_its_mark(food, fossil) }
 }
 
+// The clue leaves out no story that fits its scrap.
+spec fn is_complete(clue: Clue, fossil: Fossil) -> Bool {
+  every reading in clue {
+    every other: Reading {
+      if other.label == reading.label and fits(other, fossil) { clue.has(other) }
+    }
+  }
+}
+
 pub spec fn is_about(reading: Reading, fossil: Int, remnant: Remnant) -> Bool {
   reading.label.fossil == fossil and reading.remnant == remnant
 }
@@ -50,6 +59,7 @@ fn could_be_in(food: Food, fossil: Fossil) -> Bool {
 fn clue_for(fossil: Fossil, label: Label) -> Clue {
   require label.scrap < fossil.remnants.size
   claim every reading in result { reading.label == label and fits(reading, fossil) }
+  claim is_complete(result, fossil)
 
   remnant = fossil.remnants[label.scrap]
   stories = mouthfuls.filter(story => {
@@ -67,7 +77,8 @@ pub type Evidence { pub readonly fossils: List<Fossil> = [], pub readonly clues:
     every reading in clue { is_sound(reading, @fossils) }
   }
 
-  // No scrap is overlooked.
+  // No scrap is overlooked, and nor is any way to read one.
+  claim every clue in @clues { is_complete(clue, @fossils[clue[0].label.fossil]) }
   claim every at, fossil in @fossils {
     every remnant in fossil.remnants { has_clue(@clues, at, remnant) }
   }
@@ -83,6 +94,7 @@ fn clues_in(fossil: Fossil, at: Size) -> List<Clue> {
     every reading in clue { reading.label.fossil == at and fits(reading, fossil) }
   }
 
+  claim every clue in result { is_complete(clue, fossil) }
   claim every remnant in fossil.remnants { has_clue(result, at, remnant) }
 
   var clues = List<Clue>(), seen = Set<Remnant>()

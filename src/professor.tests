@@ -1,4 +1,3 @@
-import ./claims { Point }
 import ./evidence { Label }
 
 fn shown(fossils: [List<Remnant>]) -> Professor {
@@ -69,4 +68,37 @@ test "she claims just the dishes on her menu" (first: Fossil, second: Fossil) {
   professor = shown([first.remnants, second.remnants])
   dish = each(Food.all)
   expect professor.points().has(:ate(dish)) == professor.theory.menu.has(dish)
+}
+
+test "a challenge sends her to the next simplest story" {
+  var professor = shown([[:shiny_scale, :spiral_shell]])
+  expect professor.challenge(:stowaway(:snail)) == :gives_way
+  expect professor.dishes() == [:snail, :fish]
+  expect professor.challenge(:ate(:fish)) == :gives_way
+  expect professor.dishes() == [:snail, :pterosaur]
+}
+
+test "she stands firm on a scrap that nothing else explains" {
+  var professor = shown([[:fig_seed], [:rough_scale]])
+  expect professor.challenge(:hunter) is :stands_firm(clincher)
+    and clincher.label == Label { fossil: 1, scrap: 0 }
+}
+
+test "when two challenges conflict, the newer one wins" {
+  var professor = shown([[:fig_seed]])
+  _ = professor.challenge(:ate(:fig))
+  expect professor.dishes() == [:shrew]
+  _ = professor.challenge(:ate(:shrew))
+  expect professor.dishes() == [:fig]
+}
+
+test "she remembers a challenge until a new fossil overrules it" {
+  var professor = shown([[:pine_seed, :pebbly_scale]])
+  _ = professor.challenge(:grazer)
+  _ = professor.challenge(:ate(:duckbill))
+  professor.examine(Fossil { remnants: [:pine_seed] })
+  expect professor.dishes() == [:bird, :triceratops]
+
+  professor.examine(Fossil { remnants: [:lily_seed] })
+  expect professor.points().has(:grazer)
 }
