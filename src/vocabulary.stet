@@ -1,0 +1,192 @@
+// The words that a player might type, and what each one means.
+import unicode
+import ./world { Food, Place }
+
+pub type Amount = one | counted(Int) | several | heaps
+
+pub type Word =
+  | food(Food, usual: Amount)
+  | place(Place)
+  | amount(Amount)
+  | modern_food(Text)
+  | eat
+  | mealtime  // "fish for lunch"
+  | sleep
+  | pause  // It ends a clause.
+  | negation
+  | nearby  // The food after it is scenery: "ferns beside a raptor".
+  | inside  // The food after it is in the one before: "a fish that ate a snail".
+  | filler
+  | unknown(Text)
+
+// Other names for a food, in the singular.
+table nicknames(food: Food) -> Str {
+  :fern         => "plant grass moss horsetail vegetable salad"
+  :leaf         => "bush twig"
+  :mushroom     => "toadstool fungus fungi"
+  :seaweed      => "kelp algae"
+  :berry        => "blueberry blackberry strawberry raspberry"
+  :fig          => "fruit"
+  :cone         => "pinecone"
+  :lily         => "waterlily"
+  :nut          => "acorn seed"
+  :jellyfish    => "jelly"
+  :beetle       => "bug insect"
+  :clam         => "mussel oyster shellfish"
+  :crab         => "lobster shrimp crayfish"
+  :fish         => "gar"
+  :squid        => "octopus"
+  :frog         => "toad"
+  :turtle       => "tortoise"
+  :crocodile    => "croc alligator"
+  :shrew        => "mammal mouse mice rat"
+  :bird         => "archaeopteryx chicken"
+  :pterosaur    => "pterodactyl pteranodon terodactyl"
+  :duckbill     => "hadrosaur parasaurolophus edmontosaurus iguanodon dinosaur dino meat"
+  :triceratops  => "trike"
+  :longneck     => "sauropod brachiosaurus brontosaurus diplodocus apatosaurus"
+  :stegosaurus  => "stegosaur stego"
+  :ankylosaurus => "ankylosaur"
+  :raptor       => "velociraptor deinonychus"
+  :tyrannosaur  => "rex trex tyrannosaurus"
+  else          => ""
+}
+
+table place_names(place: Place) -> Str {
+  :forest  => "forest forrest wood woods jungle"
+  :river   => "river riverbank stream lake pond waterfall"
+  :swamp   => "swamp swamps marsh bog mud"
+  :beach   => "beach sea seaside ocean shore coast"
+  :plains  => "plains plain field fields meadow prairie valley desert"
+  :volcano => "volcano volcanoes volcanoe mountain mountains hill hills cave"
+}
+
+const plain_words: List<(Word, Text)> = [
+  (:eat, "eat eats ate eating eaten munch munches munched chomp chomps chomped gobble gobbles"),
+  (:eat, "gobbled swallow swallows swallowed gulp gulps gulped nibble nibbles nibbled crunch"),
+  (:eat, "crunched chew chewed bite bit devour devours devoured hunt hunts hunted catch catches"),
+  (:eat, "caught graze grazed snack feast taste slurp steal stole have has had want try"),
+  (:mealtime, "breakfast lunch dinner supper dessert"),
+  (:sleep, "sleep sleeps slept asleep bed bedtime goodnight nap snooze zzz"),
+  (:pause, ", and then but also plus"),
+  (:negation, "no not never dont didnt doesnt wont cant without except instead zero"),
+  (:nearby, "near beside next past from by behind under like while because"),
+  (:inside, "that which who containing full stuffed"),
+  (:amount(:one), "a an one another"),
+  (:amount(:counted(2)), "two couple"),
+  (:amount(:counted(3)), "three"),
+  (:amount(:counted(4)), "four"),
+  (:amount(:counted(5)), "five"),
+  (:amount(:counted(6)), "six"),
+  (:amount(:counted(7)), "seven"),
+  (:amount(:counted(8)), "eight"),
+  (:amount(:counted(9)), "nine"),
+  (:amount(:counted(10)), "ten"),
+  (:amount(:several), "few several"),
+  (:amount(:heaps), "lot lots loads heap heaps pile tons many all dozen twenty fifty hundred"),
+  (:amount(:heaps), "hundreds thousand thousands million millions billion"),
+  (:filler, "i im we my me it them its the some more of to at in on for with or up down now today"),
+  (:filler, "please just very too again big huge giant little small tiny baby whole juicy tasty"),
+  (:filler, "yummy crunchy fresh fat ripe slimy green red blue pine water"),
+]
+
+const modern_foods = "pizza burger hamburger fries chip cake cookie biscuit candy chocolate cream "
+  + "sandwich pasta spaghetti taco pancake cheese popcorn donut hotdog nugget human people professor"
+
+fn food_names() -> Map<Text, Food> {
+  var names = Map<Text, Food>()
+  for food in Food.all {
+    names[food.name] = food
+    for name in nicknames(food).words() { names[name] = food }
+  }
+
+  names
+}
+
+fn other_words() -> Map<Text, Word> {
+  var words = Map<Text, Word>()
+  for (meaning, spellings) in plain_words {
+    for spelling in spellings.words() { words[spelling] = meaning }
+  }
+
+  for place in Place.all {
+    for name in place_names(place).words() { words[name] = :place(place) }
+  }
+
+  words
+}
+
+const foods: Map<Text, Food> = food_names()
+const others: Map<Text, Word> = other_words()
+
+// What the word would be in the singular, if it's a plural.
+fn singulars(word: Str) -> List<Text> {
+  [("s", ""), ("es", ""), ("ies", "y"), ("ves", "f")].filter_map(((plural, singular)) => {
+    "{try word.strip_suffix(plural)}{singular}"
+  })
+}
+
+// Whether changing, adding or dropping at most `slips` letters turns one word into the other.
+fn is_within(slips: Int, typed: [u8], name: [u8]) -> Bool {
+  same = typed.common_prefix(name).size
+  (left, right) = (typed[same..], name[same..])
+  if left.is_empty() or right.is_empty() { return left.size + right.size <= slips }
+  slips > 0
+    and (is_within(slips - 1, left[1..], right[1..])
+      or is_within(slips - 1, left[1..], right)
+      or is_within(slips - 1, left, right[1..]))
+}
+
+// Dinosaurs are hard to spell, so a long name may be a little off. A short one has to be exact.
+fn misspelled_food(word: Str) -> Food? {
+  for name, food in foods {
+    slips = if name.size >= 11 { 3 } else if name.size >= 9 { 2 } else { 1 }
+    if name.size >= 6 and word.get(0) == name.get(0) and is_within(slips, word, name) {
+      return food
+    }
+  }
+
+  none
+}
+
+fn meaning_of(word: Str) -> Word {
+  if others.get(word) is some(meaning) { return meaning }
+  if foods.get(word) is some(food) { return :food(food, :one) }
+  for singular in singulars(word) {
+    if foods.get(singular) is some(food) { return :food(food, :several) }
+  }
+
+  if modern_foods.words().any(food => food == word or singulars(word).has(food)) {
+    return :modern_food(word)
+  }
+
+  if word.bytes.all(byte => byte.is_digit()) {
+    count = word.to_int() else return :amount(:heaps)
+    return match count {
+      0 => :negation
+      1 => :amount(:one)
+      else => :amount(:counted(count))
+    }
+  }
+
+  if misspelled_food(word) is some(food) { :food(food, :one) } else { :unknown(word) }
+}
+
+// A line's words in lower case, with "," for any punctuation that ends a clause.
+pub fn split(line: Str) -> List<Text> {
+  chars = unicode.lower(line).replace("t. rex", "rex").replace("t.rex", "rex").char_list()
+  var spaced = ""
+  for at, char in chars {
+    is_in_number = at > 0 and chars[at - 1].is_digit() and chars.get(at + 1)?.is_digit() == true
+    match char {
+      '\'' | '’' => {}
+      ',' if is_in_number => {}
+      ',' | '.' | ';' | '!' | '?' | '&' | '+' => spaced.add(" , ")
+      else => spaced.push_char(if unicode.is_letter(char) or char.is_digit() { char } else { ' ' })
+    }
+  }
+
+  spaced.words().map(word => "{word}")
+}
+
+pub fn words_in(line: Str) -> List<Word> { split(line).map(word => meaning_of(word)) }
