@@ -53,10 +53,9 @@ fn Reader.read_foods(edit self, words: [Word]) {
 // Reads an "eat" with no food after it, as in "find a fish and eat it".
 fn Reader.read_bare_eat(edit self, rest: [Word]) {
   strange = rest.filter_map(word => if word is :unknown(text) { some(text) } else { none }).last()
-  latest = @actions.last()
-  if latest is some(:spot(order)) and not rest.any(word => word is :amount(_)) {
+  if @actions.last() is some(:spot(order)) and not rest.any(word => word is :amount(_)) {
     @actions[@actions.size - 1] = :eat(order)
-  } else if strange is not none or latest is not some(:eat(_)) {
+  } else if strange is not none or @actions.last() is not some(:eat(_)) {
     @actions.push(:search_for(strange))
   }
 }
