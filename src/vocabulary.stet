@@ -189,4 +189,6 @@ pub fn split(line: Str) -> List<Text> {
   spaced.words().map(word => "{word}")
 }
 
+pub fn command_words(line: Str) -> List<Text> { split(line).filter(word => word != ",") }
+
 pub fn words_in(line: Str) -> List<Word> { split(line).map(word => meaning_of(word)) }

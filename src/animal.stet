@@ -1,0 +1,43 @@
+// Who the player is.
+import ./prose { Page }
+import ./vocabulary
+import ./world { Place }
+
+// `likes_plants` is none for an animal that the player made up.
+pub data Animal { name: Text, home: Place, likes_plants: Bool? }
+
+table Species   | title: Str      | home: Place | likes_plants: Bool | names: Str {
+  rex           | "T. rex"        | :forest     | false              | "1 rex trex tyrannosaurus tyrannosaur"
+  triceratops   | "Triceratops"   | :plains     | true               | "2 triceratops"
+  spinosaurus   | "Spinosaurus"   | :river      | false              | "3 spinosaurus spino"
+  stegosaurus   | "Stegosaurus"   | :swamp      | true               | "4 stegosaurus stego"
+  velociraptor  | "Velociraptor"  | :volcano    | false              | "5 velociraptor raptor"
+  brachiosaurus | "Brachiosaurus" | :forest     | true               | "6 brachiosaurus longneck"
+}
+
+pub fn ask(edit page: Page) {
+  page.say("Which animal are you?")
+  for at, species in Species.all { page.item("  {at + 1}. ", species.title) }
+  page.say("Type a number, or the name of any animal you like.")
+}
+
+const lead_in = ["i", "im", "am", "want", "to", "be", "a", "an", "the"]
+
+// Returns none if the line has no name in it.
+pub fn named_in(line: Str) -> Animal? {
+  words = vocabulary.command_words(line)
+  for species in Species.all {
+    if species.names.words().any(name => words.has(name)) {
+      return Animal { name: species.title, home: species.home, likes_plants: species.likes_plants }
+    }
+  }
+
+  name = words[try words.find_where(word => not lead_in.has(word))..].join(" ")
+  if name.to_int() is not none { return none }
+  Animal { name: prose.capitalized(name), home: :forest, likes_plants: none }
+}
+
+expect named_in("3")?.name == "Spinosaurus"
+expect named_in("I want to be a T. Rex!")?.name == "T. rex"
+expect named_in("an ALLOSAURUS")?.name == "Allosaurus"
+expect named_in(each("", "7", "I am a")) is none

@@ -1,0 +1,32 @@
+import ./playing { reply_to }
+
+test "the week starts at the chosen animal's home" {
+  expect reply_to(["spinosaurus"]).contains("=== Monday, day 1 of 7 === You wake up by the river.")
+  expect reply_to([each("", "help", "9")]).starts_with("Which animal are you?")
+}
+
+test "a meal somewhere else takes a walk" {
+  expect reply_to(["3", "eat 2 figs"])
+    .starts_with("You find no figs by the river, so you stomp off to the forest. You eat 2 figs.")
+}
+
+test "sleep digests the day and starts the next" {
+  reply = reply_to(["2", "eat ferns and a nut", "sleep"])
+  expect reply.contains("No trace is left of the ferns. The dropping holds a nutshell.")
+  expect reply.contains("Tuesday, day 2 of 7")
+  expect reply_to(["2", "sleep"]).contains("No dinner, no dropping.")
+}
+
+test "the diary has every day's meals" {
+  expect reply_to(["2", "eat a fern, sleep, sleep, eat lots of nuts", "diary"])
+    .ends_with("Monday: a fern Wednesday: heaps of nuts")
+}
+
+test "an impossible belly is explained" {
+  expect reply_to(["1", "eat a worm that ate a shark"]).contains("worms don't eat those")
+}
+
+test "a line that's not understood costs nothing" {
+  expect reply_to(["1", "do a cartwheel"]).starts_with("ROAR!")
+  expect reply_to(["1", "do a cartwheel", "eat pizza", "diary"]).ends_with("Monday: nothing")
+}
