@@ -18,7 +18,7 @@ pub data Meal { place: Place, helping: Text, mouthful: Mouthful }
 // of.
 pub data Scrap { remnant: Remnant, meal: Size, source: Food }
 
-spec fn contains(meal: Meal, food: Food) -> Bool {
+pub spec fn contains(meal: Meal, food: Food) -> Bool {
   food == meal.mouthful.dish or meal.mouthful.swallowed.has(food)
 }
 
