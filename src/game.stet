@@ -2,16 +2,19 @@
 import random
 import ./animal
 import ./life { Life }
+import ./museum { Museum }
 import ./prose { Page }
 import ./vocabulary
 
-type Stage = choosing | living(Life) | over
+type Stage = choosing | living(Life) | arguing(Museum) | over
 
 pub type Game { stage: Stage, rng: random.Rng }
 
 pub fn Game.new(seed: u64) -> Game { Game { stage: :choosing, rng: random.new(seed) } }
 
-pub fn Game.is_over(self) -> Bool { @stage is :over }
+pub fn Game.is_over(self) -> Bool {
+  @stage is :over or @stage is :arguing(museum) and museum.is_closed
+}
 
 pub fn opening() -> Page {
   var page = Page()
@@ -35,7 +38,9 @@ pub fn Game.respond(edit self, line: Str) -> Page {
     @stage = :over
   } else if edit @stage is :living(life) {
     life.respond(line, edit @rng, edit page)
-    if life.week.today() is none { @stage = :over }
+    if life.week.today() is none { @stage = :arguing(Museum.open(life, edit @rng, edit page)) }
+  } else if edit @stage is :arguing(museum) {
+    museum.respond(line, edit page)
   } else if words is not ["help"] and animal.named_in(line) is some(chosen) {
     @stage = :living(Life.begin(chosen, edit page))
   } else {

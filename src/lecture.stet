@@ -1,9 +1,10 @@
 // The professor's lecture. It's made from her mind alone, and never from the real week.
 import ./claims { Claim, Point }
-import ./evidence { Label }
+import ./evidence { Label, Reading }
 import ./professor { Professor }
 import ./prose { Page }
 import ./remarks
+import ./world { Remnant }
 
 // A point keeps its number for the whole game, even if she drops it and comes back to it.
 pub type Lecture { numbered: List<Point> = [], standing: List<Point> = [] }
@@ -78,6 +79,13 @@ pub fn Lecture.revise(edit self, professor: Professor, edit page: Page) {
   @standing = points
 }
 
+// How she now reads a kind of scrap that's in one of her fossils.
+pub fn reading_of(professor: Professor, fossil: Size, remnant: Remnant) -> Reading {
+  professor.theory.readings.first_where(
+    one => one.label.fossil == fossil and one.remnant == remnant
+  ) else panic("she accounts for every scrap")
+}
+
 // Lists one fossil's scraps, with the way that she now reads each.
 pub fn show_fossil(professor: Professor, fossil: Size, edit page: Page) {
   remnants = professor.evidence.fossils[fossil].remnants
@@ -88,9 +96,7 @@ pub fn show_fossil(professor: Professor, fossil: Size, edit page: Page) {
 
   var first: Size = 0
   for alike in remnants.chunks_by(remnant => remnant) {
-    reading = professor.theory.readings.first_where(
-      one => one.label.fossil == fossil and one.remnant == alike[0]
-    ) else panic("she accounts for every scrap")
+    reading = reading_of(professor, fossil, alike[0])
     var tags = remarks.tag(Label { fossil, scrap: first })
     first += alike.size
     if alike.size > 1 {

@@ -1,0 +1,144 @@
+// The second half of the game, in which the player digs and argues.
+import random
+import ./claims { Claim, Point }
+import ./digestion { Day }
+import ./evidence { Label }
+import ./lecture { Lecture, speak }
+import ./life { Life }
+import ./prose { Page }
+import ./remarks
+import ./requests { Topic }
+import ./scenery
+import ./site { Site }
+
+pub type Museum { life: Life, site: Site, lecture: Lecture, pub readonly is_closed: Bool = false }
+
+pub fn Museum.open(take life: Life, edit rng: random.Rng, edit page: Page) -> Museum {
+  site = Site(life.week.droppings, edit rng)
+  var museum = Museum { life, site, lecture: Lecture() }
+  page.heading("A hundred million years later")
+  page.say(
+    "Mud covers everything. Seas come and go. Mountains grow. And then... tap, tap, tap. It's "
+      + "Professor Philippa Plopsworth, the world's greatest expert on fossil poop. (The polite word is "
+      + "\"coprolite\".)"
+  )
+  page.gap()
+  if museum.site.buried.is_empty() {
+    page.say(
+      "She digs all summer and finds nothing, because you never ate a thing. Nobody will ever "
+        + "know that you were here. Next time, have some dinner!"
+    )
+    museum.is_closed = true
+  } else {
+    museum.dig(none, edit page)
+    page.gap()
+    explain(edit page)
+  }
+
+  museum
+}
+
+fn explain(edit page: Page) {
+  page.say("Is she right? You can type:")
+  page.item("  DIG          ", "dig up another dropping (or pick one: DIG TUESDAY)")
+  page.item("  WHY 1        ", "ask for the scrap behind a claim")
+  page.item("  CHALLENGE 1  ", "tell her that a claim is wrong")
+  page.item("  TRACE A1     ", "remember which meal a scrap really came from")
+  page.item("  REVEAL       ", "end the game, and see how close she came")
+  page.say("Or look again at her LECTURE, the SCRAPS or your DIARY.")
+}
+
+fn Museum.dig(edit self, day: Day?, edit page: Page) {
+  if @site.dig(day) {
+    lecture.show_fossil(@site.professor, @site.dug.size - 1, edit page)
+    page.gap()
+    @lecture.revise(@site.professor, edit page)
+  } else if day is some(wanted) {
+    page.say(
+      if @site.dug.any(dropping => dropping.day == wanted) {
+        "{wanted.title}'s dropping is already on her table."
+      } else {
+        "You ate nothing on {wanted.title}, so there's no dropping to find."
+      }
+    )
+  }
+
+  page.gap()
+  page.say(match @site.buried.size {
+    0 => "(Every dropping has been dug up. REVEAL ends the game.)"
+    1 => "(One dropping is still buried.)"
+    else => "({@site.buried.size} droppings are still buried.)"
+  })
+}
+
+fn Museum.is_about(self, point: Point, topic: Topic) -> Bool {
+  match topic {
+    :number(number) => @lecture.point(number) == point
+    :food(food) => point == :ate(food) or point == :stowaway(food)
+    :place(place) => point == :lived(place)
+  }
+}
+
+// If she's making no such claim, she says so.
+fn Museum.find_claim(self, topic: Topic?, edit page: Page) -> Claim? {
+  wanted = topic else {
+    speak(edit page, "Which claim? Give me its number, as in WHY 1 or CHALLENGE 1.")
+    return none
+  }
+
+  for made in @site.professor.claims() {
+    if @is_about(made.point, wanted) { return made }
+  }
+
+  speak(edit page, "I am making no such claim. Shall I repeat my LECTURE?")
+  none
+}
+
+fn Museum.challenge(edit self, made: Claim, edit page: Page) {
+  speak(edit page, "You doubt me? {remarks.statement(made.point)}! {remarks.reasoning(made)}")
+  match @site.challenge(made.point) {
+    :stands_firm(clincher) => {
+      page.say("She tries it every other way, counting on her fingers.")
+      speak(
+        edit page,
+        "No! Nothing else explains {remarks.pointing_at(clincher)}. I stand by every word.",
+      )
+    }
+    :gives_way => {
+      other = lecture.reading_of(@site.professor, made.grounds.label.fossil, made.grounds.remnant)
+      page.say("She polishes her glasses and looks again.")
+      speak(edit page, "Although... it COULD have come from {remarks.source(other.story)}.")
+      @lecture.revise(@site.professor, edit page)
+    }
+  }
+}
+
+fn Museum.trace(self, wanted: Label?, edit page: Page) {
+  if wanted is some(label) and @site.origin(label) is some(origin) {
+    page.say(
+      "Only you know the truth. Scrap {remarks.tag(label)} was part of {origin.source.one}. It "
+        + "went down on {origin.day.title}, when you ate {scenery.summary(origin.meal)} {origin.meal.place.at}."
+    )
+  } else {
+    page.say("Which scrap? Use one of the tags on her table, as in TRACE A1. SCRAPS lists them.")
+  }
+}
+
+pub fn Museum.respond(edit self, line: Str, edit page: Page) {
+  match requests.request_in(line) {
+    :dig(day) => @dig(day, edit page)
+    :why(topic) => if @find_claim(topic, edit page) is some(made) {
+      speak(edit page, "{remarks.statement(made.point)}. {remarks.reasoning(made)}")
+    }
+    :challenge(topic) => if @find_claim(topic, edit page) is some(made) {
+      @challenge(made, edit page)
+    }
+    :trace(label) => @trace(label, edit page)
+    :lecture => @lecture.repeat(@site.professor, edit page)
+    :scraps => for at in 0..@site.dug.size { lecture.show_fossil(@site.professor, at, edit page) }
+    :diary => @life.show_diary(edit page)
+    :finish => @is_closed = true
+    :help => explain(edit page)
+    :unclear => page.say("She peers at you over her glasses. Try DIG, CHALLENGE 1, REVEAL or HELP.")
+  }
+}

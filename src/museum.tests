@@ -1,0 +1,52 @@
+import ./playing { reply_to }
+
+// Monday leaves a fig seed and Tuesday a nutshell. Either may be dug up first.
+const fruit_and_nut = "eat a fig, sleep, eat a nut"
+
+test "the week ends in a lecture on the first dropping" {
+  reply = reply_to(["2", "eat ferns and a fig", "skip"])
+  expect reply.contains("Dropping A: A1 a fig seed") and reply.contains("1. It ate figs.")
+  expect not reply[reply.find_bytes("years later") else panic("no museum")..].contains("fern")
+}
+
+test "a week without food leaves nothing to study" {
+  expect reply_to(["2", "skip"]).contains("you never ate a thing")
+}
+
+test "digging makes her reconsider, until there's nothing left to dig" {
+  expect reply_to(["2", fruit_and_nut, "skip", "dig"])
+    .contains("The menu: shrews. That explains both")
+  expect reply_to(["2", fruit_and_nut, "skip", "dig", "dig"])
+    .starts_with("(Every dropping has been")
+  expect reply_to(["2", fruit_and_nut, "skip", "dig friday"])
+    .starts_with("You ate nothing on Friday")
+  expect reply_to(["2", "eat a fig", "skip", "dig monday"]).contains("already on her table")
+}
+
+test "she names the scrap behind a claim" {
+  expect reply_to(["2", "eat a fig", "skip", "why 3"])
+    .starts_with("PROFESSOR: It lived in the forest. Look at scrap A1, a fig seed.")
+}
+
+test "a challenge can win her over" {
+  expect reply_to(["2", fruit_and_nut, "skip", "dig", "I never ate shrews"])
+    .contains("The menu: figs and nuts.")
+}
+
+test "a challenge can fail" {
+  expect reply_to(["2", "eat an egg", "skip", "challenge 1"])
+    .contains("Nothing else explains scrap A1, a speckled eggshell.")
+}
+
+test "only a standing claim can be challenged" {
+  line = each("challenge 1", "challenge 0", "why 99", "challenge fish")
+  expect reply_to(["2", "eat a fig", "skip", "challenge 1", line]).contains("no such claim")
+}
+
+test "a scrap is traced to its meal" {
+  expect reply_to(["2", "sleep, eat 2 birds that ate berries", "skip", "trace a1"]).ends_with(
+    "A1 was part of a berry. It went down on Tuesday, when you ate 2 birds (with a berry inside) on the volcano."
+  )
+  expect reply_to(["2", "eat a fig", "skip", each("trace a2", "trace b1")])
+    .starts_with("Which scrap?")
+}
