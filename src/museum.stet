@@ -2,6 +2,7 @@
 import random
 import ./claims { Claim, Point }
 import ./digestion { Day }
+import ./ending
 import ./evidence { Label }
 import ./lecture { Lecture, speak }
 import ./life { Life }
@@ -137,7 +138,10 @@ pub fn Museum.respond(edit self, line: Str, edit page: Page) {
     :lecture => @lecture.repeat(@site.professor, edit page)
     :scraps => for at in 0..@site.dug.size { lecture.show_fossil(@site.professor, at, edit page) }
     :diary => @life.show_diary(edit page)
-    :finish => @is_closed = true
+    :finish => {
+      ending.tell(@life, @site, edit page)
+      @is_closed = true
+    }
     :help => explain(edit page)
     :unclear => page.say("She peers at you over her glasses. Try DIG, CHALLENGE 1, REVEAL or HELP.")
   }
