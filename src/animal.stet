@@ -7,12 +7,12 @@ import ./world { Place }
 pub data Animal { name: Text, home: Place, likes_plants: Bool? }
 
 table Species   | title: Str      | home: Place | likes_plants: Bool | names: Str {
-  rex           | "T. rex"        | :forest     | false              | "1 rex trex tyrannosaurus tyrannosaur"
-  triceratops   | "Triceratops"   | :plains     | true               | "2 triceratops"
-  spinosaurus   | "Spinosaurus"   | :river      | false              | "3 spinosaurus spino"
-  stegosaurus   | "Stegosaurus"   | :swamp      | true               | "4 stegosaurus stego"
-  velociraptor  | "Velociraptor"  | :volcano    | false              | "5 velociraptor raptor"
-  brachiosaurus | "Brachiosaurus" | :forest     | true               | "6 brachiosaurus longneck"
+  rex           | "T. rex"        | :forest     | false              | "rex trex tyrannosaurus tyrannosaur"
+  triceratops   | "Triceratops"   | :plains     | true               | "triceratops"
+  spinosaurus   | "Spinosaurus"   | :river      | false              | "spinosaurus spino"
+  stegosaurus   | "Stegosaurus"   | :swamp      | true               | "stegosaurus stego"
+  velociraptor  | "Velociraptor"  | :volcano    | false              | "velociraptor raptor"
+  brachiosaurus | "Brachiosaurus" | :forest     | true               | "brachiosaurus longneck"
 }
 
 pub fn ask(edit page: Page) {
@@ -26,8 +26,9 @@ const lead_in = ["i", "im", "am", "want", "to", "be", "a", "an", "the"]
 // Returns none if the line has no name in it.
 pub fn named_in(line: Str) -> Animal? {
   words = vocabulary.command_words(line)
-  for species in Species.all {
-    if species.names.words().any(name => words.has(name)) {
+  if words.first() is some("eat" | "go") { return none }
+  for at, species in Species.all {
+    if words == ["{at + 1}"] or species.names.words().any(name => words.has(name)) {
       return Animal { name: species.title, home: species.home, likes_plants: species.likes_plants }
     }
   }
@@ -40,4 +41,5 @@ pub fn named_in(line: Str) -> Animal? {
 expect named_in("3")?.name == "Spinosaurus"
 expect named_in("I want to be a T. Rex!")?.name == "T. rex"
 expect named_in("an ALLOSAURUS")?.name == "Allosaurus"
-expect named_in(each("", "7", "I am a")) is none
+expect named_in("a dragon with 2 heads")?.name == "Dragon with 2 heads"
+expect named_in(each("", "7", "I am a", "eat a fish")) is none

@@ -106,7 +106,7 @@ fn Life.act(edit self, action: Action, edit rng: random.Rng, edit page: Page) {
 fn Life.follow(edit self, line: Str, edit rng: random.Rng, edit page: Page) {
   actions = sentences.actions_in(line)
   if actions.is_empty() {
-    page.say("ROAR! Nothing much happens. Try going somewhere, eating something, or HELP.")
+    page.say("ROAR! Nothing much happens. Try GO TO THE SWAMP, EAT A FROG or HELP.")
   }
 
   for action in actions {

@@ -72,9 +72,11 @@ fn Museum.dig(edit self, day: Day?, edit page: Page) {
   })
 }
 
-fn Museum.is_about(self, point: Point, topic: Topic) -> Bool {
+fn Museum.is_about(self, made: Claim, topic: Topic) -> Bool {
+  point = made.point
   match topic {
     :number(number) => @lecture.point(number) == point
+    :scrap(label) => made.grounds.label == label
     :food(food) => point == :ate(food) or point == :stowaway(food)
     :place(place) => point == :lived(place)
   }
@@ -88,10 +90,12 @@ fn Museum.find_claim(self, topic: Topic?, edit page: Page) -> Claim? {
   }
 
   for made in @site.professor.claims() {
-    if @is_about(made.point, wanted) { return made }
+    if @is_about(made, wanted) { return made }
   }
 
-  speak(edit page, "I am making no such claim. Shall I repeat my LECTURE?")
+  was_withdrawn = wanted is :number(number) and @lecture.point(number) is not none
+  excuse = if was_withdrawn { "I crossed that one out! " } else { "" }
+  speak(edit page, "{excuse}I am making no such claim. Ask for my LECTURE, and I'll repeat it.")
   none
 }
 

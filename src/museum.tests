@@ -43,6 +43,11 @@ test "only a standing claim can be challenged" {
   expect reply_to(["2", "eat a fig", "skip", "challenge 1", line]).contains("no such claim")
 }
 
+test "she remembers crossing a claim out" {
+  expect reply_to(["2", "eat a fig", "skip", "why a1", "1", "1"])
+    .contains("I crossed that one out!")
+}
+
 test "a scrap is traced to its meal" {
   expect reply_to(["2", "sleep, eat 2 birds that ate berries", "skip", "trace a1"]).ends_with(
     "A1 was part of a berry. It went down on Tuesday, when you ate 2 birds (with a berry inside) on the volcano."

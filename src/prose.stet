@@ -3,6 +3,7 @@ import unicode
 import unicode/wrapping
 
 const width = 78
+const unbreakable_space = "\u{a0}"
 
 pub type Page { pub readonly lines: List<Text> = [] }
 
@@ -12,7 +13,9 @@ pub fn Page.new() -> Page { Page {} }
 pub fn Page.item(edit self, label: Str, text: Str) {
   indent = " ".repeat(label.size)
   rows = wrapping.at_spaces(text, F64(width - label.size), word => F64(unicode.display_width(word)))
-  for at, row in rows {
+  for at, wrapped in rows {
+    row = wrapped.replace(unbreakable_space, " ")
+
     @lines.push("{if at == 0 { label } else { indent[..] }}{row}")
   }
 }
@@ -27,6 +30,9 @@ pub fn Page.heading(edit self, title: Str) {
   @gap()
   @say("=== {title} ===")
 }
+
+// Keeps a few words together on one line of a page.
+pub fn unbroken(text: Str) -> Text { text.replace(" ", unbreakable_space) }
 
 // Joins the items as in "figs, nuts and fish", naming each just once.
 pub fn list(items: [Text], last_word: Str = "and") -> Text {
@@ -55,4 +61,10 @@ test "a long item wraps under its first word" {
   var page = Page()
   page.item(" 1. ", "roar ".repeat(16))
   expect page.lines == [" 1. " + "roar ".repeat(15).trim_end(), "    roar"]
+}
+
+test "unbroken words move to the next line together" {
+  var page = Page()
+  page.say("roar ".repeat(14) + unbroken("[A1: fig seed]"))
+  expect page.lines.last() == "[A1: fig seed]"
 }

@@ -68,7 +68,8 @@ pub fn announcement(made: Claim) -> Text {
     else => ""
   }
 
-  "{statement(made.point)}.{aside} [{tag(made.grounds.label)}: {made.grounds.remnant.noun}]"
+  citation = prose.unbroken("[{tag(made.grounds.label)}: {made.grounds.remnant.noun}]")
+  "{statement(made.point)}.{aside} {citation}"
 }
 
 pub fn pointing_at(reading: Reading) -> Text {

@@ -5,8 +5,8 @@ import ./remarks
 import ./vocabulary
 import ./world { Food, Place }
 
-// A claim may be picked out by its number, or by what it's about.
-pub type Topic = number(Int) | food(Food) | place(Place)
+// A claim may be picked out by its number, its scrap or what it's about.
+pub type Topic = number(Int) | scrap(Label) | food(Food) | place(Place)
 
 pub type Request =
   | dig(Day?)
@@ -28,8 +28,11 @@ fn label_in(word: Str) -> Label? {
 }
 
 fn topic_in(line: Str) -> Topic? {
-  numbers = vocabulary.split(line).filter_map(word => word.to_int())
-  if numbers.first() is some(number) { return :number(number) }
+  for word in vocabulary.split(line) {
+    if word.to_int() is some(number) { return :number(number) }
+    if label_in(word) is some(label) { return :scrap(label) }
+  }
+
   for word in vocabulary.words_in(line) {
     if word is :food(food, _) { return :food(food) }
     if word is :place(place) { return :place(place) }
@@ -43,11 +46,11 @@ pub fn request_in(line: Str) -> Request {
   label = words.filter_map(word => label_in(word)).first()
   topic = topic_in(line)
   if words.is_empty() or says(words, "help") { return :help }
-  if says(words, "dig another") {
+  if says(words, "dig") or words is ["another", ..] {
     return :dig(words.filter_map(word => Day.from_name(word)).first())
   }
 
-  if says(words, "trace") or label is not none { return :trace(label) }
+  if says(words, "trace") or words is [_] and label is not none { return :trace(label) }
   if says(words, "why how explain") { return :why(topic) }
   if says(words, "challenge wrong no not never didnt prove") or words is [_] and topic is not none {
     return :challenge(topic)

@@ -43,7 +43,7 @@ test "the player can say what the prey had swallowed" {
 }
 
 test "a meal that the game doesn't have is noticed" {
-  expect actions_in("eat ice cream") == [:crave("cream")]
+  expect actions_in("eat ice cream") == [:crave("ice cream")]
   expect actions_in("eat a big rock") == [:search_for("rock")]
   expect actions_in("eat a fig and a rock") == [eats(:fig), :search_for("rock")]
   expect actions_in("eat") == [:search_for(none)]

@@ -157,7 +157,7 @@ fn meaning_of(word: Str) -> Word {
   }
 
   if modern_foods.words().any(food => food == word or singulars(word).has(food)) {
-    return :modern_food(word)
+    return :modern_food(if word == "cream" { "ice cream" } else { word })
   }
 
   if word.bytes.all(byte => byte.is_digit()) {
