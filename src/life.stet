@@ -9,7 +9,12 @@ import ./vocabulary
 import ./week { Week }
 import ./world { Place }
 
-pub type Life { pub readonly animal: Animal, pub readonly week: Week, was_teased: Bool = false }
+pub type Life {
+  pub readonly animal: Animal,
+  pub readonly week: Week,
+  was_teased: Bool = false,
+  in_sight: Order? = none,
+}
 
 pub fn Life.begin(animal: Animal, edit page: Page) -> Life {
   life = Life { animal, week: Week(animal.home) }
@@ -104,7 +109,8 @@ fn Life.act(edit self, action: Action, edit rng: random.Rng, edit page: Page) {
 }
 
 fn Life.follow(edit self, line: Str, edit rng: random.Rng, edit page: Page) {
-  actions = sentences.actions_in(line)
+  actions = sentences.actions_in(line, @in_sight)
+  @in_sight = if actions.last() is some(:spot(order)) { order } else { none }
   if actions.is_empty() {
     page.say("ROAR! Nothing much happens. Try GO TO THE SWAMP, EAT A FROG or HELP.")
   }

@@ -22,6 +22,11 @@ test "the diary has every day's meals" {
     .ends_with("Monday: a fern Wednesday: heaps of nuts")
 }
 
+test "a food that was just found can be eaten on the next line, once" {
+  expect reply_to(["1", "I find some berries", "eat them", "eat them", "diary"])
+    .ends_with("Monday: some berries")
+}
+
 test "an impossible belly is explained" {
   expect reply_to(["1", "eat a worm that ate a shark"]).contains("worms don't eat those")
 }

@@ -14,7 +14,7 @@ pub type Action =
   | sleep
 
 // `is_eating` carries a verb from one clause to the next, as in "watch a frog and a fish".
-type Reader { actions: List<Action> = [], is_eating: Bool = true }
+type Reader { actions: List<Action> = [], is_eating: Bool = true, in_sight: Order? = none }
 
 // Whether the clause opens with a verb of the player's own, as in "tickle a turtle".
 fn has_other_verb(clause: [Word]) -> Bool {
@@ -30,7 +30,10 @@ fn Reader.read_foods(edit self, words: [Word]) {
   for at, word in words {
     match word {
       :amount(said) => amount = said
-      :negation | :nearby => is_meal = false
+      :negation | :nearby => {
+        is_meal = false
+        is_inside = false
+      }
       :inside => is_inside = is_inside or words[..at].any(is_food)
       :modern_food(name) => if is_meal { @actions.push(:crave(name)) }
       :food(dish, usual) => {
@@ -55,6 +58,8 @@ fn Reader.read_bare_eat(edit self, rest: [Word]) {
   strange = rest.filter_map(word => if word is :unknown(text) { some(text) } else { none }).last()
   if @actions.last() is some(:spot(order)) and not rest.any(word => word is :amount(_)) {
     @actions[@actions.size - 1] = :eat(order)
+  } else if @actions.is_empty() and strange is none and @in_sight is some(order) {
+    @actions.push(:eat(order))
   } else if strange is not none or @actions.last() is not some(:eat(_)) {
     @actions.push(:search_for(strange))
   }
@@ -91,8 +96,9 @@ fn Reader.read_clause(edit self, clause: [Word]) {
   if meant.has(:sleep) { @actions.push(:sleep) }
 }
 
-pub fn actions_in(line: Str) -> List<Action> {
-  var reader = Reader {}
+// `in_sight` is a food that the line before ended on without eating, which "eat it" would mean.
+pub fn actions_in(line: Str, in_sight: Order? = none) -> List<Action> {
+  var reader = Reader { in_sight }
   words = vocabulary.words_in(line)
   for clause in words.split_where(word => word is :pause) { reader.read_clause(clause) }
   reader.actions

@@ -18,8 +18,15 @@ test "a food by itself is a meal" {
 test "a food that's only mentioned isn't eaten" {
   expect actions_in("run away from a T. rex and a raptor") == [spots(:tyrannosaur), spots(:raptor)]
   expect actions_in("eat a fern beside a duckbill") == [eats(:fern), spots(:duckbill)]
+  expect actions_in("eat the bird that is near a raptor") == [eats(:bird), spots(:raptor)]
   expect actions_in("my raptor eats a lizard") == [eats(:lizard)]
   expect actions_in("eat turtle eggs") == [eats(:egg, :several)]
+}
+
+test "wanting to do something isn't eating" {
+  expect actions_in("I want to go to the beach") == [:go(:beach)]
+  expect actions_in("I want to see a raptor") == [spots(:raptor)]
+  expect actions_in(each("I want a raptor", "I want to eat a raptor")) == [eats(:raptor)]
 }
 
 test "what the player refuses isn't done" {

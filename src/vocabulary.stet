@@ -31,7 +31,7 @@ table nicknames(food: Food) -> Str {
   :lily         => "waterlily"
   :nut          => "acorn seed"
   :jellyfish    => "jelly"
-  :beetle       => "bug insect"
+  :beetle       => "bug insect ant"
   :clam         => "mussel oyster shellfish"
   :crab         => "lobster shrimp crayfish"
   :fish         => "gar"
@@ -191,4 +191,14 @@ pub fn split(line: Str) -> List<Text> {
 
 pub fn command_words(line: Str) -> List<Text> { split(line).filter(word => word != ",") }
 
-pub fn words_in(line: Str) -> List<Word> { split(line).map(word => meaning_of(word)) }
+pub fn words_in(line: Str) -> List<Word> {
+  typed = split(line)
+  var words = List<Word>()
+  for at, word in typed {
+    // "I want a fish" is a meal, but "I want to see a fish" isn't.
+    is_helper = word is "want" | "have" | "has" | "had" | "try" and typed.get(at + 1) == "to"
+    words.push(if is_helper { :filler } else { meaning_of(word) })
+  }
+
+  words
+}
