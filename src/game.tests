@@ -1,0 +1,65 @@
+import ./playing { reply_to }
+import ./world { Food, Place }
+
+type Small = Int where 0 <= it <= 20
+
+type Typed = eat(Food) | eat_stuffed(Food, Food) | go(Place) | sleep | nonsense(Text)
+
+type Asked = dig | why(Small) | challenge(Small) | trace(Small) | lecture | scraps | nonsense(Text)
+
+fn Typed.line(self) -> Text {
+  match self {
+    :eat(dish) => "eat {dish.many}"
+    :eat_stuffed(dish, prey) => "eat {dish.one} that ate {prey.one}"
+    :go(place) => "go to {place.title}"
+    :sleep => "sleep"
+    :nonsense(text) => text
+  }
+}
+
+fn Asked.line(self) -> Text {
+  match self {
+    :dig => "dig"
+    :why(number) => "why {number}"
+    :challenge(number) => "challenge {number}"
+    :trace(number) => "trace a{number}"
+    :lecture => "lecture"
+    :scraps => "scraps"
+    :nonsense(text) => text
+  }
+}
+
+test "every line gets a printable reply, and every game can be finished" (
+  week: List<Typed>,
+  questions: List<Asked>,
+  seed: u8,
+) {
+  var game = Game(seed), lines: List<Text> = ["1"]
+  lines.append(week.map(typed => typed.line()))
+  lines.push("skip")
+  lines.append(questions.map(asked => asked.line()))
+  lines.push("reveal")
+  for line in lines {
+    if game.is_over() { return }
+    rows = game.respond(line).lines
+    expect rows.any(row => not row.is_blank())
+    expect rows.all(row => not row.char_list().any(char => char.is_unsafe_to_print()))
+  }
+
+  expect game.is_over()
+}
+
+test "two different lives that leave the same fossil get the same lecture" {
+  question = each("lecture", "scraps", "why 1", "challenge 1", "challenge 2")
+  expect reply_to(["2", "eat figs, ferns and eggs", "skip", question])
+    == reply_to(["1", "sleep, eat an egg and a shrew that ate a fig", "skip", question])
+}
+
+test "quit ends the game at any stage" {
+  lines = ["1", "eat a fig", "skip"]
+  var game = Game(1)
+  for line in lines[..each(0..=3)] { _ = game.respond(line) }
+  expect not game.is_over()
+  _ = game.respond("Quit!")
+  expect game.is_over()
+}

@@ -1,0 +1,36 @@
+#!/bin/sh
+# Plays the built program, $PROGRAM, in an empty folder.
+set -eu
+
+expect_text() {
+  grep -qF -- "$1" out || { echo "expected '$1', but the game ended with:"; tail -n 20 out; exit 1; }
+}
+
+# The game in README.md.
+printf '%s\n' 'T. rex' 'go to the river and eat a fish that ate a snail' sleep \
+  'eat a frog that ate a snail' skip 'dig' 'challenge fish' 'trace a1' reveal |
+  "$PROGRAM" --seed 1 > out
+expect_text 'The menu: snails and fish.'
+expect_text 'THE END'
+
+# Bytes that aren't text do no harm, and never reach the terminal.
+printf '\033[2J\377dragon\neat \033[31mrocks\000\n' | "$PROGRAM" > out
+expect_text 'Monday'
+if grep -q "$(printf '\033')" out; then echo "an escape character was echoed"; exit 1; fi
+
+# A glutton eats 14,000 meals, digs up every dropping and challenges every claim.
+foods='figs, nuts, berries, pine cones, lilies, eggs, beetles, snails, clams, crabs, fish, sharks,'
+foods="$foods lizards, turtles, crocodiles, duckbills, raptors, a rex, birds, frogs,"
+{
+  echo 1
+  for _ in $(seq 7); do
+    for _ in $(seq 100); do printf 'eat %s ' "$foods"; done
+    echo sleep
+  done
+  for _ in $(seq 6); do echo dig; done
+  seq 60
+  echo reveal
+} | "$PROGRAM" --seed 1 > out
+expect_text 'Dropping G:'
+expect_text 'THE END'
+if grep -q '.\{79\}' out; then echo "a line is too wide:"; grep -m 1 '.\{79\}' out; exit 1; fi
