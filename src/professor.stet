@@ -68,5 +68,8 @@ pub fn Professor.claims(self) -> List<Claim> {
     is_sound(made.grounds, @evidence.fossils) and made.point.follows_from(made.grounds)
   }
 
+  // So a point that she has given up can't be among them.
+  claim every made in result { @theory.readings.has(made.grounds) }
+
   claims.made_from(@theory)
 }
