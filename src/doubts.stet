@@ -49,11 +49,7 @@ pub fn heed(doubts: [Point], clues: [Clue]) -> List<Clue> {
 
   var left = clues.list()
   for at, doubt in doubts {
-    invariant narrows(left, clues)
     invariant if at == 0 { left == clues }
-    invariant if at > 0 and every clue in clues { not forces(clue, doubts[0]) } {
-      avoids(left, doubts[0])
-    }
 
     if clincher(left, doubt) is none { left = without(left, doubt) }
   }

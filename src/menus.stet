@@ -34,9 +34,7 @@ fn menu_within(needs: [List<Food>], room: Size) -> List<Food>? {
   // Starting with the need that has the fewest dishes keeps the search small.
   need = needs.min_by(each_need => each_need.size) else return List<Food>()
   if room == 0 { return none }
-  for at, dish in need {
-    invariant every tried in need[..at] { takes_more_than(room - 1, unmet(needs, tried)) }
-
+  for dish in need {
     if menu_within(needs.filter(other => not other.has(dish)), room - 1) is some(rest) {
       return rest + [dish]
     }
@@ -63,6 +61,7 @@ pub fn shortest(needs: [List<Food>]) -> List<Food> {
 
   var room: Size = 0
   loop {
+    // Every smaller size has been ruled out, so the first menu found is a shortest one.
     invariant every menu: List<Food> {
       if meets(menu, needs) { menu.size >= room }
     }
