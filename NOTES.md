@@ -15,3 +15,21 @@
 5. Her menu accounts for every scrap so far, however often I dig or challenge.
 6. Her menu is short: no shorter one explains the scraps, given what I've talked her out of.
 7. A challenge is fair: she gives a claim up exactly when the scraps can be explained without it.
+
+## Other rules
+- A day has any number of meals, and only `sleep` ends it. A day with no meals leaves no dropping.
+  Whatever is typed after Sunday's sleep, on the same line, is dropped.
+- Any animal may eat anything. If a food doesn't live here, the animal walks to its home first.
+- A meal leaves one scrap for each hard food in it, however large the helping.
+- What prey had swallowed is up to chance, unless the player says. Either way it follows the food web.
+- Droppings are dug in a random order, but the first has a scrap in it if any does. They're lettered
+  as they're found, and the professor isn't told their days.
+- She blames a scrap on a dish's belly only if that dish's own hard part, if it has one, is in the
+  same dropping. She goes by which kinds of scrap a dropping has, and not by how many of each.
+- She keeps her menu for as long as it's a shortest one that fits. With no scraps, she claims nothing.
+- She remembers each challenge that she gave way to. A newer challenge, or a dropping that leaves no
+  other explanation, overrules it.
+- She names one home, one talent and one favorite dish: those that the most finds support.
+- A claim keeps its number for the whole game.
+- The score counts only the dishes that the player chose, and not what was inside them.
+- Nothing is saved. The end of the input ends the game quietly.

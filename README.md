@@ -1,3 +1,59 @@
 # Dinner in Deep Time
 
-A terminal game, as SPEC.md describes.
+Be a dinosaur for a week, typing where you wander and what you eat. A hundred million years later,
+a professor digs up your droppings and tells the world, very confidently, how you lived. Soft food
+has vanished, and seeds, scales and shell remain, including whatever your prey had swallowed.
+
+## Playing
+
+    stet build
+    tmp/main             # add --seed 1 to get the same luck each time
+
+Try these lines, one at a time, with `--seed 1`:
+
+    T. rex
+    go to the river and eat a fish that ate a snail
+    sleep
+    eat a frog that ate a snail
+    skip
+    dig
+    challenge fish
+    trace a1
+    reveal
+
+Her first lecture begins:
+
+    1. It ate fish. I'd bet my hat on it. [A1: shiny scale]
+    2. It swallowed snails only by accident. Blame the fish. [A2: spiral shell]
+
+- **During the week,** type plain sentences. `sleep` ends a day, and `skip` ends the week. There are
+  also `look` and `diary`.
+- **At the museum,** `dig` (or `dig tuesday`) shows her another dropping, `why 2` asks for the scrap
+  behind a claim, and `challenge 2` disputes it. `trace a1` tells you, but not her, which meal a
+  scrap came from. `lecture` and `scraps` repeat things, and `reveal` shows how close she came.
+- `help` and `quit` work at any time.
+
+## What's proved
+
+- A day's dropping holds the hard part of everything eaten that day, prey's bellies included. Every
+  scrap in it is the hard part of something in one particular meal, so soft food leaves none.
+- The professor's evidence is exactly the scraps of the droppings dug up so far, and each of those
+  scraps can be traced to its meal.
+- Each claim that she makes follows from her reading of a scrap that she has been shown.
+- After any digs and challenges, she explains every kind of scrap in every dug dropping by a dish on
+  her menu, with a story that would leave nothing that the dropping lacks.
+- The search returns a shortest menu for the readings that it's given.
+- If she gives way to a challenge, the claim is gone. If she stands firm, she has a scrap that leads
+  to the claim however it's read.
+
+The proofs take as given the list of meals that the food web allows, and the tables that say what
+follows from a meal, such as where fish live.
+
+## What's only tested
+
+- That list of meals, and that her menu is the shortest that heeds the earlier challenges. Both are
+  compared with a slow model, on generated games.
+- Which claims she chooses to make, such as one for each dish on her menu.
+- Understanding what's typed, all of the printed wording, and the score at the end.
+
+That each kind of scrap has some food to explain it is tested, and also checked as the game runs.
