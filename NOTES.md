@@ -1,11 +1,7 @@
 # Notes
 
 ## Open questions
-- What should a challenge do? SPEC.md says that it makes the professor reconsider, and also that she
-  reasons only from remains. So a challenge tells her nothing about the week: it makes her look for
-  another reading of the same scraps. She can be argued out of a true claim as well as a false one.
-- SPEC.md names seeds, scales and shell as what survives, and is silent on bones and teeth. Here they
-  dissolve with everything else, so a frog or a bird leaves only what it had swallowed.
+None.
 
 ## Rules that must always hold
 1. Soft food leaves nothing. Seeds, scales and shell always survive, even from inside my prey.
@@ -21,12 +17,15 @@
   Whatever is typed after Sunday's sleep, on the same line, is dropped.
 - Any animal may eat anything. If a food doesn't live here, the animal walks to its home first.
 - A meal leaves one scrap for each hard food in it, however large the helping.
+- Bones and teeth dissolve, so a frog or a bird leaves only what it had swallowed.
 - What prey had swallowed is up to chance, unless the player says. Either way it follows the food web.
 - Droppings are dug in a random order, but the first has a scrap in it if any does. They're lettered
   as they're found, and the professor isn't told their days.
 - She blames a scrap on a dish's belly only if that dish's own hard part, if it has one, is in the
   same dropping. She goes by which kinds of scrap a dropping has, and not by how many of each.
 - She keeps her menu for as long as it's a shortest one that fits. With no scraps, she claims nothing.
+- A challenge tells her nothing about the week: it makes her look for another reading of the same
+  scraps. She can be argued out of a true claim as well as a false one.
 - She remembers each challenge that she gave way to. A newer challenge, or a dropping that leaves no
   other explanation, overrules it.
 - She names one home, one talent and one favorite dish: those that the most finds support.
