@@ -35,3 +35,11 @@ test "a line that's not understood costs nothing" {
   expect reply_to(["1", "do a cartwheel"]).starts_with("ROAR!")
   expect reply_to(["1", "do a cartwheel", "eat pizza", "diary"]).ends_with("Monday: nothing")
 }
+
+test "an animal that's no food isn't swapped for one that is" {
+  name = each("spinosaurus", "allosaurus", "titanosaurus", "deinosuchus")
+  expect reply_to(["1", "eat a {name}"])
+    == reply_to(["1", "eat a giganotosaurus"]).replace("giganotosaurus", name)
+  expect reply_to(["1", "eat a {name}", "eat a stegasorus", "eat a tricerotops", "diary"])
+    .ends_with("Monday: a Stegosaurus and a Triceratops (with a nut inside)")
+}
