@@ -11,6 +11,7 @@ None.
 5. Her menu accounts for every scrap so far, however often I dig or challenge.
 6. Her menu is short: no shorter one explains the scraps, given what I've talked her out of.
 7. A challenge is fair: she gives a claim up exactly when the scraps can be explained without it.
+8. An animal that the game offers me by name is never taken for a different one.
 
 ## Other rules
 - A day has any number of meals, and only `sleep` ends it. A day with no meals leaves no dropping.

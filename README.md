@@ -33,6 +33,14 @@ Her first lecture begins:
   scrap came from. `lecture` and `scraps` repeat things, and `reveal` shows how close she came.
 - `help` and `quit` work at any time.
 
+## How sentences are read
+
+The game goes by keywords and a few simple rules, so an unusual sentence can still be misread.
+
+- **Names.** A misspelled word means the closest name that the game knows. Besides its foods, it
+  knows about 140 well-known prehistoric animals, which you sniff for and don't find. A rarer animal
+  whose name is within three letters of a food's is still taken for that food.
+
 ## What's proved
 
 - A day's dropping holds the hard part of everything eaten that day, prey's bellies included. Every

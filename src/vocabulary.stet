@@ -48,7 +48,7 @@ table nicknames(food: Food) -> Str {
   :stegosaurus  => "stegosaur stego"
   :ankylosaurus => "ankylosaur"
   :raptor       => "velociraptor deinonychus"
-  :tyrannosaur  => "rex trex tyrannosaurus"
+  :tyrannosaur  => "rex trex tyrannosaurus tiranosaurus"
   else          => ""
 }
 
@@ -93,6 +93,29 @@ const plain_words: List<(Word, Text)> = [
 const modern_foods = "pizza burger hamburger fries chip cake cookie biscuit candy chocolate cream "
   + "sandwich pasta spaghetti taco pancake cheese popcorn donut hotdog nugget human people professor"
 
+// Well-known prehistoric animals that are no food here. Their names aren't misspellings of one.
+const other_animals = """
+  abelisaurus acrocanthosaurus alamosaurus albertosaurus allosaurus amargasaurus ampelosaurus
+  anatosaurus anchisaurus andrewsarchus anomalocaris archelon argentavis argentinosaurus
+  arthropleura atlantosaurus atrociraptor australovenator barosaurus baryonyx basilosaurus
+  brachylophosaurus brontotherium camarasaurus camptosaurus carcharodontosaurus carnotaurus
+  centrosaurus ceratosaurus cetiosaurus chasmosaurus coelophysis compsognathus corythosaurus
+  cryolophosaurus daspletosaurus deinocheirus deinosuchus deinotherium dilophosaurus dimetrodon
+  dimorphodon diplocaulus diprotodon dodo dracorex dreadnoughtus dromaeosaurus dryosaurus
+  dunkleosteus edaphosaurus edmontonia elasmosaurus eoraptor euoplocephalus gallimimus
+  giganotosaurus gigantosaurus giraffatitan glyptodon gorgosaurus herrerasaurus hesperornis
+  ichthyosaurus indominus indoraptor kentrosaurus kronosaurus lambeosaurus liopleurodon
+  lystrosaurus maiasaura mamenchisaurus mammoth mastodon megalodon megalosaurus meganeura
+  megatherium mesosaurus microraptor mosasaurus nigersaurus nodosaurus nothosaurus ouranosaurus
+  oviraptor pachycephalosaurus pachyrhinosaurus pentaceratops plateosaurus plesiosaurus pliosaurus
+  postosuchus protoceratops psittacosaurus pterodaustro pyroraptor quetzalcoatlus saltasaurus
+  sarcosuchus saurolophus sauropelta sauroposeidon scelidosaurus scutosaurus seismosaurus
+  shonisaurus shunosaurus sinoceratops sinosaurus smilodon spino spinosaurus stegoceras stegodon
+  stegouros stygimoloch styracosaurus styxosaurus suchomimus supersaurus tanystropheus tarbosaurus
+  tenontosaurus teratosaurus therizinosaurus titanoboa titanoceratops titanosaurus torosaurus
+  torvosaurus trilobite troodon tylosaurus tyrannotitan utahraptor velocisaurus
+  """
+
 fn food_names() -> Map<Text, Food> {
   var names = Map<Text, Food>()
   for food in Food.all {
@@ -119,6 +142,10 @@ fn other_words() -> Map<Text, Word> {
 const foods: Map<Text, Food> = food_names()
 const others: Map<Text, Word> = other_words()
 
+// "Allosaur" is as good a name as "allosaurus".
+const other_animal_names: Set<Text> =
+  Set.of("{other_animals} {other_animals.replace("saurus", "saur")}".words().map(name => "{name}"))
+
 // What the word would be in the singular, if it's a plural.
 fn singulars(word: Str) -> List<Text> {
   [("s", ""), ("es", ""), ("ies", "y"), ("ves", "f")].filter_map(((plural, singular)) => {
@@ -137,16 +164,24 @@ fn is_within(slips: Int, typed: [u8], name: [u8]) -> Bool {
       or is_within(slips - 1, left, right[1..]))
 }
 
+// How many letters the word is off from the name, or none if it's too far to be a misspelling.
 // Dinosaurs are hard to spell, so a long name may be a little off. A short one has to be exact.
-fn misspelled_food(word: Str) -> Food? {
-  for name, food in foods {
-    slips = if name.size >= 11 { 3 } else if name.size >= 9 { 2 } else { 1 }
-    if name.size >= 6 and word.get(0) == name.get(0) and is_within(slips, word, name) {
-      return food
-    }
+fn slips_from(name: Str, word: Str) -> Int? {
+  most = if name.size >= 11 { 3 } else if name.size >= 9 { 2 } else { 1 }
+  if name.size < 6 or word.get(0) != name.get(0) or not is_within(most, word, name) { return none }
+  for slips in 0..most {
+    if is_within(slips, word, name) { return slips }
   }
 
-  none
+  most
+}
+
+// The food whose name is closest to the word, unless another animal's name is closer still.
+fn misspelled_food(word: Str) -> Food? {
+  near = foods.filter_map((name, food) => { (try slips_from(name, word), food) })
+  (slips, food) = try near.min_by(candidate => candidate.0)
+  is_other = other_animal_names.any(name => slips_from(name, word) is some(off) and off < slips)
+  if is_other { none } else { food }
 }
 
 fn meaning_of(word: Str) -> Word {

@@ -69,7 +69,10 @@ test "an animal on the opening list is never taken for another, even with a slip
 test "a long name with a slip is still the food that was meant" {
   for name, meant in foods {
     if name.size < 11 { continue }
-    for typed in slips_of(name) { expect (typed, food_named(typed)) == (typed, meant) }
+    for typed in slips_of(name) {
+      // One slip can spell another animal's right name: apatosaurus and anatosaurus.
+      expect food_named(typed) == if picture_book.words().has(typed) { none } else { meant }
+    }
   }
 
   expect food_named(each("tiranosaurus", "teranosaurus", "tyranasaurus")) == :tyrannosaur
@@ -88,5 +91,11 @@ test "a well-known animal that's no food is unknown, in any of its forms" {
     for typed in ["{name}", "{name}es", short, "{short}s", name.replace("ll", "l")] {
       expect words_in(typed) == [:unknown(typed)]
     }
+  }
+}
+
+test "none of the other animals is a food, in the singular or the plural" {
+  for name in other_animals.words() {
+    for typed in ["{name}", "{name}s", "{name}es"] { expect words_in(typed) == [:unknown(typed)] }
   }
 }
