@@ -43,3 +43,20 @@ test "an animal that's no food isn't swapped for one that is" {
   expect reply_to(["1", "eat a {name}", "eat a stegasorus", "eat a tricerotops", "diary"])
     .ends_with("Monday: a Stegosaurus and a Triceratops (with a nut inside)")
 }
+
+test "an animal that comes after me isn't eaten until I say so" {
+  expect reply_to(["1", "a crocodile chases me"]) == reply_to(["1", "I see a crocodile"])
+  expect reply_to(["1", "a t rex tries to eat me"]) == reply_to(["1", "I see a t rex"])
+  expect reply_to(["1", "a raptor bites me"]) == reply_to(["1", "I see a raptor"])
+  expect reply_to([
+    "1",
+    "a crocodile chases me",
+    "a raptor bites me",
+    "eat it",
+    "a fish and 2 frogs",
+    "diary",
+  ])
+    .ends_with(
+      "Monday: a raptor, a fish (with a snail and a leaf inside) and 2 frogs (with a beetle inside)"
+    )
+}
