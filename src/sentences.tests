@@ -66,3 +66,87 @@ test "no clause eats a food that it doesn't name" (clause: List<Word>) {
     }
   }
 }
+
+const deeds = [
+  "chases me",
+  "bit me",
+  "tries to eat me",
+  "wants to eat me",
+  "want to catch me",
+  "is hungry",
+  "roars",
+  "swam past",
+  "suddenly jumps out",
+  "doesn't move",
+  "with big teeth chases me",
+  "chases me and tries to eat me",
+  "jumps out and bit me",
+  "is eating",
+]
+
+test "an animal that's doing something is only seen" {
+  deed = deeds[each(0..deeds.size)]
+  for food in Food.all.filter(food => not food.is_plant) {
+    for name in ["{food.one}", "the big {food.many}", "3 {food.many}"] {
+      seen = actions_in("I see {name}")
+      expect actions_in("{name} {deed}") == seen
+      expect actions_in("suddenly {name} {deed}") == seen
+      expect actions_in("{name} {deed}", Order { dish: :fig }) == seen
+      for link in [" and", ".", " when", " before", " while"] {
+        expect actions_in("I eat a nut{link} {name} {deed}") == [eats(:nut)] + seen
+      }
+
+      for link in [" and I", " so I", ","] {
+        expect actions_in("{name} {deed}{link} eat it") == actions_in("eat {name}")
+      }
+    }
+  }
+}
+
+test "what another animal eats isn't my meal" {
+  deed = each("eats", "ate", "is eating", "wants to eat", "comes and catches", "dives, then eats")
+  expect actions_in("a crocodile {deed} a fish") == [spots(:crocodile), spots(:fish)]
+  expect actions_in("I see a crocodile eating a fish") == [spots(:crocodile), spots(:fish)]
+  expect actions_in("I see a crocodile and it eats a fish") == [spots(:crocodile), spots(:fish)]
+}
+
+test "animals that act together are all only seen" {
+  expect actions_in("a frog, a crocodile and a raptor chase me")
+    == [spots(:frog), spots(:crocodile), spots(:raptor)]
+  expect actions_in("eat a fig and a frog and a raptor chases me")
+    == [eats(:fig), eats(:frog), spots(:raptor)]
+}
+
+test "being eaten isn't eating" {
+  line = each("it tries to eat me", "it bit me", "a spinosaurus wants to eat me")
+  expect actions_in(line, Order { dish: :raptor }).is_empty()
+}
+
+test "a list of foods is eaten, with any small talk after it" {
+  opening = each("", "I eat ")
+  ending = each(
+    "",
+    " please",
+    " for lunch",
+    " for me",
+    " as well",
+    " quickly",
+    " under a tall tree",
+    " yum",
+    " after that",
+  )
+  for food in Food.all {
+    expect actions_in("{opening}2 frogs and {food.one}{ending}")
+      == [eats(:frog, :counted(2)), eats(food)]
+  }
+}
+
+test "an animal that I eat may be doing something" {
+  line = each(
+    "I eat a fish swimming by",
+    "I eat the fish that chases me",
+    "I see a fish swimming and eat it",
+    "catch me a fish",
+  )
+  expect actions_in(line) == [eats(:fish)]
+}
