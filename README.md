@@ -40,6 +40,12 @@ The game goes by keywords and a few simple rules, so an unusual sentence can sti
 - **Names.** A misspelled word means the closest name that the game knows. Besides its foods, it
   knows about 140 well-known prehistoric animals, which you sniff for and don't find. A rarer animal
   whose name is within three letters of a food's is still taken for that food.
+- **Other animals.** Unless it comes right after your "eat", an animal is doing something if "me"
+  or a verb follows it, and then it's only seen. So is whatever it eats, until you say "I" or give
+  a new command. Most words that the game doesn't know count as verbs, so `a crab claw` is only
+  seen too. "My raptor eats..." is you, and so is "the raptor eats..." if you are one. The rule
+  misses a verb that's further off (`a crocodile with big teeth roars`), and the first of two
+  animals that act together straight after your own list of meals.
 
 ## What's proved
 

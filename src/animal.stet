@@ -1,10 +1,14 @@
 // Who the player is.
 import ./prose { Page }
 import ./vocabulary
-import ./world { Place }
+import ./world { Food, Place }
 
 // `likes_plants` is none for an animal that the player made up.
 pub data Animal { name: Text, home: Place, likes_plants: Bool? }
+
+pub fn Animal.as_food(self) -> Food? {
+  if vocabulary.words_in(@name).last() is some(:food(food, _)) { food } else { none }
+}
 
 table Species   | title: Str      | home: Place | likes_plants: Bool | names: Str {
   rex           | "T. rex"        | :forest     | false              | "rex trex tyrannosaurus tyrannosaur"

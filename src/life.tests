@@ -60,3 +60,10 @@ test "an animal that comes after me isn't eaten until I say so" {
       "Monday: a raptor, a fish (with a snail and a leaf inside) and 2 frogs (with a beetle inside)"
     )
 }
+
+test "I can tell my own story by my animal's name" {
+  expect reply_to(["1", "the T. rex eats a fig"]) == reply_to(["1", "eat a fig"])
+  expect reply_to(["2", "the T. rex eats a fig", "diary"]).ends_with("Monday: nothing")
+  expect reply_to(["1", each("a T. rex eats a fig", "the T. rex roars"), "diary"])
+    .ends_with("Monday: nothing")
+}

@@ -1,4 +1,5 @@
 // Works out what the animal does from a line such as "stomp to the river and eat 3 fish".
+import ./subjects
 import ./vocabulary { Amount, Word }
 import ./world { Food, Place }
 
@@ -97,9 +98,10 @@ fn Reader.read_clause(edit self, clause: [Word]) {
 }
 
 // `in_sight` is a food that the line before ended on without eating, which "eat it" would mean.
-pub fn actions_in(line: Str, in_sight: Order? = none) -> List<Action> {
+// `player` is the food that the player's own kind of animal would be.
+pub fn actions_in(line: Str, in_sight: Order? = none, player: Food? = none) -> List<Action> {
   var reader = Reader { in_sight }
-  words = vocabulary.words_in(line)
+  words = subjects.set_others_apart(vocabulary.tokens_in(line), player).map(token => token.meaning)
   for clause in words.split_where(word => word is :pause) { reader.read_clause(clause) }
   reader.actions
 }

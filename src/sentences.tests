@@ -118,7 +118,8 @@ test "animals that act together are all only seen" {
 }
 
 test "being eaten isn't eating" {
-  line = each("it tries to eat me", "it bit me", "a spinosaurus wants to eat me")
+  line =
+    each("it tries to eat me", "it tries to bite", "it bit me", "a spinosaurus wants to eat me")
   expect actions_in(line, Order { dish: :raptor }).is_empty()
 }
 
@@ -147,6 +148,7 @@ test "an animal that I eat may be doing something" {
     "I eat the fish that chases me",
     "I see a fish swimming and eat it",
     "catch me a fish",
+    "it is time to eat a fish",
   )
   expect actions_in(line) == [eats(:fish)]
 }

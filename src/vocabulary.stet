@@ -19,6 +19,9 @@ pub type Word =
   | filler
   | unknown(Text)
 
+// A word as it was typed, for the rules that go by more than its meaning.
+pub data Token { text: Text, meaning: Word }
+
 // Other names for a food, in the singular.
 table nicknames(food: Food) -> Str {
   :fern         => "plant grass moss horsetail vegetable salad"
@@ -116,6 +119,8 @@ const other_animals = """
   torvosaurus trilobite troodon tylosaurus tyrannotitan utahraptor velocisaurus
   """
 
+pub fn word_set(words: Str) -> Set<Text> { Set.of(words.words().map(word => "{word}")) }
+
 fn food_names() -> Map<Text, Food> {
   var names = Map<Text, Food>()
   for food in Food.all {
@@ -143,8 +148,7 @@ const foods: Map<Text, Food> = food_names()
 const others: Map<Text, Word> = other_words()
 
 // "Allosaur" is as good a name as "allosaurus".
-const other_animal_names: Set<Text> =
-  Set.of("{other_animals} {other_animals.replace("saurus", "saur")}".words().map(name => "{name}"))
+const other_animal_names = word_set("{other_animals} {other_animals.replace("saurus", "saur")}")
 
 // What the word would be in the singular, if it's a plural.
 fn singulars(word: Str) -> List<Text> {
@@ -226,14 +230,16 @@ pub fn split(line: Str) -> List<Text> {
 
 pub fn command_words(line: Str) -> List<Text> { split(line).filter(word => word != ",") }
 
-pub fn words_in(line: Str) -> List<Word> {
+pub fn tokens_in(line: Str) -> List<Token> {
   typed = split(line)
-  var words = List<Word>()
-  for at, word in typed {
+  var tokens = List<Token>()
+  for at, text in typed {
     // "I want a fish" is a meal, but "I want to see a fish" isn't.
-    is_helper = word is "want" | "have" | "has" | "had" | "try" and typed.get(at + 1) == "to"
-    words.push(if is_helper { :filler } else { meaning_of(word) })
+    is_helper = text is "want" | "have" | "has" | "had" | "try" and typed.get(at + 1) == "to"
+    tokens.push(Token { text, meaning: if is_helper { :filler } else { meaning_of(text) } })
   }
 
-  words
+  tokens
 }
+
+pub fn words_in(line: Str) -> List<Word> { tokens_in(line).map(token => token.meaning) }

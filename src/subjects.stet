@@ -1,0 +1,149 @@
+// Tells what other animals do from what the player does, as in "a crocodile chases me".
+import ./vocabulary { Token }
+import ./world { Food }
+
+// Words that can follow a food without being something that it does. So can any adverb in -ly.
+const asides = vocabulary.word_set(
+  "just now again too well first next later last yesterday tonight here there nearby around over "
+    + "into inside outside off out away along across through during raw alive fast together each "
+    + "yum mmm thanks ok okay hot cold bank edge floor bed bedtime goodnight zzz"
+)
+
+fn is_aside(token: Token) -> Bool {
+  asides.has(token.text)
+    or token.meaning is :unknown(text) and text.size > 4 and text.ends_with("ly")
+}
+
+// A word that the game doesn't know counts, since it can't list all that an animal might do.
+fn could_be_verb(token: Token) -> Bool {
+  token.meaning is :unknown(_) | :eat | :sleep
+    or token.text is "want" | "try" | "has" | "dont" | "doesnt" | "didnt" | "wont" | "cant"
+}
+
+fn is_link(token: Token) -> Bool {
+  token.meaning is :pause
+    or token.text is "when" | "while" | "as" | "so" | "until" | "before" | "after" | "because"
+      | "if"
+}
+
+fn is_player(token: Token) -> Bool { token.text is "i" | "im" | "ill" | "we" | "lets" }
+
+fn is_victim(words: [Token], at: Int) -> Bool {
+  words.get(at)?.text is some("me" | "us") and words.get(at - 1)?.text != "for"
+}
+
+// A stretch of a line that has one subject. `link` is the word that joins it on, such as "and".
+data Part { link: Token?, words: List<Token> = [] }
+
+fn parts_of(tokens: [Token]) -> List<Part> {
+  var parts = List<Part>(), part = Part { link: none }
+  for token in tokens {
+    if is_link(token) {
+      parts.push(replace(edit part, Part { link: token }))
+    } else if is_player(token) {
+      parts.push(replace(edit part, Part { link: none, words: [token] }))
+    } else {
+      part.words.push(token)
+    }
+  }
+
+  parts.push(part)
+  parts
+}
+
+// The position of an animal that's doing something: a verb or "me" follows it, and it isn't
+// being eaten.
+fn Part.doer(self) -> Int? {
+  animal = try @words.find_where(word => word.meaning is :food(food, _) and not food.is_plant)
+  if @words[..animal].any(word => word.meaning is :eat) { return none }
+  var is_after_noun = true
+  for at in animal + 1..@words.size {
+    word = @words[at]
+    if is_aside(word) { continue }
+    if is_after_noun and could_be_verb(word) or is_victim(@words, at) { return animal }
+    is_after_noun = word.meaning is :food(_, _) | :place(_)
+  }
+
+  none
+}
+
+// Whether a verb or "I" comes first, as in "see a fish swimming".
+fn Part.opens_with_player(self) -> Bool {
+  @words.first_where(word => not is_aside(word)) is some(first)
+    and (is_player(first) or could_be_verb(first))
+}
+
+// Whether the animal is the player, who says "my raptor", or "the raptor" and is one.
+fn Part.names_player(self, animal: Int, player: Food?) -> Bool {
+  opening = @words[..animal]
+  is_own_kind = @words[animal].meaning is :food(food, :one)
+    and food == player
+    and opening.all(word => word.meaning is :filler)
+  (is_own_kind or opening.any(word => word.text == "my"))
+    and not @words.any(word => word.text is "me" | "us")
+}
+
+// Whether the player speaks again, by "I" or by a command after a comma or a period.
+fn Part.returns_to_player(self) -> Bool {
+  first = @words.first() else return false
+  is_player(first) or @link?.text == "," and first.text is "eat" | "go" | "sleep" | "goodnight"
+}
+
+// Whether someone else is eating, though no animal is named: "it eats a fish" or "it bit me".
+fn Part.is_anothers_meal(self) -> Bool {
+  verb = @words.find_last_where(word => word.meaning is :eat) else return false
+  @words[0].text is "it" | "they" and not @words.any(word => word.text == "time")
+    or is_victim(@words, verb + 1) and not @words[verb..].any(word => word.meaning is :food(_, _))
+}
+
+fn Part.make_scenery(edit self) {
+  if @words.find_where(word => word.meaning is :food(_, _)) is some(first) {
+    @words.insert(first, Token { text: "", meaning: :nearby })
+  }
+}
+
+fn Part.give_away(edit self) {
+  @make_scenery()
+  for edit word in @words {
+    if word.meaning is :eat | :sleep { word.meaning = :unknown(word.text) }
+  }
+}
+
+// Returns the line with an animal that's doing something turned into scenery, and with its eating
+// and sleeping no longer the player's. `player` is the food that the player's own kind would be.
+pub fn set_others_apart(tokens: [Token], player: Food?) -> List<Token> {
+  var parts = parts_of(tokens), is_animals_turn = false
+  var list_start: Int? = 0  // It's none in a list that the player has begun to eat.
+  for at in 0..parts.size {
+    part = parts[at]
+    if is_animals_turn and part.returns_to_player() {
+      is_animals_turn = false
+      parts[at].link = Token { text: ",", meaning: :pause }
+    }
+
+    if part.link?.text is not (none | some("and" | ",")) { list_start = at }
+    var is_animals = is_animals_turn
+    if part.doer() is some(animal) {
+      if part.names_player(animal, player) {
+        is_animals = not part.words.any(word => word.meaning is :eat)
+      } else {
+        is_animals = true
+        if not part.opens_with_player() { is_animals_turn = true }
+      }
+
+      // In "a crocodile and a raptor chase me", the verb is the whole list's.
+      if part.link?.text == "and" and list_start is some(start) {
+        for edit earlier in parts[start..at] { earlier.make_scenery() }
+        list_start = at
+      }
+    }
+
+    if is_animals or part.is_anothers_meal() {
+      parts[at].give_away()
+    } else if part.words.any(word => word.meaning is :eat | :mealtime) {
+      list_start = none
+    }
+  }
+
+  parts.flat_map(part => if part.link is some(link) { [link] + part.words } else { part.words })
+}
