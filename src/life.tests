@@ -67,3 +67,12 @@ test "I can tell my own story by my animal's name" {
   expect reply_to(["1", each("a T. rex eats a fig", "the T. rex roars"), "diary"])
     .ends_with("Monday: nothing")
 }
+
+test "I don't walk to the place that I'm leaving or passing" {
+  expect reply_to(["2", "I go to the forest from the beach"]).starts_with("You are in the forest.")
+  expect reply_to(["2", "I go to the swamp near the volcano"]).starts_with("You are in the swamp.")
+  expect reply_to(["2", "I run away from the volcano"]).starts_with("ROAR! Nothing much happens.")
+  expect reply_to(["2", "I run away from the volcano", "look"])
+    .starts_with("You are on the plains.")
+  expect reply_to(["2", "eat a fish from the swamp"]).starts_with("You are in the swamp.")
+}
