@@ -152,3 +152,38 @@ test "an animal that I eat may be doing something" {
   )
   expect actions_in(line) == [eats(:fish)]
 }
+
+test "a walk ends where it's headed, whatever landmark it names" {
+  verb = each("I go", "I ran", "stomp", "we are walking", "I boogie")
+  relation = each("from", "near", "away from", "near to", "from the top of", "which is near")
+  for goal in Place.all {
+    for other in Place.all {
+      landmark = "{relation} {other.title}"
+      expect actions_in("{verb} to {goal.title} {landmark}") == [:go(goal)]
+      expect actions_in("{verb} to {goal.title}, {landmark}") == [:go(goal)]
+      expect actions_in("{verb} {landmark} to {goal.title}") == [:go(goal)]
+      expect actions_in("From {other.title}, {verb} into {goal.title}") == [:go(goal)]
+    }
+  }
+}
+
+test "a walk that names only landmarks goes nowhere" {
+  verb = each("I go", "I run away", "flee", "I escaped", "I am flying", "I boogie away", "I come")
+  relation = each("from", "near")
+  for place in Place.all {
+    expect actions_in("{verb} {relation} {place.title}").is_empty()
+    expect actions_in("{verb} {relation} {place.title} and the big hill").is_empty()
+    expect actions_in("{verb} from a raptor {relation} {place.title}") == [spots(:raptor)]
+    expect actions_in("eat a fig and {verb} {relation} {place.title}") == [eats(:fig)]
+  }
+}
+
+test "outside a walk, a place after \"from\" or \"near\" is where it happens" {
+  opening = each("eat a fish", "a fish", "I go to eat a fish", "I see a fish", "I drink")
+  relation = each("from", "near")
+  for place in Place.all {
+    expect actions_in("{opening} {relation} {place.title}") == [:go(place)] + actions_in(opening)
+    expect actions_in("go to the beach and grab a fish {relation} {place.title}")
+      == [:go(:beach), :go(place), spots(:fish)]
+  }
+}
