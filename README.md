@@ -46,6 +46,9 @@ The game goes by keywords and a few simple rules, so an unusual sentence can sti
   seen too. "My raptor eats..." is you, and so is "the raptor eats..." if you are one. The rule
   misses a verb that's further off (`a crocodile with big teeth roars`), and the first of two
   animals that act together straight after your own list of meals.
+- **Walking.** After a destination, "away" or a common verb such as go, run or swim, a place that
+  follows "from" or "near" is only a landmark. Anywhere else it's where you are, as in `eat a fish
+  from the swamp`. No other word makes a landmark, so `I leave the volcano` still takes you there.
 
 ## What's proved
 

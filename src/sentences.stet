@@ -1,6 +1,7 @@
 // Works out what the animal does from a line such as "stomp to the river and eat 3 fish".
 import ./subjects
 import ./vocabulary { Amount, Word }
+import ./walking { Walk }
 import ./world { Food, Place }
 
 // `swallowed` is what the player says was inside the dish, outermost first.
@@ -69,9 +70,6 @@ fn Reader.read_bare_eat(edit self, rest: [Word]) {
 fn Reader.read_clause(edit self, clause: [Word]) {
   // Nothing after a "not" is done.
   meant = clause[..clause.find(:negation) else clause.size]
-  if meant.last_where(word => word is :place(_)) is some(:place(place)) {
-    @actions.push(:go(place))
-  }
 
   // In "a fish that ate a snail", the verb is the fish's.
   carrier = clause.find_where(is_food) else clause.size
@@ -100,8 +98,12 @@ fn Reader.read_clause(edit self, clause: [Word]) {
 // `in_sight` is a food that the line before ended on without eating, which "eat it" would mean.
 // `player` is the food that the player's own kind of animal would be.
 pub fn actions_in(line: Str, in_sight: Order? = none, player: Food? = none) -> List<Action> {
-  var reader = Reader { in_sight }
-  words = subjects.set_others_apart(vocabulary.tokens_in(line), player).map(token => token.meaning)
-  for clause in words.split_where(word => word is :pause) { reader.read_clause(clause) }
+  tokens = subjects.set_others_apart(vocabulary.tokens_in(line), player)
+  var reader = Reader { in_sight }, walk = Walk(tokens)
+  for clause in tokens.split_where(token => token.meaning is :pause) {
+    if walk.destination(clause) is some(place) { reader.actions.push(:go(place)) }
+    reader.read_clause(clause.map(token => token.meaning))
+  }
+
   reader.actions
 }

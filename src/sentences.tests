@@ -175,11 +175,19 @@ test "a walk that names only landmarks goes nowhere" {
     expect actions_in("{verb} {relation} {place.title} and the big hill").is_empty()
     expect actions_in("{verb} from a raptor {relation} {place.title}") == [spots(:raptor)]
     expect actions_in("eat a fig and {verb} {relation} {place.title}") == [eats(:fig)]
+    expect actions_in("eat a fig while {verb} {relation} {place.title}") == [eats(:fig)]
   }
 }
 
 test "outside a walk, a place after \"from\" or \"near\" is where it happens" {
-  opening = each("eat a fish", "a fish", "I go to eat a fish", "I see a fish", "I drink")
+  opening = each(
+    "eat a fish",
+    "eat a fish that came",
+    "a fish",
+    "I go to eat a fish",
+    "I see a fish",
+    "I drink",
+  )
   relation = each("from", "near")
   for place in Place.all {
     expect actions_in("{opening} {relation} {place.title}") == [:go(place)] + actions_in(opening)
