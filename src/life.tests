@@ -76,3 +76,31 @@ test "I don't walk to the place that I'm leaving or passing" {
     .starts_with("You are on the plains.")
   expect reply_to(["2", "eat a fish from the swamp"]).starts_with("You are in the swamp.")
 }
+
+test "a meal that mentions sleep doesn't end the day" {
+  expect reply_to([
+    "1",
+    "I get out of bed and eat ferns",
+    "I wake up from my nap and eat a fig",
+    "I eat a fish in the river bed",
+    "I eat a triceratops that is asleep",
+    "diary",
+  ])
+    .ends_with(
+      "Monday: some ferns, a fig, a fish (with a snail and a leaf inside) and a Triceratops (with a berry inside)"
+    )
+}
+
+test "each way of going to sleep ends one day" {
+  expect reply_to([
+    "2",
+    "eat a nut",
+    "sleep",
+    "I go to bed",
+    "I fall asleep",
+    "I take a nap",
+    "goodnight",
+    "eat a fish before bed",
+    "diary",
+  ]).ends_with("Monday: a nut Saturday: a fish (with a snail and a leaf inside) Sunday: nothing")
+}
