@@ -195,3 +195,114 @@ test "outside a walk, a place after \"from\" or \"near\" is where it happens" {
       == [:go(:beach), :go(place), spots(:fish)]
   }
 }
+
+const sleep_words = [
+  "sleep", "sleeps", "slept", "asleep", "bed", "bedtime", "goodnight", "nap", "snooze", "zzz",
+]
+
+const mentions = [
+  "I wake up from my _",
+  "I get out of _",
+  "I dream about _",
+  "_ is boring",
+  "after _ I eat a fig",
+  "I eat a fig in _",
+  "I eat a raptor that is _",
+  "I go to the river _",
+  "I look for a place to _",
+  "I pretend to _",
+  "I'm too hungry to _",
+  "I will _ later",
+  "I _ in the cave last night",
+  "should I _",
+  "I say _ to a frog",
+  "I never eat before _",
+  "before _, I eat a fig",
+  "I go to my _ of ferns",
+  "I make a nest and a _",
+  "I don't want to lie down and _",
+]
+
+const bedtimes = [
+  "sleep",
+  "go to sleep",
+  "go to bed",
+  "went to bed",
+  "fall asleep",
+  "fell asleep",
+  "slept",
+  "take a nap",
+  "have a long nap",
+  "go back to sleep",
+  "get into my bed",
+  "want to sleep",
+  "lie down for a snooze",
+  "sleep under a tree",
+  "sleep until morning",
+  "go to the cave to sleep",
+  "go to bed now",
+]
+
+fn ends_day(line: Str) -> Bool { actions_in(line).has(:sleep) }
+
+test "a sentence that only mentions sleep never ends the day" {
+  mention = mentions[each(0..mentions.size)]
+  for word in sleep_words { expect not ends_day(mention.replace("_", word)) }
+}
+
+test "somebody else's sleep never ends my day" {
+  bedtime = bedtimes[each(0..bedtimes.size)]
+  for others in ["the raptors", "2 frogs", "the big spinosauruses", "my babies", "they"] {
+    for frame in [
+      "_ ",
+      "_ yawn and ",
+      "_ yawn, then ",
+      "I watch _ ",
+      "I eat a fig while _ ",
+      "I eat a fig before _ ",
+    ] {
+      expect not ends_day("{frame.replace("_", others)}{bedtime}")
+    }
+  }
+
+  expect not ends_day("I watch the raptors yawn and {bedtime}")
+}
+
+test "what my prey did isn't my sleep" {
+  expect not ends_day(
+    "I eat a raptor that lay down and {each("fell asleep", "slept", "went to bed")}"
+  )
+}
+
+test "my own sleep ends the day once, after everything else" {
+  bedtime = bedtimes[each(0..bedtimes.size)]
+  for opening in [
+    "",
+    "I ",
+    "now I ",
+    "I curl up and ",
+    "eat a fig and ",
+    "I get out of bed, then ",
+    "a raptor roars so I ",
+    "I'm tired so I ",
+    "I see a frog swimming and eat it and ",
+  ] {
+    actions = actions_in("{opening}{bedtime}")
+    expect actions.last() == :sleep and actions.count(action => action is :sleep) == 1
+  }
+}
+
+test "sleep can be said without a verb, or after \"before\"" {
+  expect actions_in(
+    each("bed", "Bedtime!", "it's time for bed", "it is nap time", "zzz", "goodnight everyone")
+  ) == [:sleep]
+  opening = each("eat a fish", "find a fish and eat it")
+  expect actions_in(
+    "{opening} before {each("bed", "bedtime", "I go to sleep", "going to bed", "my nap")}"
+  ) == [eats(:fish), :sleep]
+}
+
+test "a mention of sleep leaves the meal as it is" {
+  expect actions_in("find a fish and eat it in bed") == [eats(:fish)]
+  expect actions_in("I have a bed", Order { dish: :fish }).is_empty()
+}
