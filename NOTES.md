@@ -12,10 +12,11 @@ None.
 6. Her menu is short: no shorter one explains the scraps, given what I've talked her out of.
 7. A challenge is fair: she gives a claim up exactly when the scraps can be explained without it.
 8. An animal that the game offers me by name is never taken for a different one.
+9. A day never ends on a sentence that only mentions sleep or a bed.
 
 ## Other rules
-- A day has any number of meals, and only `sleep` ends it. A day with no meals leaves no dropping.
-  Whatever is typed after Sunday's sleep, on the same line, is dropped.
+- A day has any number of meals, and only going to sleep ends it. A day with no meals leaves no
+  dropping. Whatever is typed after Sunday's sleep, on the same line, is dropped.
 - Any animal may eat anything. If a food doesn't live here, the animal walks to its home first.
 - A meal leaves one scrap for each hard food in it, however large the helping.
 - Bones and teeth dissolve, so a frog or a bird leaves only what it had swallowed.

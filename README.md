@@ -49,6 +49,11 @@ The game goes by keywords and a few simple rules, so an unusual sentence can sti
 - **Walking.** After a destination, "away" or a common verb such as go, run or swim, a place that
   follows "from" or "near" is only a landmark. Anywhere else it's where you are, as in `eat a fish
   from the swamp`. No other word makes a landmark, so `I leave the volcano` still takes you there.
+- **Sleep.** The day ends on a clause that only says that you go to sleep, and perhaps where or
+  how: `I go to bed`, `take a nap under a tree` or `eat a fish before bed`. After somebody else has
+  done something, it needs an "I", or a comma and then `sleep`. Anything less plain, such as `I need
+  a nap`, lets the day go on. The rule can't tell a list from a command (`I love figs and sleep`),
+  or that a name is somebody else's (`Mom yawned and fell asleep`).
 
 ## What's proved
 

@@ -1,6 +1,7 @@
 // Works out what the animal does from a line such as "stomp to the river and eat 3 fish".
+import ./bedtime
 import ./subjects
-import ./vocabulary { Amount, Word }
+import ./vocabulary { Amount, Token, Word }
 import ./walking { Walk }
 import ./world { Food, Place }
 
@@ -67,7 +68,9 @@ fn Reader.read_bare_eat(edit self, rest: [Word]) {
   }
 }
 
-fn Reader.read_clause(edit self, clause: [Word]) {
+fn Reader.read_clause(edit self, tokens: [Token]) {
+  clause = tokens.map(token => token.meaning)
+
   // Nothing after a "not" is done.
   meant = clause[..clause.find(:negation) else clause.size]
 
@@ -79,7 +82,9 @@ fn Reader.read_clause(edit self, clause: [Word]) {
     if clause[verb..].any(is_food) {
       @read_foods(clause[verb..])
     } else {
-      wants_food = @is_eating and not clause.has(:sleep)
+      // "Have a nap" asks for no food, but "eat it in bed" does.
+      says_it = tokens.get(verb + 1)?.text is some("it" | "them")
+      wants_food = @is_eating and (says_it or not clause.has(:sleep))
       @is_eating = false
       @read_foods(clause[..verb])
       if wants_food { @read_bare_eat(clause[verb..]) }
@@ -91,8 +96,6 @@ fn Reader.read_clause(edit self, clause: [Word]) {
     @read_foods(clause)
     if @is_eating and clause is [:amount(_), :unknown(name)] { @actions.push(:search_for(name)) }
   }
-
-  if meant.has(:sleep) { @actions.push(:sleep) }
 }
 
 // `in_sight` is a food that the line before ended on without eating, which "eat it" would mean.
@@ -102,7 +105,8 @@ pub fn actions_in(line: Str, in_sight: Order? = none, player: Food? = none) -> L
   var reader = Reader { in_sight }, walk = Walk(tokens)
   for clause in tokens.split_where(token => token.meaning is :pause) {
     if walk.destination(clause) is some(place) { reader.actions.push(:go(place)) }
-    reader.read_clause(clause.map(token => token.meaning))
+    reader.read_clause(clause)
+    if bedtime.is_said_in(clause) { reader.actions.push(:sleep) }
   }
 
   reader.actions

@@ -57,12 +57,12 @@ test "a meal that the game doesn't have is noticed" {
   expect actions_in("have a nap") == [:sleep]
 }
 
-test "no clause eats a food that it doesn't name" (clause: List<Word>) {
+test "no clause eats a food that it doesn't name" (clause: List<Token>) {
   var reader = Reader {}
   reader.read_clause(clause)
   for action in reader.actions {
     if action is :eat(order) {
-      expect clause.any(word => word is :food(dish, _) and dish == order.dish)
+      expect clause.any(token => token.meaning is :food(dish, _) and dish == order.dish)
     }
   }
 }

@@ -96,6 +96,18 @@ fn Part.is_anothers_meal(self) -> Bool {
     or is_victim(@words, verb + 1) and not @words[verb..].any(word => word.meaning is :food(_, _))
 }
 
+// Whether a "sleep" that follows might be somebody else's, or be refused along with this part. So
+// it might after "they yawn", "the babies yawn", "I watch a frog yawn" or "I won't lie down".
+fn Part.casts_doubt(self) -> Bool {
+  first = @words.first() else return false
+  has_article = first.text is "the" | "my" | "some" or first.meaning is :amount(_)
+  first.text is "he" | "she" | "they"
+    or first.text == "it" and @words.get(1)?.text != "is"
+    or has_article and @words.count(word => word.meaning is :unknown(_) and not is_aside(word)) > 1
+    or @words.any(word => word.text is "dont" | "didnt" | "wont" | "cant" | "never")
+    or @doer() is not none
+}
+
 fn Part.make_scenery(edit self) {
   if @words.find_where(word => word.meaning is :food(_, _)) is some(first) {
     @words.insert(first, Token { text: "", meaning: :nearby })
@@ -109,10 +121,32 @@ fn Part.give_away(edit self) {
   }
 }
 
+// Takes away any sleep that may not be the player's, until they say "I", give a command or eat.
+fn give_away_doubtful_sleep(edit parts: [Part]) {
+  var is_doubtful = false, has_told_of_prey = false
+  for edit part in parts {
+    first = copy part.words.first() else continue
+    if part.returns_to_player() or first.meaning is :eat and first.text != "have" {
+      is_doubtful = false
+      has_told_of_prey = false
+    }
+
+    // "I eat a raptor that yawned and fell asleep"
+    is_preys = has_told_of_prey and first.text is "slept" | "fell" | "went" | "took"
+    if (is_doubtful or is_preys) and part.words.any(word => word.meaning is :sleep) {
+      part.give_away()
+    }
+
+    if part.casts_doubt() { is_doubtful = true }
+    if part.words.any(word => word.meaning is :inside) { has_told_of_prey = true }
+  }
+}
+
 // Returns the line with an animal that's doing something turned into scenery, and with its eating
 // and sleeping no longer the player's. `player` is the food that the player's own kind would be.
 pub fn set_others_apart(tokens: [Token], player: Food?) -> List<Token> {
   var parts = parts_of(tokens), is_animals_turn = false
+  give_away_doubtful_sleep(edit parts)
   var list_start: Int? = 0  // It's none in a list that the player has begun to eat.
   for at in 0..parts.size {
     part = parts[at]

@@ -1,0 +1,91 @@
+// Tells going to sleep from a mention of it. When in doubt, the day goes on.
+import ./vocabulary { Token }
+import ./walking
+
+// These may open the phrase, as in "now I will sleep".
+const openers = vocabulary.word_set("i im ill am will we lets now just ok okay please finally")
+
+// With places and words for walking, these are all that may lead up to the word for sleep.
+const lead_words = vocabulary.word_set(
+  "before time want gonna decide take taking took have having get fall fell falling lie lay "
+    + "curl settle snuggle drift back off down up straight home nest tree to into for in on by near "
+    + "under the fast sound"
+)
+
+// And so may these, as in "a nice long nap".
+const trimmings = vocabulary.word_set("a my some little quick short long nice good big cozy")
+
+// One of these has to come next, if anything does.
+const sequels = vocabulary.word_set(
+  "now again please early well tight soundly happily here there more some all everyone in on at by "
+    + "near under beside next inside with without instead like until till for"
+)
+
+fn may_lead(token: Token) -> Bool {
+  lead_words.has(token.text)
+    or trimmings.has(token.text)
+    or walking.is_walking_word(token)
+    or token.meaning is :place(_)
+}
+
+// Whether the word for sleep is something that's done, given the words that lead up to it.
+fn is_done(word: Str, lead: [Token]) -> Bool {
+  last = lead.last_where(token => token.text != "my")?.text
+  verb = lead.last_where(token => not trimmings.has(token.text))?.text
+  match word {
+    "sleep" | "nap" | "snooze" => lead.is_empty()
+      or verb is some("to" | "for" | "before" | "go" | "want" | "get")
+      or verb is some("take" | "taking" | "took" | "have" | "having")
+    "bed" | "bedtime" => lead.is_empty() or last is some("to" | "into" | "for" | "before")
+    "asleep" => lead.any(token => token.text is "fall" | "fell" | "falling")
+    "slept" | "goodnight" | "zzz" => lead.is_empty()
+    else => false
+  }
+}
+
+// Whether what follows the word for sleep only says where or how.
+fn is_sequel(rest: [Token]) -> Bool {
+  next = rest.first() else return true
+  is_after_meal = next.text == "after" and rest.any(token => token.meaning is :food(_, _))
+  (sequels.has(next.text) or is_after_meal or next.text == "time" and rest.size == 1)
+    and not rest.any(
+      token => token.text is "is" | "was" | "later" | "last" | "tomorrow" | "yesterday"
+    )
+}
+
+fn is_going_to_sleep(phrase: [Token]) -> Bool {
+  at = phrase.find_where(token => token.meaning is :sleep) else return false
+  (word, rest) = (phrase[at].text[..], phrase[at + 1..])
+
+  // "It's time for bed" is about me, but "it's going to bed" isn't.
+  is_about_time = phrase.any(token => token.text is "time" | "bedtime")
+  lead = phrase[..at].filter(
+    token => not (openers.has(token.text) or is_about_time and token.text is "it" | "is" | "its")
+  )
+  has_subject = lead.first()?.text is some("the" | "a" | "my" | "some")
+
+  // "I slept in a cave" is about last night, and "bed by the river" is about a bed.
+  stands_alone = word is "slept" | "bed" and lead.is_empty()
+  lead.all(may_lead)
+    and not has_subject
+    and is_done(word, lead)
+    and if stands_alone { rest.all(token => token.text is "time" | "now") } else { is_sequel(rest) }
+}
+
+// Whether the player goes to sleep in this clause. They can say so at its start, after "so", or
+// with "before" once they've eaten or walked: "eat a fish before bed".
+pub fn is_said_in(clause: [Token]) -> Bool {
+  var start = 0, may_count = true, has_acted = false
+  for at, token in clause {
+    if token.text is "so" | "before" | "because" {
+      if may_count and is_going_to_sleep(clause[start..at]) { return true }
+      if clause[start..at].any(word => word.meaning is :negation) { return false }
+      start = if token.text == "before" { at } else { at + 1 }
+      may_count = token.text == "so" or token.text == "before" and has_acted
+    }
+
+    if token.meaning is :eat | :food(_, _) | :place(_) { has_acted = true }
+  }
+
+  may_count and is_going_to_sleep(clause[start..])
+}
