@@ -104,3 +104,17 @@ test "each way of going to sleep ends one day" {
     "diary",
   ]).ends_with("Monday: a nut Saturday: a fish (with a snail and a leaf inside) Sunday: nothing")
 }
+
+test "a meal \"with\" something inside is one meal" {
+  expect reply_to([
+    "3",
+    "I eat a fish with a snail inside",
+    "eat a turtle with a clam in it",
+    "eat a frog with a beetle in its tummy",
+    "eat a fish with figs",
+    "diary",
+  ])
+    .ends_with(
+      "Monday: a fish (with a snail inside), a turtle (with a clam inside), a frog (with a beetle and a mushroom inside), a fish (with a worm inside) and some figs"
+    )
+}
