@@ -1,3 +1,6 @@
+import ./digestion { Meal }
+import ./scenery
+
 fn eats(dish: Food, amount: Amount = :one) -> Action { :eat(Order { dish, amount }) }
 fn spots(dish: Food) -> Action { :spot(Order { dish }) }
 
@@ -305,4 +308,78 @@ test "sleep can be said without a verb, or after \"before\"" {
 test "a mention of sleep leaves the meal as it is" {
   expect actions_in("find a fish and eat it in bed") == [eats(:fish)]
   expect actions_in("I have a bed", Order { dish: :fish }).is_empty()
+}
+
+const closings = [
+  "inside",
+  "inside it",
+  "inside of them",
+  "in it",
+  "in its tummy",
+  "in its belly",
+  "in it's stomach",
+  "in their big bellies",
+  "inside her tummy",
+]
+
+test "\"with ... inside\" means just what \"that ate ...\" means" {
+  closing = closings[each(0..closings.size)]
+  frame = each(
+    "eat _",
+    "_",
+    "I see _",
+    "find _ and eat it",
+    "eat _ at the beach",
+    "eat figs with _ and a nut",
+    "_ chases me",
+    "eat _ before bed",
+    "don't eat _",
+  )
+  for dish in Food.all {
+    for prey in [
+      "a snail",
+      "3 big eggs",
+      "leaves",
+      "a rock",
+      "no worms",
+      "a fish that ate a worm",
+    ] {
+      expect actions_in(frame.replace("_", "{dish.one} with {prey} {closing}"))
+        == actions_in(frame.replace("_", "{dish.one} that ate {prey}"))
+    }
+  }
+}
+
+test "every meal in the diary reads back as that one meal" {
+  for mouthful in world.mouthfuls {
+    meal = Meal { place: :river, helping: mouthful.dish.one, mouthful }
+    expect actions_in("I eat {scenery.summary(meal)}")
+      == [:eat(Order { dish: mouthful.dish, swallowed: mouthful.swallowed })]
+  }
+}
+
+test "a comma doesn't make a second meal of what's inside" {
+  expect actions_in("eat a fish, {each("with a snail inside", "which ate a snail")}")
+    == [:eat(Order { dish: :fish, swallowed: [:snail] })]
+}
+
+test "any other \"with\" is a second meal" {
+  ending = each(
+    "",
+    " inside the big nest",
+    " in its nest",
+    " in my tummy",
+    " and go inside",
+    " while I hide inside",
+    " and put salt in it",
+  )
+  expect actions_in("eat a fish with figs{ending}") == [eats(:fish), eats(:fig, :several)]
+  expect actions_in("eat figs with a fish that has a snail inside")
+    == [eats(:fig, :several), :eat(Order { dish: :fish, swallowed: [:snail] })]
+  expect actions_in("I find the nest with eggs in it and eat them") == [eats(:egg, :several)]
+}
+
+test "an animal that's no food isn't swapped for what's inside it" {
+  belly = each("that ate a fish", "with a fish inside")
+  expect actions_in("eat a spinosaurus {belly}") == actions_in("eat a spinosaurus")
 }
