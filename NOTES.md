@@ -1,7 +1,9 @@
 # Notes
 
 ## Open questions
-None.
+- Should "a fish that ate a snail and a leaf" be one meal? Here the leaf is a second meal. But "a
+  fish with a snail and a leaf inside" is one, since that's how the diary writes "a fish that ate a
+  snail that ate a leaf". So for a list, the two phrases can't be swapped word for word.
 
 ## Rules that must always hold
 1. Soft food leaves nothing. Seeds, scales and shell always survive, even from inside my prey.
@@ -13,6 +15,7 @@ None.
 7. A challenge is fair: she gives a claim up exactly when the scraps can be explained without it.
 8. An animal that the game offers me by name is never taken for a different one.
 9. A day never ends on a sentence that only mentions sleep or a bed.
+10. The same meal, said with "that ate" or "with ... inside", gives the same game.
 
 ## Other rules
 - A day has any number of meals, and only going to sleep ends it. A day with no meals leaves no

@@ -54,6 +54,9 @@ The game goes by keywords and a few simple rules, so an unusual sentence can sti
   done something, it needs an "I", or a comma and then `sleep`. Anything less plain, such as `I need
   a nap`, lets the day go on. The rule can't tell a list from a command (`I love figs and sleep`),
   or that a name is somebody else's (`Mom yawned and fell asleep`).
+- **What's inside.** After a food, "with ... inside", "with ... in it" and "with ... in its tummy"
+  (or belly, or stomach) mean "that ate ...". In a list such as the diary's `with a snail and a leaf
+  inside`, each food is in the one before. Any other "with", or another body part, is a second meal.
 
 ## What's proved
 

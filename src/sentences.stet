@@ -1,5 +1,6 @@
 // Works out what the animal does from a line such as "stomp to the river and eat 3 fish".
 import ./bedtime
+import ./bellies
 import ./subjects
 import ./vocabulary { Amount, Token, Word }
 import ./walking { Walk }
@@ -101,7 +102,7 @@ fn Reader.read_clause(edit self, tokens: [Token]) {
 // `in_sight` is a food that the line before ended on without eating, which "eat it" would mean.
 // `player` is the food that the player's own kind of animal would be.
 pub fn actions_in(line: Str, in_sight: Order? = none, player: Food? = none) -> List<Action> {
-  tokens = subjects.set_others_apart(vocabulary.tokens_in(line), player)
+  tokens = subjects.set_others_apart(bellies.reword(vocabulary.tokens_in(line)), player)
   var reader = Reader { in_sight }, walk = Walk(tokens)
   for clause in tokens.split_where(token => token.meaning is :pause) {
     if walk.destination(clause) is some(place) { reader.actions.push(:go(place)) }

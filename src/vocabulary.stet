@@ -188,6 +188,11 @@ fn misspelled_food(word: Str) -> Food? {
   if is_other { none } else { food }
 }
 
+// Whether a word that's no food names one of the other animals, perhaps misspelled.
+pub fn is_other_animal(word: Str) -> Bool {
+  other_animal_names.any(name => name == word or slips_from(name, word) is not none)
+}
+
 fn meaning_of(word: Str) -> Word {
   if others.get(word) is some(meaning) { return meaning }
   if foods.get(word) is some(food) { return :food(food, :one) }

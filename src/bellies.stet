@@ -1,0 +1,101 @@
+// Gives every way of saying what's inside a dish the one form "a fish that ate a snail".
+import ./vocabulary { Token }
+
+const that_ate: List<Token> = vocabulary.tokens_in("that ate")
+
+// How many of these words say "in it" or "in its tummy", or the like.
+fn closing_size(rest: [Token]) -> Int? {
+  words = rest.first_items(4).map(token => token.text[..])
+  if words is ["in" | "inside", "its" | "their" | "his" | "her" | "the", ..]
+      and words.find_where(
+        word => word is "tummy" | "tummies" | "belly" | "bellies" | "stomach" | "stomachs"
+      ) is some(last) {
+    return last + 1
+  }
+
+  match words {
+    ["in" | "inside", "it" | "them" | "him" | "her", ..] => 2
+    ["inside", "of", "it" | "them" | "him" | "her", ..] => 3
+    ["inside", "the" | "a" | "an" | "my" | "its" | "their" | "of", ..] => none  // "inside the cave"
+    ["inside", ..] => 1
+    else => none
+  }
+}
+
+fn is_food(token: Token) -> Bool { token.meaning is :food(_, _) }
+
+// Whether the sentence has moved on from the dish.
+fn changes_subject(token: Token) -> Bool {
+  token.text is "i" | "me" | "while" | "when" | "before" | "because" | "so"
+}
+
+// Whether the words after a pause carry on a list, as in "with a snail and a leaf inside".
+fn continues_list(pause: Token, rest: [Token]) -> Bool {
+  pause.text is "and" | ","
+    and rest.first_where(token => token.meaning is not :filler)?.meaning
+      is some(:amount(_) | :food(_, _))
+}
+
+// Rewords "with ... inside". Each food in its list is in the one before, as in the diary.
+fn reword_withs(tokens: [Token]) -> List<Token> {
+  var reworded = List<Token>(), open_withs = List<Int>(), has_dish = false, at = 0
+  while at < tokens.size {
+    token = tokens[at]
+    if closing_size(tokens[at..]) is some(size) and open_withs.pop() is some(start) {
+      contents = reworded.split_off(start)
+      for position, inner in contents {
+        if position == 0 or inner.meaning is :pause {
+          reworded.extend(that_ate)
+        } else {
+          reworded.push(inner)
+        }
+      }
+
+      at += size
+      continue
+    }
+
+    if token.meaning is :pause {
+      if not continues_list(token, tokens[at + 1..]) { open_withs.clear() }
+      has_dish = has_dish and token.text == "," and tokens.get(at + 1)?.text == "with"
+    }
+
+    // In "figs with a fish that has a snail inside", the "inside" goes with "has".
+    if changes_subject(token) or token.text is "has" | "have" | "had" { open_withs.clear() }
+    if is_food(token) { has_dish = true }
+    if token.text == "with" and (has_dish or follows_other_animal(tokens, at)) {
+      open_withs.push(reworded.size)
+    }
+
+    reworded.push(token)
+    at += 1
+  }
+
+  reworded
+}
+
+fn follows_other_animal(tokens: [Token], at: Int) -> Bool {
+  tokens.get(at - 1)?.meaning is some(:unknown(name)) and vocabulary.is_other_animal(name)
+}
+
+fn opens_belly(rest: [Token]) -> Bool {
+  rest is [that, ate, ..] and that.meaning is :inside and ate.meaning is :eat
+}
+
+// Leaves out what would make a separate meal of a belly's contents: a comma before them, or the
+// contents themselves if the animal is no food.
+pub fn reword(line: [Token]) -> List<Token> {
+  tokens = reword_withs(line)
+  var kept = List<Token>(), is_skipping = false
+  for at, token in tokens {
+    if opens_belly(tokens[at..]) and follows_other_animal(tokens, at) { is_skipping = true }
+    if changes_subject(token) or token.meaning is :pause | :place(_) | :nearby {
+      is_skipping = false
+    }
+
+    is_comma = token.text == "," and kept.last() is some(dish) and is_food(dish)
+    if not is_skipping and not (is_comma and opens_belly(tokens[at + 1..])) { kept.push(token) }
+  }
+
+  kept
+}
