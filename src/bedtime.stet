@@ -84,7 +84,9 @@ pub fn is_said_in(clause: [Token]) -> Bool {
       may_count = token.text == "so" or token.text == "before" and has_acted
     }
 
-    if token.meaning is :eat | :food(_, _) | :place(_) { has_acted = true }
+    // "I want to eat before bed" names no meal, and is only a plan.
+    is_meal = token.meaning is :eat and clause.get(at + 1)?.text != "before"
+    if is_meal or token.meaning is :food(_, _) | :place(_) { has_acted = true }
   }
 
   may_count and is_going_to_sleep(clause[start..])

@@ -220,6 +220,7 @@ const mentions = [
   "should I _",
   "I say _ to a frog",
   "I never eat before _",
+  "I want to eat before _",
   "before _, I eat a fig",
   "I go to my _ of ferns",
   "I make a nest and a _",
