@@ -109,6 +109,7 @@ test "an animal that's doing something is only seen" {
 test "what another animal eats isn't my meal" {
   deed = each("eats", "ate", "is eating", "wants to eat", "comes and catches", "dives, then eats")
   expect actions_in("a crocodile {deed} a fish") == [spots(:crocodile), spots(:fish)]
+  expect actions_in("a spinosaurus {deed} a fish") == [spots(:fish)]
   expect actions_in("I see a crocodile eating a fish") == [spots(:crocodile), spots(:fish)]
   expect actions_in("I see a crocodile and it eats a fish") == [spots(:crocodile), spots(:fish)]
 }
@@ -134,6 +135,7 @@ test "a list of foods is eaten, with any small talk after it" {
     " for lunch",
     " for me",
     " as well",
+    " right now",
     " quickly",
     " under a tall tree",
     " yum",

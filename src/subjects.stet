@@ -6,7 +6,7 @@ import ./world { Food }
 const asides = vocabulary.word_set(
   "just now again too well first next later last yesterday tonight here there nearby around over "
     + "into inside outside off out away along across through during raw alive fast together each "
-    + "yum mmm thanks ok okay hot cold bank edge floor bed bedtime goodnight zzz"
+    + "right once twice yum mmm thanks ok okay hot cold bank edge floor bed bedtime goodnight zzz"
 )
 
 fn is_aside(token: Token) -> Bool {
@@ -54,7 +54,14 @@ fn parts_of(tokens: [Token]) -> List<Part> {
 // The position of an animal that's doing something: a verb or "me" follows it, and it isn't
 // being eaten.
 fn Part.doer(self) -> Int? {
-  animal = try @words.find_where(word => word.meaning is :food(food, _) and not food.is_plant)
+  has_amount = @words.first()?.meaning is some(:amount(_))
+  animal = try @words.find_where(word => match word.meaning {
+    :food(food, _) => not food.is_plant
+    // "The spinosaurus" may be the player, but "a spinosaurus" isn't.
+    :unknown(name) => has_amount and vocabulary.is_other_animal(name)
+    else => false
+  })
+
   if @words[..animal].any(word => word.meaning is :eat) { return none }
   var is_after_noun = true
   for at in animal + 1..@words.size {
