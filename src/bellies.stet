@@ -38,37 +38,36 @@ fn continues_list(pause: Token, rest: [Token]) -> Bool {
 
 // Rewords "with ... inside". Each food in its list is in the one before, as in the diary.
 fn reword_withs(tokens: [Token]) -> List<Token> {
-  var reworded = List<Token>(), open_withs = List<Int>(), has_dish = false, at = 0
-  while at < tokens.size {
-    token = tokens[at]
-    if closing_size(tokens[at..]) is some(size) and open_withs.pop() is some(start) {
-      contents = reworded.split_off(start)
-      for position, inner in contents {
-        if position == 0 or inner.meaning is :pause {
-          reworded.extend(that_ate)
-        } else {
-          reworded.push(inner)
-        }
+  var rewrites = Map<Int, List<Token>>(), has_dish = false
+  var open = List<Int>()  // Where each unclosed "with" is, and each pause in its list.
+  for at, token in tokens {
+    if rewrites.has(at) { continue }
+    if not open.is_empty() and closing_size(tokens[at..]) is some(size) {
+      for closing in at..at + size { rewrites[closing] = [] }
+      while open.pop() is some(joint) {
+        rewrites[joint] = that_ate
+        if tokens[joint].text == "with" { break }
+      }
+    } else if token.text == "with" {
+      if has_dish or follows_other_animal(tokens, at) { open.push(at) }
+    } else if token.meaning is :pause {
+      if not open.is_empty() and continues_list(token, tokens[at + 1..]) {
+        open.push(at)
+      } else {
+        open.clear()
       }
 
-      at += size
-      continue
-    }
-
-    if token.meaning is :pause {
-      if not continues_list(token, tokens[at + 1..]) { open_withs.clear() }
       has_dish = has_dish and token.text == "," and tokens.get(at + 1)?.text == "with"
+    } else if changes_subject(token) or token.text is "has" | "have" | "had" {
+      open.clear()  // In "figs with a fish that has a snail inside", "inside" goes with "has".
+    } else if is_food(token) {
+      has_dish = true
     }
+  }
 
-    // In "figs with a fish that has a snail inside", the "inside" goes with "has".
-    if changes_subject(token) or token.text is "has" | "have" | "had" { open_withs.clear() }
-    if is_food(token) { has_dish = true }
-    if token.text == "with" and (has_dish or follows_other_animal(tokens, at)) {
-      open_withs.push(reworded.size)
-    }
-
-    reworded.push(token)
-    at += 1
+  var reworded = List<Token>()
+  for at, token in tokens {
+    if rewrites.get(at) is some(words) { reworded.extend(words) } else { reworded.push(token) }
   }
 
   reworded

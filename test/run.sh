@@ -34,3 +34,14 @@ foods="$foods lizards, turtles, crocodiles, duckbills, raptors, a rex, birds, fr
 expect_text 'Dropping G:'
 expect_text 'THE END'
 if grep -q '.\{79\}' out; then echo "a line is too wide:"; grep -m 1 '.\{79\}' out; exit 1; fi
+
+# One line of 60,000 sentences, and one meal nested 50,000 deep, are read without a long wait.
+{
+  echo 1
+  yes 'a raptor chases me, I run from the volcano, I get out of bed,' | head -n 20000 | tr '\n' ' '
+  printf '\neat '
+  yes 'a worm with' | head -n 50000 | tr '\n' ' '
+  yes 'inside' | head -n 50000 | tr '\n' ' '
+  printf '\ndiary\n'
+} | timeout 60 "$PROGRAM" --seed 1 > out
+grep -qx '  Monday: a worm' out || { echo "the long lines were misread:"; tail -n 5 out; exit 1; }
