@@ -44,8 +44,8 @@ The game goes by keywords and a few simple rules, so an unusual sentence can sti
   or a verb follows it, and then it's only seen. So is whatever it eats, until you say "I" or give
   a new command. Most words that the game doesn't know count as verbs, so `a crab claw` is only
   seen too. "My raptor eats..." is you, and so is "the raptor eats..." if you are one. The rule
-  misses a verb that's further off (`a crocodile with big teeth roars`), and the first of two
-  animals that act together straight after your own list of meals.
+  misses a verb that's further off (`a crocodile with big teeth roars`) or is also a food (`a raptor
+  leaves`), and the first of two animals that act together straight after your own list of meals.
 - **Walking.** After a destination, "away" or a common verb such as go, run or swim, a place that
   follows "from" or "near" is only a landmark. Anywhere else it's where you are, as in `eat a fish
   from the swamp`. No other word makes a landmark, so `I leave the volcano` still takes you there.
@@ -79,6 +79,8 @@ follows from a meal, such as where fish live.
 - That list of meals, and that her menu is the shortest that heeds the earlier challenges. Both are
   compared with a slow model, on generated games.
 - Which claims she chooses to make, such as one for each dish on her menu.
-- Understanding what's typed, all of the printed wording, and the score at the end.
+- Understanding what's typed. The rules above are tried on sentences built from the game's own
+  foods and places, and every meal that the diary can write is read back.
+- All of the printed wording, and the score at the end.
 
 That each kind of scrap has some food to explain it is tested, and also checked as the game runs.
