@@ -63,6 +63,7 @@ test "an animal that comes after me isn't eaten until I say so" {
 
 test "I can tell my own story by my animal's name" {
   expect reply_to(["1", "the T. rex eats a fig"]) == reply_to(["1", "eat a fig"])
+  expect reply_to(["1", "the t-rex eats a fish"]) == reply_to(["1", "eat a fish"])
   expect reply_to(["3", "the spinosaurus eats a fish"]) == reply_to(["3", "eat a fish"])
   expect reply_to(["2", "the T. rex eats a fig", "diary"]).ends_with("Monday: nothing")
   expect reply_to(["1", each("a T. rex eats a fig", "the T. rex roars"), "diary"])

@@ -216,9 +216,10 @@ fn meaning_of(word: Str) -> Word {
   if misspelled_food(word) is some(food) { :food(food, :one) } else { :unknown(word) }
 }
 
-// A line's words in lower case, with "," for any punctuation that ends a clause.
+// A line's words in lower case, with "," for any punctuation that ends a clause. "T. rex" is just
+// "rex", whatever comes between the two.
 pub fn split(line: Str) -> List<Text> {
-  chars = unicode.lower(line).replace("t. rex", "rex").replace("t.rex", "rex").char_list()
+  chars = unicode.lower(line).char_list()
   var spaced = ""
   for at, char in chars {
     is_in_number = at > 0 and chars[at - 1].is_digit() and chars.get(at + 1)?.is_digit() == true
@@ -230,7 +231,17 @@ pub fn split(line: Str) -> List<Text> {
     }
   }
 
-  spaced.words().map(word => "{word}")
+  var words = List<Text>()
+  for word in spaced.words() {
+    if word.starts_with("rex") {
+      if words.last_items(2) is ["t", ","] { _ = words.pop() }
+      if words.last() == "t" { _ = words.pop() }
+    }
+
+    words.push(word)
+  }
+
+  words
 }
 
 pub fn command_words(line: Str) -> List<Text> { split(line).filter(word => word != ",") }
