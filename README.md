@@ -39,7 +39,10 @@ The game goes by keywords and a few simple rules, so an unusual sentence can sti
 
 - **Names.** A misspelled word means the closest name that the game knows. Besides its foods, it
   knows about 140 well-known prehistoric animals, which you sniff for and don't find. A rarer animal
-  whose name is within three letters of a food's is still taken for that food.
+  whose name is within three letters of a food's is still taken for that food. A name may be typed
+  in two words (`t-rex`, `Tyrannosaurus rex`, `jelly fish`), or with "dinosaur", "meat", "plant",
+  "fruit" or "seed" after it. `long neck` needs its hyphen, or it's only a neck. Any other two foods
+  in a row are two meals, even `a pterodactyl bird`.
 - **Other animals.** Unless it comes right after your "eat", an animal is doing something if "me"
   or a verb follows it, and then it's only seen. So is whatever it eats, until you say "I" or give
   a new command. Most words that the game doesn't know count as verbs, so `a crab claw` is only

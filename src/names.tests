@@ -36,3 +36,41 @@ test "a T. rex is a T. rex, whatever follows its T" {
   expect_same_games(typed, "T. rex")
   expect transcript([typed]) == transcript(["1"])
 }
+
+// Each is beside the name that the game prints for it, or that it has in one word.
+const two_word_names = [
+  ("Tyrannosaurus rex", "T. rex"),
+  ("tyranosaurus Rex", "T. rex"),
+  ("tyrannosaurus-rex", "T. rex"),
+  ("Tyrannosaurus T. rex", "T. rex"),
+  ("Tyrannosaurus rex dinosaur", "T. rex"),
+  ("dinosaur T. rex", "T. rex"),
+  ("Stegosaurus dinosaur", "Stegosaurus"),
+  ("Tri-ceratops", "Triceratops"),
+  ("Triceratops rex", "Triceratops"),
+  ("veloci raptor", "raptor"),
+  ("long-neck", "longneck"),
+  ("duck bill", "duckbill"),
+  ("duckbill dinosaur", "duckbill"),
+  ("crocodile meat", "crocodile"),
+  ("jelly fish", "jellyfish"),
+  ("shell fish", "clam"),
+  ("gar fish", "fish"),
+  ("toad stool", "mushroom"),
+  ("sea weed", "seaweed"),
+  ("lily seed", "water lily"),
+  ("Spinosaurus dinosaur", "Spinosaurus"),
+  ("Indominus rex", "Indominus"),
+  ("Utah raptor", "Utahraptor"),
+]
+
+test "a name in two words is one animal or plant" {
+  (typed, printed) = two_word_names[each(0..two_word_names.size)]
+  expect_same_games(typed, printed)
+}
+
+test "the player can be an animal with a name in two words" {
+  expect transcript([each("Tyrannosaurus rex", "a tyranosaurus rex")]) == transcript(["1"])
+  expect transcript(["Spinosaurus rex"]) == transcript(["3"])
+  expect transcript(["Utah raptor"]) == transcript(["Utahraptor"])
+}

@@ -219,7 +219,7 @@ fn meaning_of(word: Str) -> Word {
 // A line's words in lower case, with "," for any punctuation that ends a clause. "T. rex" is just
 // "rex", whatever comes between the two.
 pub fn split(line: Str) -> List<Text> {
-  chars = unicode.lower(line).char_list()
+  chars = unicode.lower(line).replace("long-neck", "longneck").char_list()
   var spaced = ""
   for at, char in chars {
     is_in_number = at > 0 and chars[at - 1].is_digit() and chars.get(at + 1)?.is_digit() == true
@@ -246,13 +246,63 @@ pub fn split(line: Str) -> List<Text> {
 
 pub fn command_words(line: Str) -> List<Text> { split(line).filter(word => word != ",") }
 
+// The name that two words spell together, as "jelly fish" and "Utah raptor" do.
+fn spelled_by(first: Token, second: Token) -> Token? {
+  // "Me at" isn't meat, and "a long neck" is mostly just a neck.
+  is_part = first.meaning is :unknown(_) | :food(_, _) | :place(_)
+    and second.meaning is :unknown(_) | :food(_, _)
+  if not is_part or first.text == "long" { return none }
+  text = "{first.text}{second.text}"
+  is_name = is_exact_name(text) or singulars(text).any(is_exact_name)
+  if is_name { Token { text, meaning: meaning_of(text) } } else { none }
+}
+
+fn is_exact_name(word: Str) -> Bool { foods.has(word) or other_animal_names.has(word) }
+
+fn is_dinosaur(token: Token) -> Bool { token.text is "dinosaur" | "dinosaurs" | "dino" | "dinos" }
+
+// Whether the word only says what kind of thing was named, or what part of it.
+fn is_kind_word(token: Token, is_plant: Bool) -> Bool {
+  if is_plant {
+    token.text is "plant" | "plants" | "fruit" | "fruits" | "seed" | "seeds"
+  } else {
+    is_dinosaur(token) or token.text is "meat" | "rex"
+  }
+}
+
+// The one thing that two names in a row mean, as in "Tyrannosaurus rex" or "raptor dinosaur".
+fn named_by(first: Token, second: Token) -> Token? {
+  :food(second_food, usual) = second.meaning else return none
+
+  // A name that's only repeated, as in "fish fish fish", is a list.
+  if first.text == second.text or singulars(second.text).has(first.text) { return none }
+  match first.meaning {
+    :food(food, :one) if food == second_food => second
+    :food(_, :one) if is_dinosaur(first) and not second_food.is_plant => second
+    :food(food, :one) if is_kind_word(second, food.is_plant) => Token {
+      ..first,
+      meaning: :food(food, usual),
+    }
+    :food(:tyrannosaur, _) if second.text == "rex" => first
+    :unknown(name) if is_kind_word(second, is_plant: false) and is_other_animal(name) => first
+    else => none
+  }
+}
+
+// A name is one token, even if it was typed as two words.
 pub fn tokens_in(line: Str) -> List<Token> {
   typed = split(line)
   var tokens = List<Token>()
   for at, text in typed {
     // "I want a fish" is a meal, but "I want to see a fish" isn't.
     is_helper = text is "want" | "have" | "has" | "had" | "try" and typed.get(at + 1) == "to"
-    tokens.push(Token { text, meaning: if is_helper { :filler } else { meaning_of(text) } })
+    token = Token { text, meaning: if is_helper { :filler } else { meaning_of(text) } }
+    if edit tokens.last() is some(last)
+        and (spelled_by(last, token) else named_by(last, token)) is some(name) {
+      last = name
+    } else {
+      tokens.push(token)
+    }
   }
 
   tokens
