@@ -46,7 +46,8 @@ The game goes by keywords and a few simple rules, so an unusual sentence can sti
 - **Other animals.** Unless it comes right after your "eat", an animal is doing something if "me"
   or a verb follows it, and then it's only seen. So is whatever it eats, until you say "I" or give
   a new command. Most words that the game doesn't know count as verbs, so `a crab claw` is only
-  seen too. "My raptor eats..." is you, and so is "the raptor eats..." if you are one. The rule
+  seen too. "My raptor eats..." is you, and so is "the raptor eats..." if you are one, under any
+  of its names. Most words before the name (`the hungry raptor`) make it another raptor. The rule
   misses a verb that's further off (`a crocodile with big teeth roars`) or is also a food (`a raptor
   leaves`), and the first of two animals that act together straight after your own list of meals.
 - **Walking.** After a destination, "away" or a common verb such as go, run or swim, a place that

@@ -1,13 +1,16 @@
 // Who the player is.
 import ./prose { Page }
-import ./vocabulary
-import ./world { Food, Place }
+import ./vocabulary { Word }
+import ./world { Place }
 
 // `likes_plants` is none for an animal that the player made up.
 pub data Animal { name: Text, home: Place, likes_plants: Bool? }
 
-pub fn Animal.as_food(self) -> Food? {
-  if vocabulary.words_in(@name).last() is some(:food(food, _)) { food } else { none }
+// The word for the player's kind of animal, if the game knows one.
+pub fn Animal.kind(self) -> Word? {
+  words = vocabulary.words_in(@name)
+  if words.last() is some(:food(food, _)) { return :food(food, :one) }
+  words.last_where(word => word is :unknown(name) and vocabulary.is_other_animal(name))
 }
 
 table Species   | title: Str      | home: Place | likes_plants: Bool | names: Str {

@@ -109,7 +109,7 @@ fn Life.act(edit self, action: Action, edit rng: random.Rng, edit page: Page) {
 }
 
 fn Life.follow(edit self, line: Str, edit rng: random.Rng, edit page: Page) {
-  actions = sentences.actions_in(line, @in_sight, @animal.as_food())
+  actions = sentences.actions_in(line, @in_sight, @animal.kind())
   @in_sight = if actions.last() is some(:spot(order)) { order } else { none }
   if actions.is_empty() {
     page.say("ROAR! Nothing much happens. Try GO TO THE SWAMP, EAT A FROG or HELP.")

@@ -74,3 +74,27 @@ test "the player can be an animal with a name in two words" {
   expect transcript(["Spinosaurus rex"]) == transcript(["3"])
   expect transcript(["Utah raptor"]) == transcript(["Utahraptor"])
 }
+
+// What the player types to choose an animal, and the names that they might then call it by.
+const players: List<(Text, List<Text>)> = [
+  ("1", ["T. rex", "t-rex", "Tyrannosaurus", "Tyrannosaurus rex", "tyranosaurus rex"]),
+  ("2", ["Triceratops", "tricerotops", "trike"]),
+  ("3", ["Spinosaurus", "spinosaur", "spino", "spinasaurus"]),
+  ("4", ["Stegosaurus", "stegosaur", "stego"]),
+  ("5", ["Velociraptor", "raptor"]),
+  ("6", ["Brachiosaurus", "longneck", "long-neck"]),
+  ("Allosaurus", ["Allosaurus", "allosaur", "alosaurus"]),
+  ("Utah raptor", ["Utahraptor", "Utah raptor"]),
+]
+
+test "an animal that eats is me just when it's my own kind" {
+  (choice, _) = players[each(0..players.size)]
+  for (kind, names) in players {
+    for name in names {
+      for opening in ["the ", "the big ", ""] {
+        diary = transcript([choice, "{opening}{name} eats an egg", "diary"]).last_items(2)[0]
+        expect diary == if kind == choice { "  Monday: an egg" } else { "  Monday: nothing" }
+      }
+    }
+  }
+}

@@ -100,8 +100,8 @@ fn Reader.read_clause(edit self, tokens: [Token]) {
 }
 
 // `in_sight` is a food that the line before ended on without eating, which "eat it" would mean.
-// `player` is the food that the player's own kind of animal would be.
-pub fn actions_in(line: Str, in_sight: Order? = none, player: Food? = none) -> List<Action> {
+// `player` is the word for the player's own kind of animal.
+pub fn actions_in(line: Str, in_sight: Order? = none, player: Word? = none) -> List<Action> {
   tokens = subjects.set_others_apart(bellies.reword(vocabulary.tokens_in(line)), player)
   var reader = Reader { in_sight }, walk = Walk(tokens)
   for clause in tokens.split_where(token => token.meaning is :pause) {

@@ -1,6 +1,5 @@
 // Tells what other animals do from what the player does, as in "a crocodile chases me".
-import ./vocabulary { Token }
-import ./world { Food }
+import ./vocabulary { Token, Word }
 
 // Words that can follow a food without being something that it does. So can any adverb in -ly.
 const asides = vocabulary.word_set(
@@ -28,6 +27,14 @@ fn is_link(token: Token) -> Bool {
 
 fn is_player(token: Token) -> Bool { token.text is "i" | "im" | "ill" | "we" | "lets" }
 
+fn is_own_kind(token: Token, player: Word?) -> Bool {
+  if token.meaning is :unknown(name) and player is some(:unknown(own)) {
+    return vocabulary.is_same_animal(name, own)
+  }
+
+  token.meaning == player
+}
+
 fn is_victim(words: [Token], at: Int) -> Bool {
   words.get(at)?.text is some("me" | "us") and words.get(at - 1)?.text != "for"
 }
@@ -53,12 +60,13 @@ fn parts_of(tokens: [Token]) -> List<Part> {
 
 // The position of an animal that's doing something: a verb or "me" follows it, and it isn't
 // being eaten.
-fn Part.doer(self) -> Int? {
+fn Part.doer(self, player: Word?) -> Int? {
   has_amount = @words.first()?.meaning is some(:amount(_))
   animal = try @words.find_where(word => match word.meaning {
     :food(food, _) => not food.is_plant
-    // "The spinosaurus" may be the player, but "a spinosaurus" isn't.
-    :unknown(name) => has_amount and vocabulary.is_other_animal(name)
+    // "The spinosaurus" is the player if they are one, but "a spinosaurus" never is.
+    :unknown(name) =>
+      vocabulary.is_other_animal(name) and (has_amount or not is_own_kind(word, player))
     else => false
   })
 
@@ -81,12 +89,10 @@ fn Part.opens_with_player(self) -> Bool {
 }
 
 // Whether the animal is the player, who says "my raptor", or "the raptor" and is one.
-fn Part.names_player(self, animal: Int, player: Food?) -> Bool {
+fn Part.names_player(self, animal: Int, player: Word?) -> Bool {
   opening = @words[..animal]
-  is_own_kind = @words[animal].meaning is :food(food, :one)
-    and food == player
-    and opening.all(word => word.meaning is :filler)
-  (is_own_kind or opening.any(word => word.text == "my"))
+  is_own_name = is_own_kind(@words[animal], player) and opening.all(word => word.meaning is :filler)
+  (is_own_name or opening.any(word => word.text == "my"))
     and not @words.any(word => word.text is "me" | "us")
 }
 
@@ -105,14 +111,14 @@ fn Part.is_anothers_meal(self) -> Bool {
 
 // Whether a "sleep" that follows might be somebody else's, or be refused along with this part. So
 // it might after "they yawn", "the babies yawn", "I watch a frog yawn" or "I won't lie down".
-fn Part.casts_doubt(self) -> Bool {
+fn Part.casts_doubt(self, player: Word?) -> Bool {
   first = @words.first() else return false
   has_article = first.text is "the" | "my" | "some" or first.meaning is :amount(_)
   first.text is "he" | "she" | "they"
     or first.text == "it" and @words.get(1)?.text != "is"
     or has_article and @words.count(word => word.meaning is :unknown(_) and not is_aside(word)) > 1
     or @words.any(word => word.text is "dont" | "didnt" | "wont" | "cant" | "never")
-    or @doer() is not none
+    or @doer(player) is not none
 }
 
 fn Part.make_scenery(edit self) {
@@ -129,7 +135,7 @@ fn Part.give_away(edit self) {
 }
 
 // Takes away any sleep that may not be the player's, until they say "I", give a command or eat.
-fn give_away_doubtful_sleep(edit parts: [Part]) {
+fn give_away_doubtful_sleep(edit parts: [Part], player: Word?) {
   var is_doubtful = false, has_told_of_prey = false
   for edit part in parts {
     first = copy part.words.first() else continue
@@ -144,16 +150,16 @@ fn give_away_doubtful_sleep(edit parts: [Part]) {
       part.give_away()
     }
 
-    if part.casts_doubt() { is_doubtful = true }
+    if part.casts_doubt(player) { is_doubtful = true }
     if part.words.any(word => word.meaning is :inside) { has_told_of_prey = true }
   }
 }
 
 // Returns the line with an animal that's doing something turned into scenery, and with its eating
-// and sleeping no longer the player's. `player` is the food that the player's own kind would be.
-pub fn set_others_apart(tokens: [Token], player: Food?) -> List<Token> {
+// and sleeping no longer the player's. `player` is the word for the player's own kind.
+pub fn set_others_apart(tokens: [Token], player: Word?) -> List<Token> {
   var parts = parts_of(tokens), is_animals_turn = false
-  give_away_doubtful_sleep(edit parts)
+  give_away_doubtful_sleep(edit parts, player)
   var list_start: Int? = 0  // It's none in a list that the player has begun to eat.
   for at in 0..parts.size {
     part = parts[at]
@@ -164,7 +170,7 @@ pub fn set_others_apart(tokens: [Token], player: Food?) -> List<Token> {
 
     if part.link?.text is not (none | some("and" | ",")) { list_start = at }
     var is_animals = is_animals_turn
-    if part.doer() is some(animal) {
+    if part.doer(player) is some(animal) {
       if part.names_player(animal, player) {
         is_animals = not part.words.any(word => word.meaning is :eat)
       } else {

@@ -149,6 +149,7 @@ const others: Map<Text, Word> = other_words()
 
 // "Allosaur" is as good a name as "allosaurus".
 const other_animal_names = word_set("{other_animals} {other_animals.replace("saurus", "saur")}")
+const other_animals_by_initial = other_animal_names.keys().group_by(name => name[0])
 
 // What the word would be in the singular, if it's a plural.
 fn singulars(word: Str) -> List<Text> {
@@ -172,7 +173,8 @@ fn is_within(slips: Int, typed: [u8], name: [u8]) -> Bool {
 // Dinosaurs are hard to spell, so a long name may be a little off. A short one has to be exact.
 fn slips_from(name: Str, word: Str) -> Int? {
   most = if name.size >= 11 { 3 } else if name.size >= 9 { 2 } else { 1 }
-  if name.size < 6 or word.get(0) != name.get(0) or not is_within(most, word, name) { return none }
+  if name.size < 6 or word.get(0) != name.get(0) { return none }
+  if (word.size - name.size).abs() > most or not is_within(most, word, name) { return none }
   for slips in 0..most {
     if is_within(slips, word, name) { return slips }
   }
@@ -189,8 +191,20 @@ fn misspelled_food(word: Str) -> Food? {
 }
 
 // Whether a word that's no food names one of the other animals, perhaps misspelled.
-pub fn is_other_animal(word: Str) -> Bool {
-  other_animal_names.any(name => name == word or slips_from(name, word) is not none)
+pub fn is_other_animal(word: Str) -> Bool { closest_other_animal(word) is not none }
+
+fn closest_other_animal(word: Str) -> Text? {
+  if other_animal_names.has(word) { return word }
+  names = try other_animals_by_initial.get(try word.get(0))
+  near = names.filter_map(name => { (try slips_from(name, word), name) })
+  (try near.min_by(candidate => candidate.0)).1
+}
+
+// Whether two words name the same one of the other animals, as "spino" and "spinasaurus" do.
+pub fn is_same_animal(first: Str, second: Str) -> Bool {
+  closest_other_animal(first) is some(one)
+    and closest_other_animal(second) is some(other)
+    and (one.starts_with(other) or other.starts_with(one))
 }
 
 fn meaning_of(word: Str) -> Word {
