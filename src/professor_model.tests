@@ -1,62 +1,76 @@
-// Checks the professor against a slow model, which follows the food web by itself and tries menus
-// one after another.
+// Checks the professor against the slow model, with any fossils and any kind of challenge.
+import random
+import ./claims { Point }
 import ./digestion { Fossil }
+import ./evidence { Reading }
 import ./professor { Professor }
+import ./slow_professor { Guess, SlowProfessor }
 import ./world { Food, Remnant }
 
-// Whether eating `food` could leave `remnant`, and leave nothing that the fossil lacks.
-fn could_leave(food: Food, remnant: Remnant, fossil: Fossil) -> Bool {
-  if food.remnant is some(own) and not fossil.remnants.has(own) { return false }
-  food.remnant == remnant or world.diet(food).any(prey => could_leave(prey, remnant, fossil))
+type Move =
+  | dig(List<Remnant>)
+  | dig_all_but(List<Remnant>)  // These are the large fossils.
+  | challenge(Point)
+  | challenge_claim(u8)  // This picks one of the claims that she's making.
+
+type Moves = List<Move> where it.size <= 16
+
+fn guess_in(reading: Reading) -> Guess {
+  Guess { dish: reading.story.dish, source: reading.story.innermost() }
 }
 
-fn accounts_for(menu: [Food], fossils: [Fossil]) -> Bool {
-  fossils.all(fossil => {
-    fossil.remnants.all(remnant => menu.any(dish => could_leave(dish, remnant, fossil)))
-  })
+data Pair { real: Professor, slow: SlowProfessor = SlowProfessor {} }
+
+fn Pair.dig(edit self, remnants: [Remnant]) {
+  menu = @real.theory.menu
+  @real.examine(Fossil { remnants })
+  @slow.examine(remnants)
+  @expect_agreement(menu)
 }
 
-// Whether adding at most `room` of the choices to `menu` accounts for the fossils.
-fn can_finish(menu: [Food], choices: [Food], room: Int, fossils: [Fossil]) -> Bool {
-  if accounts_for(menu, fossils) { return true }
-  if room <= 0 or not accounts_for(menu + choices, fossils) { return false }
-  can_finish(menu + choices[..1], choices[1..], room - 1, fossils)
-    or can_finish(menu, choices[1..], room, fossils)
+fn Pair.challenge(edit self, point: Point) {
+  menu = @real.theory.menu
+  gives_way = @slow.challenge(point)
+  expect (@real.challenge(point) is :gives_way) == gives_way
+  @expect_agreement(menu)
 }
 
-type Move = dig(Remnant, Remnant?, Remnant?) | challenge(Food)
-type Moves = List<Move> where it.size <= 8
+fn Pair.expect_agreement(self, earlier_menu: [Food]) {
+  (menu, readings) = (@real.theory.menu, @real.theory.readings)
+  expect @slow.is_shortest(menu)
+  if @slow.is_shortest(earlier_menu) { expect Set.of(menu) == Set.of(earlier_menu) }
+
+  // No reading leads her back to a point that she's been talked out of.
+  finds = @slow.open_finds()
+  expect readings.size == finds.size
+  for at, reading in readings { expect finds[at].has(guess_in(reading)) }
+  for made in @real.claims() { expect guess_in(made.grounds).leads_to(made.point) }
+}
 
 test "after any digs and challenges, her menu fits every scrap and no shorter one does" (
   moves: Moves,
 ) {
-  var professor = Professor(), fossils = List<Fossil>(), doubted = List<Food>()
+  var pair = Pair { real: Professor() }
   for move in moves {
     match move {
-      :dig(first, second, third) => {
-        fossil = Fossil { remnants: [some(first), second, third].filter_map(scrap => scrap) }
-        fossils.push(fossil)
-        professor.examine(fossil)
-      }
-      :challenge(dish) => {
-        is_avoidable = accounts_for(Food.all.filter(food => food != dish), fossils)
-        expect (professor.challenge(:ate(dish)) is :gives_way) == is_avoidable
-        if is_avoidable { doubted.push(dish) }
+      :dig(remnants) => pair.dig(remnants)
+      :dig_all_but(missing) => pair.dig(Remnant.all.filter(remnant => not missing.has(remnant)))
+      :challenge(point) => pair.challenge(point)
+      :challenge_claim(pick) => {
+        standing = pair.real.claims()
+        if not standing.is_empty() { pair.challenge(standing[pick % standing.size].point) }
       }
     }
+  }
+}
 
-    var allowed = Food.all.list()
-    for dish in doubted.reversed() {
-      fewer = allowed.filter(food => food != dish)
-      if accounts_for(fewer, fossils) { allowed = fewer }
+// Generated moves are mostly few, so these games are always long, with fossils of every size.
+test "she agrees with the model through seven digs and many challenges" (seed: u16) {
+  var pair = Pair { real: Professor() }, rng = random.new(seed)
+  for _ in 0..7 {
+    pair.dig(rng.sample(Remnant.all, Size(1 + rng.below(1 + rng.below(Remnant.all.size)))))
+    for _ in 0..rng.below(5) {
+      pair.challenge((rng.choice(pair.real.claims()) else panic("there's a scrap")).point)
     }
-
-    menu = professor.theory.menu
-    expect accounts_for(menu, fossils) and menu.all(dish => allowed.has(dish))
-    useful = allowed.filter(dish => {
-      fossils.any(fossil => fossil.remnants.any(remnant => could_leave(dish, remnant, fossil)))
-    })
-
-    expect menu.is_empty() or not can_finish([], useful, menu.size - 1, fossils)
   }
 }
