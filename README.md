@@ -71,7 +71,9 @@ The game goes by keywords and a few simple rules, so an unusual sentence can sti
 - Each claim that she makes follows from her reading of a scrap that she has been shown.
 - After any digs and challenges, she explains every kind of scrap in every dug dropping by a dish on
   her menu, with a story that would leave nothing that the dropping lacks.
-- The search returns a shortest menu for the readings that it's given.
+- The menu that she announces heeds her doubts, and no shorter one could do that and explain the
+  scraps. She remembers each challenge that she gave way to, and sets one aside only if the scraps
+  and the newer ones leave no way around it.
 - If she gives way to a challenge, the claim is gone. If she stands firm, she has a scrap that leads
   to the claim however it's read.
 
@@ -80,8 +82,8 @@ follows from a meal, such as where fish live.
 
 ## What's only tested
 
-- That list of meals, and that her menu is the shortest that heeds the earlier challenges. Both are
-  compared with a slow model, on generated games.
+- That list of meals, and that she keeps a menu while it's still a shortest one. She's compared with
+  a slow model, on generated fossils of any size and challenges of every kind.
 - Which claims she chooses to make, such as one for each dish on her menu.
 - Understanding what's typed. The rules above are tried on sentences built from the game's own
   foods and places, and every meal that the diary can write is read back.

@@ -21,37 +21,73 @@ pub fn clincher(clues: [Clue], point: Point) -> Reading? {
   clue[0]
 }
 
-spec fn narrows(narrow: [Clue], wide: [Clue]) -> Bool {
-  narrow.size == wide.size and every at, clue in narrow {
-    every reading in clue { wide[at].has(reading) }
+// The reading leads to none of the doubted points.
+pub spec fn respects(reading: Reading, doubts: [Point]) -> Bool {
+  every doubt in doubts { not doubt.follows_from(reading) }
+}
+
+// Every scrap can still be read in a way that respects the doubts.
+pub spec fn leave_room(doubts: [Point], clues: [Clue]) -> Bool {
+  every clue in clues {
+    any reading in clue { respects(reading, doubts) }
   }
 }
 
-pub spec fn avoids(clues: [Clue], point: Point) -> Bool {
-  every clue in clues {
-    every reading in clue { not point.follows_from(reading) }
+// The doubts that count: each in turn, unless the scraps and those before it leave no way around
+// it.
+pub spec fn in_force(doubts: [Point], clues: [Clue]) -> [Point] {
+  last = doubts.last() else return []
+  before = in_force(doubts[..doubts.size - 1], clues)
+  if leave_room(before + [last], clues) { before + [last] } else { before }
+}
+
+// `narrow` has just the readings in `wide` that respect the doubts.
+pub spec fn narrows(narrow: [Clue], wide: [Clue], doubts: [Point]) -> Bool {
+  narrow.size == wide.size and every at, clue in narrow {
+    (every reading in clue { wide[at].has(reading) and respects(reading, doubts) })
+      and every reading in wide[at] {
+        if respects(reading, doubts) { clue.has(reading) }
+      }
   }
 }
 
 fn without(clues: [Clue], point: Point) -> List<Clue> {
   proved require every clue in clues { not forces(clue, point) }
-  claim narrows(result, clues) and avoids(result, point)
+  claim narrows(result, clues, [point])
 
   clues.map(clue => Clue(clue.filter(reading => not point.follows_from(reading))))
 }
 
-// Heeds each doubt in turn, unless the scraps and the doubts before it leave no way around it.
+proof fn room_for_one_more(left: [Clue], clues: [Clue], heeded: [Point], doubt: Point) {
+  require narrows(left, clues, heeded)
+  claim leave_room(heeded + [doubt], clues) == every clue in left { not forces(clue, doubt) }
+}
+
+proof fn narrows_again(narrow: [Clue], left: [Clue], clues: [Clue], heeded: [Point], doubt: Point) {
+  require narrows(left, clues, heeded), narrows(narrow, left, [doubt])
+  claim narrows(narrow, clues, heeded + [doubt])
+}
+
+pub proof fn first_is_in_force(doubts: [Point], clues: [Clue]) {
+  require doubts.size > 0, every clue in clues { not forces(clue, doubts[0]) }
+  claim in_force(doubts, clues).has(doubts[0])
+}
+
+// Rules out the readings that go against a doubt in force, and no others.
 pub fn heed(doubts: [Point], clues: [Clue]) -> List<Clue> {
-  claim narrows(result, clues)
-  claim if doubts.first() is some(first) and every clue in clues { not forces(clue, first) } {
-    avoids(result, first)
-  }
+  claim narrows(result, clues, in_force(doubts, clues))
 
   var left = clues.list()
   for at, doubt in doubts {
-    invariant if at == 0 { left == clues }
+    invariant narrows(left, clues, in_force(doubts[..at], clues))
 
-    if clincher(left, doubt) is none { left = without(left, doubt) }
+    spec heeded = in_force(doubts[..at], clues)
+    spec before = left
+    proof room_for_one_more(left, clues, heeded, doubt)
+    if clincher(left, doubt) is none {
+      left = without(left, doubt)
+      proof narrows_again(left, before, clues, heeded, doubt)
+    }
   }
 
   left

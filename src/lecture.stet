@@ -29,7 +29,7 @@ pub fn speak(edit page: Page, words: Str) { page.item("PROFESSOR: ", words) }
 
 fn sum_up(professor: Professor, edit page: Page) {
   scraps = professor.evidence.fossils.sum(fossil => fossil.remnants.size)
-  menu = prose.list(professor.theory.menu.sorted_by(dish => Int(dish)).map(dish => "{dish.many}"))
+  menu = prose.list(professor.menu().map(dish => "{dish.many}"))
   speak(edit page, match scraps {
     0 => "No scraps, no claims. I am a scientist, not a fortune teller."
     1 => "The menu: {menu}. That explains our one and only scrap."

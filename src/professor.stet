@@ -1,10 +1,25 @@
 // The professor's mind. Fossils are all that she's ever given, so she can't know the real week.
 import ./claims { Claim, Point }
 import ./digestion { Fossil }
-import ./doubts
-import ./evidence { Evidence, Reading, is_about, is_sound }
+import ./doubts { in_force, respects }
+import ./evidence { Clue, Evidence, Reading, is_about, is_sound }
 import ./theory { Theory }
 import ./world { Food, Remnant }
+
+// Each kind of scrap in each fossil can be blamed on a dish of the menu, by a story that leads to
+// none of the doubted points.
+pub spec fn accounts_for(menu: [Food], fossils: [Fossil], doubted: [Point]) -> Bool {
+  every at, fossil in fossils {
+    every remnant in fossil.remnants {
+      any reading: Reading {
+        is_about(reading, at, remnant)
+          and is_sound(reading, fossils)
+          and menu.has(reading.story.dish)
+          and respects(reading, doubted)
+      }
+    }
+  }
+}
 
 pub type Professor {
   pub readonly evidence: Evidence,
@@ -23,17 +38,64 @@ pub type Professor {
     }
   }
 
+  // She heeds the doubts in force, and no shorter menu could do that and account for the scraps.
+  claim every reading in @theory.readings { respects(reading, in_force(@doubts, @evidence.clues)) }
+  claim every menu: List<Food> {
+    if accounts_for(menu, @evidence.fossils, in_force(@doubts, @evidence.clues)) {
+      menu.size >= @theory.menu.size
+    }
+  }
+
 pub fn Professor.new() -> Professor {
   claim result.evidence.fossils.is_empty()
 
   Professor { evidence: Evidence(), theory: Theory {} }
 }
 
+// The search only looks at the clues, but it misses no menu that accounts for the fossils.
+proof fn is_among_clues(menu: [Food], shown: Evidence, open: [Clue], doubted: [Point]) {
+  require doubts.narrows(open, shown.clues, doubted), accounts_for(menu, shown.fossils, doubted)
+  claim theory.explains(menu, open)
+
+  prove every at, clue in shown.clues {
+    every reading: Reading {
+      if is_about(reading, clue[0].label.fossil, clue[0].remnant)
+          and is_sound(reading, shown.fossils)
+          and respects(reading, doubted) {
+        open[at].has(Reading { ..reading, label: clue[0].label })
+      }
+    }
+  }
+}
+
+fn rethink(shown: Evidence, doubted: [Point], favored: [Food]) -> Theory {
+  spec heeded = in_force(doubted, shown.clues)
+  claim result.readings.size == shown.clues.size
+  claim every at, reading in result.readings {
+    shown.clues[at].has(reading)
+      and result.menu.has(reading.story.dish)
+      and respects(reading, heeded)
+  }
+
+  claim every menu: List<Food> {
+    if accounts_for(menu, shown.fossils, heeded) { menu.size >= result.menu.size }
+  }
+
+  open = doubts.heed(doubted, shown.clues)
+  prove every menu: List<Food> {
+    if accounts_for(menu, shown.fossils, heeded) { theory.explains(menu, open) }
+  } by {
+    is_among_clues(menu, shown, open, heeded)
+  }
+
+  theory.simplest(open, favored)
+}
+
 pub fn Professor.examine(edit self, fossil: Fossil) {
-  claim @evidence.fossils == old @evidence.fossils + [fossil]
+  claim @evidence.fossils == old @evidence.fossils + [fossil] and @doubts == old @doubts
 
   @evidence.add(fossil)
-  @theory = theory.simplest(doubts.heed(@doubts, @evidence.clues), favored: @theory.menu)
+  @theory = rethink(@evidence, @doubts, favored: @theory.menu)
 }
 
 pub type Answer = gives_way | stands_firm(clincher: Reading)
@@ -44,6 +106,11 @@ pub fn Professor.challenge(edit self, point: Point) -> Answer {
   // If she gives way, nothing in her new theory leads to the point.
   claim if result is :gives_way {
     every reading in @theory.readings { not point.follows_from(reading) }
+  }
+
+  // It becomes her newest doubt, and she forgets none of the others.
+  claim if result is :gives_way {
+    @doubts == [point] + (old @doubts).filter(doubt => doubt != point)
   }
 
   // She stands firm only on a scrap that leads to the point however it's read.
@@ -58,8 +125,21 @@ pub fn Professor.challenge(edit self, point: Point) -> Answer {
   if doubts.clincher(@evidence.clues, point) is some(clincher) { return :stands_firm(clincher) }
   @doubts.retain(doubt => doubt != point)
   @doubts.insert(0, point)
-  @theory = theory.simplest(doubts.heed(@doubts, @evidence.clues), favored: @theory.menu)
+  proof doubts.first_is_in_force(@doubts, @evidence.clues)
+  @theory = rethink(@evidence, @doubts, favored: @theory.menu)
   :gives_way
+}
+
+// The menu as she announces it.
+pub fn Professor.menu(self) -> List<Food> {
+  spec heeded = in_force(@doubts, @evidence.clues)
+  claim is_permutation(result, @theory.menu)
+  claim accounts_for(result, @evidence.fossils, heeded)
+  claim every other: List<Food> {
+    if accounts_for(other, @evidence.fossils, heeded) { other.size >= result.size }
+  }
+
+  @theory.menu.sorted_by(dish => Int(dish))
 }
 
 pub fn Professor.claims(self) -> List<Claim> {
