@@ -68,7 +68,8 @@ The game goes by keywords and a few simple rules, so an unusual sentence can sti
   scrap in it is the hard part of something in one particular meal, so soft food leaves none.
 - The professor's evidence is exactly the scraps of the droppings dug up so far, and each of those
   scraps can be traced to its meal.
-- Each claim that she makes follows from her reading of a scrap that she has been shown.
+- Each claim that she makes follows from her reading of a scrap that she has been shown. Her
+  "It ate ..." claims are exactly the dishes on her menu.
 - After any digs and challenges, she explains every kind of scrap in every dug dropping by a dish on
   her menu, with a story that would leave nothing that the dropping lacks.
 - The menu that she announces heeds her doubts, and no shorter one could do that and explain the
@@ -84,7 +85,7 @@ follows from a meal, such as where fish live.
 
 - That list of meals, and that she keeps a menu while it's still a shortest one. She's compared with
   a slow model, on generated fossils of any size and challenges of every kind.
-- Which claims she chooses to make, such as one for each dish on her menu.
+- Which other claims she chooses to make, such as where it lived.
 - Understanding what's typed. The rules above are tried on sentences built from the game's own
   foods and places, and every meal that the diary can write is read back.
 - All of the printed wording, and the score at the end.

@@ -47,6 +47,8 @@ fn best_supported(rivals: [Point], readings: [Reading]) -> Point? {
 
 // Everything that she'd like to say, in the lecture's order.
 fn points_to_make(theory: Theory) -> List<Point> {
+  claim every reading in theory.readings { result.has(:ate(reading.story.dish)) }
+
   readings = theory.readings
   dishes = readings.map(reading => reading.story.dish)
   var points = List<Point>()
@@ -71,6 +73,10 @@ fn points_to_make(theory: Theory) -> List<Point> {
 pub fn made_from(theory: Theory) -> List<Claim> {
   claim every made in result {
     theory.readings.has(made.grounds) and made.point.follows_from(made.grounds)
+  }
+
+  claim every reading in theory.readings {
+    any made in result { made.point == :ate(reading.story.dish) }
   }
 
   points_to_make(theory).filter_map(point => {

@@ -3,7 +3,7 @@ import ./claims { Claim, Point }
 import ./digestion { Fossil }
 import ./doubts { in_force, respects }
 import ./evidence { Clue, Evidence, Reading, is_about, is_sound }
-import ./theory { Theory }
+import ./theory { Theory, is_blamed }
 import ./world { Food, Remnant }
 
 // Each kind of scrap in each fossil can be blamed on a dish of the menu, by a story that leads to
@@ -30,6 +30,9 @@ pub type Professor {
   claim every reading in @theory.readings {
     is_sound(reading, @evidence.fossils) and @theory.menu.has(reading.story.dish)
   }
+
+  // Every dish on her menu has a scrap behind it.
+  claim every dish in @theory.menu { is_blamed(dish, @theory.readings) }
 
   // She accounts for every scrap in every fossil so far.
   claim every at, fossil in @evidence.fossils {
@@ -77,6 +80,7 @@ fn rethink(shown: Evidence, doubted: [Point], favored: [Food]) -> Theory {
       and respects(reading, heeded)
   }
 
+  claim every dish in result.menu { is_blamed(dish, result.readings) }
   claim every menu: List<Food> {
     if accounts_for(menu, shown.fossils, heeded) { menu.size >= result.menu.size }
   }
@@ -150,6 +154,11 @@ pub fn Professor.claims(self) -> List<Claim> {
 
   // So a point that she has given up can't be among them.
   claim every made in result { @theory.readings.has(made.grounds) }
+
+  // She says "It ate ..." of each dish on her menu, and of no other.
+  claim every dish: Food {
+    @theory.menu.has(dish) == any made in result { made.point == :ate(dish) }
+  }
 
   claims.made_from(@theory)
 }

@@ -11,6 +11,10 @@ pub spec fn explains(menu: [Food], clues: [Clue]) -> Bool {
   }
 }
 
+pub spec fn is_blamed(dish: Food, readings: [Reading]) -> Bool {
+  any reading in readings { reading.story.dish == dish }
+}
+
 // The dishes that would explain a clue. Those in `favored` come first, and then the simplest.
 fn suspects(clue: Clue, favored: [Food]) -> List<Food> {
   claim every reading in clue { result.has(reading.story.dish) }
@@ -38,11 +42,21 @@ pub fn simplest(clues: [Clue], favored: [Food]) -> Theory {
   claim result.readings.size == clues.size
   claim every at, clue in clues { clue.has(result.readings[at]) }
   claim every reading in result.readings { result.menu.has(reading.story.dish) }
+  claim every dish in result.menu { is_blamed(dish, result.readings) }
   claim every menu: List<Food> {
     if explains(menu, clues) { menu.size >= result.menu.size }
   }
 
   needs = clues.map(clue => suspects(clue, favored))
   menu = menus.shortest(needs)
-  Theory { menu, readings: clues.map(clue => reading_on(menu, clue)) }
+  readings = clues.map(clue => reading_on(menu, clue))
+
+  // A dish that no reading blames could be left off, and the menu wouldn't be a shortest one.
+  prove every dish in menu { is_blamed(dish, readings) } by {
+    spec rest = menu.filter(other => other != dish)
+    prove rest.size < menu.size
+    prove if not is_blamed(dish, readings) { menus.meets(rest, needs) }
+  }
+
+  Theory { menu, readings }
 }
