@@ -64,6 +64,8 @@ The game goes by keywords and a few simple rules, so an unusual sentence can sti
 
 ## What's proved
 
+- Every belly follows the food web, whether the player or chance filled it. If the web allows what
+  the player put there, it's there. The professor considers exactly the meals that the web allows.
 - A day's dropping holds the hard part of everything eaten that day, prey's bellies included. Every
   scrap in it is the hard part of something in one particular meal, so soft food leaves none.
 - The professor's evidence is exactly the scraps of the droppings dug up so far, and each of those
@@ -78,13 +80,13 @@ The game goes by keywords and a few simple rules, so an unusual sentence can sti
 - If she gives way to a challenge, the claim is gone. If she stands firm, she has a scrap that leads
   to the claim however it's read.
 
-The proofs take as given the list of meals that the food web allows, and the tables that say what
-follows from a meal, such as where fish live.
+The proofs take as given the tables of who eats whom and which hard part each food has, and those
+that say what follows from a meal, such as where fish live.
 
 ## What's only tested
 
-- That list of meals, and that she keeps a menu while it's still a shortest one. She's compared with
-  a slow model, on generated fossils of any size and challenges of every kind.
+- That she keeps a menu while it's still a shortest one. She's compared with a slow model, on
+  generated fossils of any size and challenges of every kind.
 - Which other claims she chooses to make, such as where it lived.
 - Understanding what's typed. The rules above are tried on sentences built from the game's own
   foods and places, and every meal that the diary can write is read back.

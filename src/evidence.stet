@@ -1,6 +1,6 @@
 // The fossils that the professor has been shown, and every way in which she could read each scrap.
 import ./digestion { Fossil }
-import ./world { Food, Mouthful, Remnant, mouthfuls }
+import ./world { Food, Mouthful, Remnant, follows_web, food_web }
 
 // Which scrap: a fossil's position in the order shown, and the scrap's position in that fossil.
 pub data Label { fossil: Size, scrap: Size }
@@ -24,7 +24,7 @@ pub spec fn is_sound(reading: Reading, fossils: [Fossil]) -> Bool {
 spec fn fits(reading: Reading, fossil: Fossil) -> Bool {
   reading.label.scrap < fossil.remnants.size
     and fossil.remnants[reading.label.scrap] == reading.remnant
-    and mouthfuls.has(reading.story)
+    and follows_web(reading.story.dish, reading.story.swallowed)
     and reading.story.innermost().remnant == reading.remnant
     and left_its_mark(reading.story.dish, fossil)
     and every food in reading.story.swallowed { left_its_mark(food, fossil) }
@@ -62,7 +62,7 @@ fn clue_for(fossil: Fossil, label: Label) -> Clue {
   claim is_complete(result, fossil)
 
   remnant = fossil.remnants[label.scrap]
-  stories = mouthfuls.filter(story => {
+  stories = food_web.mouthfuls.filter(story => {
     story.innermost().remnant == remnant
       and could_be_in(story.dish, fossil)
       and story.swallowed.all(food => could_be_in(food, fossil))

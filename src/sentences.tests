@@ -354,7 +354,7 @@ test "\"with ... inside\" means just what \"that ate ...\" means" {
 }
 
 test "every meal in the diary reads back as that one meal" {
-  for mouthful in world.mouthfuls {
+  for mouthful in world.food_web.mouthfuls {
     meal = Meal { place: :river, helping: mouthful.dish.one, mouthful }
     expect actions_in("I eat {scenery.summary(meal)}")
       == [:eat(Order { dish: mouthful.dish, swallowed: mouthful.swallowed })]

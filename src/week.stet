@@ -2,7 +2,7 @@
 import random
 import ./digestion { Day, Dropping, Meal }
 import ./sentences { Order }
-import ./world { Food, Mouthful, Place }
+import ./world { Food, Mouthful, Place, follows_web }
 
 // How often an animal that's eaten turns out to have something in its belly.
 const full_belly_chance = 0.7
@@ -30,7 +30,10 @@ pub fn Week.go(edit self, place: Place) {
 // The belly holds what the player said, as far as the food web allows, and then whatever chance
 // adds.
 fn fill_belly(order: Order, edit rng: random.Rng) -> Mouthful {
-  claim result.dish == order.dish
+  claim result.dish == order.dish and follows_web(result.dish, result.swallowed)
+  claim if follows_web(order.dish, order.swallowed) {
+    result.swallowed.starts_with(order.swallowed)
+  }
 
   var swallowed = List<Food>()
   for prey in order.swallowed {

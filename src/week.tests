@@ -27,5 +27,5 @@ test "whatever the player asks for, the meal is one that the professor can imagi
   seed: u8,
 ) {
   var rng = random.new(seed)
-  expect world.mouthfuls.has(fill_belly(order, edit rng))
+  expect world.food_web.mouthfuls.has(fill_belly(order, edit rng))
 }

@@ -131,19 +131,63 @@ pub fn Mouthful.foods(self) -> List<Food> {
 
 pub fn Mouthful.innermost(self) -> Food { @swallowed.last() else @dish }
 
+// Each food that was swallowed is in the diet of the one around it.
+pub spec fn follows_web(dish: Food, swallowed: [Food]) -> Bool {
+  every at, prey in swallowed {
+    diet(if at == 0 { dish } else { swallowed[at - 1] }).has(prey)
+  }
+}
+
+spec fn lists(found: [Mouthful], dish: Food, swallowed: [Food]) -> Bool {
+  any one in found { one.dish == dish and one.swallowed == swallowed }
+}
+
+spec fn goes_deeper(found: [Mouthful], outer: Mouthful) -> Bool {
+  every prey in diet(outer.innermost()) { lists(found, outer.dish, outer.swallowed + [prey]) }
+}
+
+proof fn misses_nothing(found: [Mouthful], dish: Food, swallowed: [Food]) {
+  require lists(found, dish, []), every outer in found { goes_deeper(found, outer) }
+  require follows_web(dish, swallowed)
+  claim lists(found, dish, swallowed)
+
+  if swallowed.last() is some(prey) {
+    spec rest = swallowed[..swallowed.size - 1]
+    misses_nothing(found, dish, rest)
+    prove swallowed == rest + [prey]
+  }
+}
+
 fn all_mouthfuls() -> List<Mouthful> {
+  claim every one: Mouthful { result.has(one) == follows_web(one.dish, one.swallowed) }
+
   var found = Food.all.map(dish => Mouthful { dish }), next = 0
   while next < found.size {
-    outer = found[next]
-    for prey in diet(outer.innermost()) {
-      found.push(Mouthful { ..outer, swallowed: outer.swallowed + [prey] })
-    }
+    invariant 0 <= next <= found.size
+    invariant every one in found { follows_web(one.dish, one.swallowed) }
+    invariant every dish: Food { lists(found, dish, []) }
+    invariant every done in found[..next] { goes_deeper(found, done) }
 
+    outer = found[next]
+    found.append(diet(outer.innermost())
+      .map(prey => Mouthful { ..outer, swallowed: outer.swallowed + [prey] }))
     next += 1
+  }
+
+  prove every one: Mouthful {
+    if follows_web(one.dish, one.swallowed) { lists(found, one.dish, one.swallowed) }
+  } by {
+    misses_nothing(found, one.dish, one.swallowed)
   }
 
   found
 }
 
+// The claim is on a type, since a constant doesn't keep those of the function that made it.
+pub type FoodWeb { pub readonly mouthfuls: List<Mouthful> }
+  claim every one: Mouthful { @mouthfuls.has(one) == follows_web(one.dish, one.swallowed) }
+
+fn FoodWeb.new() -> FoodWeb { FoodWeb { mouthfuls: all_mouthfuls() } }
+
 // Every mouthful that the food web allows, with the simplest first.
-pub const mouthfuls: List<Mouthful> = all_mouthfuls()
+pub const food_web = FoodWeb()

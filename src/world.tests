@@ -10,8 +10,8 @@ test "every place has something soft and something hard to eat" {
 }
 
 test "mouthfuls follow the food web, however deep it goes" {
-  expect mouthfuls.has(Mouthful { dish: :fish })
-  expect mouthfuls.has(Mouthful { dish: :shark, swallowed: [:squid, :crab, :clam] })
-  expect not mouthfuls.has(Mouthful { dish: :snail, swallowed: [:shark] })
-  expect mouthfuls.is_sorted_by(mouthful => mouthful.swallowed.size)
+  expect food_web.mouthfuls.has(Mouthful { dish: :fish })
+  expect food_web.mouthfuls.has(Mouthful { dish: :shark, swallowed: [:squid, :crab, :clam] })
+  expect not food_web.mouthfuls.has(Mouthful { dish: :snail, swallowed: [:shark] })
+  expect food_web.mouthfuls.is_sorted_by(mouthful => mouthful.swallowed.size)
 }
