@@ -66,6 +66,9 @@ The game goes by keywords and a few simple rules, so an unusual sentence can sti
 
 - Every belly follows the food web, whether the player or chance filled it. If the web allows what
   the player put there, it's there. The professor considers exactly the meals that the web allows.
+- Once a sentence has been read, only eating makes a meal, and only sleep ends a day.
+- The droppings at the dig site are the week's own: one for each day with a meal, of just that day's
+  meals. Digging and arguing never lose, add or change one.
 - A day's dropping holds the hard part of everything eaten that day, prey's bellies included. Every
   scrap in it is the hard part of something in one particular meal, so soft food leaves none.
 - The professor's evidence is exactly the scraps of the droppings dug up so far, and each of those

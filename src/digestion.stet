@@ -22,6 +22,12 @@ pub spec fn contains(meal: Meal, food: Food) -> Bool {
   food == meal.mouthful.dish or meal.mouthful.swallowed.has(food)
 }
 
+pub spec fn could_happen(meals: [Meal]) -> Bool {
+  every meal in meals {
+    world.follows_web(meal.mouthful.dish, meal.mouthful.swallowed)
+  }
+}
+
 spec fn traces_back(scrap: Scrap, meals: [Meal]) -> Bool {
   scrap.meal < meals.size
     and contains(meals[scrap.meal], scrap.source)

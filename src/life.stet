@@ -88,6 +88,19 @@ fn Life.sleep(edit self, edit page: Page) {
 }
 
 fn Life.act(edit self, action: Action, edit rng: random.Rng, edit page: Page) {
+  // Only eating makes a meal, and only sleep ends a day.
+  claim match action {
+    :sleep => @week.today() != old @week.today()
+    :eat(order) => @week.meals.last() is some(meal)
+      and meal.mouthful.dish == order.dish
+      and @week.meals == old @week.meals + [meal]
+    else => @week.meals == old @week.meals
+  }
+
+  claim if action is not :sleep {
+    @week.today() == old @week.today() and @week.droppings == old @week.droppings
+  }
+
   match action {
     :go(place) => {
       @week.go(place)

@@ -17,6 +17,16 @@ test "sleep digests the day and starts the next" {
   expect reply_to(["2", "sleep"]).contains("No dinner, no dropping.")
 }
 
+test "\"next\" ends the day too" {
+  expect reply_to(["2", "eat a nut", each("next", "Next day!")])
+    == reply_to(["2", "eat a nut", "sleep"])
+}
+
+test "what's typed after Sunday's sleep is dropped" {
+  week = "eat a nut, {"sleep, ".repeat(7)}"
+  expect reply_to(["2", "{week}eat an egg, sleep"]) == reply_to(["2", week])
+}
+
 test "the diary has every day's meals" {
   expect reply_to(["2", "eat a fern, sleep, sleep, eat lots of nuts", "diary"])
     .ends_with("Monday: a fern Wednesday: heaps of nuts")

@@ -13,8 +13,14 @@ import ./scenery
 import ./site { Site }
 
 pub type Museum { life: Life, site: Site, lecture: Lecture, pub readonly is_closed: Bool = false }
+  // The droppings at the site, dug or buried, are those of the player's whole week.
+  claim @life.week.today() is none
+  claim is_permutation(@site.dug + @site.buried, @life.week.droppings)
 
 pub fn Museum.open(take life: Life, edit rng: random.Rng, edit page: Page) -> Museum {
+  proved require life.week.today() is none
+  claim identical(result.life, old life)
+
   site = Site(life.week.droppings, edit rng)
   var museum = Museum { life, site, lecture: Lecture() }
   page.heading("A hundred million years later")
@@ -130,6 +136,9 @@ fn Museum.trace(self, wanted: Label?, edit page: Page) {
 }
 
 pub fn Museum.respond(edit self, line: Str, edit page: Page) {
+  // Nothing that's typed here changes the week, or takes a dropping off her table.
+  claim identical(@life, old @life) and @site.dug.starts_with(old @site.dug)
+
   match requests.request_in(line) {
     :dig(day) => @dig(day, edit page)
     :why(topic) => if @find_claim(topic, edit page) is some(made) {

@@ -1,6 +1,6 @@
 // The animal's week: where it is, what it has eaten today, and the droppings of earlier days.
 import random
-import ./digestion { Day, Dropping, Meal }
+import ./digestion { Day, Dropping, Meal, could_happen }
 import ./sentences { Order }
 import ./world { Food, Mouthful, Place, follows_web }
 
@@ -13,15 +13,36 @@ pub type Week {
   pub readonly meals: List<Meal> = [],  // These are today's, and haven't been digested yet.
   pub readonly droppings: List<Dropping> = [],
   nights: Size = 0,
+  past_days: ProofOnly<List<List<Meal>>> = proof_only([]),  // The meals of each day that's over.
 }
+  claim @past_days.size == @nights and @nights <= Day.all.size
 
-pub fn Week.new(place: Place) -> Week { Week { place, visited: [place] } }
+  // Each day with a meal has left one dropping, of just those meals, and there are no others.
+  claim every dropping in @droppings {
+    Int(dropping.day) < @nights
+      and dropping.meals == @past_days[Int(dropping.day)]
+      and not dropping.meals.is_empty()
+  }
+  claim every day, meals in @past_days {
+    @droppings.count(dropping => Int(dropping.day) == day) == if meals.is_empty() { 0 } else { 1 }
+  }
+
+  // No meal is left undigested when the week ends.
+  claim if @nights == Day.all.size { @meals.is_empty() }
+  claim could_happen(@meals) and every dropping in @droppings { could_happen(dropping.meals) }
+
+pub fn Week.new(place: Place) -> Week {
+  claim result.today() == :monday and result.meals.is_empty()
+
+  Week { place, visited: [place] }
+}
 
 // Returns none once the week is over.
 pub fn Week.today(self) -> Day? { Day.all.get(@nights) }
 
 pub fn Week.go(edit self, place: Place) {
   claim identical(@meals, old @meals) and identical(@droppings, old @droppings)
+  claim @today() == old @today()
 
   @place = place
   @visited.push_unique(place)
@@ -60,8 +81,9 @@ fn helping(order: Order) -> Text {
 
 // If the dish doesn't live here, the animal walks to its home first.
 pub fn Week.eat(edit self, order: Order, edit rng: random.Rng) -> Meal {
+  require @today() is not none
   claim @meals == old @meals + [result] and result.mouthful.dish == order.dish
-  claim identical(@droppings, old @droppings)
+  claim identical(@droppings, old @droppings) and @today() == old @today()
 
   if not @place.offers(order.dish) { @go(world.home(order.dish)) }
   meal = Meal { place: @place, helping: helping(order), mouthful: fill_belly(order, edit rng) }
@@ -72,7 +94,7 @@ pub fn Week.eat(edit self, order: Order, edit rng: random.Rng) -> Meal {
 // A day with any meals leaves one dropping, of exactly those meals.
 pub fn Week.sleep(edit self) {
   require @today() is not none
-  claim @meals.is_empty()
+  claim @meals.is_empty() and @past_days == old @past_days + [old @meals]
   claim if (old @meals).is_empty() {
     @droppings == old @droppings
   } else {
@@ -83,6 +105,7 @@ pub fn Week.sleep(edit self) {
   }
 
   day = Day.all[@nights]
+  @past_days = proof_only(@past_days + [@meals])
   if not @meals.is_empty() {
     @droppings.push(digestion.digest(day, replace(edit @meals, [])))
   }
