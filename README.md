@@ -82,6 +82,8 @@ The game goes by keywords and a few simple rules, so an unusual sentence can sti
   and the newer ones leave no way around it.
 - If she gives way to a challenge, the claim is gone. If she stands firm, she has a scrap that leads
   to the claim however it's read.
+- She can be wrong, but she can't insist on it: if she stands firm, a meal that the player really ate
+  leads to the claim.
 
 The proofs take as given the tables of who eats whom and which hard part each food has, and those
 that say what follows from a meal, such as where fish live.

@@ -2,14 +2,51 @@
 // fossil as that's dug up, and keeps the meals to itself.
 import random
 import ./claims { Point }
-import ./digestion { Day, Dropping, Fossil, Meal }
-import ./evidence { Label }
+import ./digestion { Day, Dropping, Fossil, Meal, could_happen }
+import ./evidence { Label, Reading, is_sound }
 import ./professor { Answer, Professor }
-import ./world { Food }
+import ./world { Food, Mouthful }
 
 spec fn is_fossil_of(fossil: Fossil, dropping: Dropping) -> Bool {
   fossil.remnants.size == dropping.scraps.size
     and every at, scrap in dropping.scraps { fossil.remnants[at] == scrap.remnant }
+}
+
+// The player really ate this dish, with at least this much inside it.
+spec fn was_eaten(story: Mouthful, dropping: Dropping) -> Bool {
+  any meal in dropping.meals {
+    meal.mouthful.dish == story.dish and meal.mouthful.swallowed.starts_with(story.swallowed)
+  }
+}
+
+// A meal, down to the food that left the scrap.
+spec fn true_story(meal: Meal, source: Food) -> Mouthful {
+  (dish, swallowed) = (meal.mouthful.dish, meal.mouthful.swallowed)
+  depth = if source == dish { 0 } else { (swallowed.find(source) else -1) + 1 }
+  Mouthful { dish, swallowed: swallowed[..depth] }
+}
+
+// What really happened is always one of the ways in which she could read a scrap.
+proof fn truth_is_a_reading(fossils: [Fossil], dropping: Dropping, label: Label) {
+  require label.fossil < fossils.size, is_fossil_of(fossils[label.fossil], dropping)
+  require label.scrap < dropping.scraps.size, could_happen(dropping.meals)
+  claim any truth: Reading {
+    truth.label == label and is_sound(truth, fossils) and was_eaten(truth.story, dropping)
+  }
+
+  spec scrap = dropping.scraps[label.scrap]
+  spec meal = dropping.meals[scrap.meal]
+  spec story = true_story(meal, scrap.source)
+  prove story.innermost() == scrap.source
+  prove world.follows_web(story.dish, story.swallowed)
+  prove every food: Food {
+    if digestion.contains(meal, food) and food.remnant is some(remnant) {
+      fossils[label.fossil].remnants.has(remnant)
+    }
+  }
+
+  prove is_sound(Reading { label, remnant: scrap.remnant, story }, fossils)
+  prove was_eaten(story, dropping)
 }
 
 pub type Site {
@@ -20,9 +57,11 @@ pub type Site {
   // The professor has seen the droppings that were dug up, and nothing else.
   claim @professor.evidence.fossils.size == @dug.size
   claim every at, dropping in @dug { is_fossil_of(@professor.evidence.fossils[at], dropping) }
+  claim every dropping in @dug + @buried { could_happen(dropping.meals) }
 
 // The droppings lie in a random order, but the top one has a scrap in it if any of them does.
 pub fn Site.new(droppings: [Dropping], edit rng: random.Rng) -> Site {
+  proved require every dropping in droppings { could_happen(dropping.meals) }
   claim result.dug.is_empty() and is_permutation(result.buried, droppings)
 
   var buried = droppings.list()
@@ -49,7 +88,23 @@ pub fn Site.dig(edit self, day: Day?) -> Bool {
 pub fn Site.challenge(edit self, point: Point) -> Answer {
   claim identical(@dug, old @dug) and identical(@buried, old @buried)
 
-  @professor.challenge(point)
+  // She can't insist on something false: a meal that the player really ate leads to the point.
+  claim if result is :stands_firm(clincher) {
+    any truth: Reading {
+      was_eaten(truth.story, @dug[clincher.label.fossil]) and point.follows_from(truth)
+    }
+  }
+
+  answer = @professor.challenge(point)
+  if answer is :stands_firm(clincher) {
+    proof truth_is_a_reading(
+      @professor.evidence.fossils,
+      @dug[clincher.label.fossil],
+      clincher.label,
+    )
+  }
+
+  answer
 }
 
 // Where a scrap really came from. `source` is the food that it was part of.
