@@ -71,6 +71,7 @@ The game goes by keywords and a few simple rules, so an unusual sentence can sti
   meals. Digging and arguing never lose, add or change one.
 - A day's dropping holds the hard part of everything eaten that day, prey's bellies included. Every
   scrap in it is the hard part of something in one particular meal, so soft food leaves none.
+  There's one scrap for each hard food, and like scraps lie together.
 - The professor's evidence is exactly the scraps of the droppings dug up so far, and each of those
   scraps can be traced to its meal.
 - Each claim that she makes follows from her reading of a scrap that she has been shown. Her

@@ -38,6 +38,11 @@ spec fn spares(scraps: [Scrap], meal: Int, food: Food) -> Bool {
   food.remnant is none or any scrap in scraps { scrap.meal == meal and scrap.source == food }
 }
 
+spec fn hard_food_count(meal: Meal) -> Int {
+  meal.mouthful.swallowed.count(food => food.remnant is not none)
+    + if meal.mouthful.dish.remnant is none { 0 } else { 1 }
+}
+
 pub type Dropping {
   pub readonly day: Day,
   pub readonly meals: List<Meal>,
@@ -53,6 +58,12 @@ pub type Dropping {
     }
   }
 
+  // Their order says nothing about which shared a meal.
+  claim @scraps.is_sorted_by(scrap => Int(scrap.remnant))
+
+  // Nothing leaves more than one scrap.
+  claim @scraps.size == @meals.sum(meal => hard_food_count(meal))
+
 fn hard_parts(meal: Meal, at: Size) -> List<Scrap> {
   claim every scrap in result {
     scrap.meal == at and contains(meal, scrap.source) and scrap.source.remnant == scrap.remnant
@@ -61,6 +72,8 @@ fn hard_parts(meal: Meal, at: Size) -> List<Scrap> {
   claim every food: Food {
     if contains(meal, food) { spares(result, at, food) }
   }
+
+  claim result.size == hard_food_count(meal)
 
   meal.mouthful.foods()
     .filter_map(source => { Scrap { remnant: try source.remnant, meal: at, source } })
@@ -72,7 +85,6 @@ pub fn digest(day: Day, take meals: List<Meal>) -> Dropping {
   var scraps = List<Scrap>()
   for at, meal in meals { scraps.append(hard_parts(meal, at)) }
 
-  // Like scraps go together, so that their order says nothing about which shared a meal.
   scraps.sort_by(scrap => Int(scrap.remnant))
   Dropping { day, meals, scraps }
 }

@@ -77,6 +77,8 @@ pub fn Site.new(droppings: [Dropping], edit rng: random.Rng) -> Site {
 pub fn Site.dig(edit self, day: Day?) -> Bool {
   claim is_permutation(@dug + @buried, old @dug + old @buried)
   claim @dug.starts_with(old @dug) and @dug.size == old @dug.size + if result { 1 } else { 0 }
+  claim result == (old @buried).any(dropping => day is none or day == dropping.day)
+  claim if result and day is some(wanted) { @dug.last()?.day == wanted }
 
   at = @buried.find_where(dropping => day is none or day == dropping.day) else return false
   dropping = @buried.remove(at)

@@ -123,6 +123,7 @@ pub data Mouthful { dish: Food, swallowed: List<Food> = [] }
 
 pub fn Mouthful.foods(self) -> List<Food> {
   claim every food: Food { result.has(food) == (food == @dish or @swallowed.has(food)) }
+  claim result == [@dish] + @swallowed
 
   var foods: List<Food> = [@dish]
   foods.extend(@swallowed)
