@@ -1,5 +1,6 @@
 // Whole games, drawn at random, in which a referee checks every page.
 import random
+import ./audience { Audience }
 import ./digestion { Day }
 import ./referee { Referee }
 import ./world { Food, Place }
@@ -8,7 +9,9 @@ type Count = Int where 1 <= it <= 3
 
 // Each number in `belly` picks from the diet of the food before.
 type Step = eat(dish: Food, belly: List<u8>, count: Count) | go(Place) | sleep
-type Question = dig(Day?)
+
+// `pick` chooses among the claims that she's making.
+type Question = dig(Day?) | challenge(pick: u8, in_words: Bool)
 
 type Steps = List<Step> where it.size <= 40
 type Questions = List<Question> where it.size <= 20
@@ -39,12 +42,13 @@ fn live(edit referee: Referee, steps: [Step]) -> List<Text> {
   referee.sleep("skip")
 }
 
-fn dig(edit referee: Referee, wanted: Day?) {
+fn dig(edit referee: Referee, edit audience: Audience, wanted: Day?) {
   can_find = referee.buried().any(day => wanted is none or wanted == day)
   rows = referee.say("dig {wanted?.title else ""}")
   if can_find {
     found = referee.expect_find(rows)
     expect wanted is none or wanted == found
+    audience.see_find(referee, found, rows)
   } else {
     expect not rows.any(row => row.starts_with("Dropping"))
   }
@@ -61,9 +65,15 @@ fn play(steps: [Step], questions: [Question], seed: u64) {
     expect Day.all.all(day => referee.scraps_of(day).is_empty())
   }
 
+  var audience = Audience {}
+  audience.see_find(referee, first, rows)
   for question in questions {
     match question {
-      :dig(day) => dig(edit referee, day)
+      :dig(day) => dig(edit referee, edit audience, day)
+      :challenge(pick, in_words) => if not audience.standing.is_empty() {
+        heard = audience.standing[pick % audience.standing.size]
+        audience.challenge(edit referee, heard, in_words)
+      }
     }
   }
 
@@ -96,6 +106,7 @@ fn busy_week(edit rng: random.Rng) -> List<Step> {
 fn long_visit(edit rng: random.Rng) -> List<Question> {
   var questions = List<Question>()
   for _ in 0..rng.below(10) {
+    for pick in rng.bytes(Size(rng.below(4))) { questions.push(:challenge(pick, rng.chance(0.5))) }
     questions.push(:dig(if rng.chance(0.7) { none } else { rng.choice(Day.all) }))
   }
 

@@ -1,0 +1,193 @@
+// Listens to the professor's printed words, and checks them against the slow model.
+import ./claims { Point, Talent }
+import ./digestion { Day }
+import ./referee { Referee, between, foods_in, letter, listed }
+import ./slow_professor { Guess, SlowProfessor }
+import ./world { Food, Place, Remnant }
+
+table boast(talent: Talent) -> Str {
+  :swimming  => "It was a champion swimmer"
+  :crunching => "It had jaws"
+  :sneaking  => "It crept about"
+  :pouncing  => "It could pounce"
+  :wrestling => "It was as big as a bus"
+  :climbing  => "It climbed"
+  :sniffing  => "It had an enormous, sensitive nose"
+}
+
+// How each claim begins.
+fn all_openings() -> List<(Point, Text)> {
+  var all: List<(Point, Text)> = [
+    (:hunter, "It was a fearsome hunter"),
+    (:grazer, "It was a gentle soul"),
+  ]
+  for food in Food.all {
+    all.push((:ate(food), "It ate {food.many}"))
+    all.push((:stowaway(food), "It swallowed {food.many} only by accident"))
+    all.push((:named_for(food), "It loved {food.many} best"))
+  }
+
+  for place in Place.all { all.push((:lived(place), "It lived {place.at}")) }
+  for talent in Talent.all { all.push((:talent(talent), boast(talent))) }
+  all
+}
+
+const openings = all_openings()
+
+fn point_in(words: Str) -> Point {
+  (openings.first_where(one => words.starts_with(one.1)) else panic("no such claim: {words}")).0
+}
+
+// A row such as "2. It ate figs. Obviously. [A1: fig seed]".
+pub data Heard { number: Int, point: Point, tag: Text, noun: Text }
+
+fn claims_in(rows: [Text]) -> List<Heard> {
+  rows.filter_map(row => {
+    (number, words) = row.cut_text(". ")
+    Heard {
+      number: try number.to_int(),
+      point: point_in(try words),
+      tag: between(row, "[", ": ") else panic("a claim names no scrap: {row}"),
+      noun: between(row, ": ", "]") else panic("a claim names no scrap: {row}"),
+    }
+  })
+}
+
+// Reads "a snail inside a fish".
+fn guess_in(story: Str) -> Guess {
+  foods = foods_in(story, " inside ")
+  for at in 1..foods.size { expect world.diet(foods[at]).has(foods[at - 1]) }
+  Guess { dish: foods[foods.size - 1], source: foods[0] }
+}
+
+// `find` is the scrap's position among the model's finds.
+data Tagged { remnant: Remnant, find: Int }
+
+pub data Audience {
+  slow: SlowProfessor = SlowProfessor {},
+  scraps: Map<Text, Tagged> = Map(),
+  numbers: Map<Int, Point> = Map(),
+  standing: List<Heard> = [],
+}
+
+fn Audience.scrap(self, tag: Str) -> Tagged { @scraps.get(tag) else panic("{tag} wasn't shown") }
+
+pub fn Audience.menu(self) -> List<Food> {
+  Food.all.filter(food => @standing.any(heard => heard.point == :ate(food)))
+}
+
+// `rows` is the page on which the day's dropping was dug up.
+pub fn Audience.see_find(edit self, referee: Referee, day: Day, rows: [Text]) {
+  fossil = referee.scraps_of(day)
+  kinds = Set.of(fossil).keys()
+  for at, remnant in fossil {
+    find = @slow.finds.size + (kinds.find(remnant) else panic("it's one of the kinds"))
+    @scraps["{letter(referee.dug.size - 1)}{at + 1}"] = Tagged { remnant, find }
+  }
+
+  @slow.examine(fossil)
+  @hear_revision(referee, rows)
+}
+
+// What she crosses out and adds has to come to the lecture that she'd now give.
+fn Audience.hear_revision(edit self, referee: Referee, rows: [Text]) {
+  lecture = referee.ask("lecture")
+  current = claims_in(lecture)
+  crossed_out = rows
+    .filter_map(row => { (try row.strip_prefix("x "), row) })
+    .map(((words, row)) => { (between(row, "(", ")")?.to_int(), point_in(words)) })
+
+  dropped = @standing.filter(before => not current.any(now => now.point == before.point))
+  expect crossed_out == dropped.map(heard => (some(heard.number), heard.point))
+  expect claims_in(rows) == current.filter(now => not @standing.any(one => one.point == now.point))
+  @standing = current
+
+  for heard in @standing {
+    // A number keeps its claim, and a claim its number.
+    expect @numbers.all((number, point) => (number == heard.number) == (point == heard.point))
+    @numbers[heard.number] = heard.point
+  }
+
+  summing_up = @summing_up()
+  expect rows.has(summing_up) and lecture.last() == summing_up
+  expect @slow.is_shortest(@menu())
+  @expect_grounds(referee)
+}
+
+fn Audience.summing_up(self) -> Text {
+  if @scraps.is_empty() {
+    return "PROFESSOR: No scraps, no claims. I am a scientist, not a fortune teller."
+  }
+
+  scraps = match @scraps.size {
+    1 => "our one and only scrap"
+    2 => "both scraps"
+    else => "all {@scraps.size} scraps"
+  }
+
+  "PROFESSOR: The menu: {listed(@menu().map(dish => "{dish.many}"))}. That explains {scraps}."
+}
+
+// Each claim names a scrap on her table, and follows from what she says of that scrap.
+fn Audience.expect_grounds(self, referee: Referee) {
+  stories = referee.ask("scraps").filter_map(row => between(row, "(from ", ", she says)"))
+  (guesses, finds, menu) = (stories.map(story => guess_in(story)), @slow.open_finds(), @menu())
+  expect guesses.size == finds.size
+  for at, guess in guesses { expect finds[at].has(guess) and menu.has(guess.dish) }
+
+  for heard in @standing {
+    scrap = @scrap(heard.tag)
+    expect heard.noun == scrap.remnant.noun and guesses[scrap.find].leads_to(heard.point)
+    reason = referee.ask("why {heard.number}")[0]
+    expect point_in(reason.trim_prefix("PROFESSOR: ")) == heard.point
+    expect reason.contains("scrap {heard.tag}, a {heard.noun}. It came from {stories[scrap.find]}.")
+  }
+
+  @expect_points(guesses)
+}
+
+// She names one home, one talent and one favorite dish, and makes every other claim that she can.
+fn Audience.expect_points(self, guesses: [Guess]) {
+  (said, menu) = (@standing.map(heard => heard.point), @menu())
+  for (point, _) in openings {
+    is_supported = support(point, guesses) > 0
+    match point {
+      :ate(_) | :hunter | :grazer => expect said.count(one => one == point) == Int(is_supported)
+      :stowaway(food) => expect said.has(point) == (is_supported and not menu.has(food))
+      else => if is_supported {
+        chosen = said.filter(one => are_rivals(one, point))
+        expect chosen.size == 1 and support(chosen[0], guesses) >= support(point, guesses)
+      }
+    }
+  }
+}
+
+fn support(point: Point, guesses: [Guess]) -> Int { guesses.count(guess => guess.leads_to(point)) }
+
+fn are_rivals(one: Point, other: Point) -> Bool {
+  (one, other) is (:lived(_), :lived(_)) | (:talent(_), :talent(_)) | (:named_for(_), :named_for(_))
+}
+
+// With `in_words`, the player denies the claim without giving its number, if there's a way to.
+pub fn Audience.challenge(edit self, edit referee: Referee, heard: Heard, in_words: Bool) {
+  rows = referee.say(match heard.point {
+    :ate(food) | :stowaway(food) if in_words => "I never ate {food.many}"
+    :lived(place) if in_words => "I never went to {place.title}"
+    else => "challenge {heard.number}"
+  })
+
+  reply = rows.join(" ")
+  expect point_in(reply.trim_prefix("PROFESSOR: You doubt me? ")) == heard.point
+  if @slow.challenge(heard.point) {
+    story = between(reply, "it COULD have come from ", ". PROFESSOR") else panic("unfair: {reply}")
+    expect @slow.open_finds()[@scrap(heard.tag).find].has(guess_in(story))
+    @hear_revision(referee, rows)
+    expect not @standing.any(one => one.point == heard.point)
+  } else {
+    tag = between(reply, "Nothing else explains scrap ", ",") else panic("too easy: {reply}")
+    scrap = @scrap(tag)
+    expect reply.ends_with("{tag}, a {scrap.remnant.noun}. I stand by every word.")
+    expect @slow.finds[scrap.find].all(guess => guess.leads_to(heard.point))
+    expect claims_in(referee.ask("lecture")) == @standing
+  }
+}
