@@ -78,6 +78,7 @@ fn play(steps: [Step], questions: [Question], seed: u64) {
   }
 
   referee.expect_traces()
+  referee.expect_ending(audience.menu())
 }
 
 test "whatever is played, each page keeps the rules" (

@@ -187,3 +187,57 @@ pub fn Referee.expect_traces(self) {
     expect @ask("trace {letter(@dug.size)}1")[0].starts_with("Which scrap?")
   }
 }
+
+// The last page lists each dug meal that left something, beside the tags that trace to it.
+fn Referee.expect_meals_listed(self, rows: [Text]) {
+  var row = (rows.find("Her scraps came from these meals:") else -1) + 1
+  for at, day in @dug {
+    var tags = List<Text>()
+    for dinner in @dinners.filter(one => one.day == day) {
+      hard_foods = dinner.foods.count(food => food.remnant is not none)
+      if hard_foods == 0 { continue }
+      (beside, meal) = rows[row].cut_text(": ")
+      expect meal == "{day.title}, {dinner.told()}" and beside.words().count() == hard_foods
+      for tag in beside.words() {
+        expect @ask("trace {tag}").join(" ").ends_with("{day.title}, when you ate {dinner.told()}.")
+        tags.push(tag)
+      }
+
+      row += 1
+    }
+
+    expect tags.size == Set.of(tags).size and tags.all(tag => tag.starts_with("{letter(at)}"))
+  }
+}
+
+// `menu` is the last one that she announced.
+pub fn Referee.expect_ending(self, menu: [Food]) {
+  rows = @ask("reveal")
+  @expect_meals_listed(rows)
+
+  page = rows.join(" ")
+  chosen = Food.all.filter(food => @dinners.any(dinner => dinner.foods[0] == food))
+  (right, missed) =
+    (chosen.filter(dish => menu.has(dish)), chosen.filter(dish => not menu.has(dish)))
+  hard = missed.filter(dish => dish.remnant is not none)
+  shown = @dinners.filter(dinner => @dug.has(dinner.day)).map(dinner => dinner.foods[0])
+  invented = menu.filter(dish => not chosen.has(dish))
+  for (heading, dishes) in [
+    ("She was right about", right),
+    ("You never chose, whatever she says", invented),
+    ("On her table, but she blamed another dish", hard.filter(dish => shown.has(dish))),
+    ("Too soft for her to find", missed.filter(dish => dish.remnant is none)),
+    ("Still under the ground", hard.filter(dish => not shown.has(dish))),
+  ] {
+    expect if dishes.is_empty() {
+      not page.contains(heading)
+    } else {
+      page.contains("{heading}: {listed(dishes.map(dish => "{dish.many}"))}.")
+    }
+  }
+
+  expect page.contains("Dishes she found: {right.size} of {chosen.size}.")
+  expect page.contains("A perfect score!") == (missed.is_empty() and invented.is_empty())
+  expect page.contains("You fooled her completely!") == right.is_empty()
+  expect page.contains("Not bad") == (0 < missed.size + invented.size < right.size)
+}
