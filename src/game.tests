@@ -55,6 +55,31 @@ test "two different lives that leave the same fossil get the same lecture" {
     == reply_to(["1", "sleep, eat an egg and a shrew that ate a fig", "skip", question])
 }
 
+// Eats the dish with a belly that's full all the way down, so that chance adds nothing.
+fn order_in_full(dish: Food) -> Text {
+  prey = world.diet(dish).last() else return dish.one
+  "{dish.one} that ate {order_in_full(prey)}"
+}
+
+test "she says the same whatever the days, the order, the soft food and the animal" (
+  dishes: List<Food>,
+  claims: List<Small>,
+  seed: u8,
+) {
+  meals = dishes.map(dish => "eat {order_in_full(dish)}")
+  plain = ["1", (meals + ["eat an egg"]).join(", "), "skip"]
+  disguise = "eat a frog that ate a worm, sleep, sleep, eat ferns"
+  other = ["4", "{disguise}, eat an egg, {meals.reversed().join(", ")}", "skip"]
+  var first = Game(1), second = Game(seed)
+  for line in plain { _ = first.respond(line) }
+  for line in other { _ = second.respond(line) }
+
+  questions = claims.flat_map(number => ["why {number}", "challenge {number}"])
+  for line in questions + ["lecture", "scraps"] {
+    expect first.respond(line).lines == second.respond(line).lines
+  }
+}
+
 test "quit ends the game at any stage" {
   lines = ["1", "eat a fig", "skip"]
   var game = Game(1)
