@@ -56,8 +56,9 @@ The game goes by keywords and a few simple rules, so an unusual sentence can sti
 - **Sleep.** The day ends on a clause that only says that you go to sleep, and perhaps where or
   how: `I go to bed`, `take a nap under a tree` or `eat a fish before bed`. After somebody else has
   done something, it needs an "I", or a comma and then `sleep`. Anything less plain, such as `I need
-  a nap`, lets the day go on. The rule can't tell a list from a command (`I love figs and sleep`),
-  or that a name is somebody else's (`Mom yawned and fell asleep`).
+  a nap`, lets the day go on. So does a list after "love", "like" or "hate" (`I love figs and
+  sleep`), but no other list is told from a command (`I dream of figs and sleep`). A name is somebody
+  else's only if it's one word, with a verb straight after it (`Mom yawned and fell asleep`).
 - **What's inside.** After a food, "with ... inside", "with ... in it" and "with ... in its tummy"
   (or belly, or stomach) mean "that ate ...". In a list such as the diary's `with a snail and a leaf
   inside`, each food is in the one before. Any other "with", or another body part, is a second meal.

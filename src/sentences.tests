@@ -227,6 +227,8 @@ const mentions = [
   "I go to my _ of ferns",
   "I make a nest and a _",
   "I don't want to lie down and _",
+  "I love figs and _",
+  "I hate baths, rain and _",
 ]
 
 const bedtimes = [
@@ -280,6 +282,14 @@ test "what my prey did isn't my sleep" {
   )
 }
 
+test "a name's sleep isn't mine" {
+  deed = each("Mom yawned", "Dad is tired", "Sam ate a lot", "Granny yawns")
+  for bedtime in ["fell asleep", "slept", "went to bed", "took a nap", "goes to sleep"] {
+    expect not ends_day("{deed} and {bedtime}")
+    expect ends_day("{deed} and I go to sleep") and ends_day("{deed}. Sleep")
+  }
+}
+
 test "my own sleep ends the day once, after everything else" {
   bedtime = bedtimes[each(0..bedtimes.size)]
   for opening in [
@@ -292,6 +302,12 @@ test "my own sleep ends the day once, after everything else" {
     "a raptor roars so I ",
     "I'm tired so I ",
     "I see a frog swimming and eat it and ",
+    "I yawned and ",
+    "curled up and ",
+    "walked home and ",
+    "I roar like a lion and ",
+    "I love figs so I ",
+    "I love figs. ",
   ] {
     actions = actions_in("{opening}{bedtime}")
     expect actions.last() == :sleep and actions.count(action => action is :sleep) == 1
@@ -306,6 +322,11 @@ test "sleep can be said without a verb, or after \"before\"" {
   expect actions_in(
     "{opening} before {each("bed", "bedtime", "I go to sleep", "going to bed", "my nap")}"
   ) == [eats(:fish), :sleep]
+}
+
+test "sleep can be followed by its reason, or by the meal before it" {
+  expect ends_day(each("I go to bed because I'm tired", "I sleep after my fish"))
+  expect not ends_day("I go to bed after dark")
 }
 
 test "a mention of sleep leaves the meal as it is" {

@@ -1,5 +1,6 @@
 // Tells what other animals do from what the player does, as in "a crocodile chases me".
 import ./vocabulary { Token, Word }
+import ./walking
 
 // Words that can follow a food without being something that it does. So can any adverb in -ly.
 const asides = vocabulary.word_set(
@@ -121,6 +122,20 @@ fn Part.casts_doubt(self, player: Word?) -> Bool {
     or @doer(player) is not none
 }
 
+// Whether the part tells of prey, or of somebody whose name the game doesn't know: "Mom yawned".
+fn Part.tells_of_another(self) -> Bool {
+  if @words.any(word => word.meaning is :inside) { return true }
+  [name, verb, ..] = @words else return false
+  is_name = name.meaning is :unknown(_) and not is_aside(name) and not walking.is_walking_word(name)
+  is_name and could_be_verb(verb) and not is_aside(verb)
+}
+
+// "I like figs" does, but "I roar like a lion" doesn't.
+fn Part.opens_likes(self) -> Bool {
+  verb = @words.first_where(word => not is_player(word) and not is_aside(word))
+  verb?.text is some("love" | "like" | "hate")
+}
+
 fn Part.make_scenery(edit self) {
   if @words.find_where(word => word.meaning is :food(_, _)) is some(first) {
     @words.insert(first, Token { text: "", meaning: :nearby })
@@ -136,22 +151,27 @@ fn Part.give_away(edit self) {
 
 // Takes away any sleep that may not be the player's, until they say "I", give a command or eat.
 fn give_away_doubtful_sleep(edit parts: [Part], player: Word?) {
-  var is_doubtful = false, has_told_of_prey = false
+  var is_doubtful = false, has_told_of_another = false, is_listing_likes = false
   for edit part in parts {
     first = copy part.words.first() else continue
     if part.returns_to_player() or first.meaning is :eat and first.text != "have" {
       is_doubtful = false
-      has_told_of_prey = false
+      has_told_of_another = false
+      is_listing_likes = false
     }
 
     // "I eat a raptor that yawned and fell asleep"
-    is_preys = has_told_of_prey and first.text is "slept" | "fell" | "went" | "took"
-    if (is_doubtful or is_preys) and part.words.any(word => word.meaning is :sleep) {
+    is_anothers = has_told_of_another and first.text is "slept" | "fell" | "went" | "took" | "goes"
+
+    // "I love figs and sleep"
+    is_liked = is_listing_likes and part.link?.text == "and" and first.meaning is :sleep
+    if (is_doubtful or is_anothers or is_liked) and part.words.any(word => word.meaning is :sleep) {
       part.give_away()
     }
 
     if part.casts_doubt(player) { is_doubtful = true }
-    if part.words.any(word => word.meaning is :inside) { has_told_of_prey = true }
+    if part.tells_of_another() { has_told_of_another = true }
+    if part.opens_likes() { is_listing_likes = true }
   }
 }
 
