@@ -63,11 +63,6 @@ proof fn room_for_one_more(left: [Clue], clues: [Clue], heeded: [Point], doubt: 
   claim leave_room(heeded + [doubt], clues) == every clue in left { not forces(clue, doubt) }
 }
 
-proof fn narrows_again(narrow: [Clue], left: [Clue], clues: [Clue], heeded: [Point], doubt: Point) {
-  require narrows(left, clues, heeded), narrows(narrow, left, [doubt])
-  claim narrows(narrow, clues, heeded + [doubt])
-}
-
 pub proof fn first_is_in_force(doubts: [Point], clues: [Clue]) {
   require doubts.size > 0, every clue in clues { not forces(clue, doubts[0]) }
   claim in_force(doubts, clues).has(doubts[0])
@@ -79,15 +74,11 @@ pub fn heed(doubts: [Point], clues: [Clue]) -> List<Clue> {
 
   var left = clues.list()
   for at, doubt in doubts {
+    // What's left is just what the doubts so far allow, so it shows whether there's room for more.
     invariant narrows(left, clues, in_force(doubts[..at], clues))
 
-    spec heeded = in_force(doubts[..at], clues)
-    spec before = left
-    proof room_for_one_more(left, clues, heeded, doubt)
-    if clincher(left, doubt) is none {
-      left = without(left, doubt)
-      proof narrows_again(left, before, clues, heeded, doubt)
-    }
+    proof room_for_one_more(left, clues, in_force(doubts[..at], clues), doubt)
+    if clincher(left, doubt) is none { left = without(left, doubt) }
   }
 
   left

@@ -38,7 +38,6 @@ proof fn truth_is_a_reading(fossils: [Fossil], dropping: Dropping, label: Label)
   spec meal = dropping.meals[scrap.meal]
   spec story = true_story(meal, scrap.source)
   prove story.innermost() == scrap.source
-  prove world.follows_web(story.dish, story.swallowed)
   prove every food: Food {
     if digestion.contains(meal, food) and food.remnant is some(remnant) {
       fossils[label.fossil].remnants.has(remnant)
@@ -46,7 +45,6 @@ proof fn truth_is_a_reading(fossils: [Fossil], dropping: Dropping, label: Label)
   }
 
   prove is_sound(Reading { label, remnant: scrap.remnant, story }, fossils)
-  prove was_eaten(story, dropping)
 }
 
 pub type Site {

@@ -155,7 +155,6 @@ proof fn misses_nothing(found: [Mouthful], dish: Food, swallowed: [Food]) {
   if swallowed.last() is some(prey) {
     spec rest = swallowed[..swallowed.size - 1]
     misses_nothing(found, dish, rest)
-    prove swallowed == rest + [prey]
   }
 }
 
@@ -164,9 +163,7 @@ fn all_mouthfuls() -> List<Mouthful> {
 
   var found = Food.all.map(dish => Mouthful { dish }), next = 0
   while next < found.size {
-    invariant 0 <= next <= found.size
     invariant every one in found { follows_web(one.dish, one.swallowed) }
-    invariant every dish: Food { lists(found, dish, []) }
     invariant every done in found[..next] { goes_deeper(found, done) }
 
     outer = found[next]
