@@ -84,6 +84,9 @@ pub fn Week.eat(edit self, order: Order, edit rng: random.Rng) -> Meal {
   require @today() is not none
   claim @meals == old @meals + [result] and result.mouthful.dish == order.dish
   claim identical(@droppings, old @droppings) and @today() == old @today()
+  claim if follows_web(order.dish, order.swallowed) {
+    result.mouthful.swallowed.starts_with(order.swallowed)
+  }
 
   if not @place.offers(order.dish) { @go(world.home(order.dish)) }
   meal = Meal { place: @place, helping: helping(order), mouthful: fill_belly(order, edit rng) }
