@@ -4,6 +4,9 @@
 - Should "a fish that ate a snail and a leaf" be one meal? Here the leaf is a second meal. But "a
   fish with a snail and a leaf inside" is one, since that's how the diary writes "a fish that ate a
   snail that ate a leaf". So for a list, the two phrases can't be swapped word for word.
+- What does it take to explain the scraps without "It loved sharks best" (rule 7)? Here she has to
+  do without sharks altogether, so one shark's scale makes her stand firm, even if another dish
+  could be the favorite. Her claims of a home and a talent work the same way.
 
 ## Rules that must always hold
 1. Soft food leaves nothing. Seeds, scales and shell always survive, even from inside my prey.
@@ -22,6 +25,7 @@
   dropping. Whatever is typed after Sunday's sleep, on the same line, is dropped.
 - Any animal may eat anything. If a food doesn't live here, the animal walks to its home first.
 - A meal leaves one scrap for each hard food in it, however large the helping.
+- The diary names a meal once for each day, however often it was eaten.
 - Bones and teeth dissolve, so a frog or a bird leaves only what it had swallowed.
 - What prey had swallowed is up to chance, unless the player says. Either way it follows the food web.
 - Droppings are dug in a random order, but the first has a scrap in it if any does. They're lettered

@@ -57,46 +57,59 @@ The game goes by keywords and a few simple rules, so an unusual sentence can sti
   how: `I go to bed`, `take a nap under a tree` or `eat a fish before bed`. After somebody else has
   done something, it needs an "I", or a comma and then `sleep`. Anything less plain, such as `I need
   a nap`, lets the day go on. So does a list after "love", "like" or "hate" (`I love figs and
-  sleep`), but no other list is told from a command (`I dream of figs and sleep`). A name is somebody
-  else's only if it's one word, with a verb straight after it (`Mom yawned and fell asleep`).
+  sleep`), but no other list is told from a command (`I dream of figs and sleep`). A name is
+  somebody else's only if it's one word, with a verb straight after it, and the sleep is told as a
+  story (`Mom yawned and fell asleep`).
 - **What's inside.** After a food, "with ... inside", "with ... in it" and "with ... in its tummy"
   (or belly, or stomach) mean "that ate ...". In a list such as the diary's `with a snail and a leaf
   inside`, each food is in the one before. Any other "with", or another body part, is a second meal.
 
 ## What's proved
 
-- Every belly follows the food web, whether the player or chance filled it. If the web allows what
-  the player put there, it's there. The professor considers exactly the meals that the web allows.
-- Once a sentence has been read, only eating makes a meal, and only sleep ends a day.
+**The week**
+- Once a sentence has been read as actions, only eating makes a meal, and only sleep ends a day.
+- Every belly follows the food web, whether the player or chance filled it. If the web allows all
+  that the player put there, it's there.
+- A day's dropping has one scrap for each hard food eaten that day, prey's bellies included, and
+  like scraps lie together. Each is the hard part of something in one particular meal, so soft food
+  leaves none.
 - The droppings at the dig site are the week's own: one for each day with a meal, of just that day's
-  meals. Digging and arguing never lose, add or change one.
-- A day's dropping holds the hard part of everything eaten that day, prey's bellies included. Every
-  scrap in it is the hard part of something in one particular meal, so soft food leaves none.
-  There's one scrap for each hard food, and like scraps lie together.
-- The professor's evidence is exactly the scraps of the droppings dug up so far, and each of those
-  scraps can be traced to its meal.
+  meals. Digging and arguing never lose, add or change one, and any that's buried can be dug up.
+
+**The professor**
+- Her evidence is exactly the scraps of the droppings dug up so far, and each of those scraps can be
+  traced to its meal.
 - Each claim that she makes follows from her reading of a scrap that she has been shown. Her
   "It ate ..." claims are exactly the dishes on her menu.
 - After any digs and challenges, she explains every kind of scrap in every dug dropping by a dish on
-  her menu, with a story that would leave nothing that the dropping lacks.
+  her menu. Her story follows the food web, and would leave nothing that the dropping lacks.
 - The menu that she announces heeds her doubts, and no shorter one could do that and explain the
   scraps. She remembers each challenge that she gave way to, and sets one aside only if the scraps
   and the newer ones leave no way around it.
 - If she gives way to a challenge, the claim is gone. If she stands firm, she has a scrap that leads
   to the claim however it's read.
-- She can be wrong, but she can't insist on it: if she stands firm, a meal that the player really ate
-  leads to the claim.
+- She can be wrong, but she can't insist on it: if she stands firm, a meal that the player really
+  ate leads to the claim.
 
-The proofs take as given the tables of who eats whom and which hard part each food has, and those
-that say what follows from a meal, such as where fish live.
+**Where the proofs stop.** They begin after a line has been understood, and end before anything is
+put into words. They take as given the tables of who eats whom and which hard part each food has,
+and the rule for what follows from a meal, such as where fish live. They don't show that the game
+never crashes, or that the search for a menu ends.
 
 ## What's only tested
 
-- That she keeps a menu while it's still a shortest one. She's compared with a slow model, on
-  generated fossils of any size and challenges of every kind.
-- Which other claims she chooses to make, such as where it lived.
-- Understanding what's typed. The rules above are tried on sentences built from the game's own
-  foods and places, and every meal that the diary can write is read back.
-- All of the printed wording, and the score at the end.
+- **What's printed.** A referee plays drawn games and reads only their pages. It checks each
+  dropping against the meals, that the tag beside each claim is a scrap that the claim follows from,
+  that `trace` names each scrap's own meal, the printed menu, each challenge, the claims' numbers,
+  and the score. The rest of the wording has only examples.
+- **Her choices.** Which home, talent and favorite dish she names, which other claims she makes, and
+  that she keeps a menu while it's still a shortest one. She's compared with a slow model, on
+  fossils of any size and challenges of every kind. The model has its own rule for what follows from
+  a meal, but shares the tables of foods.
+- That two weeks which leave the same fossil get the same words from her.
+- That the first dropping dug up has a scrap in it, if any does.
+- **Understanding what's typed.** The rules above are tried on sentences built from the game's own
+  foods and places, and every meal that the diary can write is read back. Other ways to write a name
+  have to give the same game as the usual one.
 
 That each kind of scrap has some food to explain it is tested, and also checked as the game runs.
