@@ -88,3 +88,14 @@ test "quit ends the game at any stage" {
   _ = game.respond("Quit!")
   expect game.is_over()
 }
+
+test "skipping the rest of the day doesn't cost me the week" {
+  expect reply_to(["1", "eat a fig", "skip the rest of the day", "diary"])
+    .ends_with("Monday: a fig")
+  expect reply_to(["1", "skip the rest of the fish", "look"]).starts_with("You are in the forest.")
+}
+
+test "praising the professor doesn't end the game" {
+  line = each("Well done!", "is that the truth?")
+  expect reply_to(["1", "eat a fig", "skip", line]).starts_with("She peers at you")
+}
