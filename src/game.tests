@@ -90,12 +90,56 @@ test "quit ends the game at any stage" {
 }
 
 test "skipping the rest of the day doesn't cost me the week" {
-  expect reply_to(["1", "eat a fig", "skip the rest of the day", "diary"])
-    .ends_with("Monday: a fig")
-  expect reply_to(["1", "skip the rest of the fish", "look"]).starts_with("You are in the forest.")
+  line = each("skip the rest of the day", "skip the rest of the fish")
+  expect reply_to(["1", line, "look"]).starts_with("You are in the forest.")
 }
 
 test "praising the professor doesn't end the game" {
   line = each("Well done!", "is that the truth?")
   expect reply_to(["1", "eat a fig", "skip", line]).starts_with("She peers at you")
+}
+
+const other_talk = "well day fish is that tell what have you lunch not nearly a1 good work"
+
+// The command with a word put in at each place, and in place of each of its words.
+fn near_misses(command: Str) -> List<Text> {
+  words = command.words().map(word => "{word}")
+  var lines = List<Text>()
+  for other in other_talk.words() {
+    for at in 0..=words.size {
+      before = "{words[..at].join(" ")} {other}"
+      lines.push("{before} {words[at..].join(" ")}")
+      if at < words.size { lines.push("{before} {words[at + 1..].join(" ")}") }
+    }
+  }
+
+  lines
+}
+
+fn game_after(lines: [Str]) -> Game {
+  var game = Game(1)
+  for line in lines { _ = game.respond(line) }
+  game
+}
+
+test "the week is skipped just when a line says that and no more" {
+  command = each(
+    "skip",
+    "skip week",
+    "skip the rest",
+    "SKIP the rest of the week!",
+    "skip the rest of my week please",
+  )
+  expect game_after(["1", "eat a fig", command]).stage is :arguing(_)
+  for line in near_misses(command) {
+    expect game_after(["1", "eat a fig", line]).stage is :living(_)
+  }
+}
+
+test "the truth is revealed just when a line says that and no more" {
+  command = each("reveal", "REVEAL the truth!", "please reveal it now", "truth", "done", "I'm done")
+  expect game_after(["1", "eat a fig", "skip", command]).is_over()
+  for line in near_misses(command) {
+    expect not game_after(["1", "eat a fig", "skip", line]).is_over()
+  }
 }
