@@ -136,6 +136,12 @@ fn Life.follow(edit self, line: Str, edit rng: random.Rng, edit page: Page) {
   if actions.last() is some(:eat(_)) { page.say("Eat more, wander on, or SLEEP?") }
 }
 
+// "Skip it" may be about a meal, and "skip the rest of the day" is about less than the week.
+fn skips_week(line: Str) -> Bool {
+  vocabulary.command_words(line) is ["skip"]
+    or vocabulary.gist(line) is "skip week" | "skip rest" | "skip rest of week"
+}
+
 pub fn Life.respond(edit self, line: Str, edit rng: random.Rng, edit page: Page) {
   require @week.today() is not none
 
@@ -144,7 +150,7 @@ pub fn Life.respond(edit self, line: Str, edit rng: random.Rng, edit page: Page)
     ["look"] | ["look", "around"] => @look(edit page)
     ["diary"] | ["read", "diary"] => @show_diary(edit page)
     ["next"] | ["next", "day"] => @act(:sleep, edit rng, edit page)
-    ["skip"] | ["skip", "week"] | ["skip", "the", "rest", ..] => {
+    ["skip", ..] if skips_week(line) => {
       @sleep(edit page)
       if @week.today() is not none { page.say("You snore right through the rest of the week.") }
       while @week.today() is not none { @week.sleep() }

@@ -59,7 +59,7 @@ pub fn request_in(line: Str) -> Request {
   if says(words, "lecture claims menu repeat") { return :lecture }
   if says(words, "scraps evidence look") { return :scraps }
   if says(words, "diary") { return :diary }
-  if says(words, "reveal truth done") { return :finish }
+  if vocabulary.gist(line) is "reveal" | "reveal truth" | "truth" | "done" { return :finish }
   :unclear
 }
 

@@ -260,6 +260,13 @@ pub fn split(line: Str) -> List<Text> {
 
 pub fn command_words(line: Str) -> List<Text> { split(line).filter(word => word != ",") }
 
+const trimmings = word_set("please now ok okay i im am want to lets the my this it all everything")
+
+// What's left of a command without its trimmings: "I'm done now" is just "done".
+pub fn gist(line: Str) -> Text {
+  command_words(line).filter(word => not trimmings.has(word)).join(" ")
+}
+
 // The name that two words spell together, as "jelly fish" and "Utah raptor" do.
 fn spelled_by(first: Token, second: Token) -> Token? {
   // "Me at" isn't meat, and "a long neck" is mostly just a neck.
