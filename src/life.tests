@@ -130,3 +130,8 @@ test "a meal \"with\" something inside is one meal" {
       "Monday: a fish (with a snail inside), a turtle (with a clam inside), a frog (with a beetle and a mushroom inside), a fish (with a worm inside) and some figs"
     )
 }
+
+test "wishing for sleep, or asking about it, doesn't cost me a day" {
+  line = each("I dream of figs and sleep", "I need food and sleep", "Sleep? No way!")
+  expect reply_to(["1", line, "eat an egg", "diary"]).ends_with("Monday: an egg")
+}
