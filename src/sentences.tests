@@ -258,6 +258,52 @@ test "a sentence that only mentions sleep never ends the day" {
   for word in sleep_words { expect not ends_day(mention.replace("_", word)) }
 }
 
+test "sleep in a list of things never ends the day, whatever the verb" {
+  opening = each(
+    "I love",
+    "I need",
+    "I dream of",
+    "I think about",
+    "I really miss",
+    "I would like",
+    "I am tired of",
+    "I will always remember",
+    "all I need is",
+    "life is",
+    "no more",
+    "I eat a nut and talk about",
+  )
+  for list in [
+    "figs and _",
+    "a fig and _",
+    "baths, rain and _",
+    "figs, eating and _",
+    "figs, running and _",
+    "figs, _ and rain",
+    "figs, _, rain",
+    "food and to _",
+  ] {
+    for word in sleep_words { expect not ends_day("{opening} {list.replace("_", word)}") }
+  }
+}
+
+test "no way of going to sleep ends the day if it's only asked about, liked or objected to" {
+  bedtime = bedtimes[each(0..bedtimes.size)]
+  for frame in [
+    "_?",
+    "_? No way!",
+    "I _?!",
+    "eat a fig and _?",
+    "I _ but I'm still hungry",
+    "I _, but first I eat a fig",
+    "I love to swim and _",
+    "I like to roar and _",
+    "_ and figs are the best",
+  ] {
+    expect not ends_day(frame.replace("_", bedtime))
+  }
+}
+
 test "somebody else's sleep never ends my day" {
   bedtime = bedtimes[each(0..bedtimes.size)]
   for others in ["the raptors", "2 frogs", "the big spinosauruses", "my babies", "they"] {
@@ -308,10 +354,39 @@ test "my own sleep ends the day once, after everything else" {
     "I roar like a lion and ",
     "I love figs so I ",
     "I love figs. ",
+    "I love figs and I ",
+    "I dance and ",
+    "I look around and ",
+    "I am tired and ",
+    "I will eat a fig and ",
+    "I am going to eat a fig and ",
+    "I want to eat a fig and ",
+    "I go to the beach and ",
+    "I find a cave and ",
+    "I close my eyes and ",
+    "I lie under a tree and ",
+    "I chase a frog and ",
+    "eat a fig and a big rock and ",
+    "I see a fig and eat it and ",
+    "I watch the sunset and curl up and ",
+    "Am I hungry? No, I ",
+    "I'm hungry but I ",
   ] {
     actions = actions_in("{opening}{bedtime}")
     expect actions.last() == :sleep and actions.count(action => action is :sleep) == 1
   }
+}
+
+test "a story can go on after going to sleep, or lead up to it" {
+  expect ends_day(
+    each(
+      "I brush my teeth and go to bed",
+      "I go to sleep and dream of figs",
+      "sleep and dream",
+      "I love figs. Sleep. Eat a fish",
+      "I see a frog. Sleep!",
+    )
+  )
 }
 
 test "sleep can be said without a verb, or after \"before\"" {
