@@ -53,13 +53,14 @@ The game goes by keywords and a few simple rules, so an unusual sentence can sti
 - **Walking.** After a destination, "away" or a common verb such as go, run or swim, a place that
   follows "from" or "near" is only a landmark. Anywhere else it's where you are, as in `eat a fish
   from the swamp`. No other word makes a landmark, so `I leave the volcano` still takes you there.
-- **Sleep.** The day ends on a clause that only says that you go to sleep, and perhaps where or
-  how: `I go to bed`, `take a nap under a tree` or `eat a fish before bed`. After somebody else has
-  done something, it needs an "I", or a comma and then `sleep`. Anything less plain, such as `I need
-  a nap`, lets the day go on. So does a list after "love", "like" or "hate" (`I love figs and
-  sleep`), but no other list is told from a command (`I dream of figs and sleep`). A name is
-  somebody else's only if it's one word, with a verb straight after it, and the sleep is told as a
-  story (`Mom yawned and fell asleep`).
+- **Sleep.** The day ends on a clause that only says that you go to sleep, and perhaps where or how:
+  `I go to bed`, `take a nap under a tree` or `eat a fish before bed`. After somebody else has done
+  something, it needs an "I", or a comma and then `sleep`. Anything less plain, such as `I need a
+  nap`, lets the day go on. So does a question (`Sleep?`), a "but" straight afterward, or sleep in a
+  list (`I dream of figs and sleep`, `I love to swim and take a nap`). A bare "and sleep" is taken
+  for a list unless you were eating, walking or settling down, or the verb has no object, so `I
+  watch the stars and sleep` needs a "then". A name is somebody else's only if it's one word, with a
+  verb straight after it, and the sleep is told as a story (`Mom yawned and fell asleep`).
 - **What's inside.** After a food, "with ... inside", "with ... in it" and "with ... in its tummy"
   (or belly, or stomach) mean "that ate ...". In a list such as the diary's `with a snail and a leaf
   inside`, each food is in the one before. Any other "with", or another body part, is a second meal.

@@ -32,7 +32,8 @@ const lead_in = ["i", "im", "am", "want", "to", "be", "a", "an", "the"]
 
 // Returns none if the line has no name in it.
 pub fn named_in(line: Str) -> Animal? {
-  words = vocabulary.tokens_in(line).map(token => token.text).filter(word => word != ",")
+  words =
+    vocabulary.tokens_in(line).map(token => token.text).filter(word => not vocabulary.is_mark(word))
   if words.first() is some("eat" | "go") { return none }
   for at, species in Species.all {
     if words == ["{at + 1}"] or species.names.words().any(name => words.has(name)) {

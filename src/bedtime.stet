@@ -49,7 +49,7 @@ fn is_sequel(rest: [Token]) -> Bool {
   is_after_meal = next.text == "after" and rest.any(token => token.meaning is :food(_, _))
   (sequels.has(next.text) or is_after_meal or next.text == "time" and rest.size == 1)
     and not rest.any(
-      token => token.text is "is" | "was" | "later" | "last" | "tomorrow" | "yesterday"
+      token => token.text is "is" | "was" | "later" | "last" | "tomorrow" | "yesterday" | "?"
     )
 }
 
@@ -90,4 +90,16 @@ pub fn is_said_in(clause: [Token]) -> Bool {
   }
 
   may_count and is_going_to_sleep(clause[start..])
+}
+
+// Whether the rest of the line shows that the clause's sleep isn't done after all, as in "I want to
+// sleep but I'm hungry" or "sleep and figs are the best".
+pub fn is_taken_back(clause: [Token], rest: [Token]) -> Bool {
+  gap = rest.find_where(token => token.meaning is not :pause) else return false
+  (joints, after) = (rest[..gap], rest[gap..])
+  next = after[..after.find_where(token => token.meaning is :pause) else after.size]
+  joints.any(token => token.text == "but")
+    or joints.any(token => token.text == "and")
+      and next.any(token => token.text == "are")
+      and not clause.any(token => token.text == "i")
 }

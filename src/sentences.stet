@@ -103,11 +103,15 @@ fn Reader.read_clause(edit self, tokens: [Token]) {
 // `player` is the word for the player's own kind of animal.
 pub fn actions_in(line: Str, in_sight: Order? = none, player: Word? = none) -> List<Action> {
   tokens = subjects.set_others_apart(bellies.reword(vocabulary.tokens_in(line)), player)
-  var reader = Reader { in_sight }, walk = Walk(tokens)
+  var reader = Reader { in_sight }, walk = Walk(tokens), start = 0
   for clause in tokens.split_where(token => token.meaning is :pause) {
+    rest = tokens[start + clause.size..]
+    start += clause.size + 1
     if walk.destination(clause) is some(place) { reader.actions.push(:go(place)) }
     reader.read_clause(clause)
-    if bedtime.is_said_in(clause) { reader.actions.push(:sleep) }
+    if bedtime.is_said_in(clause) and not bedtime.is_taken_back(clause, rest) {
+      reader.actions.push(:sleep)
+    }
   }
 
   reader.actions

@@ -130,10 +130,44 @@ fn Part.tells_of_another(self) -> Bool {
   is_name and could_be_verb(verb) and not is_aside(verb)
 }
 
-// "I like figs" does, but "I roar like a lion" doesn't.
-fn Part.opens_likes(self) -> Bool {
-  verb = @words.first_where(word => not is_player(word) and not is_aside(word))
-  verb?.text is some("love" | "like" | "hate")
+// With eating and walking, these are the verbs after which "and sleep" is one more thing to do.
+const deeds =
+  vocabulary.word_set("find found close closed drink hide roar lie lay curl curled settle snuggle")
+
+fn is_deed(token: Token) -> Bool {
+  token.meaning is :eat or walking.is_walking_word(token) or deeds.has(token.text)
+}
+
+// What an "and" adds one more of: "I eat figs and", "I need figs and" or "I love to swim and".
+type Listing = deeds | things | wishes
+
+// What's being listed once this part has been said.
+fn Part.listing(self, before: Listing) -> Listing {
+  at = @words.find_where(word => {
+    not is_player(word) and not is_aside(word) and word.text is not "will" | "am" | "gonna"
+  }) else return before
+
+  (verb, rest) = (@words[at], @words[at + 1..])
+  if before is :wishes or rest.is_empty() { return before }
+  if is_deed(verb) {
+    return if verb.text.ends_with("ing") { before } else { :deeds }
+  }
+
+  if verb.meaning is not :unknown(_) | :negation and verb.text != "like" { return before }
+  if rest is [to, wish, ..] and to.text == "to" and could_be_verb(wish) { return :wishes }
+  if rest.all(word => word.meaning is :filler or is_aside(word)) { before } else { :things }
+}
+
+// Whether the part is one more thing or wish in a list. After a comma it may be a new command, so
+// there the list has to go on, as in "I love figs, sleep and rain".
+fn Part.is_listed(self, listing: Listing, next: Part?) -> Bool {
+  goes_on = next is some(after)
+    and after.link?.text is some("and" | ",")
+    and not after.words.is_empty()
+    and not after.returns_to_player()
+  is_joined = @link?.text == "and" or @link?.text == "," and goes_on
+  is_thing = @words.first() is some(first) and (first.meaning is :sleep or first.text == "to")
+  is_joined and (listing is :wishes or listing is :things and is_thing)
 }
 
 fn Part.make_scenery(edit self) {
@@ -149,29 +183,30 @@ fn Part.give_away(edit self) {
   }
 }
 
-// Takes away any sleep that may not be the player's, until they say "I", give a command or eat.
+// Takes away any sleep that's only in a list, and any that may not be the player's until they say
+// "I", give a command or eat.
 fn give_away_doubtful_sleep(edit parts: [Part], player: Word?) {
-  var is_doubtful = false, has_told_of_another = false, is_listing_likes = false
-  for edit part in parts {
+  var is_doubtful = false, has_told_of_another = false, listing = Listing.deeds
+  for at in 0..parts.size {
+    is_listed = parts[at].is_listed(listing, parts.get(at + 1))
+    edit part = parts[at]
     first = copy part.words.first() else continue
     if part.returns_to_player() or first.meaning is :eat and first.text != "have" {
       is_doubtful = false
       has_told_of_another = false
-      is_listing_likes = false
     }
 
     // "I eat a raptor that yawned and fell asleep"
     is_anothers = has_told_of_another and first.text is "slept" | "fell" | "went" | "took" | "goes"
-
-    // "I love figs and sleep"
-    is_liked = is_listing_likes and part.link?.text == "and" and first.meaning is :sleep
-    if (is_doubtful or is_anothers or is_liked) and part.words.any(word => word.meaning is :sleep) {
+    if (is_doubtful or is_anothers or is_listed)
+        and part.words.any(word => word.meaning is :sleep) {
       part.give_away()
     }
 
     if part.casts_doubt(player) { is_doubtful = true }
     if part.tells_of_another() { has_told_of_another = true }
-    if part.opens_likes() { is_listing_likes = true }
+    listing =
+      part.listing(if part.returns_to_player() and not is_listed { :deeds } else { listing })
   }
 }
 

@@ -89,7 +89,7 @@ const plain_words: List<(Word, Text)> = [
   (:amount(:heaps), "lot lots loads heap heaps pile tons many all dozen twenty fifty hundred"),
   (:amount(:heaps), "hundreds thousand thousands million millions billion"),
   (:filler, "i im we my me it them its the some more of to at in on for with or up down now today"),
-  (:filler, "please just very too again big huge giant little small tiny baby whole juicy tasty"),
+  (:filler, "? please just very too again big huge giant little small tiny baby whole juicy tasty"),
   (:filler, "yummy crunchy fresh fat ripe slimy green red blue pine water"),
 ]
 
@@ -230,8 +230,8 @@ fn meaning_of(word: Str) -> Word {
   if misspelled_food(word) is some(food) { :food(food, :one) } else { :unknown(word) }
 }
 
-// A line's words in lower case, with "," for any punctuation that ends a clause. "T. rex" is just
-// "rex", whatever comes between the two.
+// A line's words in lower case, with "," for any punctuation that ends a clause. A question keeps
+// its "?" as a last word. "T. rex" is just "rex", whatever comes between the two.
 pub fn split(line: Str) -> List<Text> {
   chars = unicode.lower(line).replace("long-neck", "longneck").char_list()
   var spaced = ""
@@ -240,7 +240,8 @@ pub fn split(line: Str) -> List<Text> {
     match char {
       '\'' | '’' => {}
       ',' if is_in_number => {}
-      ',' | '.' | ';' | '!' | '?' | '&' | '+' => spaced.add(" , ")
+      '?' => spaced.add(" ? , ")
+      ',' | '.' | ';' | '!' | '&' | '+' => spaced.add(" , ")
       else => spaced.push_char(if unicode.is_letter(char) or char.is_digit() { char } else { ' ' })
     }
   }
@@ -258,7 +259,9 @@ pub fn split(line: Str) -> List<Text> {
   words
 }
 
-pub fn command_words(line: Str) -> List<Text> { split(line).filter(word => word != ",") }
+pub fn is_mark(word: Str) -> Bool { word is "," | "?" }
+
+pub fn command_words(line: Str) -> List<Text> { split(line).filter(word => not is_mark(word)) }
 
 const trimmings = word_set("please now ok okay i im am want to lets the my this it all everything")
 
