@@ -135,3 +135,12 @@ test "wishing for sleep, or asking about it, doesn't cost me a day" {
   line = each("I dream of figs and sleep", "I need food and sleep", "Sleep? No way!")
   expect reply_to(["1", line, "eat an egg", "diary"]).ends_with("Monday: an egg")
 }
+
+test "asking for a Spinosaurus doesn't feed me whatever else is about" {
+  line = each(
+    "I see a raptor and eat the Spinosaurus",
+    "eat a dinosaur called Spinosaurus",
+    "eat a Spinosaurus full of fish",
+  )
+  expect reply_to(["1", line, "diary"]).ends_with("Monday: nothing")
+}
