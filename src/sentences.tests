@@ -482,3 +482,51 @@ test "an animal that's no food isn't swapped for what's inside it" {
   belly = each("that ate a fish", "with a fish inside")
   expect actions_in("eat a spinosaurus {belly}") == actions_in("eat a spinosaurus")
 }
+
+test "asking for what's no food gives no meal, whatever was seen before" {
+  wanted = each("the spinosaurus", "allosauruses", "a mammoth", "rocks", "my big bananas")
+  link = each(" and", " and I", ",", ". Then I")
+  for food in Food.all {
+    name = vocabulary.command_words(wanted).last() else panic("it has a name")
+    expect actions_in("I see {food.one}{link} eat {wanted}") == [spots(food), :search_for(name)]
+    expect actions_in("eat {wanted}", Order { dish: food }) == [:search_for(name)]
+  }
+}
+
+test "what was seen is eaten, on this line or the next, if nothing else is asked for" {
+  eating = each("eat", "eat it", "eat it quickly", "eat them all", "eat quickly", "gobble it up")
+  for food in Food.all {
+    expect actions_in("I see {food.one} and {eating}") == [eats(food)]
+    expect actions_in(eating, Order { dish: food }) == [eats(food)]
+  }
+}
+
+test "an animal that's no food gives no meal, however it's described" {
+  name = each("spinosaurus", "allosaurus", "megalodon")
+  frame = each(
+    "a dinosaur _",
+    "a dino called _",
+    "a dinosaur named _",
+    "a _ full of *",
+    "a _ stuffed with *",
+    "a _ that is eating *",
+    "a _ who likes *",
+    "a _, which ate *",
+    "a _, with * inside",
+    "a _ at once that ate *",
+  )
+  for food in Food.all {
+    actions = actions_in("eat {frame.replace("_", name).replace("*", food.many)}")
+    expect actions is [:search_for(some(_))]
+  }
+}
+
+test "a dinosaur that's called by a food's name is that food" {
+  food = each(Food.raptor, Food.triceratops, Food.tyrannosaur)
+  expect actions_in("eat a dinosaur called {food.one}") == [eats(food)]
+}
+
+test "an animal that's no food has its own sleep, and leaves me my next meal" {
+  expect not ends_day("I eat a spinosaurus that yawned and fell asleep")
+  expect actions_in("I see a spinosaurus, eat that fish") == [eats(:fish)]
+}
