@@ -49,7 +49,7 @@ fn reword_withs(tokens: [Token]) -> List<Token> {
         if tokens[joint].text == "with" { break }
       }
     } else if token.text == "with" {
-      if has_dish or follows_other_animal(tokens, at) { open.push(at) }
+      if has_dish { open.push(at) }
     } else if token.meaning is :pause {
       if not open.is_empty() and continues_list(token, tokens[at + 1..]) {
         open.push(at)
@@ -60,7 +60,7 @@ fn reword_withs(tokens: [Token]) -> List<Token> {
       has_dish = has_dish and token.text == "," and tokens.get(at + 1)?.text == "with"
     } else if changes_subject(token) or token.text is "has" | "have" | "had" {
       open.clear()  // In "figs with a fish that has a snail inside", "inside" goes with "has".
-    } else if is_food(token) {
+    } else if is_food(token) or token.names_other_animal() {
       has_dish = true
     }
   }
@@ -73,27 +73,35 @@ fn reword_withs(tokens: [Token]) -> List<Token> {
   reworded
 }
 
-fn follows_other_animal(tokens: [Token], at: Int) -> Bool {
-  tokens.get(at - 1)?.meaning is some(:unknown(name)) and vocabulary.is_other_animal(name)
-}
-
 fn opens_belly(rest: [Token]) -> Bool {
   rest is [that, ate, ..] and that.meaning is :inside and ate.meaning is :eat
+}
+
+// How many words at the start of `rest` tell of a belly's contents, if any do.
+fn belly_size(rest: [Token]) -> Int {
+  if rest.first()?.meaning is not some(:inside) { return 0 }
+  size = rest.find_where(token => {
+    changes_subject(token) or token.meaning is :pause | :place(_) | :nearby
+  }) else rest.size
+
+  if opens_belly(rest) or rest[..size].any(is_food) { size } else { 0 }
 }
 
 // Leaves out what would make a separate meal of a belly's contents: a comma before them, or the
 // contents themselves if the animal is no food.
 pub fn reword(line: [Token]) -> List<Token> {
   tokens = reword_withs(line)
-  var kept = List<Token>(), is_skipping = false
+  var kept = List<Token>(), is_no_food = false, belly_end = 0
   for at, token in tokens {
-    if opens_belly(tokens[at..]) and follows_other_animal(tokens, at) { is_skipping = true }
-    if changes_subject(token) or token.meaning is :pause | :place(_) | :nearby {
-      is_skipping = false
+    if at >= belly_end and is_no_food { belly_end = at + belly_size(tokens[at..]) }
+    is_comma = token.text == "," and kept.last() is some(dish) and (is_food(dish) or is_no_food)
+    if at < belly_end or is_comma and opens_belly(tokens[at + 1..]) { continue }
+    kept.push(token)
+    if token.names_other_animal() {
+      is_no_food = true
+    } else if changes_subject(token) or token.meaning is :food(_, _) | :pause | :eat {
+      is_no_food = false
     }
-
-    is_comma = token.text == "," and kept.last() is some(dish) and is_food(dish)
-    if not is_skipping and not (is_comma and opens_belly(tokens[at + 1..])) { kept.push(token) }
   }
 
   kept

@@ -57,15 +57,32 @@ fn Reader.read_foods(edit self, words: [Word]) {
   }
 }
 
+fn says_it(eating: [Token]) -> Bool { eating.get(1)?.text is some("it" | "them") }
+
+// What's asked for in place of a food: "rocks" in "eat rocks quickly".
+fn strange_dish(eating: [Token]) -> Text? {
+  if says_it(eating) { return none }
+  for at in reverse 1..eating.size {
+    (before, token) = (eating[at - 1], eating[at])
+    has_article = before.text == "the" or before.meaning is :amount(_)
+    if token.meaning is :unknown(name) and (has_article or not subjects.is_aside(token)) {
+      return name
+    }
+  }
+
+  none
+}
+
 // Reads an "eat" with no food after it, as in "find a fish and eat it".
-fn Reader.read_bare_eat(edit self, rest: [Word]) {
-  strange = rest.filter_map(word => if word is :unknown(text) { some(text) } else { none }).last()
-  if @actions.last() is some(:spot(order)) and not rest.any(word => word is :amount(_)) {
+fn Reader.read_bare_eat(edit self, eating: [Token]) {
+  if strange_dish(eating) is some(name) {
+    @actions.push(:search_for(name))
+  } else if @actions.last() is some(:spot(order)) {
     @actions[@actions.size - 1] = :eat(order)
-  } else if @actions.is_empty() and strange is none and @in_sight is some(order) {
+  } else if @actions.is_empty() and @in_sight is some(order) {
     @actions.push(:eat(order))
-  } else if strange is not none or @actions.last() is not some(:eat(_)) {
-    @actions.push(:search_for(strange))
+  } else if @actions.last() is not some(:eat(_)) {
+    @actions.push(:search_for(none))
   }
 }
 
@@ -84,11 +101,10 @@ fn Reader.read_clause(edit self, tokens: [Token]) {
       @read_foods(clause[verb..])
     } else {
       // "Have a nap" asks for no food, but "eat it in bed" does.
-      says_it = tokens.get(verb + 1)?.text is some("it" | "them")
-      wants_food = @is_eating and (says_it or not clause.has(:sleep))
+      wants_food = @is_eating and (says_it(tokens[verb..]) or not clause.has(:sleep))
       @is_eating = false
       @read_foods(clause[..verb])
-      if wants_food { @read_bare_eat(clause[verb..]) }
+      if wants_food { @read_bare_eat(tokens[verb..]) }
       @is_eating = verb < meant.size
     }
   } else {

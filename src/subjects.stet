@@ -9,7 +9,7 @@ const asides = vocabulary.word_set(
     + "right once twice yum mmm thanks ok okay hot cold bank edge floor bed bedtime goodnight zzz"
 )
 
-fn is_aside(token: Token) -> Bool {
+pub fn is_aside(token: Token) -> Bool {
   asides.has(token.text)
     or token.meaning is :unknown(text) and text.size > 4 and text.ends_with("ly")
 }

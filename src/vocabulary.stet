@@ -193,6 +193,10 @@ fn misspelled_food(word: Str) -> Food? {
 // Whether a word that's no food names one of the other animals, perhaps misspelled.
 pub fn is_other_animal(word: Str) -> Bool { closest_other_animal(word) is not none }
 
+pub fn Token.names_other_animal(self) -> Bool {
+  @meaning is :unknown(name) and is_other_animal(name)
+}
+
 fn closest_other_animal(word: Str) -> Text? {
   if other_animal_names.has(word) { return word }
   names = try other_animals_by_initial.get(try word.get(0))
@@ -296,6 +300,12 @@ fn is_kind_word(token: Token, is_plant: Bool) -> Bool {
 
 // The one thing that two names in a row mean, as in "Tyrannosaurus rex" or "raptor dinosaur".
 fn named_by(first: Token, second: Token) -> Token? {
+  // In "a dinosaur called Spinosaurus", only the name says what it is.
+  if is_dinosaur(first) and second.text is "called" | "named" {
+    return Token { ..second, meaning: :filler }
+  }
+
+  if is_dinosaur(first) and second.names_other_animal() { return second }
   :food(second_food, usual) = second.meaning else return none
 
   // A name that's only repeated, as in "fish fish fish", is a list.
