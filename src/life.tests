@@ -144,3 +144,10 @@ test "asking for a Spinosaurus doesn't feed me whatever else is about" {
   )
   expect reply_to(["1", line, "diary"]).ends_with("Monday: nothing")
 }
+
+test "saying who I am, or what I see, isn't a meal" {
+  line =
+    each("I'm a T. rex", "Look, a raptor!", "I am a bit scared of a raptor", "the figs are high")
+  expect reply_to(["1", line, "diary"]).ends_with("Monday: nothing")
+  expect reply_to(["1", "sleep on a fern"]).contains("No dinner, no dropping.")
+}
