@@ -23,7 +23,52 @@ test "a food that's only mentioned isn't eaten" {
   expect actions_in("eat a fern beside a duckbill") == [eats(:fern), spots(:duckbill)]
   expect actions_in("eat the bird that is near a raptor") == [eats(:bird), spots(:raptor)]
   expect actions_in("my raptor eats a lizard") == [eats(:lizard)]
+  expect actions_in("eat a bird and its eggs") == [eats(:bird), eats(:egg, :several)]
   expect actions_in("eat turtle eggs") == [eats(:egg, :several)]
+}
+
+test "no food is eaten for being pointed out, talked about or slept on" {
+  frame = each(
+    "I'm _",
+    "I am _",
+    "it's _",
+    "that's _",
+    "Look, _!",
+    "Help! _!",
+    "Run! _!",
+    "Wow, _",
+    "hello, _",
+    "_ is nice",
+    "_ was here",
+    "eat a rock, I'm _",
+    "sleep on _",
+    "I nap with _",
+    "I am a bit scared of _",
+    "I'm a little bit like _",
+    "I see _ and walk a bit",
+  )
+  for food in Food.all {
+    actions = actions_in(frame.replace("_", food.one))
+    expect actions.has(spots(food)) and not actions.any(action => action is :eat(_))
+  }
+}
+
+test "a food is still eaten beside such words" {
+  frame = each(
+    "I'm eating _",
+    "I'm hungry, _",
+    "it's _ for lunch",
+    "yum, _",
+    "Look, _! Eat it",
+    "_ that is big",
+    "_ before bed",
+    "sleep, _",
+    "I bit _",
+    "a bit of _",
+  )
+  for food in Food.all {
+    expect actions_in(frame.replace("_", food.one)).count(action => action == eats(food)) == 1
+  }
 }
 
 test "wanting to do something isn't eating" {
