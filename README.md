@@ -43,6 +43,9 @@ The game goes by keywords and a few simple rules, so an unusual sentence can sti
   in two words (`t-rex`, `Tyrannosaurus rex`, `jelly fish`), or with "dinosaur", "meat", "plant",
   "fruit" or "seed" after it. `long neck` needs its hyphen, or it's only a neck. Any other two foods
   in a row are two meals, even `a pterodactyl bird`.
+- **Meals.** A food is eaten after a word for eating, which may be "have" or "want", or in a bare
+  list. It's only seen in a remark such as `I'm a raptor`, `the figs are high` or `Look, a frog!`
+  `eat it` means the last food that was seen.
 - **Other animals.** Unless it comes right after your "eat", an animal is doing something if "me"
   or a verb follows it, and then it's only seen. So is whatever it eats, until you say "I" or give
   a new command. Most words that the game doesn't know count as verbs, so `a crab claw` is only

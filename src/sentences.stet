@@ -20,10 +20,24 @@ pub type Action =
 // `is_eating` carries a verb from one clause to the next, as in "watch a frog and a fish".
 type Reader { actions: List<Action> = [], is_eating: Bool = true, in_sight: Order? = none }
 
-// Whether the clause opens with a verb of the player's own, as in "tickle a turtle".
-fn has_other_verb(clause: [Word]) -> Bool {
-  opening = clause.filter(word => word is not :filler)
-  opening.size > 1 and opening[0] is :unknown(_)
+// Whether the clause opens with a verb of the player's own, as in "tickle a turtle". A word by
+// itself may be one more in a list of meals, unless it's a cry such as "Look!"
+fn has_other_verb(clause: [Token]) -> Bool {
+  match clause.filter(token => token.meaning is not :filler) {
+    [cry] => cry.text is "look" | "help" | "run" | "wow" | "hello" | "hi" | "oh"
+    [verb, _, ..] => verb.meaning is :unknown(_)
+    [] => false
+  }
+}
+
+// Whether the words talk about a food, and don't just list it: "I'm a raptor" or "sleep on a fern".
+fn is_remark(words: [Token]) -> Bool {
+  food = words.find_where(token => is_food(token.meaning)) else return false
+  words[..food].any(token => token.text == "im" or token.meaning is :sleep)
+    or words is [its, article, ..]
+      and its.text == "its"
+      and article.text is "a" | "an" | "some" | "the"
+    or words.any(token => token.text is "is" | "are" | "was" | "were")
 }
 
 fn is_food(word: Word) -> Bool { word is :food(_, _) | :modern_food(_) }
@@ -108,7 +122,7 @@ fn Reader.read_clause(edit self, tokens: [Token]) {
       @is_eating = verb < meant.size
     }
   } else {
-    if has_other_verb(clause) { @is_eating = false }
+    if has_other_verb(tokens) or is_remark(tokens[..own_words.size]) { @is_eating = false }
     if clause.has(:mealtime) { @is_eating = true }
     @read_foods(clause)
     if @is_eating and clause is [:amount(_), :unknown(name)] { @actions.push(:search_for(name)) }

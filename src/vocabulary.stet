@@ -330,7 +330,8 @@ pub fn tokens_in(line: Str) -> List<Token> {
   for at, text in typed {
     // "I want a fish" is a meal, but "I want to see a fish" isn't.
     is_helper = text is "want" | "have" | "has" | "had" | "try" and typed.get(at + 1) == "to"
-    token = Token { text, meaning: if is_helper { :filler } else { meaning_of(text) } }
+    is_a_bit = text == "bit" and typed.get(at - 1) is some("a" | "little" | "tiny")
+    token = Token { text, meaning: if is_helper or is_a_bit { :filler } else { meaning_of(text) } }
     if edit tokens.last() is some(last)
         and (spelled_by(last, token) else named_by(last, token)) is some(name) {
       last = name
