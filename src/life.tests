@@ -151,3 +151,7 @@ test "saying who I am, or what I see, isn't a meal" {
   expect reply_to(["1", line, "diary"]).ends_with("Monday: nothing")
   expect reply_to(["1", "sleep on a fern"]).contains("No dinner, no dropping.")
 }
+
+test "inspecting a frog doesn't feed me an insect" {
+  expect reply_to(["1", "I inspect a frog"]) == reply_to(["1", "I see a frog"])
+}
