@@ -130,3 +130,22 @@ test "two foods in a row are still two, without a comma" {
 test "everyday words don't run together into a name" {
   expect words_in(each("me at", "a corn", "to ad", "long neck")).size == 2
 }
+
+// Some 8,500 English words were tried as meals, and these are the ones that lie near a food's name.
+test "a word that's spelled right isn't a slip for a food" {
+  word = each(
+    "inspect",
+    "insert",
+    "infect",
+    "inject",
+    "mamma",
+    "selfish",
+    "flowed",
+    "flowery",
+    "musses",
+    "scrimp",
+    "vegetate",
+  )
+  for typed in ["{word}", "{word}s", "{word}ed"] { expect words_in(typed) == [:unknown(typed)] }
+  expect food_named(each("insekt", "beatle", "bettle")) == :beetle
+}
