@@ -37,12 +37,13 @@ Her first lecture begins:
 
 The game goes by keywords and a few simple rules, so an unusual sentence can still be misread.
 
-- **Names.** A misspelled word means the closest name that the game knows. Besides its foods, it
-  knows about 140 well-known prehistoric animals, which you sniff for and don't find. A rarer animal
-  whose name is within three letters of a food's is still taken for that food. A name may be typed
-  in two words (`t-rex`, `Tyrannosaurus rex`, `jelly fish`), or with "dinosaur", "meat", "plant",
-  "fruit" or "seed" after it. `long neck` needs its hyphen, or it's only a neck. Any other two foods
-  in a row are two meals, even `a pterodactyl bird`.
+- **Names.** A misspelled word means the closest name that the game knows, apart from a dozen
+  everyday words such as "inspect". Besides its foods, it knows about 140 well-known prehistoric
+  animals, which you sniff for and don't find. A rarer animal whose name is within three letters of
+  a food's is still taken for that food. A name may be typed in two words (`t-rex`, `Tyrannosaurus
+  rex`, `jelly fish`), or with "dinosaur", "meat", "plant", "fruit" or "seed" after it. `long neck`
+  needs its hyphen, or it's only a neck. Any other two foods in a row are two meals, even `a
+  pterodactyl bird`.
 - **Meals.** A food is eaten after a word for eating, which may be "have" or "want", or in a bare
   list. It's only seen in a remark such as `I'm a raptor`, `the figs are high` or `Look, a frog!`
   `eat it` means the last food that was seen.

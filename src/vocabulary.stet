@@ -182,8 +182,15 @@ fn slips_from(name: Str, word: Str) -> Int? {
   most
 }
 
+// These are close to a food's name, but aren't misspellings of it.
+const everyday_words = word_set(
+  "inspect insert infect inject mamma mammas selfish flowed flowery musses scrimp vegetate "
+    + "vegetates vegetated"
+)
+
 // The food whose name is closest to the word, unless another animal's name is closer still.
 fn misspelled_food(word: Str) -> Food? {
+  if everyday_words.has(word) { return none }
   near = foods.filter_map((name, food) => { (try slips_from(name, word), food) })
   (slips, food) = try near.min_by(candidate => candidate.0)
   is_other = other_animal_names.any(name => slips_from(name, word) is some(off) and off < slips)
