@@ -155,3 +155,8 @@ test "saying who I am, or what I see, isn't a meal" {
 test "inspecting a frog doesn't feed me an insect" {
   expect reply_to(["1", "I inspect a frog"]) == reply_to(["1", "I see a frog"])
 }
+
+test "a raptor's egg is only an egg, and a raptor that leaves is no salad" {
+  expect reply_to(["1", "eat a raptor's egg"]) == reply_to(["1", "eat an egg"])
+  expect reply_to(["1", "the raptor leaves"]) == reply_to(["1", "I see a raptor"])
+}
