@@ -575,3 +575,23 @@ test "an animal that's no food has its own sleep, and leaves me my next meal" {
   expect not ends_day("I eat a spinosaurus that yawned and fell asleep")
   expect actions_in("I see a spinosaurus, eat that fish") == [eats(:fish)]
 }
+
+test "an animal may say whose eggs they are, and a plant whose leaves, and the rest are meals" {
+  for food in Food.all.filter(food => food is not :egg | :leaf) {
+    (described, listed) = if food.is_plant { (Food.leaf, Food.egg) } else { (Food.egg, Food.leaf) }
+    for owner in ["{food.name}", "{food.name}'s", "{food.name}’s", "{food.name}s'"] {
+      expect actions_in("eat the {owner} {described.many}") == [eats(described, :several)]
+    }
+
+    expect actions_in("eat {food.name} {listed.many}") == [eats(food), eats(listed, :several)]
+  }
+}
+
+test "an animal that leaves is only seen" {
+  for food in Food.all.filter(food => not food.is_plant) {
+    expect actions_in("{food.one} leaves") == actions_in("I see {food.one}")
+    expect actions_in("I eat a nut and {food.one} leaves") == [eats(:nut), spots(food)]
+    expect actions_in("I see {food.one} and it leaves") == [spots(food)]
+    expect actions_in("{food.one} and leaves") == [eats(food), eats(:leaf, :several)]
+  }
+}
