@@ -42,18 +42,18 @@ The game goes by keywords and a few simple rules, so an unusual sentence can sti
   animals, which you sniff for and don't find. A rarer animal whose name is within three letters of
   a food's is still taken for that food. A name may be typed in two words (`t-rex`, `Tyrannosaurus
   rex`, `jelly fish`), or with "dinosaur", "meat", "plant", "fruit" or "seed" after it. `long neck`
-  needs its hyphen, or it's only a neck. Any other two foods in a row are two meals, even `a
-  pterodactyl bird`.
+  needs its hyphen, or it's only a neck. `turtle eggs`, `a raptor's egg` and `fig leaves` are just
+  eggs or leaves. Any other two foods in a row are two meals, even `a pterodactyl bird`.
 - **Meals.** A food is eaten after a word for eating, which may be "have" or "want", or in a bare
   list. It's only seen in a remark such as `I'm a raptor`, `the figs are high` or `Look, a frog!`
   `eat it` means the last food that was seen.
-- **Other animals.** Unless it comes right after your "eat", an animal is doing something if "me"
-  or a verb follows it, and then it's only seen. So is whatever it eats, until you say "I" or give
-  a new command. Most words that the game doesn't know count as verbs, so `a crab claw` is only
-  seen too. "My raptor eats..." is you, and so is "the raptor eats..." if you are one, under any
-  of its names. Most words before the name (`the hungry raptor`) make it another raptor. The rule
-  misses a verb that's further off (`a crocodile with big teeth roars`) or is also a food (`a raptor
-  leaves`), and the first of two animals that act together straight after your own list of meals.
+- **Other animals.** Unless it comes right after your "eat", an animal is doing something if "me" or
+  a verb follows it, and then it's only seen. So is whatever it eats, until you say "I" or give a
+  new command. Most words that the game doesn't know count as verbs, so `a crab claw` is only seen
+  too. "My raptor eats..." is you, and so is "the raptor eats..." if you are one, under any of its
+  names. Most words before the name (`the hungry raptor`) make it another raptor. The rule misses a
+  verb that's further off (`a crocodile with big teeth roars`), and the first of two animals that
+  act together straight after your own list of meals.
 - **Walking.** After a destination, "away" or a common verb such as go, run or swim, a place that
   follows "from" or "near" is only a landmark. Anywhere else it's where you are, as in `eat a fish
   from the swamp`. No other word makes a landmark, so `I leave the volcano` still takes you there.

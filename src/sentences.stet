@@ -56,7 +56,8 @@ fn Reader.read_foods(edit self, words: [Word]) {
       :modern_food(name) => if is_meal { @actions.push(:crave(name)) }
       :food(dish, usual) => {
         // In "turtle eggs" and "fig leaves", the first word only describes the second.
-        if words.get(at + 1) is some(:food(:egg | :leaf, _)) and usual is :one { continue }
+        part: Food = if dish.is_plant { :leaf } else { :egg }
+        if words.get(at + 1) is some(:food(next, _)) and next == part and usual is :one { continue }
         if is_inside and edit @actions.last() is some(:eat(order) | :spot(order)) {
           order.swallowed.push(dish)
         } else {

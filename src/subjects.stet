@@ -43,6 +43,15 @@ fn is_victim(words: [Token], at: Int) -> Bool {
 // A stretch of a line that has one subject. `link` is the word that joins it on, such as "and".
 data Part { link: Token?, words: List<Token> = [] }
 
+// Whether the part so far ends on somebody who isn't being eaten.
+fn Part.awaits_verb(self) -> Bool {
+  last = @words.last() else return false
+  is_somebody = last.meaning is :food(food, :one) and not food.is_plant
+    or last.names_other_animal()
+    or last.text is "it" | "he" | "she"
+  is_somebody and not @words.any(word => word.meaning is :eat)
+}
+
 fn parts_of(tokens: [Token]) -> List<Part> {
   var parts = List<Part>(), part = Part { link: none }
   for token in tokens {
@@ -50,6 +59,8 @@ fn parts_of(tokens: [Token]) -> List<Part> {
       parts.push(replace(edit part, Part { link: token }))
     } else if is_player(token) {
       parts.push(replace(edit part, Part { link: none, words: [token] }))
+    } else if token.text == "leaves" and part.awaits_verb() {
+      part.words.push(Token { ..token, meaning: :unknown(token.text) })
     } else {
       part.words.push(token)
     }

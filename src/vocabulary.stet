@@ -241,15 +241,25 @@ fn meaning_of(word: Str) -> Word {
   if misspelled_food(word) is some(food) { :food(food, :one) } else { :unknown(word) }
 }
 
+// Writes "a raptor's egg" as "a raptor egg", so that the raptor isn't taken for a plural.
+fn without_owners(line: Str) -> Text {
+  var plain = line.replace("’", "'")
+  for ending in ["'s", "s'"] {
+    for part in ["egg", "leaf", "leaves"] { plain = plain.replace("{ending} {part}", " {part}") }
+  }
+
+  plain
+}
+
 // A line's words in lower case, with "," for any punctuation that ends a clause. A question keeps
 // its "?" as a last word. "T. rex" is just "rex", whatever comes between the two.
 pub fn split(line: Str) -> List<Text> {
-  chars = unicode.lower(line).replace("long-neck", "longneck").char_list()
+  chars = without_owners(unicode.lower(line).replace("long-neck", "longneck")).char_list()
   var spaced = ""
   for at, char in chars {
     is_in_number = at > 0 and chars[at - 1].is_digit() and chars.get(at + 1)?.is_digit() == true
     match char {
-      '\'' | '’' => {}
+      '\'' => {}
       ',' if is_in_number => {}
       '?' => spaced.add(" ? , ")
       ',' | '.' | ';' | '!' | '&' | '+' => spaced.add(" , ")
