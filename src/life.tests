@@ -160,3 +160,8 @@ test "a raptor's egg is only an egg, and a raptor that leaves is no salad" {
   expect reply_to(["1", "eat a raptor's egg"]) == reply_to(["1", "eat an egg"])
   expect reply_to(["1", "the raptor leaves"]) == reply_to(["1", "I see a raptor"])
 }
+
+test "a side dish isn't lost in the belly of the dish before" {
+  expect reply_to(["1", "eat a fish that ate a snail with figs"])
+    == reply_to(["1", "eat a fish that ate a snail and figs"])
+}
