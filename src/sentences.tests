@@ -595,3 +595,16 @@ test "an animal that leaves is only seen" {
     expect actions_in("{food.one} and leaves") == [eats(food), eats(:leaf, :several)]
   }
 }
+
+test "a plain \"with\" adds one meal to any other, and leaves that as it was" {
+  for mouthful in world.food_web.mouthfuls {
+    said = mouthful.foods().map(food => "{food.one}").join(" that ate ")
+    written = scenery.summary(Meal { place: :river, helping: mouthful.dish.one, mouthful })
+    for meal in [said, written] {
+      for side in ["figs", "a leaf", "a frog that ate a worm", "a fish stuffed with snails"] {
+        expect actions_in("eat {meal} with {side}")
+          == actions_in("eat {meal}") + actions_in("eat {side}")
+      }
+    }
+  }
+}
