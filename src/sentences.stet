@@ -43,7 +43,8 @@ fn is_remark(words: [Token]) -> Bool {
 fn is_food(word: Word) -> Bool { word is :food(_, _) | :modern_food(_) }
 
 // Reads the foods that follow a verb.
-fn Reader.read_foods(edit self, words: [Word]) {
+fn Reader.read_foods(edit self, tokens: [Token]) {
+  words = tokens.map(token => token.meaning)
   var amount: Amount? = none, is_meal = @is_eating, is_inside = false
   for at, word in words {
     match word {
@@ -66,6 +67,7 @@ fn Reader.read_foods(edit self, words: [Word]) {
         }
 
         amount = none
+        if tokens.get(at + 1)?.text == "with" { is_inside = false }
       }
       else => {}
     }
@@ -113,19 +115,19 @@ fn Reader.read_clause(edit self, tokens: [Token]) {
   if own_words.find(:eat) is some(verb) {
     @is_eating = verb < meant.size
     if clause[verb..].any(is_food) {
-      @read_foods(clause[verb..])
+      @read_foods(tokens[verb..])
     } else {
       // "Have a nap" asks for no food, but "eat it in bed" does.
       wants_food = @is_eating and (says_it(tokens[verb..]) or not clause.has(:sleep))
       @is_eating = false
-      @read_foods(clause[..verb])
+      @read_foods(tokens[..verb])
       if wants_food { @read_bare_eat(tokens[verb..]) }
       @is_eating = verb < meant.size
     }
   } else {
     if has_other_verb(tokens) or is_remark(tokens[..own_words.size]) { @is_eating = false }
     if clause.has(:mealtime) { @is_eating = true }
-    @read_foods(clause)
+    @read_foods(tokens)
     if @is_eating and clause is [:amount(_), :unknown(name)] { @actions.push(:search_for(name)) }
   }
 }
