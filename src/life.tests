@@ -165,3 +165,7 @@ test "a side dish isn't lost in the belly of the dish before" {
   expect reply_to(["1", "eat a fish that ate a snail with figs"])
     == reply_to(["1", "eat a fish that ate a snail and figs"])
 }
+
+test "leaving the volcano doesn't put me on it" {
+  expect reply_to(["2", "I leave the volcano", "look"]).starts_with("You are on the plains.")
+}
