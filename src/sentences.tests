@@ -229,6 +229,23 @@ test "a walk that names only landmarks goes nowhere" {
   }
 }
 
+test "a place that's left is never where a walk ends, and a place that's left for is" {
+  leaving = each("leave", "I leave", "I left", "I'm leaving", "he leaves", "I flee", "I escaped")
+  for place in Place.all {
+    expect actions_in("{leaving} {place.title}").is_empty()
+    expect actions_in("{leaving} {place.title} and I eat a fig").all(action => action is not :go(_))
+    for goal in Place.all {
+      for onward in ["for", "and go to"] {
+        expect actions_in("{leaving} {place.title} {onward} {goal.title}") == [:go(goal)]
+      }
+    }
+
+    for way in ["for", "to"] {
+      expect actions_in("{leaving} {way} {place.title}") == [:go(place)]
+    }
+  }
+}
+
 test "outside a walk, a place after \"from\" or \"near\" is where it happens" {
   opening = each(
     "eat a fish",
