@@ -55,8 +55,9 @@ The game goes by keywords and a few simple rules, so an unusual sentence can sti
   verb that's further off (`a crocodile with big teeth roars`), and the first of two animals that
   act together straight after your own list of meals.
 - **Walking.** After a destination, "away" or a common verb such as go, run or swim, a place that
-  follows "from" or "near" is only a landmark. Anywhere else it's where you are, as in `eat a fish
-  from the swamp`. No other word makes a landmark, so `I leave the volcano` still takes you there.
+  follows "from" or "near" is only a landmark. So is one that you leave, flee or escape. Any other
+  place that you name is where you are, as in `eat a fish from the swamp` or even `look at the
+  river`.
 - **Sleep.** The day ends on a clause that only says that you go to sleep, and perhaps where or how:
   `I go to bed`, `take a nap under a tree` or `eat a fish before bed`. After somebody else has done
   something, it needs an "I", or a comma and then `sleep`. Anything less plain, such as `I need a

@@ -18,6 +18,17 @@ fn is_heading(token: Token) -> Bool {
   token.text is "to" | "into" | "onto" | "toward" | "towards" | "up" | "down" | "through" | "across"
 }
 
+const leaving_words = vocabulary.word_set(
+  "leave leaves leaving left flee flees fleeing fled escape escapes escaping escaped"
+)
+
+// Whether a place that comes after these words is being left, as in "I leave the volcano".
+fn is_left(before: [Token]) -> Bool {
+  before.last_where(token => token.text is not "the" | "this" | "my") is some(verb)
+    and verb.meaning is :unknown(text)
+    and leaving_words.has(text)
+}
+
 // What carries from one clause to the next, as in "run from the volcano and the swamp".
 pub type Walk { is_walking: Bool, is_landmark: Bool = false }
 
@@ -29,7 +40,7 @@ pub fn Walk.new(line: [Token]) -> Walk {
   }
 }
 
-// The last place in the clause, apart from any that a walk goes "from" or "near".
+// The last place in the clause, apart from any that a walk leaves, or goes "from" or "near".
 pub fn Walk.destination(edit self, clause: [Token]) -> Place? {
   if not clause.all(token => token.meaning is :filler | :place(_)) { @is_landmark = false }
   if clause.first()?.text != "from" and clause.any(token => token.meaning is :food(_, _) | :sleep) {
@@ -41,7 +52,7 @@ pub fn Walk.destination(edit self, clause: [Token]) -> Place? {
     if token.text is "i" | "while" | "as" { is_meal = false }
     match token.meaning {
       :negation => break
-      :place(place) => if not @is_landmark {
+      :place(place) => if not @is_landmark and not is_left(clause[..at]) {
         goal = place
         @is_walking = true
       }
