@@ -169,3 +169,8 @@ test "a side dish isn't lost in the belly of the dish before" {
 test "leaving the volcano doesn't put me on it" {
   expect reply_to(["2", "I leave the volcano", "look"]).starts_with("You are on the plains.")
 }
+
+test "I don't spend the week as an animal that I didn't choose" {
+  expect reply_to(["Triceratops, not T. rex"]).starts_with("Which animal are you?")
+  expect reply_to([each("tricerotops", "number 2")]) == reply_to(["2"])
+}
