@@ -21,6 +21,8 @@
 10. The same meal, said with "that ate" or "with ... inside", gives the same game.
 
 ## Other rules
+- Any name will do for the player's animal, and one that isn't on the list lives in the forest. An
+  answer with an animal from the list is asked for again if it has a "not" or a second such animal.
 - A day has any number of meals, and only going to sleep ends it. A day with no meals leaves no
   dropping. Whatever is typed after Sunday's sleep, on the same line, is dropped.
 - Any animal may eat anything. If a food doesn't live here, the animal walks to its home first.

@@ -1,6 +1,6 @@
 // Who the player is.
 import ./prose { Page }
-import ./vocabulary { Word }
+import ./vocabulary { Token, Word }
 import ./world { Place }
 
 // `likes_plants` is none for an animal that the player made up.
@@ -14,10 +14,10 @@ pub fn Animal.kind(self) -> Word? {
 }
 
 table Species   | title: Str      | home: Place | likes_plants: Bool | names: Str {
-  rex           | "T. rex"        | :forest     | false              | "rex trex tyrannosaurus tyrannosaur"
+  rex           | "T. rex"        | :forest     | false              | "rex trex tyrannosaurus tyrannosaur tiranosaurus"
   triceratops   | "Triceratops"   | :plains     | true               | "triceratops"
-  spinosaurus   | "Spinosaurus"   | :river      | false              | "spinosaurus spino"
-  stegosaurus   | "Stegosaurus"   | :swamp      | true               | "stegosaurus stego"
+  spinosaurus   | "Spinosaurus"   | :river      | false              | "spinosaurus spinosaur spino"
+  stegosaurus   | "Stegosaurus"   | :swamp      | true               | "stegosaurus stegosaur stego"
   velociraptor  | "Velociraptor"  | :volcano    | false              | "velociraptor raptor"
   brachiosaurus | "Brachiosaurus" | :forest     | true               | "brachiosaurus longneck"
 }
@@ -28,22 +28,42 @@ pub fn ask(edit page: Page) {
   page.say("Type a number, or the name of any animal you like.")
 }
 
-const lead_in = ["i", "im", "am", "want", "to", "be", "a", "an", "the"]
+const lead_in = ["i", "im", "am", "want", "to", "be", "a", "an", "the", "pick", "choose", "number"]
 
-// Returns none if the line has no name in it.
+fn Species.animal(self) -> Animal {
+  Animal { name: @title, home: @home, likes_plants: @likes_plants }
+}
+
+fn species_called(token: Token) -> Species? {
+  name = vocabulary.spelled_right(token.text)
+  Species.all.first_where(species => species.names.words().has(name))
+}
+
+// Returns none if the line has no name in it, or leaves it in doubt which is meant.
 pub fn named_in(line: Str) -> Animal? {
-  words =
-    vocabulary.tokens_in(line).map(token => token.text).filter(word => not vocabulary.is_mark(word))
-  if words.first() is some("eat" | "go") { return none }
-  for at, species in Species.all {
-    if words == ["{at + 1}"] or species.names.words().any(name => words.has(name)) {
-      return Animal { name: species.title, home: species.home, likes_plants: species.likes_plants }
-    }
+  tokens = vocabulary.tokens_in(line)
+    .filter(token => not vocabulary.is_mark(token.text) and token.text != "please")
+  if tokens.first()?.text is some("eat" | "go") { return none }
+  if tokens.filter_map(species_called).first() is some(species) {
+    is_in_doubt = tokens.any(token => match species_called(token) {
+      some(other) => other != species
+      none => token.meaning is :negation or token.names_other_animal()
+    })
+
+    return if is_in_doubt { none } else { species.animal() }
   }
 
-  name = words[try words.find_where(word => not lead_in.has(word))..].join(" ")
-  if name.to_int() is not none { return none }
-  Animal { name: prose.capitalized(name), home: :forest, likes_plants: none }
+  name = tokens[try tokens.find_where(token => not lead_in.has(token.text))..]
+  match name.map(token => token.meaning) {
+    [:amount(:one)] => Species.all[0].animal()
+    [:amount(:counted(number))] => (try Species.all.get(number - 1)).animal()
+    [:amount(_) | :negation] => none
+    else => Animal {
+      name: prose.capitalized(name.map(token => token.text).join(" ")),
+      home: :forest,
+      likes_plants: none,
+    }
+  }
 }
 
 expect named_in("3")?.name == "Spinosaurus"

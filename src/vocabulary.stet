@@ -97,7 +97,9 @@ const modern_foods = "pizza burger hamburger fries chip cake cookie biscuit cand
   + "sandwich pasta spaghetti taco pancake cheese popcorn donut hotdog nugget human people professor"
 
 // Well-known prehistoric animals that are no food here. Their names aren't misspellings of one.
+// Between two that a slip is as close to, the first wins, so the one on the opening list leads.
 const other_animals = """
+  spinosaurus spino
   abelisaurus acrocanthosaurus alamosaurus albertosaurus allosaurus amargasaurus ampelosaurus
   anatosaurus anchisaurus andrewsarchus anomalocaris archelon argentavis argentinosaurus
   arthropleura atlantosaurus atrociraptor australovenator barosaurus baryonyx basilosaurus
@@ -113,7 +115,7 @@ const other_animals = """
   oviraptor pachycephalosaurus pachyrhinosaurus pentaceratops plateosaurus plesiosaurus pliosaurus
   postosuchus protoceratops psittacosaurus pterodaustro pyroraptor quetzalcoatlus saltasaurus
   sarcosuchus saurolophus sauropelta sauroposeidon scelidosaurus scutosaurus seismosaurus
-  shonisaurus shunosaurus sinoceratops sinosaurus smilodon spino spinosaurus stegoceras stegodon
+  shonisaurus shunosaurus sinoceratops sinosaurus smilodon stegoceras stegodon
   stegouros stygimoloch styracosaurus styxosaurus suchomimus supersaurus tanystropheus tarbosaurus
   tenontosaurus teratosaurus therizinosaurus titanoboa titanoceratops titanosaurus torosaurus
   torvosaurus trilobite troodon tylosaurus tyrannotitan utahraptor velocisaurus
@@ -188,13 +190,18 @@ const everyday_words = word_set(
     + "vegetates vegetated"
 )
 
-// The food whose name is closest to the word, unless another animal's name is closer still.
-fn misspelled_food(word: Str) -> Food? {
+// The name of a food that's closest to the word, unless another animal's name is closer still.
+fn closest_food_name(word: Str) -> Text? {
   if everyday_words.has(word) { return none }
-  near = foods.filter_map((name, food) => { (try slips_from(name, word), food) })
-  (slips, food) = try near.min_by(candidate => candidate.0)
+  near = foods.filter_map((name, _) => { (try slips_from(name, word), name) })
+  (slips, closest) = try near.min_by(candidate => candidate.0)
   is_other = other_animal_names.any(name => slips_from(name, word) is some(off) and off < slips)
-  if is_other { none } else { food }
+  if is_other { none } else { closest }
+}
+
+// The name that the word is a misspelling of, or else the word itself.
+pub fn spelled_right(word: Str) -> Text {
+  closest_food_name(word) else closest_other_animal(word) else "{word}"
 }
 
 // Whether a word that's no food names one of the other animals, perhaps misspelled.
@@ -238,7 +245,11 @@ fn meaning_of(word: Str) -> Word {
     }
   }
 
-  if misspelled_food(word) is some(food) { :food(food, :one) } else { :unknown(word) }
+  if closest_food_name(word) is some(name) and foods.get(name) is some(food) {
+    return :food(food, :one)
+  }
+
+  :unknown(word)
 }
 
 // Writes "a raptor's egg" as "a raptor egg", so that the raptor isn't taken for a plural.
