@@ -55,3 +55,9 @@ test "a scrap is traced to its meal" {
   expect reply_to(["2", "eat a fig", "skip", each("trace a2", "trace b1")])
     .starts_with("Which scrap?")
 }
+
+test "she reconsiders the claim that I deny, and no other" {
+  meals = "eat an egg, a fig and a fish that ate a worm"
+  line = each("I didn't eat 3 fish", "I ate eggs, not fish", "I never ate river fish")
+  expect reply_to(["2", meals, "skip", line]).contains("You doubt me? It ate fish!")
+}
