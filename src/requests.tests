@@ -10,3 +10,39 @@ expect request_in(each("trace B2", "b2")) == :trace(Label { fossil: 1, scrap: 1 
 expect request_in(each("trace", "trace B0", "trace Z1", "trace é1")) == :trace(none)
 expect request_in("reveal") == :finish
 expect request_in("eat fish") == :unclear
+
+test "a challenge is to the food that's denied, whatever else is said" {
+  frame = each(
+    "I didn't eat 3 _",
+    "I never ate 2 big _",
+    "I never ate sea _",
+    "I ate *, not _",
+    "I ate * not _",
+    "I ate 3 * but no _",
+    "I didn't eat _, I ate *",
+    "No, I ate *. _ are wrong",
+    "by the river I never ate _",
+    "_? Never!",
+    "It ate _? Prove it!",
+  )
+  for denied in Food.all {
+    for owned in Food.all {
+      line = frame.replace("_", denied.many).replace("*", owned.many)
+      expect request_in(line) == :challenge(:food(denied))
+    }
+  }
+}
+
+test "what the player owns to isn't challenged" {
+  frame = each("No, I ate _", "no I ate _", "you're wrong I ate _", "Wrong! I had _")
+  for owned in Food.all {
+    expect request_in(frame.replace("_", owned.many)) == :challenge(none)
+  }
+}
+
+test "a number is a claim's unless it counts a food" {
+  line =
+    each("challenge 3 fish", "challenge no. 3", "no, 3", "3 is not true", "claim 3 figs is wrong")
+  expect request_in(line) == :challenge(:number(3))
+  expect request_in("why do you say that I ate 3 fish") == :why(:food(:fish))
+}
