@@ -40,6 +40,7 @@
 - She remembers each challenge that she gave way to. A newer challenge, or a dropping that leaves no
   other explanation, overrules it.
 - She names one home, one talent and one favorite dish: those that the most finds support.
+- A claim can be denied in words, as in "I ate eggs, not fish". The challenge is to what's denied.
 - A claim keeps its number for the whole game.
 - The score counts only the dishes that the player chose, and not what was inside them.
 - Nothing is saved. The end of the input ends the game quietly.

@@ -2,7 +2,7 @@
 import ./digestion { Day }
 import ./evidence { Label }
 import ./remarks
-import ./vocabulary
+import ./vocabulary { Token }
 import ./world { Food, Place }
 
 // A claim may be picked out by its number, its scrap or what it's about.
@@ -27,24 +27,47 @@ fn label_in(word: Str) -> Label? {
   Label { fossil, scrap: try Size.of(number - 1) }
 }
 
-fn topic_in(line: Str) -> Topic? {
-  for word in vocabulary.split(line) {
-    if word.to_int() is some(number) { return :number(number) }
-    if label_in(word) is some(label) { return :scrap(label) }
-  }
+// The first thing that's named. In "3 fish" and "sea snails", that's the food.
+fn topic_in(tokens: [Token]) -> Topic? {
+  for at, token in tokens {
+    next = tokens[at + 1..].first_where(later => later.meaning is not :filler)
+    is_before_food = next?.meaning is some(:food(_, _))
+    is_after_cue = tokens.get(at - 1)?.text is some("challenge" | "why" | "claim" | "number")
+    if token.text.to_int() is some(number) and (is_after_cue or not is_before_food) {
+      return :number(number)
+    }
 
-  for word in vocabulary.words_in(line) {
-    if word is :food(food, _) { return :food(food) }
-    if word is :place(place) { return :place(place) }
+    if label_in(token.text) is some(label) { return :scrap(label) }
+    if token.meaning is :food(food, _) { return :food(food) }
+    if token.meaning is :place(place) and not is_before_food { return :place(place) }
   }
 
   none
 }
 
+const denials = "challenge wrong no not never didnt prove"
+
+fn is_denial(token: Token) -> Bool { denials.words().has(token.text) }
+
+// What's denied: the fish in "I ate eggs, not fish", and nothing in "No, I ate eggs".
+fn disputed_in(tokens: [Token]) -> Topic? {
+  clauses = tokens.split_where(token => token.meaning is :pause or token.text == "i")
+  for clause in clauses {
+    denial = clause.find_where(is_denial) else continue
+    if (topic_in(clause[denial..]) else topic_in(clause)) is some(topic) { return topic }
+  }
+
+  // "Fish? Never!" and "It ate fish? Prove it!" name it in a clause of its own.
+  is_outright = tokens.any(token => token.text is "challenge" | "prove")
+  has_verb = tokens.any(token => token.meaning is :unknown(_) | :eat and not is_denial(token))
+  if is_outright or not has_verb { topic_in(tokens) } else { none }
+}
+
 pub fn request_in(line: Str) -> Request {
   words = vocabulary.command_words(line)
   label = words.filter_map(word => label_in(word)).first()
-  topic = topic_in(line)
+  tokens = vocabulary.tokens_in(line)
+  topic = topic_in(tokens)
   if words.is_empty() or says(words, "help") { return :help }
   if says(words, "dig") or words is ["another", ..] {
     return :dig(words.filter_map(word => Day.from_name(word)).first())
@@ -52,10 +75,8 @@ pub fn request_in(line: Str) -> Request {
 
   if says(words, "trace") or words is [_] and label is not none { return :trace(label) }
   if says(words, "why how explain") { return :why(topic) }
-  if says(words, "challenge wrong no not never didnt prove") or words is [_] and topic is not none {
-    return :challenge(topic)
-  }
-
+  if says(words, denials) { return :challenge(disputed_in(tokens)) }
+  if words is [_] and topic is not none { return :challenge(topic) }
   if says(words, "lecture claims menu repeat") { return :lecture }
   if says(words, "scraps evidence look") { return :scraps }
   if says(words, "diary") { return :diary }
