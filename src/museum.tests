@@ -61,3 +61,10 @@ test "she reconsiders the claim that I deny, and no other" {
   line = each("I didn't eat 3 fish", "I ate eggs, not fish", "I never ate river fish")
   expect reply_to(["2", meals, "skip", line]).contains("You doubt me? It ate fish!")
 }
+
+test "only the dropping that I ask for is dug up" {
+  week = "eat a fig, sleep, eat a nut, sleep, eat an egg, sleep, eat a clam"
+  expect reply_to(["2", week, "skip", "dig Friday's dropping"])
+    .starts_with("You ate nothing on Friday")
+  expect not reply_to(["2", week, "skip", "don't dig"]).contains("Dropping B")
+}
