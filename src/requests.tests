@@ -46,3 +46,26 @@ test "a number is a claim's unless it counts a food" {
   expect request_in(line) == :challenge(:number(3))
   expect request_in("why do you say that I ate 3 fish") == :why(:food(:fish))
 }
+
+test "a dig that names a day never takes another day's dropping" {
+  day = each(Day.all)
+  for typed in ["{day.title}'s dropping", "{day.name}s", "{day.name[..3]}", "up {day.name[..4]}."] {
+    expect request_in("dig {typed}") == :dig(day)
+  }
+
+  for at in 1..day.name.size {
+    for slip in ["", "e", "o"] {
+      request = request_in("dig {day.name[..at]}{slip}{day.name[at + 1..]}")
+      expect request == :dig(day) or request == :unclear
+    }
+  }
+
+  expect request_in(each("dig wensday", "dig Wendsday")) == :dig(:wednesday)
+  expect request_in("dig toosday") == :unclear
+}
+
+test "a dig that's refused or asked about isn't done" {
+  opening = each("don't", "do not", "never", "I didn't say", "how do I", "why did you")
+  expect request_in("{opening} dig {each("", "tuesday", "another")}") is not :dig(_)
+  expect request_in(each("no, dig", "Wrong! Dig again", "can we dig", "dig more")) == :dig(none)
+}
