@@ -32,6 +32,7 @@
 - What prey had swallowed is up to chance, unless the player says. Either way it follows the food web.
 - Droppings are dug in a random order, but the first has a scrap in it if any does. They're lettered
   as they're found, and the professor isn't told their days.
+- A day to dig may be shortened or misspelled. If it's unclear which is meant, nothing is dug up.
 - She blames a scrap on a dish's belly only if that dish's own hard part, if it has one, is in the
   same dropping. She goes by which kinds of scrap a dropping has, and not by how many of each.
 - She keeps her menu for as long as it's a shortest one that fits. With no scraps, she claims nothing.

@@ -63,16 +63,39 @@ fn disputed_in(tokens: [Token]) -> Topic? {
   if is_outright or not has_verb { topic_in(tokens) } else { none }
 }
 
+// "No, dig" does, but "don't dig" and "how do I dig" don't.
+fn asks_to_dig(tokens: [Token]) -> Bool {
+  tokens.first()?.text == "another"
+    or tokens.split_where(token => token.meaning is :pause).any(clause => {
+      clause.find_where(token => token.text == "dig") is some(at)
+        and not clause[..at].any(token => token.meaning is :negation or token.text is "why" | "how")
+    })
+}
+
+// The days that a word could be short for, or a slip for. It's none if it's nothing like a day.
+fn days_like(word: Str) -> List<Day>? {
+  close = Day.all.filter(day => {
+    word.size >= 3 and day.name.starts_with(word)
+      or vocabulary.slips_from(day.name, word) is not none
+  })
+
+  if not close.is_empty() { return close }
+  if not word.trim_suffix("s").ends_with("day") or word.size <= 4 { return none }
+  Day.all.filter(day => day.name[0] == word[0])
+}
+
+fn dig_in(words: [Text]) -> Request {
+  days = words.filter_map(word => days_like(word)).first() else return :dig(none)
+  if days is [day] { :dig(day) } else { :unclear }
+}
+
 pub fn request_in(line: Str) -> Request {
   words = vocabulary.command_words(line)
   label = words.filter_map(word => label_in(word)).first()
   tokens = vocabulary.tokens_in(line)
   topic = topic_in(tokens)
   if words.is_empty() or says(words, "help") { return :help }
-  if says(words, "dig") or words is ["another", ..] {
-    return :dig(words.filter_map(word => Day.from_name(word)).first())
-  }
-
+  if asks_to_dig(tokens) { return dig_in(words) }
   if says(words, "trace") or words is [_] and label is not none { return :trace(label) }
   if says(words, "why how explain") { return :why(topic) }
   if says(words, denials) { return :challenge(disputed_in(tokens)) }

@@ -173,7 +173,7 @@ fn is_within(slips: Int, typed: [u8], name: [u8]) -> Bool {
 
 // How many letters the word is off from the name, or none if it's too far to be a misspelling.
 // Dinosaurs are hard to spell, so a long name may be a little off. A short one has to be exact.
-fn slips_from(name: Str, word: Str) -> Int? {
+pub fn slips_from(name: Str, word: Str) -> Int? {
   most = if name.size >= 11 { 3 } else if name.size >= 9 { 2 } else { 1 }
   if name.size < 6 or word.get(0) != name.get(0) { return none }
   if (word.size - name.size).abs() > most or not is_within(most, word, name) { return none }
