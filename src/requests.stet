@@ -51,16 +51,17 @@ fn is_denial(token: Token) -> Bool { denials.words().has(token.text) }
 
 // What's denied: the fish in "I ate eggs, not fish", and nothing in "No, I ate eggs".
 fn disputed_in(tokens: [Token]) -> Topic? {
-  clauses = tokens.split_where(token => token.meaning is :pause or token.text == "i")
-  for clause in clauses {
-    denial = clause.find_where(is_denial) else continue
+  for clause in tokens.split_where(token => token.meaning is :pause) {
+    denial = clause.find_last_where(is_denial) else continue
+    is_retort = clause[denial].text is "no" | "wrong" and clause.get(denial + 1)?.text == "i"
+    if is_retort { continue }
     if (topic_in(clause[denial..]) else topic_in(clause)) is some(topic) { return topic }
   }
 
   // "Fish? Never!" and "It ate fish? Prove it!" name it in a clause of its own.
   is_outright = tokens.any(token => token.text is "challenge" | "prove")
-  has_verb = tokens.any(token => token.meaning is :unknown(_) | :eat and not is_denial(token))
-  if is_outright or not has_verb { topic_in(tokens) } else { none }
+  may_own_to_it = tokens.any(token => token.text == "i" or token.meaning is :eat)
+  if is_outright or not may_own_to_it { topic_in(tokens) } else { none }
 }
 
 // "No, dig" does, but "don't dig" and "how do I dig" don't.

@@ -23,6 +23,10 @@ test "a challenge is to the food that's denied, whatever else is said" {
     "No, I ate *. _ are wrong",
     "by the river I never ate _",
     "_? Never!",
+    "_? That's wrong",
+    "it's not true that I ate _",
+    "no way I ate _",
+    "no I didn't eat _",
     "It ate _? Prove it!",
   )
   for denied in Food.all {
