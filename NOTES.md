@@ -44,4 +44,6 @@
 - A claim can be denied in words, as in "I ate eggs, not fish". The challenge is to what's denied.
 - A claim keeps its number for the whole game.
 - The score counts only the dishes that the player chose, and not what was inside them.
+- `skip` and `reveal` (or `done`) can't be undone, so they need a line that says no more than that,
+  and isn't a question.
 - Nothing is saved. The end of the input ends the game quietly.

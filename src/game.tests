@@ -131,7 +131,7 @@ test "the week is skipped just when a line says that and no more" {
     "skip the rest of my week please",
   )
   expect game_after(["1", "eat a fig", command]).stage is :arguing(_)
-  for line in near_misses(command) {
+  for line in near_misses(command) + ["{command}?"] {
     expect game_after(["1", "eat a fig", line]).stage is :living(_)
   }
 }
@@ -139,7 +139,7 @@ test "the week is skipped just when a line says that and no more" {
 test "the truth is revealed just when a line says that and no more" {
   command = each("reveal", "REVEAL the truth!", "please reveal it now", "truth", "done", "I'm done")
   expect game_after(["1", "eat a fig", "skip", command]).is_over()
-  for line in near_misses(command) {
+  for line in near_misses(command) + ["{command}?"] {
     expect not game_after(["1", "eat a fig", "skip", line]).is_over()
   }
 }

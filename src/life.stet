@@ -138,7 +138,7 @@ fn Life.follow(edit self, line: Str, edit rng: random.Rng, edit page: Page) {
 
 // "Skip it" may be about a meal, and "skip the rest of the day" is about less than the week.
 fn skips_week(line: Str) -> Bool {
-  vocabulary.command_words(line) is ["skip"]
+  vocabulary.split(line).filter(word => word != ",") is ["skip"]
     or vocabulary.gist(line) is "skip week" | "skip rest" | "skip rest of week"
 }
 

@@ -297,9 +297,10 @@ pub fn command_words(line: Str) -> List<Text> { split(line).filter(word => not i
 
 const trimmings = word_set("please now ok okay i im am want to lets the my this it all everything")
 
-// What's left of a command without its trimmings: "I'm done now" is just "done".
+// What's left of a command without its trimmings: "I'm done now" is just "done". A question
+// keeps its "?".
 pub fn gist(line: Str) -> Text {
-  command_words(line).filter(word => not trimmings.has(word)).join(" ")
+  split(line).filter(word => word != "," and not trimmings.has(word)).join(" ")
 }
 
 // The name that two words spell together, as "jelly fish" and "Utah raptor" do.
