@@ -7,6 +7,15 @@
 - What does it take to explain the scraps without "It loved sharks best" (rule 7)? Here she has to
   do without sharks altogether, so one shark's scale makes her stand firm, even if another dish
   could be the favorite. Her claims of a home and a talent work the same way.
+- May she stand firm on a home that I never visited? Here a food points only to its usual home, so
+  an egg eaten at the beach makes her insist on the plains. She could instead give way whenever the
+  dish is found somewhere else too.
+- Should a meal that's in doubt go uneaten, as a day that's in doubt goes on? Here it's eaten: the
+  lily in "eat a frog on a lily", the frog in "I have fun with a frog", the fish in "eat a dragon
+  that ate a fish", the bird in "eat a pterodactyl bird", and the crocodile in "a crocodile with big
+  teeth roars". Leaving those would also leave some meals that were meant.
+- Is "a fish with a snail inside the cave" one meal (rule 10)? Here "inside" goes with the cave, so
+  it's two, while "a fish that ate a snail inside the cave" is one.
 
 ## Rules that must always hold
 1. Soft food leaves nothing. Seeds, scales and shell always survive, even from inside my prey.

@@ -26,8 +26,8 @@ Her first lecture begins:
     1. It ate fish. I'd bet my hat on it. [A1: shiny scale]
     2. It swallowed snails only by accident. Blame the fish. [A2: spiral shell]
 
-- **During the week,** type plain sentences. `sleep` ends a day, and `skip` ends the week. There are
-  also `look` and `diary`.
+- **During the week,** type plain sentences. `sleep` (or `next`) ends a day, and `skip` ends the
+  week. There are also `look` and `diary`.
 - **At the museum,** `dig` (or `dig tuesday`) shows her another dropping, `why 2` asks for the scrap
   behind a claim, and `challenge 2` disputes it. `trace a1` tells you, but not her, which meal a
   scrap came from. `lecture` and `scraps` repeat things, and `reveal` shows how close she came.
@@ -46,7 +46,8 @@ The game goes by keywords and a few simple rules, so an unusual sentence can sti
   eggs or leaves. Any other two foods in a row are two meals, even `a pterodactyl bird`.
 - **Meals.** A food is eaten after a word for eating, which may be "have" or "want", or in a bare
   list. It's only seen in a remark such as `I'm a raptor`, `the figs are high` or `Look, a frog!`
-  `eat it` means the last food that was seen.
+  `eat it` means the last food that was seen. Every food after "eat" is a meal unless it's "near",
+  "from" or the like, so `eat a frog on a lily` is two.
 - **Other animals.** Unless it comes right after your "eat", an animal is doing something if "me" or
   a verb follows it, and then it's only seen. So is whatever it eats, until you say "I" or give a
   new command. Most words that the game doesn't know count as verbs, so `a crab claw` is only seen
@@ -69,6 +70,8 @@ The game goes by keywords and a few simple rules, so an unusual sentence can sti
 - **What's inside.** After a food, "with ... inside", "with ... in it" and "with ... in its tummy"
   (or belly, or stomach) mean "that ate ...". In a list such as the diary's `with a snail and a leaf
   inside`, each food is in the one before. Any other "with", or another body part, is a second meal.
+  So is `with a snail inside the cave`. Any food later in a "that" clause is inside, whatever the
+  verb.
 
 ## What's proved
 
@@ -88,14 +91,16 @@ The game goes by keywords and a few simple rules, so an unusual sentence can sti
 - Each claim that she makes follows from her reading of a scrap that she has been shown. Her
   "It ate ..." claims are exactly the dishes on her menu.
 - After any digs and challenges, she explains every kind of scrap in every dug dropping by a dish on
-  her menu. Her story follows the food web, and would leave nothing that the dropping lacks.
+  her menu. Her story follows the food web, and would leave no kind of scrap that the dropping
+  lacks. She doesn't count how many there are of each.
 - The menu that she announces heeds her doubts, and no shorter one could do that and explain the
   scraps. She remembers each challenge that she gave way to, and sets one aside only if the scraps
   and the newer ones leave no way around it.
 - If she gives way to a challenge, the claim is gone. If she stands firm, she has a scrap that leads
   to the claim however it's read.
-- She can be wrong, but she can't insist on it: if she stands firm, a meal that the player really
-  ate leads to the claim.
+- If she stands firm, a meal that the player really ate leads to the claim. So she never insists on
+  a dish that you didn't eat. She can insist on the wrong home, talent or favorite: one egg eaten at
+  the beach convinces her that you lived on the plains.
 
 **Where the proofs stop.** They begin after a line has been understood, and end before anything is
 put into words. They take as given the tables of who eats whom and which hard part each food has,
@@ -114,8 +119,9 @@ never crashes, or that the search for a menu ends.
   a meal, but shares the tables of foods.
 - That two weeks which leave the same fossil get the same words from her.
 - That the first dropping dug up has a scrap in it, if any does.
-- **Understanding what's typed.** The rules above are tried on sentences built from the game's own
-  foods and places, and every meal that the diary can write is read back. Other ways to write a name
-  have to give the same game as the usual one.
+- **Understanding what's typed,** from the choice of animal to which claim is challenged and which
+  day is dug up. The rules above are tried on sentences built from the game's own foods and places,
+  and every meal that the diary can write is read back. Other ways to write a name have to give the
+  same game as the usual one.
 
 That each kind of scrap has some food to explain it is tested, and also checked as the game runs.
