@@ -52,7 +52,8 @@ fn is_denial(token: Token) -> Bool { denials.words().has(token.text) }
 // What's denied: the fish in "I ate eggs, not fish", and nothing in "No, I ate eggs".
 fn disputed_in(tokens: [Token]) -> Topic? {
   for clause in tokens.split_where(token => token.meaning is :pause) {
-    denial = clause.find_last_where(is_denial) else continue
+    command = clause.find_where(token => token.text == "challenge")
+    denial = (command else clause.find_last_where(is_denial)) else continue
     is_retort = clause[denial].text is "no" | "wrong" and clause.get(denial + 1)?.text == "i"
     if is_retort { continue }
     if (topic_in(clause[denial..]) else topic_in(clause)) is some(topic) { return topic }
