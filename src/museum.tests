@@ -68,3 +68,41 @@ test "only the dropping that I ask for is dug up" {
     .starts_with("You ate nothing on Friday")
   expect not reply_to(["2", week, "skip", "don't dig"]).contains("Dropping B")
 }
+
+test "an egg from the beach could be from anywhere that eggs are found" {
+  lines = [
+    "1", "go to the beach", "eat an egg", "skip", "challenge plains", "challenge 6", "challenge 7",
+  ]
+  expect reply_to(lines[..5]).ends_with(
+    "Although... it COULD have come from an egg at the beach. PROFESSOR: Ahem. Kindly cross out: "
+      + "x It lived on the plains (3) PROFESSOR: What I meant to say, of course, is: "
+      + "6. It lived at the beach. [A1: speckled eggshell] "
+      + "PROFESSOR: The menu: eggs. That explains our one and only scrap."
+  )
+  expect reply_to(lines[..6]).contains("7. It lived on the volcano.")
+  expect reply_to(lines).contains("from an egg on the plains.")
+  expect reply_to(lines).contains("3. It lived on the plains.")
+}
+
+test "denying the river doesn't cost me my fish" {
+  lines = [
+    "3", "go to the beach", "eat a fish", "skip", "challenge river", "challenge swamp", "why 7",
+  ]
+  expect reply_to(lines[..5]).contains("it COULD have come from a fish in the swamp.")
+  expect reply_to(lines[..6]).contains("The menu: fish.")
+  expect reply_to(lines)
+    == "PROFESSOR: It lived at the beach. Look at scrap A1, a shiny scale. It came from a fish. "
+      + "And where does one find fish? At the beach!"
+}
+
+test "a dish with no place left goes off her menu" {
+  lines = ["1", "eat an ammonite", "skip", "challenge swamp", "challenge river"]
+  expect reply_to(lines[..4]).contains("it COULD have come from a snail by the river.")
+  expect reply_to(lines).contains("it COULD have come from an ammonite at the beach.")
+  expect reply_to(lines).contains("The menu: ammonites.")
+}
+
+test "she stands firm on the only place where a scrap could be from" {
+  expect reply_to(["1", "eat a fig", "eat a shark", "skip", "challenge forest"], seed: 2)
+    .ends_with("No! Nothing else explains scrap A1, a fig seed. I stand by every word.")
+}
