@@ -2,7 +2,7 @@
 import ./claims { Point, Talent }
 import ./digestion { Day }
 import ./referee { Referee, between, foods_in, letter, listed }
-import ./slow_professor { Guess, SlowProfessor }
+import ./slow_professor { Guess, SlowProfessor, place_of }
 import ./world { Food, Place, Remnant }
 
 table boast(talent: Talent) -> Str {
@@ -58,6 +58,11 @@ fn guess_in(story: Str) -> Guess {
   foods = foods_in(story, " inside ")
   for at in 1..foods.size { expect world.diet(foods[at]).has(foods[at - 1]) }
   Guess { dish: foods[foods.size - 1], source: foods[0] }
+}
+
+// What she now says that each find came from.
+fn stories_told(referee: Referee) -> List<Text> {
+  referee.ask("scraps").filter_map(row => between(row, "(from ", ", she says)"))
 }
 
 // `find` is the scrap's position among the model's finds.
@@ -130,14 +135,15 @@ fn Audience.summing_up(self) -> Text {
 
 // Each claim names a scrap on her table, and follows from what she says of that scrap.
 fn Audience.expect_grounds(self, referee: Referee) {
-  stories = referee.ask("scraps").filter_map(row => between(row, "(from ", ", she says)"))
+  stories = stories_told(referee)
   (guesses, finds, menu) = (stories.map(story => guess_in(story)), @slow.open_finds(), @menu())
   expect guesses.size == finds.size
   for at, guess in guesses { expect finds[at].has(guess) and menu.has(guess.dish) }
 
+  heeded = @slow.heeded()
   for heard in @standing {
     scrap = @scrap(heard.tag)
-    expect heard.noun == scrap.remnant.noun and guesses[scrap.find].leads_to(heard.point)
+    expect heard.noun == scrap.remnant.noun and guesses[scrap.find].leads_to(heard.point, heeded)
     reason = referee.ask("why {heard.number}")[0]
     expect point_in(reason.trim_prefix("PROFESSOR: ")) == heard.point
     expect reason.contains("scrap {heard.tag}, a {heard.noun}. It came from {stories[scrap.find]}.")
@@ -148,24 +154,37 @@ fn Audience.expect_grounds(self, referee: Referee) {
 
 // She names one home, one talent and one favorite dish, and makes every other claim that she can.
 fn Audience.expect_points(self, guesses: [Guess]) {
-  (said, menu) = (@standing.map(heard => heard.point), @menu())
+  (said, menu, heeded) = (@standing.map(heard => heard.point), @menu(), @slow.heeded())
   for (point, _) in openings {
-    is_supported = support(point, guesses) > 0
+    is_supported = support(point, guesses, heeded) > 0
     match point {
       :ate(_) | :hunter | :grazer => expect said.count(one => one == point) == Int(is_supported)
       :stowaway(food) => expect said.has(point) == (is_supported and not menu.has(food))
       else => if is_supported {
         chosen = said.filter(one => are_rivals(one, point))
-        expect chosen.size == 1 and support(chosen[0], guesses) >= support(point, guesses)
+        expect chosen.size == 1
+        expect support(chosen[0], guesses, heeded) >= support(point, guesses, heeded)
       }
     }
   }
 }
 
-fn support(point: Point, guesses: [Guess]) -> Int { guesses.count(guess => guess.leads_to(point)) }
+fn support(point: Point, guesses: [Guess], heeded: [Point]) -> Int {
+  guesses.count(guess => guess.leads_to(point, heeded))
+}
 
 fn are_rivals(one: Point, other: Point) -> Bool {
   (one, other) is (:lived(_), :lived(_)) | (:talent(_), :talent(_)) | (:named_for(_), :named_for(_))
+}
+
+// What she should have said as she gave the claim up.
+fn Audience.concession(self, referee: Referee, heard: Heard) -> Text {
+  story = stories_told(referee)[@scrap(heard.tag).find]
+  place = place_of(guess_in(story).dish, @slow.heeded()) else panic("{story} has no place left")
+  match heard.point {
+    :lived(_) => "it COULD have come from {story} {place.at}"
+    else => "it COULD have come from {story}"
+  }
 }
 
 // With `in_words`, the player denies the claim without giving its number, if there's a way to.
@@ -179,15 +198,15 @@ pub fn Audience.challenge(edit self, edit referee: Referee, heard: Heard, in_wor
   reply = rows.join(" ")
   expect point_in(reply.trim_prefix("PROFESSOR: You doubt me? ")) == heard.point
   if @slow.challenge(heard.point) {
-    story = between(reply, "it COULD have come from ", ". PROFESSOR") else panic("unfair: {reply}")
-    expect @slow.open_finds()[@scrap(heard.tag).find].has(guess_in(story))
     @hear_revision(referee, rows)
+    expect between(reply, "Although... ", ". PROFESSOR") == @concession(referee, heard)
     expect not @standing.any(one => one.point == heard.point)
   } else {
     tag = between(reply, "Nothing else explains scrap ", ",") else panic("too easy: {reply}")
     scrap = @scrap(tag)
     expect reply.ends_with("{tag}, a {scrap.remnant.noun}. I stand by every word.")
-    expect @slow.finds[scrap.find].all(guess => guess.leads_to(heard.point))
+    expect @slow.finds[scrap.find].all(guess => not guess.survives([heard.point]))
+    if heard.point is :lived(place) { expect referee.dinners.any(dinner => dinner.place == place) }
     expect claims_in(referee.ask("lecture")) == @standing
   }
 }

@@ -119,3 +119,17 @@ test "each page of a busy week and a long visit keeps the rules" (seed: u16) {
   steps = busy_week(edit rng)
   play(steps, long_visit(edit rng), seed)
 }
+
+test "after a meal of any food in any place, each home that she names is argued fairly" {
+  place = each(Place.all)
+  for dish in Food.all.filter(food => place.offers(food)) {
+    var referee = Referee(1), audience = Audience {}
+    rows = live(edit referee, [:go(place), :eat(dish, [], 1)])
+    day = referee.expect_find(rows)
+    audience.see_find(referee, day, rows)
+    for _ in Place.all {
+      home = copy audience.standing.first_where(heard => heard.point is :lived(_)) else break
+      audience.challenge(edit referee, home, in_words: true)
+    }
+  }
+}

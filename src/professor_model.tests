@@ -41,10 +41,10 @@ fn Pair.expect_agreement(self, earlier_menu: [Food]) {
   if @slow.is_shortest(earlier_menu) { expect Set.of(menu) == Set.of(earlier_menu) }
 
   // No reading leads her back to a point that she's been talked out of.
-  finds = @slow.open_finds()
+  (finds, heeded) = (@slow.open_finds(), @slow.heeded())
   expect readings.size == finds.size
   for at, reading in readings { expect finds[at].has(guess_in(reading)) }
-  for made in @real.claims() { expect guess_in(made.grounds).leads_to(made.point) }
+  for made in @real.claims() { expect guess_in(made.grounds).leads_to(made.point, heeded) }
 }
 
 test "after any digs and challenges, her menu fits every scrap and no shorter one does" (

@@ -95,6 +95,11 @@ pub fn Site.challenge(edit self, point: Point) -> Answer {
     }
   }
 
+  // She never stands firm on a home unless the player really ate a meal there.
+  claim if result is :stands_firm(clincher) and point is :lived(place) {
+    any meal in @dug[clincher.label.fossil].meals { meal.place == place }
+  }
+
   answer = @professor.challenge(point)
   if answer is :stands_firm(clincher) {
     proof truth_is_a_reading(

@@ -1,7 +1,7 @@
 // A slow model of the professor, written from NOTES.md. It follows the food web by itself and tries
 // menus one after another, and shares only the tables in world.stet with the real one.
 import ./claims { Point, Talent }
-import ./world { Food, Remnant }
+import ./world { Food, Place, Remnant }
 
 // The dish was eaten, and `source` left the scrap. That's the dish itself, or something inside it.
 pub data Guess { dish: Food, source: Food }
@@ -22,15 +22,27 @@ table foods_needing(talent: Talent) -> List<Food> {
   :sniffing  => [:fern, :flower, :mushroom, :berry, :worm]
 }
 
-pub fn Guess.leads_to(self, point: Point) -> Bool {
+const place_order: List<Place> = [:forest, :river, :swamp, :beach, :plains, :volcano]
+
+// Where she places a dish while she heeds these doubts. It's none if no place is left.
+pub fn place_of(dish: Food, heeded: [Point]) -> Place? {
+  if not heeded.has(:lived(world.home(dish))) { return world.home(dish) }
+  place_order.first_where(place => place.offers(dish) and not heeded.has(:lived(place)))
+}
+
+pub fn Guess.leads_to(self, point: Point, heeded: [Point]) -> Bool {
   match point {
     :ate(food) | :named_for(food) => @dish == food
     :stowaway(food) => @source == food and @dish != food
     :hunter => not @dish.is_plant
     :grazer => @dish.is_plant
-    :lived(place) => world.home(@dish) == place
+    :lived(place) => place_of(@dish, heeded) == place
     :talent(talent) => foods_needing(talent).has(@dish)
   }
+}
+
+pub fn Guess.survives(self, heeded: [Point]) -> Bool {
+  place_of(@dish, heeded) is not none and not heeded.any(doubt => @leads_to(doubt, heeded))
 }
 
 // `finds` has the guesses for each kind of scrap in each fossil. The newest doubt comes last.
@@ -47,27 +59,31 @@ pub fn SlowProfessor.examine(edit self, fossil: [Remnant]) {
   for remnant in Set.of(fossil) { @finds.push(guesses_for(remnant, fossil)) }
 }
 
-// Returns none if some find would be left with no guess.
-fn without(finds: [List<Guess>], point: Point) -> List<List<Guess>>? {
-  left = finds.map(guesses => guesses.filter(guess => not guess.leads_to(point)))
-  if left.any(guesses => guesses.is_empty()) { none } else { left }
+fn SlowProfessor.can_heed(self, doubts: [Point]) -> Bool {
+  @finds.all(guesses => guesses.any(guess => guess.survives(doubts)))
 }
 
 // Returns whether she gives way.
 pub fn SlowProfessor.challenge(edit self, point: Point) -> Bool {
-  gives_way = without(@finds, point) is not none
+  gives_way = @can_heed([point])
   if gives_way { @doubts.push(point) }
   gives_way
 }
 
-// The guesses that are left once she has heeded what doubts she can, newest first.
-pub fn SlowProfessor.open_finds(self) -> List<List<Guess>> {
-  var left = @finds
+// She heeds what doubts she can, newest first.
+pub fn SlowProfessor.heeded(self) -> List<Point> {
+  var heeded = List<Point>()
   for doubt in reverse @doubts {
-    if without(left, doubt) is some(fewer) { left = fewer }
+    if @can_heed(heeded + [doubt]) { heeded.push(doubt) }
   }
 
-  left
+  heeded
+}
+
+// The guesses that her doubts leave.
+pub fn SlowProfessor.open_finds(self) -> List<List<Guess>> {
+  heeded = @heeded()
+  @finds.map(guesses => guesses.filter(guess => guess.survives(heeded)))
 }
 
 // Whether at most `room` dishes can meet every need, trying each dish both on and off the menu.
