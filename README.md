@@ -77,6 +77,7 @@ The game goes by keywords and a few simple rules, so an unusual sentence can sti
 
 **The week**
 - Once a sentence has been read as actions, only eating makes a meal, and only sleep ends a day.
+- Every meal is eaten in a place where its dish is found.
 - Every belly follows the food web, whether the player or chance filled it. If the web allows all
   that the player put there, it's there.
 - A day's dropping has one scrap for each hard food eaten that day, prey's bellies included, and
@@ -91,21 +92,21 @@ The game goes by keywords and a few simple rules, so an unusual sentence can sti
 - Each claim that she makes follows from her reading of a scrap that she has been shown. Her
   "It ate ..." claims are exactly the dishes on her menu.
 - After any digs and challenges, she explains every kind of scrap in every dug dropping by a dish on
-  her menu. Her story follows the food web, and would leave no kind of scrap that the dropping
-  lacks. She doesn't count how many there are of each.
+  her menu. Her story follows the food web, puts the dish in a place where it's found, and would
+  leave no kind of scrap that the dropping lacks. She doesn't count how many there are of each.
 - The menu that she announces heeds her doubts, and no shorter one could do that and explain the
   scraps. She remembers each challenge that she gave way to, and sets one aside only if the scraps
   and the newer ones leave no way around it.
 - If she gives way to a challenge, the claim is gone. If she stands firm, she has a scrap that leads
   to the claim however it's read.
 - If she stands firm, a meal that the player really ate leads to the claim. So she never insists on
-  a dish that you didn't eat. She can insist on the wrong home, talent or favorite: one egg eaten at
-  the beach convinces her that you lived on the plains.
+  a dish that you didn't eat, or on a home where you ate no meal. She can insist on the wrong talent
+  or favorite.
 
 **Where the proofs stop.** They begin after a line has been understood, and end before anything is
-put into words. They take as given the tables of who eats whom and which hard part each food has,
-and the rule for what follows from a meal, such as where fish live. They don't show that the game
-never crashes, or that the search for a menu ends.
+put into words. They take as given the tables of who eats whom, where each food is found and which
+hard part it has, and the rule for what follows from a meal, such as the talent that it takes. They
+don't show that the game never crashes, or that the search for a menu ends.
 
 ## What's only tested
 
@@ -113,10 +114,10 @@ never crashes, or that the search for a menu ends.
   dropping against the meals, that the tag beside each claim is a scrap that the claim follows from,
   that `trace` names each scrap's own meal, the printed menu, each challenge, the claims' numbers,
   and the score. The rest of the wording has only examples.
-- **Her choices.** Which home, talent and favorite dish she names, which other claims she makes, and
-  that she keeps a menu while it's still a shortest one. She's compared with a slow model, on
-  fossils of any size and challenges of every kind. The model has its own rule for what follows from
-  a meal, but shares the tables of foods.
+- **Her choices.** Which of its places she puts a dish in, which home, talent and favorite dish she
+  names, which other claims she makes, and that she keeps a menu while it's still a shortest one.
+  She's compared with a slow model, on fossils of any size and challenges of every kind. The model
+  has its own rule for what follows from a meal, but shares the tables of foods.
 - That two weeks which leave the same fossil get the same words from her.
 - That the first dropping dug up has a scrap in it, if any does.
 - **Understanding what's typed,** from the choice of animal to which claim is challenged and which

@@ -33,7 +33,7 @@ pub fn Point.follows_from(self, reading: Reading) -> Bool {
     :stowaway(food) => story.swallowed.last() == food
     :hunter => not story.dish.is_plant
     :grazer => story.dish.is_plant
-    :lived(place) => world.home(story.dish) == place
+    :lived(place) => reading.place == place
     :talent(talent) => talent_for(story.dish) == talent
   }
 }
@@ -59,7 +59,7 @@ fn points_to_make(theory: Theory) -> List<Point> {
 
   points.extend([Point.hunter, Point.grazer])
   for rivals in [
-    dishes.map(dish => Point.lived(world.home(dish))),
+    readings.map(reading => Point.lived(reading.place)),
     dishes.map(dish => Point.talent(talent_for(dish))),
     dishes.map(dish => Point.named_for(dish)),
   ] {

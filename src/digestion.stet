@@ -25,6 +25,7 @@ pub spec fn contains(meal: Meal, food: Food) -> Bool {
 pub spec fn could_happen(meals: [Meal]) -> Bool {
   every meal in meals {
     world.follows_web(meal.mouthful.dish, meal.mouthful.swallowed)
+      and meal.place.offers(meal.mouthful.dish)
   }
 }
 

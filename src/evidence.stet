@@ -1,22 +1,24 @@
 // The fossils that the professor has been shown, and every way in which she could read each scrap.
 import ./digestion { Fossil }
-import ./world { Food, Mouthful, Remnant, follows_web, food_web }
+import ./world { Food, Mouthful, Place, Remnant, follows_web, food_web }
 
 // Which scrap: a fossil's position in the order shown, and the scrap's position in that fossil.
 pub data Label { fossil: Size, scrap: Size }
 
-// A guess that the scrap was left by the innermost food of `story`.
-pub data Reading { label: Label, remnant: Remnant, story: Mouthful }
+// A guess that the scrap was left by the innermost food of `story`, which was eaten at `place`.
+pub data Reading { label: Label, remnant: Remnant, story: Mouthful, place: Place }
 
-// Every reading of one kind of scrap in one fossil, with the simplest first.
+// Every reading of one kind of scrap in one fossil, with the simplest story first. Each story
+// comes once for each place where its dish is found, in the order that she tries them.
 pub type Clue = List<Reading> where it.size > 0
 
 spec fn left_its_mark(food: Food, fossil: Fossil) -> Bool {
   if food.remnant is some(remnant) { fossil.remnants.has(remnant) } else { true }
 }
 
-// The reading names a scrap that was shown. Its story could happen, would leave that scrap, and
-// would leave nothing that's missing from the same fossil: there's no fish without fish scales.
+// The reading names a scrap that was shown. Its story could happen in its place, would leave that
+// scrap, and would leave nothing that's missing from the same fossil: there's no fish without fish
+// scales.
 pub spec fn is_sound(reading: Reading, fossils: [Fossil]) -> Bool {
   reading.label.fossil < fossils.size and fits(reading, fossils[reading.label.fossil])
 }
@@ -25,12 +27,13 @@ spec fn fits(reading: Reading, fossil: Fossil) -> Bool {
   reading.label.scrap < fossil.remnants.size
     and fossil.remnants[reading.label.scrap] == reading.remnant
     and follows_web(reading.story.dish, reading.story.swallowed)
+    and reading.place.offers(reading.story.dish)
     and reading.story.innermost().remnant == reading.remnant
     and left_its_mark(reading.story.dish, fossil)
     and every food in reading.story.swallowed { left_its_mark(food, fossil) }
 }
 
-// The clue leaves out no story that fits its scrap.
+// The clue leaves out no story, and no place, that fits its scrap.
 spec fn is_complete(clue: Clue, fossil: Fossil) -> Bool {
   every reading in clue {
     every other: Reading {
@@ -56,6 +59,20 @@ fn could_be_in(food: Food, fossil: Fossil) -> Bool {
   fossil.remnants.has(remnant)
 }
 
+fn in_every_place(stories: [Mouthful], label: Label, remnant: Remnant) -> List<Reading> {
+  claim every reading: Reading {
+    result.has(reading)
+      == (reading.label == label
+        and reading.remnant == remnant
+        and stories.has(reading.story)
+        and reading.place.offers(reading.story.dish))
+  }
+
+  stories.flat_map(story => {
+    world.haunts(story.dish).map(place => Reading { label, remnant, story, place })
+  })
+}
+
 fn clue_for(fossil: Fossil, label: Label) -> Clue {
   require label.scrap < fossil.remnants.size
   claim every reading in result { reading.label == label and fits(reading, fossil) }
@@ -68,7 +85,7 @@ fn clue_for(fossil: Fossil, label: Label) -> Clue {
       and story.swallowed.all(food => could_be_in(food, fossil))
   })
 
-  Clue.of(stories.map(story => Reading { label, remnant, story }))
+  Clue.of(in_every_place(stories, label, remnant))
     else panic("every remnant belongs to some food, which could have been eaten by itself")
 }
 

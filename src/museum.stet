@@ -118,7 +118,7 @@ fn Museum.challenge(edit self, made: Claim, edit page: Page) {
     :gives_way => {
       other = lecture.reading_of(@site.professor, made.grounds.label.fossil, made.grounds.remnant)
       page.say("She polishes her glasses and looks again.")
-      speak(edit page, "Although... it COULD have come from {remarks.source(other.story)}.")
+      speak(edit page, remarks.concession(made.point, other))
       @lecture.revise(@site.professor, edit page)
     }
   }

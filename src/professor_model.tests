@@ -4,7 +4,7 @@ import ./claims { Point }
 import ./digestion { Fossil }
 import ./evidence { Reading }
 import ./professor { Professor }
-import ./slow_professor { Guess, SlowProfessor }
+import ./slow_professor { Guess, SlowProfessor, place_of }
 import ./world { Food, Remnant }
 
 type Move =
@@ -43,7 +43,11 @@ fn Pair.expect_agreement(self, earlier_menu: [Food]) {
   // No reading leads her back to a point that she's been talked out of.
   (finds, heeded) = (@slow.open_finds(), @slow.heeded())
   expect readings.size == finds.size
-  for at, reading in readings { expect finds[at].has(guess_in(reading)) }
+  for at, reading in readings {
+    expect finds[at].has(guess_in(reading))
+    expect reading.place == place_of(reading.story.dish, heeded)
+  }
+
   for made in @real.claims() { expect guess_in(made.grounds).leads_to(made.point, heeded) }
 }
 

@@ -92,3 +92,11 @@ pub fn reasoning(made: Claim) -> Text {
 
   "Look at {pointing_at(made.grounds)}. It came from {source(made.grounds.story)}. {step}"
 }
+
+// What she says as she gives a point up. `other` is how she now reads the scrap behind it.
+pub fn concession(point: Point, other: Reading) -> Text {
+  match point {
+    :lived(_) => "Although... it COULD have come from {source(other.story)} {other.place.at}."
+    else => "Although... it COULD have come from {source(other.story)}."
+  }
+}

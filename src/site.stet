@@ -12,10 +12,12 @@ spec fn is_fossil_of(fossil: Fossil, dropping: Dropping) -> Bool {
     and every at, scrap in dropping.scraps { fossil.remnants[at] == scrap.remnant }
 }
 
-// The player really ate this dish, with at least this much inside it.
-spec fn was_eaten(story: Mouthful, dropping: Dropping) -> Bool {
+// The player really ate this dish in this place, with at least this much inside it.
+spec fn was_eaten(reading: Reading, dropping: Dropping) -> Bool {
   any meal in dropping.meals {
-    meal.mouthful.dish == story.dish and meal.mouthful.swallowed.starts_with(story.swallowed)
+    meal.mouthful.dish == reading.story.dish
+      and meal.place == reading.place
+      and meal.mouthful.swallowed.starts_with(reading.story.swallowed)
   }
 }
 
@@ -31,7 +33,7 @@ proof fn truth_is_a_reading(fossils: [Fossil], dropping: Dropping, label: Label)
   require label.fossil < fossils.size, is_fossil_of(fossils[label.fossil], dropping)
   require label.scrap < dropping.scraps.size, could_happen(dropping.meals)
   claim any truth: Reading {
-    truth.label == label and is_sound(truth, fossils) and was_eaten(truth.story, dropping)
+    truth.label == label and is_sound(truth, fossils) and was_eaten(truth, dropping)
   }
 
   spec scrap = dropping.scraps[label.scrap]
@@ -44,7 +46,7 @@ proof fn truth_is_a_reading(fossils: [Fossil], dropping: Dropping, label: Label)
     }
   }
 
-  prove is_sound(Reading { label, remnant: scrap.remnant, story }, fossils)
+  prove is_sound(Reading { label, remnant: scrap.remnant, story, place: meal.place }, fossils)
 }
 
 pub type Site {
@@ -91,7 +93,7 @@ pub fn Site.challenge(edit self, point: Point) -> Answer {
   // She can't insist on something false: a meal that the player really ate leads to the point.
   claim if result is :stands_firm(clincher) {
     any truth: Reading {
-      was_eaten(truth.story, @dug[clincher.label.fossil]) and point.follows_from(truth)
+      was_eaten(truth, @dug[clincher.label.fossil]) and point.follows_from(truth)
     }
   }
 

@@ -1,7 +1,7 @@
 import ./world { Mouthful }
 
 fn dropping(day: Day, dish: Food, take swallowed: List<Food> = []) -> Dropping {
-  meal = Meal { place: :river, helping: dish.one, mouthful: Mouthful { dish, swallowed } }
+  meal = Meal { place: world.home(dish), helping: dish.one, mouthful: Mouthful { dish, swallowed } }
   digestion.digest(day, [meal])
 }
 

@@ -80,7 +80,7 @@ pub table home(food: Food) -> Place {
   :berry or :cone or :lizard or :bird or :ankylosaurus                           => :volcano
 }
 
-// The foods that stray into a place from their homes, which is how the professor gets places wrong.
+// The foods that stray into a place from their homes.
 table visitors(place: Place) -> List<Food> {
   :forest  => [:fern, :berry, :cone, :nut, :worm, :bird]
   :river   => [:fern, :lily, :snail, :frog, :crocodile]
@@ -91,6 +91,13 @@ table visitors(place: Place) -> List<Food> {
 }
 
 pub fn Place.offers(self, food: Food) -> Bool { home(food) == self or visitors(self).has(food) }
+
+// Everywhere that a food is found, with its usual home first.
+pub fn haunts(food: Food) -> List<Place> {
+  claim every place: Place { result.has(place) == place.offers(food) }
+
+  Place.all.filter(place => place.offers(food)).sorted_by(place => place != home(food))
+}
 
 // What a food may have in its belly. Nothing eats its way around to itself.
 pub table diet(food: Food) -> List<Food> {
