@@ -106,3 +106,26 @@ test "she stands firm on the only place where a scrap could be from" {
   expect reply_to(["1", "eat a fig", "eat a shark", "skip", "challenge forest"], seed: 2)
     .ends_with("No! Nothing else explains scrap A1, a fig seed. I stand by every word.")
 }
+
+test "one shark's scale doesn't make her sure that I loved sharks" {
+  lines = ["1", "eat a fig", "eat a shark", "skip", "challenge 7", "challenge 8"]
+  expect reply_to(lines[..5], seed: 2).ends_with(
+    "Although... eating figs isn't the same as LOVING them. PROFESSOR: Ahem. Kindly cross out: "
+      + "x It loved figs best, so I name it Ficusaurus plopi (7) "
+      + "PROFESSOR: What I meant to say, of course, is: "
+      + "8. It loved sharks best, so I name it Chompodon plopi. [A2: sandpapery scale] "
+      + "PROFESSOR: The menu: figs and sharks. That explains both scraps."
+  )
+  expect reply_to(lines, seed: 2).ends_with(
+    "No dish on my menu explains more finds than sharks. She polishes her glasses and looks again. "
+      + "PROFESSOR: Although... eating sharks isn't the same as LOVING them. "
+      + "PROFESSOR: Ahem. Kindly cross out: x It loved sharks best, so I name it Chompodon plopi (8) "
+      + "PROFESSOR: The menu: figs and sharks. That explains both scraps."
+  )
+}
+
+test "her second favorite isn't said to have the most finds" {
+  lines = ["1", "eat a fish that ate a snail and an egg", "skip", "challenge 7", "why 8"]
+  expect reply_to(lines).starts_with("PROFESSOR: It loved eggs best")
+  expect not reply_to(lines).contains("more finds")
+}
