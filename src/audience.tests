@@ -147,20 +147,28 @@ fn Audience.expect_grounds(self, referee: Referee) {
     reason = referee.ask("why {heard.number}")[0]
     expect point_in(reason.trim_prefix("PROFESSOR: ")) == heard.point
     expect reason.contains("scrap {heard.tag}, a {heard.noun}. It came from {stories[scrap.find]}.")
+    if heard.point is :named_for(_) {
+      most = menu.map(dish => support(:ate(dish), guesses, heeded)).max()
+      expect reason.contains("No dish on my menu explains more finds")
+        == (support(heard.point, guesses, heeded) == most)
+    }
   }
 
   @expect_points(guesses)
 }
 
-// She names one home, one talent and one favorite dish, and makes every other claim that she can.
+// She names one home, one talent and one favorite dish if any is left, and makes every other claim
+// that she can.
 fn Audience.expect_points(self, guesses: [Guess]) {
   (said, menu, heeded) = (@standing.map(heard => heard.point), @menu(), @slow.heeded())
+  favorite = @slow.favorite(guesses.map(guess => guess.dish))
   for (point, _) in openings {
     is_supported = support(point, guesses, heeded) > 0
     match point {
       :ate(_) | :hunter | :grazer => expect said.count(one => one == point) == Int(is_supported)
       :stowaway(food) => expect said.has(point) == (is_supported and not menu.has(food))
-      else => if is_supported {
+      :named_for(dish) => expect said.count(one => one == point) == Int(favorite == dish)
+      :lived(_) | :talent(_) => if is_supported {
         chosen = said.filter(one => are_rivals(one, point))
         expect chosen.size == 1
         expect support(chosen[0], guesses, heeded) >= support(point, guesses, heeded)
@@ -174,7 +182,7 @@ fn support(point: Point, guesses: [Guess], heeded: [Point]) -> Int {
 }
 
 fn are_rivals(one: Point, other: Point) -> Bool {
-  (one, other) is (:lived(_), :lived(_)) | (:talent(_), :talent(_)) | (:named_for(_), :named_for(_))
+  (one, other) is (:lived(_), :lived(_)) | (:talent(_), :talent(_))
 }
 
 // What she should have said as she gave the claim up.
@@ -183,6 +191,7 @@ fn Audience.concession(self, referee: Referee, heard: Heard) -> Text {
   place = place_of(guess_in(story).dish, @slow.heeded()) else panic("{story} has no place left")
   match heard.point {
     :lived(_) => "it COULD have come from {story} {place.at}"
+    :named_for(dish) => "eating {dish.many} isn't the same as LOVING them"
     else => "it COULD have come from {story}"
   }
 }

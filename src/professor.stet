@@ -107,6 +107,11 @@ pub type Answer = gives_way | stands_firm(clincher: Reading)
 pub fn Professor.challenge(edit self, point: Point) -> Answer {
   claim identical(@evidence, old @evidence)
 
+  // A favorite is only her opinion: she always gives it up, and reads no scrap differently.
+  claim if point is :named_for(_) {
+    result is :gives_way and identical(@theory, old @theory) and @doubts == old @doubts
+  }
+
   // If she gives way, nothing in her new theory leads to the point.
   claim if result is :gives_way {
     every reading in @theory.readings { not point.follows_from(reading) }

@@ -19,11 +19,15 @@ fn guess_in(reading: Reading) -> Guess {
   Guess { dish: reading.story.dish, source: reading.story.innermost() }
 }
 
-data Pair { real: Professor, slow: SlowProfessor = SlowProfessor {} }
+// `twin` is told all that `real` is, apart from the challenges to a favorite.
+data Pair { real: Professor, twin: Professor, slow: SlowProfessor = SlowProfessor {} }
+
+fn Pair.new() -> Pair { Pair { real: Professor(), twin: Professor() } }
 
 fn Pair.dig(edit self, remnants: [Remnant]) {
   menu = @real.theory.menu
   @real.examine(Fossil { remnants })
+  @twin.examine(Fossil { remnants })
   @slow.examine(remnants)
   @expect_agreement(menu)
 }
@@ -32,11 +36,13 @@ fn Pair.challenge(edit self, point: Point) {
   menu = @real.theory.menu
   gives_way = @slow.challenge(point)
   expect (@real.challenge(point) is :gives_way) == gives_way
+  if point is not :named_for(_) { _ = @twin.challenge(point) }
   @expect_agreement(menu)
 }
 
 fn Pair.expect_agreement(self, earlier_menu: [Food]) {
   (menu, readings) = (@real.theory.menu, @real.theory.readings)
+  expect @real.theory == @twin.theory
   expect @slow.is_shortest(menu)
   if @slow.is_shortest(earlier_menu) { expect Set.of(menu) == Set.of(earlier_menu) }
 
@@ -49,12 +55,15 @@ fn Pair.expect_agreement(self, earlier_menu: [Food]) {
   }
 
   for made in @real.claims() { expect guess_in(made.grounds).leads_to(made.point, heeded) }
+
+  named = @real.claims().filter(made => made.point is :named_for(_)).first()?.grounds.story.dish
+  expect named == @slow.favorite(readings.map(reading => reading.story.dish))
 }
 
 test "after any digs and challenges, her menu fits every scrap and no shorter one does" (
   moves: Moves,
 ) {
-  var pair = Pair { real: Professor() }
+  var pair = Pair()
   for move in moves {
     match move {
       :dig(remnants) => pair.dig(remnants)
@@ -70,7 +79,7 @@ test "after any digs and challenges, her menu fits every scrap and no shorter on
 
 // Generated moves are mostly few, so these games are always long, with fossils of every size.
 test "she agrees with the model through seven digs and many challenges" (seed: u16) {
-  var pair = Pair { real: Professor() }, rng = random.new(seed)
+  var pair = Pair(), rng = random.new(seed)
   for _ in 0..7 {
     pair.dig(rng.sample(Remnant.all, Size(1 + rng.below(1 + rng.below(Remnant.all.size)))))
     for _ in 0..rng.below(5) {

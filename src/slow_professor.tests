@@ -46,7 +46,11 @@ pub fn Guess.survives(self, heeded: [Point]) -> Bool {
 }
 
 // `finds` has the guesses for each kind of scrap in each fossil. The newest doubt comes last.
-pub data SlowProfessor { finds: List<List<Guess>> = [], doubts: List<Point> = [] }
+pub data SlowProfessor {
+  finds: List<List<Guess>> = [],
+  doubts: List<Point> = [],
+  unloved: List<Food> = [],
+}
 
 pub fn guesses_for(remnant: Remnant, fossil: [Remnant]) -> List<Guess> {
   Food.all.flat_map(dish => {
@@ -65,6 +69,11 @@ fn SlowProfessor.can_heed(self, doubts: [Point]) -> Bool {
 
 // Returns whether she gives way.
 pub fn SlowProfessor.challenge(edit self, point: Point) -> Bool {
+  if point is :named_for(dish) {
+    @unloved.push(dish)
+    return true
+  }
+
   gives_way = @can_heed([point])
   if gives_way { @doubts.push(point) }
   gives_way
@@ -98,4 +107,18 @@ pub fn SlowProfessor.is_shortest(self, menu: [Food]) -> Bool {
   needs =
     Set.of(@open_finds().map(guesses => Set.of(guesses.map(guess => guess.dish)).keys())).keys()
   needs.all(need => need.any(dish => menu.has(dish))) and not can_meet(needs, menu.size - 1)
+}
+
+// `blamed` has the dish that she blames for each find. In a tie, the earlier find's dish wins.
+pub fn SlowProfessor.favorite(self, blamed: [Food]) -> Food? {
+  var best: Food? = none, most = 0
+  for dish in blamed {
+    finds = blamed.count(other => other == dish)
+    if finds > most and not @unloved.has(dish) {
+      best = dish
+      most = finds
+    }
+  }
+
+  best
 }
