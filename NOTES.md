@@ -4,9 +4,6 @@
 - Should "a fish that ate a snail and a leaf" be one meal? Here the leaf is a second meal. But "a
   fish with a snail and a leaf inside" is one, since that's how the diary writes "a fish that ate a
   snail that ate a leaf". So for a list, the two phrases can't be swapped word for word.
-- What does it take to explain the scraps without "It loved sharks best" (rule 7)? Here she has to
-  do without sharks altogether, so one shark's scale makes her stand firm, even if another dish
-  could be the favorite. Her claims of a talent work the same way.
 - Should a meal that's in doubt go uneaten, as a day that's in doubt goes on? Here it's eaten: the
   lily in "eat a frog on a lily", the frog in "I have fun with a frog", the fish in "eat a dragon
   that ate a fish", the bird in "eat a pterodactyl bird", and the crocodile in "a crocodile with big
@@ -22,11 +19,13 @@
 5. Her menu accounts for every scrap so far, however often I dig or challenge.
 6. Her menu is short: no shorter one explains the scraps, given what I've talked her out of.
 7. A challenge is fair: she gives a claim up exactly when the scraps can be explained without it.
-   For a home, that's when every scrap can be explained by a dish that's found somewhere else.
+   For a home, that's when every scrap can be explained by a dish that's found somewhere else. A
+   favorite is only her opinion, so she always gives it up.
 8. An animal that the game offers me by name is never taken for a different one.
 9. A day never ends on a sentence that only mentions sleep or a bed.
 10. The same meal, said with "that ate" or "with ... inside", gives the same game.
 11. She never stands firm on a home unless I really ate a meal there.
+12. Challenging a favorite never changes her menu, then or later.
 
 ## Other rules
 - Any name will do for the player's animal, and one that isn't on the list lives in the forest. An
@@ -47,12 +46,16 @@
 - A challenge tells her nothing about the week: it makes her look for another reading of the same
   scraps. She can be argued out of a true claim as well as a false one.
 - She remembers each challenge that she gave way to. A newer challenge, or a dropping that leaves no
-  other explanation, overrules it.
+  other explanation, overrules it, unless it was to a favorite.
 - She knows everywhere that a food is found, as `look` lists it. She places each dish at its usual
   home or, while I've talked her out of that, at the first place left where it's found: forest,
   river, swamp, beach, plains, volcano. A dish with no place left goes off her menu.
 - When she gives up a home, her line ends with the scrap's new place.
-- She names one home, one talent and one favorite dish: those that the most finds support.
+- She names one home, one talent and one favorite dish: those that the most finds support. In a tie,
+  the earlier find wins.
+- A denied favorite never comes back. She names the best of the dishes that are left on her menu, or
+  none, and says that no dish explains more finds only if that's so.
+- To give up a talent, she has to do without every dish that takes it.
 - A claim can be denied in words, as in "I ate eggs, not fish". The challenge is to what's denied.
 - A claim keeps its number for the whole game.
 - The score counts only the dishes that the player chose, and not what was inside them.

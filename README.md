@@ -95,13 +95,14 @@ The game goes by keywords and a few simple rules, so an unusual sentence can sti
   her menu. Her story follows the food web, puts the dish in a place where it's found, and would
   leave no kind of scrap that the dropping lacks. She doesn't count how many there are of each.
 - The menu that she announces heeds her doubts, and no shorter one could do that and explain the
-  scraps. She remembers each challenge that she gave way to, and sets one aside only if the scraps
-  and the newer ones leave no way around it.
+  scraps. Her doubts are the challenges that she gave way to, apart from those to a favorite. She
+  sets one aside only if the scraps and the newer ones leave no way around it.
 - If she gives way to a challenge, the claim is gone. If she stands firm, she has a scrap that leads
   to the claim however it's read.
 - If she stands firm, a meal that the player really ate leads to the claim. So she never insists on
-  a dish that you didn't eat, or on a home where you ate no meal. She can insist on the wrong talent
-  or favorite.
+  a dish that you didn't eat, or on a home where you ate no meal. A talent is only her guess at what
+  that meal took.
+- She always gives up a favorite, with no change to her menu or her doubts, and never names it again.
 
 **Where the proofs stop.** They begin after a line has been understood, and end before anything is
 put into words. They take as given the tables of who eats whom, where each food is found and which
@@ -118,6 +119,7 @@ don't show that the game never crashes, or that the search for a menu ends.
   names, which other claims she makes, and that she keeps a menu while it's still a shortest one.
   She's compared with a slow model, on fossils of any size and challenges of every kind. The model
   has its own rule for what follows from a meal, but shares the tables of foods.
+- That challenging a favorite makes no difference to her later menus either.
 - That two weeks which leave the same fossil get the same words from her.
 - That the first dropping dug up has a scrap in it, if any does.
 - **Understanding what's typed,** from the choice of animal to which claim is challenged and which

@@ -40,14 +40,25 @@ pub fn Point.follows_from(self, reading: Reading) -> Bool {
 
 pub data Claim { point: Point, grounds: Reading }
 
+fn Point.support(self, readings: [Reading]) -> Int {
+  readings.count(reading => @follows_from(reading))
+}
+
 // Of several rival points, the one with the most readings behind it.
 fn best_supported(rivals: [Point], readings: [Reading]) -> Point? {
-  rivals.min_by(point => -readings.count(reading => point.follows_from(reading)))
+  rivals.min_by(point => -point.support(readings))
+}
+
+// Whether another dish on her menu explains more finds than this one.
+pub fn is_outdone(dish: Food, theory: Theory) -> Bool {
+  finds = Point.ate(dish).support(theory.readings)
+  theory.menu.any(other => Point.ate(other).support(theory.readings) > finds)
 }
 
 // Everything that she'd like to say, in the lecture's order.
-fn points_to_make(theory: Theory) -> List<Point> {
+fn points_to_make(theory: Theory, denied_favorites: [Food]) -> List<Point> {
   claim every reading in theory.readings { result.has(:ate(reading.story.dish)) }
+  claim every dish in denied_favorites { not result.has(:named_for(dish)) }
 
   readings = theory.readings
   dishes = readings.map(reading => reading.story.dish)
@@ -61,7 +72,7 @@ fn points_to_make(theory: Theory) -> List<Point> {
   for rivals in [
     readings.map(reading => Point.lived(reading.place)),
     dishes.map(dish => Point.talent(talent_for(dish))),
-    dishes.map(dish => Point.named_for(dish)),
+    dishes.filter(dish => not denied_favorites.has(dish)).map(dish => Point.named_for(dish)),
   ] {
     if best_supported(rivals, readings) is some(point) { points.push(point) }
   }
@@ -70,7 +81,7 @@ fn points_to_make(theory: Theory) -> List<Point> {
 }
 
 // She makes a point only if a scrap stands behind it, and cites the one with the simplest story.
-pub fn made_from(theory: Theory) -> List<Claim> {
+pub fn made_from(theory: Theory, denied_favorites: [Food]) -> List<Claim> {
   claim every made in result {
     theory.readings.has(made.grounds) and made.point.follows_from(made.grounds)
   }
@@ -79,7 +90,11 @@ pub fn made_from(theory: Theory) -> List<Claim> {
     any made in result { made.point == :ate(reading.story.dish) }
   }
 
-  points_to_make(theory).filter_map(point => {
+  claim every made in result {
+    if made.point is :named_for(dish) { not denied_favorites.has(dish) }
+  }
+
+  points_to_make(theory, denied_favorites).filter_map(point => {
     support = theory.readings.filter(reading => point.follows_from(reading))
     Claim { point, grounds: try support.min_by(reading => reading.story.swallowed.size) }
   })

@@ -106,7 +106,8 @@ fn Museum.find_claim(self, topic: Topic?, edit page: Page) -> Claim? {
 }
 
 fn Museum.challenge(edit self, made: Claim, edit page: Page) {
-  speak(edit page, "You doubt me? {remarks.statement(made.point)}! {remarks.reasoning(made)}")
+  reasoning = remarks.reasoning(made, @site.professor.theory)
+  speak(edit page, "You doubt me? {remarks.statement(made.point)}! {reasoning}")
   match @site.challenge(made.point) {
     :stands_firm(clincher) => {
       page.say("She tries it every other way, counting on her fingers.")
@@ -142,7 +143,8 @@ pub fn Museum.respond(edit self, line: Str, edit page: Page) {
   match requests.request_in(line) {
     :dig(day) => @dig(day, edit page)
     :why(topic) => if @find_claim(topic, edit page) is some(made) {
-      speak(edit page, "{remarks.statement(made.point)}. {remarks.reasoning(made)}")
+      reasoning = remarks.reasoning(made, @site.professor.theory)
+      speak(edit page, "{remarks.statement(made.point)}. {reasoning}")
     }
     :challenge(topic) => if @find_claim(topic, edit page) is some(made) {
       @challenge(made, edit page)

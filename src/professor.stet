@@ -24,8 +24,12 @@ pub spec fn accounts_for(menu: [Food], fossils: [Fossil], doubted: [Point]) -> B
 pub type Professor {
   pub readonly evidence: Evidence,
   pub readonly theory: Theory,
-  doubts: List<Point> = [],  // The newest comes first, and wins if two of them conflict.
+  doubts: List<Point> = [],           // The newest comes first, and wins if two of them conflict.
+  denied_favorites: List<Food> = [],  // These aren't doubts, so that they can't sway her menu.
 }
+  // A favorite that has been denied stays denied.
+  claim every method { @denied_favorites.starts_with(old @denied_favorites) }
+
   // Each of her readings is of a scrap that she has been shown, and blames a dish on her menu.
   claim every reading in @theory.readings {
     is_sound(reading, @evidence.fossils) and @theory.menu.has(reading.story.dish)
@@ -112,13 +116,20 @@ pub fn Professor.challenge(edit self, point: Point) -> Answer {
     result is :gives_way and identical(@theory, old @theory) and @doubts == old @doubts
   }
 
-  // If she gives way, nothing in her new theory leads to the point.
-  claim if result is :gives_way {
+  claim @denied_favorites
+    == if point is :named_for(dish) {
+      old @denied_favorites + [dish]
+    } else {
+      old @denied_favorites
+    }
+
+  // If she gives way on any other point, nothing in her new theory leads to it.
+  claim if result is :gives_way and point is not :named_for(_) {
     every reading in @theory.readings { not point.follows_from(reading) }
   }
 
   // It becomes her newest doubt, and she forgets none of the others.
-  claim if result is :gives_way {
+  claim if result is :gives_way and point is not :named_for(_) {
     @doubts == [point] + (old @doubts).filter(doubt => doubt != point)
   }
 
@@ -129,6 +140,11 @@ pub fn Professor.challenge(edit self, point: Point) -> Answer {
         point.follows_from(other)
       }
     }
+  }
+
+  if point is :named_for(dish) {
+    @denied_favorites.push(dish)
+    return :gives_way
   }
 
   if doubts.clincher(@evidence.clues, point) is some(clincher) { return :stands_firm(clincher) }
@@ -160,10 +176,15 @@ pub fn Professor.claims(self) -> List<Claim> {
   // So a point that she has given up can't be among them.
   claim every made in result { @theory.readings.has(made.grounds) }
 
+  // Nor can a favorite that has been denied.
+  claim every made in result {
+    if made.point is :named_for(dish) { not @denied_favorites.has(dish) }
+  }
+
   // She says "It ate ..." of each dish on her menu, and of no other.
   claim every dish: Food {
     @theory.menu.has(dish) == any made in result { made.point == :ate(dish) }
   }
 
-  claims.made_from(@theory)
+  claims.made_from(@theory, @denied_favorites)
 }

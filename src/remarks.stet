@@ -2,6 +2,7 @@
 import ./claims { Claim, Point, Talent }
 import ./evidence { Label, Reading }
 import ./prose
+import ./theory { Theory }
 import ./world { Food, Mouthful }
 
 // Fossils are lettered in the order that they were dug up. There's one for each day at most.
@@ -77,7 +78,7 @@ pub fn pointing_at(reading: Reading) -> Text {
 }
 
 // The steps from the scrap to the claim.
-pub fn reasoning(made: Claim) -> Text {
+pub fn reasoning(made: Claim, theory: Theory) -> Text {
   dish = made.grounds.story.dish
   step = match made.point {
     :ate(_) if dish.remnant is none => "Only the {dish.many} themselves were too soft to last."
@@ -87,6 +88,8 @@ pub fn reasoning(made: Claim) -> Text {
     :grazer => "Nobody who eats {dish.many} can be all bad."
     :lived(place) => "And where does one find {dish.many}? {prose.capitalized(place.at)}!"
     :talent(_) => "How else would it manage {dish.many}?"
+    :named_for(_) if claims.is_outdone(dish, theory) =>
+      "You won't let me have my first choice, so it must be {dish.many}."
     :named_for(_) => "No dish on my menu explains more finds than {dish.many}."
   }
 
@@ -97,6 +100,7 @@ pub fn reasoning(made: Claim) -> Text {
 pub fn concession(point: Point, other: Reading) -> Text {
   match point {
     :lived(_) => "Although... it COULD have come from {source(other.story)} {other.place.at}."
+    :named_for(dish) => "Although... eating {dish.many} isn't the same as LOVING them."
     else => "Although... it COULD have come from {source(other.story)}."
   }
 }
