@@ -174,3 +174,21 @@ test "I don't spend the week as an animal that I didn't choose" {
   expect reply_to(["Triceratops, not T. rex"]).starts_with("Which animal are you?")
   expect reply_to([each("tricerotops", "number 2")]) == reply_to(["2"])
 }
+
+test "\"eat him\" and \"eat its meat\" feed me the animal that I killed" {
+  expect reply_to([
+    "1",
+    "I kill a triceratops and eat him",
+    "a raptor attacks me",
+    "I eat her",
+    "I kill a stegosaurus and eat its meat",
+    "I kill a longneck and eat the meat",
+    "I see a raptor and eat her eggs",
+    "eat meat",
+    "diary",
+  ])
+    .ends_with(
+      "Monday: a Triceratops, a raptor (with a lizard and a berry inside), a Stegosaurus (with a "
+        + "fern inside), a longneck (with a fig inside), some eggs and a duckbill (with a pine cone inside)"
+    )
+}
