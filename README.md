@@ -46,8 +46,9 @@ The game goes by keywords and a few simple rules, so an unusual sentence can sti
   eggs or leaves. Any other two foods in a row are two meals, even `a pterodactyl bird`.
 - **Meals.** A food is eaten after a word for eating, which may be "have" or "want", or in a bare
   list. It's only seen in a remark such as `I'm a raptor`, `the figs are high` or `Look, a frog!`
-  `eat it` means the last food that was seen. Every food after "eat" is a meal unless it's "near",
-  "from" or the like, so `eat a frog on a lily` is two.
+  `eat it` means the last food that was seen. If that's an animal, so do `eat him`, `eat her`, `eat
+  its meat` and `eat the meat`, but `eat her eggs` is eggs, and `eat meat` is a duckbill. Every food
+  after "eat" is a meal unless it's "near", "from" or the like, so `eat a frog on a lily` is two.
 - **Other animals.** Unless it comes right after your "eat", an animal is doing something if "me" or
   a verb follows it, and then it's only seen. So is whatever it eats, until you say "I" or give a
   new command. Most words that the game doesn't know count as verbs, so `a crab claw` is only seen

@@ -1,6 +1,7 @@
 // Works out what the animal does from a line such as "stomp to the river and eat 3 fish".
 import ./bedtime
 import ./bellies
+import ./pronouns
 import ./subjects
 import ./vocabulary { Amount, Token, Word }
 import ./walking { Walk }
@@ -18,7 +19,12 @@ pub type Action =
   | sleep
 
 // `is_eating` carries a verb from one clause to the next, as in "watch a frog and a fish".
-type Reader { actions: List<Action> = [], is_eating: Bool = true, in_sight: Order? = none }
+type Reader {
+  actions: List<Action> = [],
+  is_eating: Bool = true,
+  in_sight: Order? = none,
+  is_after_other_animal: Bool = false,  // The last name was of an animal that's no food.
+}
 
 // Whether the clause opens with a verb of the player's own, as in "tickle a turtle". A word by
 // itself may be one more in a list of meals, unless it's a cry such as "Look!"
@@ -103,8 +109,20 @@ fn Reader.read_bare_eat(edit self, eating: [Token]) {
   }
 }
 
+// Whether "it" would now mean an animal.
+fn Reader.has_animal_in_view(self) -> Bool {
+  @is_after_other_animal or match @actions.last() {
+    some(:spot(order) | :eat(order)) => order.dish.is_animal()
+    some(_) => false
+    none => @in_sight is some(order) and order.dish.is_animal()
+  }
+}
+
 fn Reader.read_clause(edit self, tokens: [Token]) {
   clause = tokens.map(token => token.meaning)
+  if tokens.last_where(pronouns.is_name) is some(name) {
+    @is_after_other_animal = name.names_other_animal()
+  }
 
   // Nothing after a "not" is done.
   meant = clause[..clause.find(:negation) else clause.size]
@@ -137,9 +155,10 @@ fn Reader.read_clause(edit self, tokens: [Token]) {
 pub fn actions_in(line: Str, in_sight: Order? = none, player: Word? = none) -> List<Action> {
   tokens = subjects.set_others_apart(bellies.reword(vocabulary.tokens_in(line)), player)
   var reader = Reader { in_sight }, walk = Walk(tokens), start = 0
-  for clause in tokens.split_where(token => token.meaning is :pause) {
-    rest = tokens[start + clause.size..]
-    start += clause.size + 1
+  for said in tokens.split_where(token => token.meaning is :pause) {
+    rest = tokens[start + said.size..]
+    start += said.size + 1
+    clause = pronouns.reword(said, reader.has_animal_in_view())
     if walk.destination(clause) is some(place) { reader.actions.push(:go(place)) }
     reader.read_clause(clause)
     if bedtime.is_said_in(clause) and not bedtime.is_taken_back(clause, rest) {

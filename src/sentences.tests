@@ -686,3 +686,9 @@ test "with no animal in view, there's no \"him\", and the meat is a duckbill's" 
   expect actions_in("{opening}eat him").last() == :search_for("him")
   expect actions_in("{opening}eat the meat").last() == eats(:duckbill)
 }
+
+test "the meat isn't the animal that eats it, or that has it inside" {
+  expect actions_in("my raptor eats the meat") == [eats(:duckbill)]
+  expect actions_in("eat a T. rex that ate the meat")
+    == [:eat(Order { dish: :tyrannosaur, swallowed: [:duckbill] })]
+}

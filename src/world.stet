@@ -70,6 +70,8 @@ pub table Food | one: Str          | many: Str        | remnant: Remnant? | is_p
   tyrannosaur  | "a T. rex"        | "T. rexes"       | :giant_scale
 }
 
+pub fn Food.is_animal(self) -> Bool { not @is_plant and self != :egg }
+
 // Where a food is usually found.
 pub table home(food: Food) -> Place {
   :leaf or :mushroom or :fig or :beetle or :shrew or :longneck or :tyrannosaur   => :forest

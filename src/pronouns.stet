@@ -1,0 +1,57 @@
+// Gives "eat him", "eat her" and "eat its meat" the one form "eat it", if they're about an animal.
+import ./subjects
+import ./vocabulary { Token }
+
+const plain_it = Token { text: "it", meaning: :filler }
+
+// Like an aside, these show that the "her" before them owns nothing, unlike that in "her nest".
+const sequels = vocabulary.word_set(
+  "up down all whole in on at for with to i im please today very quick straight anyway myself ? "
+    + "before after when as so until if"
+)
+
+fn is_sequel(token: Token) -> Bool {
+  sequels.has(token.text) or subjects.is_aside(token) or token.meaning is :nearby | :negation
+}
+
+// How many of the words after an "eat" stand for an animal, as "all of him" or "its juicy meat" do.
+fn stand_in_size(rest: [Token]) -> Int? {
+  at = try rest.find_where(token => token.text is not "up" | "down" | "all" | "some" | "of")
+  (word, after) = (rest[at].text[..], rest[at + 1..])
+  if word is "the" | "its" | "his" | "her" | "their"
+      and after.find_where(token => token.meaning is not :filler) is some(noun)
+      and after[noun].text == "meat" {
+    return at + noun + 2
+  }
+
+  if word == "him" or word == "her" and after.first_items(1).all(is_sequel) { at + 1 } else { none }
+}
+
+pub fn is_name(token: Token) -> Bool { token.meaning is :food(_, _) or token.names_other_animal() }
+
+// `had_animal` says whether "it" meant an animal when the clause began.
+pub fn reword(clause: [Token], had_animal: Bool) -> List<Token> {
+  // In "my raptor eats the meat", the animal is the one that's eating.
+  if clause.first_where(token => token.meaning is not :filler) is some(first) and is_name(first) {
+    return clause.list()
+  }
+
+  var reworded = List<Token>(), has_animal = had_animal, has_dish = false, next = 0
+  while clause.get(next) is some(token) {
+    // In "a T. rex that ate the meat", the rest is about a belly.
+    if has_dish and token.meaning is :inside { break }
+    reworded.push(token)
+    next += 1
+    if token.meaning is :food(food, _) {
+      has_animal = food.is_animal()
+      has_dish = true
+    } else if token.names_other_animal() {
+      has_animal = true
+    } else if token.meaning is :eat and has_animal and stand_in_size(clause[next..]) is some(size) {
+      reworded.push(plain_it)
+      next += size
+    }
+  }
+
+  reworded + clause[next..]
+}
