@@ -129,3 +129,18 @@ test "her second favorite isn't said to have the most finds" {
   expect reply_to(lines).starts_with("PROFESSOR: It loved eggs best")
   expect not reply_to(lines).contains("more finds")
 }
+
+// Her claims cite A1 and A3. A2 is the second fig seed.
+const two_figs_and_a_nut = ["1", "eat a fig", "eat a fig", "eat a nut", "skip"]
+
+test "she says how she reads a scrap that no claim cites" {
+  expect reply_to(two_figs_and_a_nut + ["why a2"])
+    == "PROFESSOR: Look at scrap A2, a fig seed. It came from a fig inside a shrew."
+  expect reply_to(two_figs_and_a_nut + ["why a9"]).contains("I am making no such claim.")
+}
+
+test "a challenge to a scrap that no claim cites is to the dish that she blames it on" {
+  reply = reply_to(two_figs_and_a_nut + ["challenge a2"])
+  expect reply.starts_with("PROFESSOR: You doubt me? It ate shrews! Look at scrap A1, a fig seed.")
+  expect reply.ends_with("The menu: figs and nuts. That explains all 3 scraps.")
+}
