@@ -157,6 +157,34 @@ fn Audience.expect_grounds(self, referee: Referee) {
   @expect_points(guesses)
 }
 
+// She answers for every scrap on her table, whether or not a claim cites it, and for no other.
+pub fn Audience.expect_answers(self, referee: Referee) {
+  stories = stories_told(referee)
+  for tag, scrap in @scraps {
+    story = stories[scrap.find]
+    account = "Look at scrap {tag}, a {scrap.remnant.noun}. It came from {story}."
+    reason = referee.ask("why {tag}").join(" ")
+    is_cited = @standing.any(heard => heard.tag == tag)
+    expect if is_cited { reason.contains(account) } else { reason == "PROFESSOR: {account}" }
+
+    point = if is_cited {
+      point_in(reason.trim_prefix("PROFESSOR: "))
+    } else {
+      Point.ate(guess_in(story).dish)
+    }
+
+    heard = @standing.first_where(one => one.point == point) else panic("she doesn't claim {point}")
+    expect referee.ask("challenge {tag}") == referee.ask("challenge {heard.number}")
+  }
+
+  for at in 0..7 {
+    tag = "{letter(at)}{1 + @scraps.count((shown, _) => shown.starts_with("{letter(at)}"))}"
+    for request in ["why", "challenge"] {
+      expect referee.ask("{request} {tag}")[0].contains("I am making no such claim.")
+    }
+  }
+}
+
 // She names one home, one talent and one favorite dish if any is left, and makes every other claim
 // that she can.
 fn Audience.expect_points(self, guesses: [Guess]) {

@@ -77,6 +77,7 @@ fn play(steps: [Step], questions: [Question], seed: u64) {
     }
   }
 
+  audience.expect_answers(referee)
   referee.expect_traces()
   referee.expect_ending(audience.menu())
 }
