@@ -57,6 +57,8 @@
   none, and says that no dish explains more finds only if that's so.
 - To give up a talent, she has to do without every dish that takes it.
 - A claim can be denied in words, as in "I ate eggs, not fish". The challenge is to what's denied.
+- A scrap's tag stands for the first claim that cites it. If none does, `why` has her say how she
+  reads the scrap, and `challenge` is to her "It ate ..." claim for the dish that she blames it on.
 - A claim keeps its number for the whole game.
 - The score counts only the dishes that the player chose, and not what was inside them.
 - `skip` and `reveal` (or `done`) can't be undone, so they need a line that says no more than that,

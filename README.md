@@ -29,8 +29,9 @@ Her first lecture begins:
 - **During the week,** type plain sentences. `sleep` (or `next`) ends a day, and `skip` ends the
   week. There are also `look` and `diary`.
 - **At the museum,** `dig` (or `dig tuesday`) shows her another dropping, `why 2` asks for the scrap
-  behind a claim, and `challenge 2` disputes it. `trace a1` tells you, but not her, which meal a
-  scrap came from. `lecture` and `scraps` repeat things, and `reveal` shows how close she came.
+  behind a claim, and `challenge 2` disputes it. Both also take any scrap on her table, as in `why
+  a2`. `trace a1` tells you, but not her, which meal a scrap came from. `lecture` and `scraps` repeat
+  things, and `reveal` shows how close she came.
 - `help` and `quit` work at any time.
 
 ## How sentences are read
@@ -114,8 +115,8 @@ don't show that the game never crashes, or that the search for a menu ends.
 
 - **What's printed.** A referee plays drawn games and reads only their pages. It checks each
   dropping against the meals, that the tag beside each claim is a scrap that the claim follows from,
-  that `trace` names each scrap's own meal, the printed menu, each challenge, the claims' numbers,
-  and the score. The rest of the wording has only examples.
+  that `trace` names each scrap's own meal, her answer for each scrap, the printed menu, each
+  challenge, the claims' numbers, and the score. The rest of the wording has only examples.
 - **Her choices.** Which of its places she puts a dish in, which home, talent and favorite dish she
   names, which other claims she makes, and that she keeps a menu while it's still a shortest one.
   She's compared with a slow model, on fossils of any size and challenges of every kind. The model

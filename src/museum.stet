@@ -3,7 +3,7 @@ import random
 import ./claims { Claim, Point }
 import ./digestion { Day }
 import ./ending
-import ./evidence { Label }
+import ./evidence { Label, Reading }
 import ./lecture { Lecture, speak }
 import ./life { Life }
 import ./prose { Page }
@@ -105,7 +105,28 @@ fn Museum.find_claim(self, topic: Topic?, edit page: Page) -> Claim? {
   none
 }
 
-fn Museum.challenge(edit self, made: Claim, edit page: Page) {
+// How she reads the scrap that's asked about, if it's on her table and no claim cites it.
+fn Museum.uncited(self, topic: Topic?) -> Reading? {
+  some(:scrap(label)) = topic else return none
+  professor = @site.professor
+  if professor.claims().any(made => made.grounds.label == label) { return none }
+  fossil = try professor.evidence.fossils.get(label.fossil)
+  remnant = try fossil.remnants.get(label.scrap)
+  Reading { ..lecture.reading_of(professor, label.fossil, remnant), label }
+}
+
+fn Museum.justify(self, topic: Topic?, edit page: Page) {
+  if @uncited(topic) is some(reading) {
+    speak(edit page, remarks.account(reading))
+  } else if @find_claim(topic, edit page) is some(made) {
+    reasoning = remarks.reasoning(made, @site.professor.theory)
+    speak(edit page, "{remarks.statement(made.point)}. {reasoning}")
+  }
+}
+
+fn Museum.challenge(edit self, topic: Topic?, edit page: Page) {
+  disputed = if @uncited(topic) is some(reading) { Topic.food(reading.story.dish) } else { topic }
+  made = @find_claim(disputed, edit page) else return
   reasoning = remarks.reasoning(made, @site.professor.theory)
   speak(edit page, "You doubt me? {remarks.statement(made.point)}! {reasoning}")
   match @site.challenge(made.point) {
@@ -142,13 +163,8 @@ pub fn Museum.respond(edit self, line: Str, edit page: Page) {
 
   match requests.request_in(line) {
     :dig(day) => @dig(day, edit page)
-    :why(topic) => if @find_claim(topic, edit page) is some(made) {
-      reasoning = remarks.reasoning(made, @site.professor.theory)
-      speak(edit page, "{remarks.statement(made.point)}. {reasoning}")
-    }
-    :challenge(topic) => if @find_claim(topic, edit page) is some(made) {
-      @challenge(made, edit page)
-    }
+    :why(topic) => @justify(topic, edit page)
+    :challenge(topic) => @challenge(topic, edit page)
     :trace(label) => @trace(label, edit page)
     :lecture => @lecture.repeat(@site.professor, edit page)
     :scraps => for at in 0..@site.dug.size { lecture.show_fossil(@site.professor, at, edit page) }

@@ -77,6 +77,10 @@ pub fn pointing_at(reading: Reading) -> Text {
   "scrap {tag(reading.label)}, {prose.counted(1, reading.remnant.noun)}"
 }
 
+pub fn account(reading: Reading) -> Text {
+  "Look at {pointing_at(reading)}. It came from {source(reading.story)}."
+}
+
 // The steps from the scrap to the claim.
 pub fn reasoning(made: Claim, theory: Theory) -> Text {
   dish = made.grounds.story.dish
@@ -93,7 +97,7 @@ pub fn reasoning(made: Claim, theory: Theory) -> Text {
     :named_for(_) => "No dish on my menu explains more finds than {dish.many}."
   }
 
-  "Look at {pointing_at(made.grounds)}. It came from {source(made.grounds.story)}. {step}"
+  "{account(made.grounds)} {step}"
 }
 
 // What she says as she gives a point up. `other` is how she now reads the scrap behind it.
