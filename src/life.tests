@@ -192,3 +192,13 @@ test "\"eat him\" and \"eat its meat\" feed me the animal that I killed" {
         + "fern inside), a longneck (with a fig inside), some eggs and a duckbill (with a pine cone inside)"
     )
 }
+
+test "a \"not\" before \"so I\" doesn't cost me my meal" {
+  expect reply_to([
+    "1",
+    "I'm not hungry so I eat a fig",
+    "I don't like fish so I eat a frog",
+    "I don't eat so many nuts",
+    "diary",
+  ]).ends_with("Monday: a fig and a frog (with a beetle and a mushroom inside)")
+}
