@@ -692,3 +692,27 @@ test "the meat isn't the animal that eats it, or that has it inside" {
   expect actions_in("eat a T. rex that ate the meat")
     == [:eat(Order { dish: :tyrannosaur, swallowed: [:duckbill] })]
 }
+
+test "\"so I\" is read as \", so I\" is, whatever is on each side" {
+  reason = each(
+    "I'm not hungry",
+    "I don't like fish",
+    "I won't go to the beach",
+    "I eat a nut",
+    "I see a frog",
+    "I hide near a fern",
+    "I see a fish that ate a snail",
+    "a raptor chases me",
+    "I go to bed",
+  )
+  for deed in [
+    "I eat a fig", "I'll eat a fig", "I'm eating a fig", "I've eaten a fig", "I'd like a fig",
+    "I eat it", "I eat him", "I don't eat a fig", "I go to the swamp", "I sleep", "I can sleep",
+  ] {
+    expect actions_in("{reason} so {deed}") == actions_in("{reason}, so {deed}")
+  }
+}
+
+test "any other \"so\" ends no clause" {
+  expect actions_in("I don't eat so many nuts") == [:spot(Order { dish: :nut, amount: :heaps })]
+}
