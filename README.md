@@ -50,6 +50,9 @@ The game goes by keywords and a few simple rules, so an unusual sentence can sti
   `eat it` means the last food that was seen. If that's an animal, so do `eat him`, `eat her`, `eat
   its meat` and `eat the meat`, but `eat her eggs` is eggs, and `eat meat` is a duckbill. Every food
   after "eat" is a meal unless it's "near", "from" or the like, so `eat a frog on a lily` is two.
+- **Clauses.** `so I` starts a new clause, as `, so I` does, so `I'm not hungry so I eat a fig` is a
+  meal. `It's bedtime so I go to sleep` is still one night, and a "but" after such a clause still
+  takes the sleep back.
 - **Other animals.** Unless it comes right after your "eat", an animal is doing something if "me" or
   a verb follows it, and then it's only seen. So is whatever it eats, until you say "I" or give a
   new command. Most words that the game doesn't know count as verbs, so `a crab claw` is only seen

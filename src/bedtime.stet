@@ -92,14 +92,29 @@ pub fn is_said_in(clause: [Token]) -> Bool {
   may_count and is_going_to_sleep(clause[start..])
 }
 
+// The pauses that come next, and the clause after them.
+fn next_clause(rest: [Token]) -> ([Token], [Token]) {
+  gap = rest.find_where(token => token.meaning is not :pause) else rest.size
+  after = rest[gap..]
+  (rest[..gap], after[..after.find_where(token => token.meaning is :pause) else after.size])
+}
+
 // Whether the rest of the line shows that the clause's sleep isn't done after all, as in "I want to
 // sleep but I'm hungry" or "sleep and figs are the best".
 pub fn is_taken_back(clause: [Token], rest: [Token]) -> Bool {
-  gap = rest.find_where(token => token.meaning is not :pause) else return false
-  (joints, after) = (rest[..gap], rest[gap..])
-  next = after[..after.find_where(token => token.meaning is :pause) else after.size]
-  joints.any(token => token.text == "but")
-    or joints.any(token => token.text == "and")
-      and next.any(token => token.text == "are")
-      and not clause.any(token => token.text == "i")
+  var left = rest
+  loop {
+    (joints, next) = next_clause(left)
+    if next.is_empty() { return false }
+    if joints.any(token => token.text == "but") { return true }
+    if not (next is [so, subject, ..] and so.text == "so" and vocabulary.says_i(subject.text)) {
+      return joints.any(token => token.text == "and")
+        and next.any(token => token.text == "are")
+        and not clause.any(token => token.text == "i")
+    }
+
+    // "It's bedtime so I go to sleep" is one night. Past any other "so I", a "but" still counts.
+    if is_said_in(next) { return true }
+    left = left[joints.size + next.size..]
+  }
 }

@@ -716,3 +716,13 @@ test "\"so I\" is read as \", so I\" is, whatever is on each side" {
 test "any other \"so\" ends no clause" {
   expect actions_in("I don't eat so many nuts") == [:spot(Order { dish: :nut, amount: :heaps })]
 }
+
+test "\"so I\" doesn't make two nights of one, or hide an objection to sleep" {
+  (bedtime, link) = (bedtimes[each(0..bedtimes.size)], each(" so I", ", so I"))
+  for reason in ["It's bedtime", "I want to sleep", "I want to sleep{link} yawn"] {
+    expect actions_in("{reason}{link} {bedtime}").count(action => action is :sleep) == 1
+  }
+
+  expect ends_day("I {bedtime}{link} can dream")
+  expect not ends_day("I {bedtime}{link} can dream but I'm still hungry")
+}

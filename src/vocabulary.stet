@@ -262,8 +262,11 @@ fn without_owners(line: Str) -> Text {
   plain
 }
 
+pub fn says_i(word: Str) -> Bool { word is "i" | "im" | "ill" | "ive" | "id" }
+
 // A line's words in lower case, with "," for any punctuation that ends a clause. A question keeps
-// its "?" as a last word. "T. rex" is just "rex", whatever comes between the two.
+// its "?" as a last word. "T. rex" is just "rex", whatever comes between the two. "So I" starts
+// a clause, with or without its comma.
 pub fn split(line: Str) -> List<Text> {
   chars = without_owners(unicode.lower(line).replace("long-neck", "longneck")).char_list()
   var spaced = ""
@@ -283,6 +286,10 @@ pub fn split(line: Str) -> List<Text> {
     if word.starts_with("rex") {
       if words.last_items(2) is ["t", ","] { _ = words.pop() }
       if words.last() == "t" { _ = words.pop() }
+    }
+
+    if says_i(word) and words.last_items(2) is [before, "so"] and before != "," {
+      words.insert(words.size - 1, ",")
     }
 
     words.push(word)
