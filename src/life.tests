@@ -202,3 +202,8 @@ test "a \"not\" before \"so I\" doesn't cost me my meal" {
     "diary",
   ]).ends_with("Monday: a fig and a frog (with a beetle and a mushroom inside)")
 }
+
+test "twelve fish aren't one fish" {
+  reply = reply_to(["1", "eat twelve fish", "eat nineteen snails", "diary"])
+  expect reply.contains("Monday: 12 fish") and reply.contains(" and 19 snails")
+}
