@@ -726,3 +726,12 @@ test "\"so I\" doesn't make two nights of one, or hide an objection to sleep" {
   expect ends_day("I {bedtime}{link} can dream")
   expect not ends_day("I {bedtime}{link} can dream but I'm still hungry")
 }
+
+test "every number below twenty counts the same in words as in digits" {
+  names = "zero one two three four five six seven eight nine ten eleven twelve thirteen fourteen "
+    + "fifteen sixteen seventeen eighteen nineteen"
+  frame = each("eat _ fish", "_ frogs", "a fig and _ big nuts", "_ raptors chase me", "eat _")
+  for number, name in names.words().list() {
+    expect actions_in(frame.replace("_", name)) == actions_in(frame.replace("_", "{number}"))
+  }
+}
