@@ -33,6 +33,7 @@
 - A day has any number of meals, and only going to sleep ends it. A day with no meals leaves no
   dropping. Whatever is typed after Sunday's sleep, on the same line, is dropped.
 - Any animal may eat anything. If a food doesn't live here, the animal walks to its home first.
+- A helping can be counted in words up to nineteen, or in digits.
 - A meal leaves one scrap for each hard food in it, however large the helping.
 - The diary names a meal once for each day, however often it was eaten.
 - Bones and teeth dissolve, so a frog or a bird leaves only what it had swallowed.

@@ -85,6 +85,15 @@ const plain_words: List<(Word, Text)> = [
   (:amount(:counted(8)), "eight"),
   (:amount(:counted(9)), "nine"),
   (:amount(:counted(10)), "ten"),
+  (:amount(:counted(11)), "eleven"),
+  (:amount(:counted(12)), "twelve"),
+  (:amount(:counted(13)), "thirteen"),
+  (:amount(:counted(14)), "fourteen"),
+  (:amount(:counted(15)), "fifteen"),
+  (:amount(:counted(16)), "sixteen"),
+  (:amount(:counted(17)), "seventeen"),
+  (:amount(:counted(18)), "eighteen"),
+  (:amount(:counted(19)), "nineteen"),
   (:amount(:several), "few several"),
   (:amount(:heaps), "lot lots loads heap heaps pile tons many all dozen twenty fifty hundred"),
   (:amount(:heaps), "hundreds thousand thousands million millions billion"),
