@@ -31,22 +31,21 @@ pub fn is_name(token: Token) -> Bool { token.meaning is :food(_, _) or token.nam
 
 // `had_animal` says whether "it" meant an animal when the clause began.
 pub fn reword(clause: [Token], had_animal: Bool) -> List<Token> {
-  // In "my raptor eats the meat", the animal is the one that's eating.
-  if clause.first_where(token => token.meaning is not :filler) is some(first) and is_name(first) {
-    return clause.list()
-  }
-
+  // In "my raptor eats the meat", the animal that opens the clause is the one that's eating.
+  subject = clause.find_where(token => token.meaning is not :filler)
   var reworded = List<Token>(), has_animal = had_animal, has_dish = false, next = 0
   while clause.get(next) is some(token) {
+    is_subject = next == subject
+
     // In "a T. rex that ate the meat", the rest is about a belly.
     if has_dish and token.meaning is :inside { break }
     reworded.push(token)
     next += 1
     if token.meaning is :food(food, _) {
-      has_animal = food.is_animal()
+      has_animal = food.is_animal() and not is_subject
       has_dish = true
     } else if token.names_other_animal() {
-      has_animal = true
+      has_animal = not is_subject
     } else if token.meaning is :eat and has_animal and stand_in_size(clause[next..]) is some(size) {
       reworded.push(plain_it)
       next += size

@@ -634,6 +634,7 @@ const hunts = [
   "I chase _ to eat * for lunch",
   "I catch _ and eat *",
   "I hunt _ to eat *",
+  "my raptor kills _ to eat *",
   "_ attacks me so I eat *",
   "_ attacks me, eat * now",
   "I see _ that ate a berry and eat *",
