@@ -45,3 +45,14 @@ if grep -q '.\{79\}' out; then echo "a line is too wide:"; grep -m 1 '.\{79\}' o
   printf '\ndiary\n'
 } | timeout 60 "$PROGRAM" --seed 1 > out
 grep -qx '  Monday: a worm' out || { echo "the long lines were misread:"; tail -n 5 out; exit 1; }
+
+# So is a line of 80,000 clauses that each look back to an animal, or ahead past "so I".
+{
+  echo 1
+  yes 'I kill a frog and eat its meat,' | head -n 20000 | tr '\n' ' '
+  yes 'so I sleep' | head -n 20000 | tr '\n' ' '
+  yes 'so I dream' | head -n 20000 | tr '\n' ' '
+  echo
+} | timeout 60 "$PROGRAM" --seed 1 > out
+expect_text 'Tuesday'
+if grep -q -e 'You eat a duckbill' -e Wednesday out; then echo "the long line was misread"; exit 1; fi
