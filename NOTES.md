@@ -1,15 +1,10 @@
 # Notes
 
 ## Open questions
-- Should "a fish that ate a snail and a leaf" be one meal? Here the leaf is a second meal. But "a
-  fish with a snail and a leaf inside" is one, since that's how the diary writes "a fish that ate a
-  snail that ate a leaf". So for a list, the two phrases can't be swapped word for word.
-- Should a meal that's in doubt go uneaten, as a day that's in doubt goes on? Here it's eaten: the
-  lily in "eat a frog on a lily", the frog in "I have fun with a frog", the fish in "eat a dragon
-  that ate a fish", the bird in "eat a pterodactyl bird", and the crocodile in "a crocodile with big
-  teeth roars". Leaving those would also leave some meals that were meant.
-- Is "a fish with a snail inside the cave" one meal (rule 10)? Here "inside" goes with the cave, so
-  it's two, while "a fish that ate a snail inside the cave" is one.
+- Should "challenge loved figs" be a challenge to her favorite? Here a food's name always picks her
+  "It ate ..." claim, so a favorite, like a talent, has to be challenged by its number.
+- Should "eat the meat" be a duckbill even if "eat it" would get "Eat what?", as on the line after
+  "I hunt a frog" or "I see a Spinosaurus"? Here it is, since no food is in view.
 
 ## Rules that must always hold
 1. Soft food leaves nothing. Seeds, scales and shell always survive, even from inside my prey.
@@ -23,7 +18,8 @@
    favorite is only her opinion, so she always gives it up.
 8. An animal that the game offers me by name is never taken for a different one.
 9. A day never ends on a sentence that only mentions sleep or a bed.
-10. The same meal, said with "that ate" or "with ... inside", gives the same game.
+10. The same meal, said with "that ate" or "with ... inside", gives the same game. This is about one
+    food inside, with no place after "inside".
 11. She never stands firm on a home unless I really ate a meal there.
 12. Challenging a favorite never changes her menu, then or later.
 
@@ -33,6 +29,8 @@
 - A day has any number of meals, and only going to sleep ends it. A day with no meals leaves no
   dropping. Whatever is typed after Sunday's sleep, on the same line, is dropped.
 - Any animal may eat anything. If a food doesn't live here, the animal walks to its home first.
+- A meal that's in doubt is eaten.
+- In "a fish that ate a snail and a leaf", the leaf is a second meal.
 - A helping can be counted in words up to nineteen, or in digits.
 - A meal leaves one scrap for each hard food in it, however large the helping.
 - The diary names a meal once for each day, however often it was eaten.
