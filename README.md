@@ -29,9 +29,9 @@ Her first lecture begins:
 - **During the week,** type plain sentences. `sleep` (or `next`) ends a day, and `skip` ends the
   week. There are also `look` and `diary`.
 - **At the museum,** `dig` (or `dig tuesday`) shows her another dropping, `why 2` asks for the scrap
-  behind a claim, and `challenge 2` disputes it. Both also take any scrap on her table, as in `why
-  a2`. `trace a1` tells you, but not her, which meal a scrap came from. `lecture` and `scraps` repeat
-  things, and `reveal` shows how close she came.
+  behind a claim, and `challenge 2` disputes it. Both also take any scrap on her table, as in
+  `why a2`. `trace a1` tells you, but not her, which meal a scrap came from. `lecture` and `scraps`
+  repeat things, and `reveal` shows how close she came.
 - `help` and `quit` work at any time.
 
 ## How sentences are read
@@ -105,9 +105,10 @@ The game goes by keywords and a few simple rules, so an unusual sentence can sti
 - If she gives way to a challenge, the claim is gone. If she stands firm, she has a scrap that leads
   to the claim however it's read.
 - If she stands firm, a meal that the player really ate leads to the claim. So she never insists on
-  a dish that you didn't eat, or on a home where you ate no meal. A talent is only her guess at what
-  that meal took.
-- She always gives up a favorite, with no change to her menu or her doubts, and never names it again.
+  a dish that you didn't eat, or on a home where you ate no meal. She can insist on a wrong talent,
+  which is only her guess at what that meal took.
+- She always gives up a favorite, with no change to her menu or her doubts, and never names it as
+  the favorite again.
 
 **Where the proofs stop.** They begin after a line has been understood, and end before anything is
 put into words. They take as given the tables of who eats whom, where each food is found and which
