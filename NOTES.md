@@ -1,10 +1,10 @@
 # Notes
 
 ## Open questions
-- Should "challenge loved figs" be a challenge to her favorite? Here a food's name always picks her
-  "It ate ..." claim, so a favorite, like a talent, has to be challenged by its number.
-- Should "eat the meat" be a duckbill even if "eat it" would get "Eat what?", as on the line after
-  "I hunt a frog" or "I see a Spinosaurus"? Here it is, since no food is in view.
+- Should a dish that I didn't suggest need a scrap of its own too? Here it doesn't, so she can blame
+  a fig seed on a longneck's belly while the only pebbly scale goes to the Triceratops that I named.
+- Should "Look, I ate frogs" and "how about frogs" be suggestions? Here they still mean SCRAPS and
+  WHY, since a line that already worked means what it did.
 
 ## Rules that must always hold
 1. Soft food leaves nothing. Seeds, scales and shell always survive, even from inside my prey.
@@ -12,7 +12,8 @@
 3. The professor knows only the droppings that have been dug up. She can't peek at my week.
 4. She can name the scrap behind each claim, and it's a scrap that she has been shown.
 5. Her menu accounts for every scrap so far, however often I dig or challenge.
-6. Her menu is short: no shorter one explains the scraps, given what I've talked her out of.
+6. Her menu is short: no shorter one explains the scraps, given what I've talked her out of
+   or into.
 7. A challenge is fair: she gives a claim up exactly when the scraps can be explained without it.
    For a home, that's when every scrap can be explained by a dish that's found somewhere else. A
    favorite is only her opinion, so she always gives it up.
@@ -22,6 +23,11 @@
     food inside, with no place after "inside".
 11. She never stands firm on a home unless I really ate a meal there.
 12. Challenging a favorite never changes her menu, then or later.
+13. The truth can always win. If I suggest, one after another, dishes whose meals really left scraps
+    on her table, she accepts them all and has them all on her menu together.
+14. Whatever I suggest, every scrap is still explained, and every dish on her menu has a scrap
+    behind it.
+15. Two weeks that leave the same fossils get the same answers to my suggestions.
 
 ## Other rules
 - Any name will do for the player's animal, and one that isn't on the list lives in the forest. An
@@ -30,6 +36,7 @@
   dropping. Whatever is typed after Sunday's sleep, on the same line, is dropped.
 - Any animal may eat anything. If a food doesn't live here, the animal walks to its home first.
 - A meal that's in doubt is eaten.
+- With no food in view, "eat the meat" is a duckbill.
 - In "a fish that ate a snail and a leaf", the leaf is a second meal.
 - A helping can be counted in words up to nineteen, or in digits.
 - A meal leaves one scrap for each hard food in it, however large the helping.
@@ -40,12 +47,23 @@
   as they're found, and the professor isn't told their days.
 - A day to dig may be shortened or misspelled. If it's unclear which is meant, nothing is dug up.
 - She blames a scrap on a dish's belly only if that dish's own hard part, if it has one, is in the
-  same dropping. She goes by which kinds of scrap a dropping has, and not by how many of each.
+  same dropping. For that she goes by which kinds of scrap a dropping has, and not by how many.
 - She keeps her menu for as long as it's a shortest one that fits. With no scraps, she claims nothing.
 - A challenge tells her nothing about the week: it makes her look for another reading of the same
   scraps. She can be argued out of a true claim as well as a false one.
-- She remembers each challenge that she gave way to. A newer challenge, or a dropping that leaves no
-  other explanation, overrules it, unless it was to a favorite.
+- She accepts a suggested dish exactly when some scrap on her table could have come from it or its
+  belly. If none could, she forgets it, so a later dig doesn't bring it back.
+- She goes through the suggestions that she accepted and the challenges that she gave way to, newest
+  first, and heeds each that fits with the scraps and those heeded so far. Saying one again makes it
+  the newest. One that's set aside returns when there's room. A challenge to a favorite always holds.
+- Each suggested dish that she heeds is on her menu, and needs a different scrap: its hard part or,
+  for a soft dish, something from its belly.
+- She reads a scrap by the simplest story on her menu. A heeded dish that this leaves without a scrap
+  of its own takes the last tag that can be spared, newest suggestion first. A tag can be spared if
+  every other heeded dish keeps a scrap that it had, and those still waiting can each get one.
+- Like scraps in one dropping are one find if she reads them alike. If not, they're separate finds on
+  separate lines, and `why` and `challenge` go by each tag's own reading.
+- A suggestion never makes her stand firm, and never revives a denied favorite.
 - She knows everywhere that a food is found, as `look` lists it. She places each dish at its usual
   home or, while I've talked her out of that, at the first place left where it's found: forest,
   river, swamp, beach, plains, volcano. A dish with no place left goes off her menu.
@@ -56,10 +74,14 @@
   none, and says that no dish explains more finds only if that's so.
 - To give up a talent, she has to do without every dish that takes it.
 - A claim can be denied in words, as in "I ate eggs, not fish". The challenge is to what's denied.
+- A challenge with "love" or "loved" before the food is to that food as her favorite. If it isn't her
+  favorite, she's making no such claim.
 - A scrap's tag stands for the first claim that cites it. If none does, `why` has her say how she
   reads the scrap, and `challenge` is to her "It ate ..." claim for the dish that she blames it on.
 - A claim keeps its number for the whole game.
 - The score counts only the dishes that the player chose, and not what was inside them.
+- At the end, a dish on her menu that she ever accepted from me is listed as my word or my fib, even
+  if she had it already or has set the suggestion aside. It scores as any other dish does.
 - `skip` and `reveal` (or `done`) can't be undone, so they need a line that says no more than that,
   and isn't a question.
 - Nothing is saved. The end of the input ends the game quietly.
