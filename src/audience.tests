@@ -228,6 +228,7 @@ fn Audience.concession(self, referee: Referee, heard: Heard) -> Text {
 pub fn Audience.challenge(edit self, edit referee: Referee, heard: Heard, in_words: Bool) {
   rows = referee.say(match heard.point {
     :ate(food) | :stowaway(food) if in_words => "I never ate {food.many}"
+    :named_for(food) if in_words => "I didn't love {food.many}"
     :lived(place) if in_words => "I never went to {place.title}"
     else => "challenge {heard.number}"
   })

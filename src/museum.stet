@@ -84,6 +84,7 @@ fn Museum.is_about(self, made: Claim, topic: Topic) -> Bool {
     :number(number) => @lecture.point(number) == point
     :scrap(label) => made.grounds.label == label
     :food(food) => point == :ate(food) or point == :stowaway(food)
+    :favorite(food) => point == :named_for(food)
     :place(place) => point == :lived(place)
   }
 }

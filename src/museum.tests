@@ -124,6 +124,15 @@ test "one shark's scale doesn't make her sure that I loved sharks" {
   )
 }
 
+test "her favorite can be denied in words, but only if it's her favorite" {
+  week = ["1", "eat a fig", "eat a shark", "skip"]
+  expect reply_to(week + ["I didn't love figs"], seed: 2)
+    == reply_to(week + ["challenge 7"], seed: 2)
+  expect reply_to(week + ["I didn't love sharks"], seed: 2).contains("I am making no such claim.")
+  expect reply_to(week + ["I didn't love figs", "challenge loved figs"], seed: 2)
+    == "PROFESSOR: I am making no such claim. Ask for my LECTURE, and I'll repeat it."
+}
+
 test "her second favorite isn't said to have the most finds" {
   lines = ["1", "eat a fish that ate a snail and an egg", "skip", "challenge 7", "why 8"]
   expect reply_to(lines).starts_with("PROFESSOR: It loved eggs best")

@@ -6,7 +6,7 @@ import ./vocabulary { Token }
 import ./world { Food, Place }
 
 // A claim may be picked out by its number, its scrap or what it's about.
-pub type Topic = number(Int) | scrap(Label) | food(Food) | place(Place)
+pub type Topic = number(Int) | scrap(Label) | food(Food) | favorite(Food) | place(Place)
 
 pub type Request =
   | dig(Day?)
@@ -65,6 +65,27 @@ fn disputed_in(tokens: [Token]) -> Topic? {
   if is_outright or not may_own_to_it { topic_in(tokens) } else { none }
 }
 
+// Whether "love" or "loved" leads up to the food. It carries on over a "not", as in "I loved eggs,
+// not figs".
+fn is_loved(food: Food, tokens: [Token]) -> Bool {
+  var is_loving = false
+  for clause in tokens.split_where(token => token.meaning is :pause) {
+    if clause.first() is some(first) and first.text != "not" { is_loving = false }
+    for token in clause {
+      if token.text is "love" | "loved" { is_loving = true }
+      if token.text is "i" | "ate" | "challenge" { is_loving = false }
+      if is_loving and token.meaning is :food(named, _) and named == food { return true }
+    }
+  }
+
+  false
+}
+
+fn challenged_in(tokens: [Token]) -> Topic? {
+  topic = disputed_in(tokens)
+  if topic is some(:food(food)) and is_loved(food, tokens) { :favorite(food) } else { topic }
+}
+
 // "No, dig" does, but "don't dig" and "how do I dig" don't.
 fn asks_to_dig(tokens: [Token]) -> Bool {
   tokens.first()?.text == "another"
@@ -100,7 +121,7 @@ pub fn request_in(line: Str) -> Request {
   if asks_to_dig(tokens) { return dig_in(words) }
   if says(words, "trace") or words is [_] and label is not none { return :trace(label) }
   if says(words, "why how explain") { return :why(topic) }
-  if says(words, denials) { return :challenge(disputed_in(tokens)) }
+  if says(words, denials) { return :challenge(challenged_in(tokens)) }
   if words is [_] and topic is not none { return :challenge(topic) }
   if says(words, "lecture claims menu repeat") { return :lecture }
   if says(words, "scraps evidence look") { return :scraps }

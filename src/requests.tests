@@ -38,6 +38,33 @@ test "a challenge is to the food that's denied, whatever else is said" {
   }
 }
 
+test "a challenge with love before the food is to her favorite" {
+  frame = each(
+    "I didn't love _",
+    "challenge loved _",
+    "No, I never loved the _!",
+    "I didn't love eating _",
+    "It loved _ best? Prove it!",
+    "I loved pizza, but not _",
+    "I ate _, but I didn't love _",
+  )
+  for food in Food.all {
+    expect request_in(frame.replace("_", food.many)) == :challenge(:favorite(food))
+  }
+}
+
+test "love elsewhere in a line leaves its meaning alone" {
+  line = each(
+    "I love eggs, but I never ate figs",
+    "I love you but figs are wrong",
+    "I'd love to challenge figs",
+    "I never ate figs, my love",
+  )
+  expect request_in(line) == :challenge(:food(:fig))
+  expect request_in("why loved figs") == :why(:food(:fig))
+  expect request_in("challenge 7 loved figs") == :challenge(:number(7))
+}
+
 test "what the player owns to isn't challenged" {
   frame = each("No, I ate _", "no I ate _", "you're wrong I ate _", "Wrong! I had _")
   for owned in Food.all {
