@@ -1,10 +1,9 @@
 // The professor's lecture. It's made from her mind alone, and never from the real week.
 import ./claims { Claim, Point }
-import ./evidence { Label, Reading }
+import ./evidence { Label }
 import ./professor { Professor }
 import ./prose { Page }
 import ./remarks
-import ./world { Remnant }
 
 // A point keeps its number for the whole game, even if she drops it and comes back to it.
 pub type Lecture { numbered: List<Point> = [], standing: List<Point> = [] }
@@ -79,31 +78,23 @@ pub fn Lecture.revise(edit self, professor: Professor, edit page: Page) {
   @standing = points
 }
 
-// How she now reads a kind of scrap that's in one of her fossils.
-pub fn reading_of(professor: Professor, fossil: Size, remnant: Remnant) -> Reading {
-  professor.theory.readings.first_where(
-    one => one.label.fossil == fossil and one.remnant == remnant
-  ) else panic("she accounts for every scrap")
-}
-
-// Lists one fossil's scraps, with the way that she now reads each.
+// Lists one fossil's finds, with the way that she now reads each.
 pub fn show_fossil(professor: Professor, fossil: Size, edit page: Page) {
-  remnants = professor.evidence.fossils[fossil].remnants
+  scraps = professor.evidence.fossils[fossil].remnants.size
   page.say("Dropping {remarks.letter(fossil)}:")
-  if remnants.is_empty() {
+  if scraps == 0 {
     page.item("  ", "Smooth stone right through, without a single scrap.")
   }
 
-  var first: Size = 0
-  for alike in remnants.chunks_by(remnant => remnant) {
-    reading = reading_of(professor, fossil, alike[0])
-    var tags = remarks.tag(Label { fossil, scrap: first })
-    first += alike.size
-    if alike.size > 1 {
-      tags.add("-{remarks.tag(Label { fossil, scrap: first - 1 })}")
+  finds = professor.theory.readings.filter(reading => reading.label.fossil == fossil)
+  for at, find in finds {
+    count = (finds.get(at + 1)?.label.scrap else scraps) - find.label.scrap
+    var tags = remarks.tag(find.label)
+    if count > 1 {
+      tags.add("-{remarks.tag(Label { fossil, scrap: find.label.scrap + count - 1 })}")
     }
 
-    found = prose.counted(alike.size, alike[0].noun)
-    page.item("  {tags.pad_end(6)} ", "{found} (from {remarks.source(reading.story)}, she says)")
+    found = prose.counted(count, find.remnant.noun)
+    page.item("  {tags.pad_end(6)} ", "{found} (from {remarks.source(find.story)}, she says)")
   }
 }

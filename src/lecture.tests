@@ -1,4 +1,5 @@
 import ./digestion { Fossil }
+import ./world { Remnant }
 
 // What she says on seeing the last of the fossils.
 fn lecture_on(fossils: [List<Remnant>]) -> Text {

@@ -111,9 +111,7 @@ fn Museum.uncited(self, topic: Topic?) -> Reading? {
   some(:scrap(label)) = topic else return none
   professor = @site.professor
   if professor.claims().any(made => made.grounds.label == label) { return none }
-  fossil = try professor.evidence.fossils.get(label.fossil)
-  remnant = try fossil.remnants.get(label.scrap)
-  Reading { ..lecture.reading_of(professor, label.fossil, remnant), label }
+  professor.reading_of(label)
 }
 
 fn Museum.justify(self, topic: Topic?, edit page: Page) {
@@ -139,7 +137,7 @@ fn Museum.challenge(edit self, topic: Topic?, edit page: Page) {
       )
     }
     :gives_way => {
-      other = lecture.reading_of(@site.professor, made.grounds.label.fossil, made.grounds.remnant)
+      other = @site.professor.reading_of(made.grounds.label) else panic("she cited that scrap")
       page.say("She polishes her glasses and looks again.")
       speak(edit page, remarks.concession(made.point, other))
       @lecture.revise(@site.professor, edit page)

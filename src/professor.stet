@@ -2,7 +2,7 @@
 import ./claims { Claim, Point }
 import ./digestion { Fossil }
 import ./doubts { in_force, respects }
-import ./evidence { Clue, Evidence, Reading, is_about, is_sound }
+import ./evidence { Clue, Evidence, Label, Reading, is_about, is_sound }
 import ./theory { Theory, is_blamed }
 import ./world { Food, Remnant }
 
@@ -153,6 +153,16 @@ pub fn Professor.challenge(edit self, point: Point) -> Answer {
   proof doubts.first_is_in_force(@doubts, @evidence.clues)
   @theory = rethink(@evidence, @doubts, favored: @theory.menu)
   :gives_way
+}
+
+// How she now reads the scrap with this tag, if it's on her table.
+pub fn Professor.reading_of(self, label: Label) -> Reading? {
+  remnant = try (try @evidence.fossils.get(label.fossil)).remnants.get(label.scrap)
+  find = @theory.readings.last_where(one => {
+    one.label.fossil == label.fossil and one.remnant == remnant and one.label.scrap <= label.scrap
+  }) else panic("she accounts for every scrap")
+
+  Reading { ..find, label }
 }
 
 // The menu as she announces it.

@@ -1,5 +1,3 @@
-import ./evidence { Label }
-
 fn shown(fossils: [List<Remnant>]) -> Professor {
   var professor = Professor()
   for remnants in fossils { professor.examine(Fossil { remnants }) }
@@ -31,6 +29,13 @@ test "stomach contents tell one dinosaur from another" {
 test "a fossil that shows nothing new doesn't change her mind" (fossil: Fossil, other: Fossil) {
   expect shown([fossil.remnants, other.remnants, fossil.remnants]).dishes()
     == shown([fossil.remnants, other.remnants]).dishes()
+}
+
+test "each tag on her table has a reading, and no other has" {
+  professor = shown([[:fig_seed, :fig_seed, :eggshell]])
+  dishes = [0, 1, 2, 3].map(scrap => professor.reading_of(Label { fossil: 0, scrap })?.story.dish)
+  expect dishes == [some(Food.fig), some(Food.fig), some(Food.egg), none]
+  expect professor.reading_of(Label { fossil: 1, scrap: 0 }) is none
 }
 
 fn Professor.points(self) -> List<Point> { @claims().map(made => made.point) }

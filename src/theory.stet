@@ -3,6 +3,8 @@ import ./evidence { Clue, Reading }
 import ./menus
 import ./world { Food }
 
+// There's a reading for each find, in the order of their tags. A find is a run of like scraps that
+// she reads alike, and its reading has the first one's tag.
 pub data Theory { menu: List<Food> = [], readings: List<Reading> = [] }
 
 pub spec fn explains(menu: [Food], clues: [Clue]) -> Bool {
