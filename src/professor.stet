@@ -96,7 +96,7 @@ fn rethink(shown: Evidence, doubted: [Point], favored: [Food]) -> Theory {
     is_among_clues(menu, shown, open, heeded)
   }
 
-  theory.simplest(open, favored)
+  theory.simplest(open, shown.fossils, suggested: [], favored)
 }
 
 pub fn Professor.examine(edit self, fossil: Fossil) {

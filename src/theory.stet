@@ -1,6 +1,8 @@
-// Chooses a short menu, and one reading of each clue to go with it.
+// Chooses a short menu, and a reading of each scrap to go with it.
+import ./digestion { Fossil }
 import ./evidence { Clue, Reading }
 import ./menus
+import ./suggestions
 import ./world { Food }
 
 // There's a reading for each find, in the order of their tags. A find is a run of like scraps that
@@ -38,9 +40,9 @@ fn reading_on(menu: [Food], clue: Clue) -> Reading {
   clue.first_where(reading => menu.has(reading.story.dish)) else panic("the menu explains the clue")
 }
 
-// Among the shortest menus, this leans toward `favored`, so that nobody changes her mind for
-// nothing.
-pub fn simplest(clues: [Clue], favored: [Food]) -> Theory {
+// Among the shortest menus that have the suggested dishes, this leans toward `favored`, so that
+// nobody changes her mind for nothing.
+pub fn simplest(clues: [Clue], fossils: [Fossil], suggested: [Food], favored: [Food]) -> Theory {
   claim result.readings.size == clues.size
   claim every at, clue in clues { clue.has(result.readings[at]) }
   claim every reading in result.readings { result.menu.has(reading.story.dish) }
@@ -49,9 +51,10 @@ pub fn simplest(clues: [Clue], favored: [Food]) -> Theory {
     if explains(menu, clues) { menu.size >= result.menu.size }
   }
 
-  needs = clues.map(clue => suspects(clue, favored))
+  needs = clues.map(clue => suspects(clue, favored)) + suggested.map(dish => List.filled(1, dish))
   menu = menus.shortest(needs)
-  readings = clues.map(clue => reading_on(menu, clue))
+  usual = clues.map(clue => reading_on(menu, clue))
+  readings = suggestions.reread(usual, suggested, clues, fossils)
 
   // A dish that no reading blames could be left off, and the menu wouldn't be a shortest one.
   prove every dish in menu { is_blamed(dish, readings) } by {
