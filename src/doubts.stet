@@ -33,14 +33,6 @@ pub spec fn leave_room(doubts: [Point], clues: [Clue]) -> Bool {
   }
 }
 
-// The doubts that count: each in turn, unless the scraps and those before it leave no way around
-// it.
-pub spec fn in_force(doubts: [Point], clues: [Clue]) -> [Point] {
-  last = doubts.last() else return []
-  before = in_force(doubts[..doubts.size - 1], clues)
-  if leave_room(before + [last], clues) { before + [last] } else { before }
-}
-
 // `narrow` has just the readings in `wide` that respect the doubts.
 pub spec fn narrows(narrow: [Clue], wide: [Clue], doubts: [Point]) -> Bool {
   narrow.size == wide.size and every at, clue in narrow {
@@ -51,35 +43,14 @@ pub spec fn narrows(narrow: [Clue], wide: [Clue], doubts: [Point]) -> Bool {
   }
 }
 
-fn without(clues: [Clue], point: Point) -> List<Clue> {
+pub fn without(clues: [Clue], point: Point) -> List<Clue> {
   proved require every clue in clues { not forces(clue, point) }
   claim narrows(result, clues, [point])
 
   clues.map(clue => Clue(clue.filter(reading => not point.follows_from(reading))))
 }
 
-proof fn room_for_one_more(left: [Clue], clues: [Clue], heeded: [Point], doubt: Point) {
+pub proof fn room_for_one_more(left: [Clue], clues: [Clue], heeded: [Point], doubt: Point) {
   require narrows(left, clues, heeded)
   claim leave_room(heeded + [doubt], clues) == every clue in left { not forces(clue, doubt) }
-}
-
-pub proof fn first_is_in_force(doubts: [Point], clues: [Clue]) {
-  require doubts.size > 0, every clue in clues { not forces(clue, doubts[0]) }
-  claim in_force(doubts, clues).has(doubts[0])
-}
-
-// Rules out the readings that go against a doubt in force, and no others.
-pub fn heed(doubts: [Point], clues: [Clue]) -> List<Clue> {
-  claim narrows(result, clues, in_force(doubts, clues))
-
-  var left = clues.list()
-  for at, doubt in doubts {
-    // What's left is just what the doubts so far allow, so it shows whether there's room for more.
-    invariant narrows(left, clues, in_force(doubts[..at], clues))
-
-    proof room_for_one_more(left, clues, in_force(doubts[..at], clues), doubt)
-    if clincher(left, doubt) is none { left = without(left, doubt) }
-  }
-
-  left
 }

@@ -1,8 +1,10 @@
 // The professor's mind. Fossils are all that she's ever given, so she can't know the real week.
 import ./claims { Claim, Point }
 import ./digestion { Fossil }
-import ./doubts { in_force, respects }
+import ./doubts { respects }
 import ./evidence { Clue, Evidence, Label, Reading, is_about, is_sound }
+import ./hints { Hint, dishes_in, doubts_in, in_force }
+import ./suggestions { gives_each_a_scrap }
 import ./theory { Theory, is_blamed }
 import ./world { Food, Remnant }
 
@@ -21,10 +23,17 @@ pub spec fn accounts_for(menu: [Food], fossils: [Fossil], doubted: [Point]) -> B
   }
 }
 
+// The menu has the suggested dishes, and accounts for the fossils in spite of the doubts.
+pub spec fn satisfies(menu: [Food], fossils: [Fossil], heeded: [Hint]) -> Bool {
+  accounts_for(menu, fossils, doubts_in(heeded))
+    and every dish in dishes_in(heeded) { menu.has(dish) }
+}
+
 pub type Professor {
   pub readonly evidence: Evidence,
   pub readonly theory: Theory,
-  doubts: List<Point> = [],           // The newest comes first, and wins if two of them conflict.
+  // The newest comes first, and wins if two of them conflict.
+  pub readonly memory: List<Hint> = [],
   denied_favorites: List<Food> = [],  // These aren't doubts, so that they can't sway her menu.
 }
   // A favorite that has been denied stays denied.
@@ -45,10 +54,13 @@ pub type Professor {
     }
   }
 
-  // She heeds the doubts in force, and no shorter menu could do that and account for the scraps.
-  claim every reading in @theory.readings { respects(reading, in_force(@doubts, @evidence.clues)) }
+  // She heeds the hints in force, and no shorter menu could do that and account for the scraps.
+  claim every reading in @theory.readings {
+    respects(reading, doubts_in(in_force(@memory, @evidence)))
+  }
+  claim gives_each_a_scrap(@theory.readings, dishes_in(in_force(@memory, @evidence)))
   claim every menu: List<Food> {
-    if accounts_for(menu, @evidence.fossils, in_force(@doubts, @evidence.clues)) {
+    if satisfies(menu, @evidence.fossils, in_force(@memory, @evidence)) {
       menu.size >= @theory.menu.size
     }
   }
@@ -75,35 +87,51 @@ proof fn is_among_clues(menu: [Food], shown: Evidence, open: [Clue], doubted: [P
   }
 }
 
-fn rethink(shown: Evidence, doubted: [Point], favored: [Food]) -> Theory {
-  spec heeded = in_force(doubted, shown.clues)
-  claim result.readings.size == shown.clues.size
-  claim every at, reading in result.readings {
-    shown.clues[at].has(reading)
+fn rethink(shown: Evidence, memory: [Hint], favored: [Food]) -> Theory {
+  spec heeded = in_force(memory, shown)
+  claim every reading in result.readings {
+    is_sound(reading, shown.fossils)
       and result.menu.has(reading.story.dish)
-      and respects(reading, heeded)
+      and respects(reading, doubts_in(heeded))
   }
 
+  claim every at, fossil in shown.fossils {
+    every remnant in fossil.remnants {
+      any reading in result.readings { is_about(reading, at, remnant) }
+    }
+  }
+
+  claim gives_each_a_scrap(result.readings, dishes_in(heeded))
   claim every dish in result.menu { is_blamed(dish, result.readings) }
   claim every menu: List<Food> {
-    if accounts_for(menu, shown.fossils, heeded) { menu.size >= result.menu.size }
+    if satisfies(menu, shown.fossils, heeded) { menu.size >= result.menu.size }
   }
 
-  open = doubts.heed(doubted, shown.clues)
+  open = hints.heed(memory, shown)
   prove every menu: List<Food> {
-    if accounts_for(menu, shown.fossils, heeded) { theory.explains(menu, open) }
+    if accounts_for(menu, shown.fossils, doubts_in(heeded)) { theory.explains(menu, open.clues) }
   } by {
-    is_among_clues(menu, shown, open, heeded)
+    is_among_clues(menu, shown, open.clues, doubts_in(heeded))
   }
 
-  theory.simplest(open, shown.fossils, suggested: [], favored)
+  theory.simplest(open.clues, shown.fossils, open.dishes, favored)
 }
 
 pub fn Professor.examine(edit self, fossil: Fossil) {
-  claim @evidence.fossils == old @evidence.fossils + [fossil] and @doubts == old @doubts
+  claim @evidence.fossils == old @evidence.fossils + [fossil] and @memory == old @memory
 
   @evidence.add(fossil)
-  @theory = rethink(@evidence, @doubts, favored: @theory.menu)
+  @theory = rethink(@evidence, @memory, favored: @theory.menu)
+}
+
+// The hint becomes her newest, and she forgets none of the others.
+fn Professor.take_in(edit self, hint: Hint) {
+  claim identical(@evidence, old @evidence) and @denied_favorites == old @denied_favorites
+  claim @memory == [hint] + (old @memory).filter(other => other != hint)
+
+  @memory.retain(other => other != hint)
+  @memory.insert(0, hint)
+  @theory = rethink(@evidence, @memory, favored: @theory.menu)
 }
 
 pub type Answer = gives_way | stands_firm(clincher: Reading)
@@ -113,7 +141,7 @@ pub fn Professor.challenge(edit self, point: Point) -> Answer {
 
   // A favorite is only her opinion: she always gives it up, and reads no scrap differently.
   claim if point is :named_for(_) {
-    result is :gives_way and identical(@theory, old @theory) and @doubts == old @doubts
+    result is :gives_way and identical(@theory, old @theory) and @memory == old @memory
   }
 
   claim @denied_favorites
@@ -128,9 +156,9 @@ pub fn Professor.challenge(edit self, point: Point) -> Answer {
     every reading in @theory.readings { not point.follows_from(reading) }
   }
 
-  // It becomes her newest doubt, and she forgets none of the others.
+  // It becomes her newest hint, and she forgets none of the others.
   claim if result is :gives_way and point is not :named_for(_) {
-    @doubts == [point] + (old @doubts).filter(doubt => doubt != point)
+    @memory == [Hint.doubt(point)] + (old @memory).filter(hint => hint != :doubt(point))
   }
 
   // She stands firm only on a scrap that leads to the point however it's read.
@@ -148,11 +176,33 @@ pub fn Professor.challenge(edit self, point: Point) -> Answer {
   }
 
   if doubts.clincher(@evidence.clues, point) is some(clincher) { return :stands_firm(clincher) }
-  @doubts.retain(doubt => doubt != point)
-  @doubts.insert(0, point)
-  proof doubts.first_is_in_force(@doubts, @evidence.clues)
-  @theory = rethink(@evidence, @doubts, favored: @theory.menu)
+  @take_in(:doubt(point))
   :gives_way
+}
+
+// Returns whether she accepts the dish.
+pub fn Professor.suggest(edit self, dish: Food) -> Bool {
+  claim identical(@evidence, old @evidence) and @denied_favorites == old @denied_favorites
+
+  // She accepts it exactly when some scrap could have come from it or its belly.
+  claim result == any reading: Reading {
+    is_sound(reading, @evidence.fossils) and reading.story.dish == dish
+  }
+
+  claim if result {
+    @theory.menu.has(dish)
+      and @memory
+        == [Hint.suggestion(dish)] + (old @memory).filter(hint => hint != :suggestion(dish))
+  } else {
+    identical(self, old self)
+  }
+
+  if not @evidence.clues.any(clue => clue.any(reading => reading.story.dish == dish)) {
+    return false
+  }
+
+  @take_in(:suggestion(dish))
+  true
 }
 
 // How she now reads the scrap with this tag, if it's on her table.
@@ -167,11 +217,11 @@ pub fn Professor.reading_of(self, label: Label) -> Reading? {
 
 // The menu as she announces it.
 pub fn Professor.menu(self) -> List<Food> {
-  spec heeded = in_force(@doubts, @evidence.clues)
+  spec heeded = in_force(@memory, @evidence)
   claim is_permutation(result, @theory.menu)
-  claim accounts_for(result, @evidence.fossils, heeded)
+  claim satisfies(result, @evidence.fossils, heeded)
   claim every other: List<Food> {
-    if accounts_for(other, @evidence.fossils, heeded) { other.size >= result.size }
+    if satisfies(other, @evidence.fossils, heeded) { other.size >= result.size }
   }
 
   @theory.menu.sorted_by(dish => Int(dish))

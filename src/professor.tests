@@ -107,3 +107,46 @@ test "she remembers a challenge until a new fossil overrules it" {
   professor.examine(Fossil { remnants: [:lily_seed] })
   expect professor.points().has(:grazer)
 }
+
+test "she accepts a dish just when a scrap could be from it or its belly" {
+  accepted = Food.all.filter(dish => {
+    var professor = shown([[:spiral_shell]])
+    professor.suggest(dish)
+  })
+
+  expect accepted == [:snail, :ammonite, :frog]
+}
+
+test "she forgets a dish that she turned down" {
+  var professor = shown([[:fig_seed]])
+  expect not professor.suggest(:frog)
+  professor.examine(Fossil { remnants: [:wing_shell] })
+  expect professor.dishes() == [:fig, :beetle]
+}
+
+test "a suggestion that's set aside returns when there's room" {
+  var professor = shown([[:pebbly_scale]])
+  expect professor.suggest(:triceratops) and professor.suggest(:longneck)
+  expect professor.dishes() == [:longneck]
+  professor.examine(Fossil { remnants: [:pebbly_scale] })
+  expect professor.dishes() == [:triceratops, :longneck]
+}
+
+test "of a suggestion and a challenge that conflict, the newer one wins" {
+  var professor = shown([[:fig_seed]])
+  expect professor.suggest(:shrew) and professor.challenge(:hunter) is :gives_way
+  expect professor.dishes() == [:fig]
+  expect professor.suggest(:shrew) and professor.dishes() == [:shrew]
+}
+
+test "a suggested dish still keeps away from a home that I've denied" {
+  var professor = shown([[:spiral_shell]])
+  expect professor.challenge(:lived(:swamp)) is :gives_way and professor.suggest(:frog)
+  expect professor.points().has(:ate(:frog)) and professor.points().has(:lived(:river))
+}
+
+test "a suggestion doesn't revive a denied favorite" {
+  var professor = shown([[:fig_seed]])
+  expect professor.challenge(:named_for(:fig)) is :gives_way and professor.suggest(:fig)
+  expect not professor.points().has(:named_for(:fig))
+}

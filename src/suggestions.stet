@@ -5,7 +5,20 @@ import ./matching
 import ./world { Food }
 
 // The scrap is read as the dish's hard part or, for a soft dish, as something from its belly.
+pub spec fn is_own(reading: Reading, dish: Food) -> Bool {
+  reading.story.dish == dish and if dish.remnant is not none { reading.story.swallowed.size == 0 }
+}
+
+// No tag is read twice, so each dish's scrap is a different one.
+pub spec fn gives_each_a_scrap(readings: [Reading], dishes: [Food]) -> Bool {
+  readings.all_distinct(reading => reading.label) and every dish in dishes {
+    any reading in readings { is_own(reading, dish) }
+  }
+}
+
 fn is_own_scrap(reading: Reading, dish: Food) -> Bool {
+  claim result == is_own(reading, dish)
+
   reading.story.dish == dish and (dish.remnant is none or reading.story.swallowed.is_empty())
 }
 
