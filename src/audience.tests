@@ -57,16 +57,31 @@ fn claims_in(rows: [Text]) -> List<Heard> {
 fn guess_in(story: Str) -> Guess {
   foods = foods_in(story, " inside ")
   for at in 1..foods.size { expect world.diet(foods[at]).has(foods[at - 1]) }
-  Guess { dish: foods[foods.size - 1], source: foods[0] }
+  Guess { dish: foods[foods.size - 1], source: foods[0], depth: foods.size - 1 }
 }
 
-// What she now says that each find came from.
+// A row such as "A1-A2 2 fig seeds (from a fig, she says)".
+data Find { first_tag: Text, count: Int, story: Text }
+
+fn finds_told(referee: Referee) -> List<Find> {
+  referee.ask("scraps").filter_map(row => {
+    story = try between(row, "(from ", ", she says)")
+    [tags, count, ..] = row.words().list() else panic("a find has no tag: {row}")
+    Find {
+      first_tag: tags.cut('-').0,
+      count: if count == "a" { 1 } else { try count.to_int() },
+      story,
+    }
+  })
+}
+
+// What she now says that each scrap came from.
 fn stories_told(referee: Referee) -> List<Text> {
-  referee.ask("scraps").filter_map(row => between(row, "(from ", ", she says)"))
+  finds_told(referee).flat_map(find => List.filled(Size(find.count), find.story))
 }
 
-// `find` is the scrap's position among the model's finds.
-data Tagged { remnant: Remnant, find: Int }
+// `at` is the scrap's position among the model's tags.
+data Tagged { remnant: Remnant, at: Int }
 
 pub data Audience {
   slow: SlowProfessor = SlowProfessor {},
@@ -84,10 +99,8 @@ pub fn Audience.menu(self) -> List<Food> {
 // `rows` is the page on which the day's dropping was dug up.
 pub fn Audience.see_find(edit self, referee: Referee, day: Day, rows: [Text]) {
   fossil = referee.scraps_of(day)
-  kinds = Set.of(fossil).keys()
   for at, remnant in fossil {
-    find = @slow.finds.size + (kinds.find(remnant) else panic("it's one of the kinds"))
-    @scraps["{letter(referee.dug.size - 1)}{at + 1}"] = Tagged { remnant, find }
+    @scraps["{letter(referee.dug.size - 1)}{at + 1}"] = Tagged { remnant, at: @slow.tags.size + at }
   }
 
   @slow.examine(fossil)
@@ -136,17 +149,21 @@ fn Audience.summing_up(self) -> Text {
 // Each claim names a scrap on her table, and follows from what she says of that scrap.
 fn Audience.expect_grounds(self, referee: Referee) {
   stories = stories_told(referee)
-  (guesses, finds, menu) = (stories.map(story => guess_in(story)), @slow.open_finds(), @menu())
-  expect guesses.size == finds.size
-  for at, guess in guesses { expect finds[at].has(guess) and menu.has(guess.dish) }
+  (readings, menu) = (stories.map(story => guess_in(story)), @menu())
+  expect readings == @slow.readings(menu)
 
-  heeded = @slow.heeded()
+  // Each find has a line of its own.
+  first_tags = @slow.first_tags(readings)
+  expect finds_told(referee).map(find => @scrap(find.first_tag).at) == first_tags
+  guesses = first_tags.map(tag => readings[tag])
+
+  heeded = @slow.heeded().doubts
   for heard in @standing {
     scrap = @scrap(heard.tag)
-    expect heard.noun == scrap.remnant.noun and guesses[scrap.find].leads_to(heard.point, heeded)
+    expect heard.noun == scrap.remnant.noun and readings[scrap.at].leads_to(heard.point, heeded)
     reason = referee.ask("why {heard.number}")[0]
     expect point_in(reason.trim_prefix("PROFESSOR: ")) == heard.point
-    expect reason.contains("scrap {heard.tag}, a {heard.noun}. It came from {stories[scrap.find]}.")
+    expect reason.contains("scrap {heard.tag}, a {heard.noun}. It came from {stories[scrap.at]}.")
     if heard.point is :named_for(_) {
       most = menu.map(dish => support(:ate(dish), guesses, heeded)).max()
       expect reason.contains("No dish on my menu explains more finds")
@@ -161,7 +178,7 @@ fn Audience.expect_grounds(self, referee: Referee) {
 pub fn Audience.expect_answers(self, referee: Referee) {
   stories = stories_told(referee)
   for tag, scrap in @scraps {
-    story = stories[scrap.find]
+    story = stories[scrap.at]
     account = "Look at scrap {tag}, a {scrap.remnant.noun}. It came from {story}."
     reason = referee.ask("why {tag}").join(" ")
     is_cited = @standing.any(heard => heard.tag == tag)
@@ -188,7 +205,7 @@ pub fn Audience.expect_answers(self, referee: Referee) {
 // She names one home, one talent and one favorite dish if any is left, and makes every other claim
 // that she can.
 fn Audience.expect_points(self, guesses: [Guess]) {
-  (said, menu, heeded) = (@standing.map(heard => heard.point), @menu(), @slow.heeded())
+  (said, menu, heeded) = (@standing.map(heard => heard.point), @menu(), @slow.heeded().doubts)
   favorite = @slow.favorite(guesses.map(guess => guess.dish))
   for (point, _) in openings {
     is_supported = support(point, guesses, heeded) > 0
@@ -215,8 +232,9 @@ fn are_rivals(one: Point, other: Point) -> Bool {
 
 // What she should have said as she gave the claim up.
 fn Audience.concession(self, referee: Referee, heard: Heard) -> Text {
-  story = stories_told(referee)[@scrap(heard.tag).find]
-  place = place_of(guess_in(story).dish, @slow.heeded()) else panic("{story} has no place left")
+  story = stories_told(referee)[@scrap(heard.tag).at]
+  place =
+    place_of(guess_in(story).dish, @slow.heeded().doubts) else panic("{story} has no place left")
   match heard.point {
     :lived(_) => "it COULD have come from {story} {place.at}"
     :named_for(dish) => "eating {dish.many} isn't the same as LOVING them"
@@ -243,7 +261,7 @@ pub fn Audience.challenge(edit self, edit referee: Referee, heard: Heard, in_wor
     tag = between(reply, "Nothing else explains scrap ", ",") else panic("too easy: {reply}")
     scrap = @scrap(tag)
     expect reply.ends_with("{tag}, a {scrap.remnant.noun}. I stand by every word.")
-    expect @slow.finds[scrap.find].all(guess => not guess.survives([heard.point]))
+    expect @slow.kinds[@slow.tags[scrap.at]].all(guess => not guess.survives([heard.point]))
     if heard.point is :lived(place) { expect referee.dinners.any(dinner => dinner.place == place) }
     expect claims_in(referee.ask("lecture")) == @standing
   }

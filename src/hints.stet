@@ -52,10 +52,9 @@ pub fn heed(hints: [Hint], shown: Evidence) -> Heeded {
         left = doubts.without(clues, point)
         if suggestions.have_room(dishes, left, shown.fossils) { clues = left }
       }
-      :suggestion(dish) => {
-        if not dishes.has(dish) and suggestions.have_room(dishes + [dish], clues, shown.fossils) {
-          dishes.push(dish)
-        }
+      :suggestion(dish) => if not dishes.has(dish) {
+        dishes.push(dish)
+        if not suggestions.have_room(dishes, clues, shown.fossils) { _ = dishes.pop() }
       }
     }
   }
