@@ -11,6 +11,7 @@ import ./remarks
 import ./requests { Topic }
 import ./scenery
 import ./site { Site }
+import ./world { Food }
 
 pub type Museum { life: Life, site: Site, lecture: Lecture, pub readonly is_closed: Bool = false }
   // The droppings at the site, dug or buried, are those of the player's whole week.
@@ -50,6 +51,7 @@ fn explain(edit page: Page) {
   page.item("  DIG          ", "dig up another dropping (or pick one: DIG TUESDAY)")
   page.item("  WHY 1        ", "ask for the scrap behind a claim")
   page.item("  CHALLENGE 1  ", "tell her that a claim is wrong")
+  page.item("  I ATE EGGS   ", "tell her about a dish that she missed (or fib!)")
   page.item("  TRACE A1     ", "remember which meal a scrap really came from")
   page.item("  REVEAL       ", "end the game, and see how close she came")
   page.say("Or look again at her LECTURE, the SCRAPS or your DIARY.")
@@ -145,6 +147,22 @@ fn Museum.challenge(edit self, topic: Topic?, edit page: Page) {
   }
 }
 
+fn Museum.suggest(edit self, dishes: [Food], edit page: Page) {
+  if dishes.is_empty() { speak(edit page, "Which dish? Name one, as in I ATE EGGS.") }
+  for dish in dishes {
+    name = prose.capitalized(dish.many)
+    if @site.suggest(dish) {
+      made =
+        @find_claim(:food(dish), edit page) else panic("a dish that she accepts is on her menu")
+      page.say("She polishes her glasses and looks again.")
+      speak(edit page, "{name}? I was just about to say so! {remarks.account(made.grounds)}")
+      @lecture.revise(@site.professor, edit page)
+    } else {
+      speak(edit page, "{name}? Not one scrap on my table says so. Bring me evidence!")
+    }
+  }
+}
+
 fn Museum.trace(self, wanted: Label?, edit page: Page) {
   if wanted is some(label) and @site.origin(label) is some(origin) {
     page.say(
@@ -164,6 +182,7 @@ pub fn Museum.respond(edit self, line: Str, edit page: Page) {
     :dig(day) => @dig(day, edit page)
     :why(topic) => @justify(topic, edit page)
     :challenge(topic) => @challenge(topic, edit page)
+    :suggest(dishes) => @suggest(dishes, edit page)
     :trace(label) => @trace(label, edit page)
     :lecture => @lecture.repeat(@site.professor, edit page)
     :scraps => for at in 0..@site.dug.size { lecture.show_fossil(@site.professor, at, edit page) }

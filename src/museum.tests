@@ -153,3 +153,29 @@ test "a challenge to a scrap that no claim cites is to the dish that she blames 
   expect reply.starts_with("PROFESSOR: You doubt me? It ate shrews! Look at scrap A1, a fig seed.")
   expect reply.ends_with("The menu: figs and nuts. That explains all 3 scraps.")
 }
+
+test "she takes up a dish that a scrap could be from" {
+  reply = reply_to(["1", "eat a frog that ate a snail", "skip", "I ate a frog that ate a snail"])
+  expect reply.starts_with(
+    "She polishes her glasses and looks again. PROFESSOR: Frogs? I was just about to say so! "
+      + "Look at scrap A1, a spiral shell. It came from a snail inside a frog. "
+      + "PROFESSOR: Ahem. Kindly cross out: x It ate snails (1) "
+  )
+  expect reply.ends_with("The menu: frogs. That explains our one and only scrap.")
+}
+
+test "she turns down a dish that no scrap on her table could be from, and forgets it" {
+  week = ["2", "eat a fern and a berry", "sleep", "eat a frog that ate a beetle", "skip"]
+  (line, name) =
+    each(("I ate ferns", "Ferns"), ("maybe it ate frogs", "Frogs"), ("suggest lizards", "Lizards"))
+  expect reply_to(week + [line], seed: 4)
+    == "PROFESSOR: {name}? Not one scrap on my table says so. Bring me evidence!"
+  expect reply_to(week + [line, "dig"], seed: 4).contains("The menu: berries and beetles.")
+}
+
+test "she asks which dish, and the help says how to name one" {
+  expect reply_to(["2", "eat a fig", "skip", each("I ate pizza", "suggest")])
+    == "PROFESSOR: Which dish? Name one, as in I ATE EGGS."
+  expect reply_to(["2", "eat a fig", "skip", "help"])
+    .contains("is wrong I ATE EGGS tell her about a dish that she missed (or fib!) TRACE A1")
+}

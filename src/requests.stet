@@ -2,6 +2,7 @@
 import ./digestion { Day }
 import ./evidence { Label }
 import ./remarks
+import ./sentences
 import ./vocabulary { Token }
 import ./world { Food, Place }
 
@@ -12,6 +13,7 @@ pub type Request =
   | dig(Day?)
   | why(Topic?)
   | challenge(Topic?)
+  | suggest(List<Food>)
   | trace(Label?)
   | lecture
   | scraps
@@ -49,6 +51,8 @@ const denials = "challenge wrong no not never didnt prove"
 
 fn is_denial(token: Token) -> Bool { denials.words().has(token.text) }
 
+fn is_outright(token: Token) -> Bool { token.text is "challenge" | "prove" }
+
 // What's denied: the fish in "I ate eggs, not fish", and nothing in "No, I ate eggs".
 fn disputed_in(tokens: [Token]) -> Topic? {
   for clause in tokens.split_where(token => token.meaning is :pause) {
@@ -60,9 +64,8 @@ fn disputed_in(tokens: [Token]) -> Topic? {
   }
 
   // "Fish? Never!" and "It ate fish? Prove it!" name it in a clause of its own.
-  is_outright = tokens.any(token => token.text is "challenge" | "prove")
   may_own_to_it = tokens.any(token => token.text == "i" or token.meaning is :eat)
-  if is_outright or not may_own_to_it { topic_in(tokens) } else { none }
+  if tokens.any(is_outright) or not may_own_to_it { topic_in(tokens) } else { none }
 }
 
 // Whether "love" or "loved" leads up to the food. It carries on over a "not", as in "I loved eggs,
@@ -84,6 +87,63 @@ fn is_loved(food: Food, tokens: [Token]) -> Bool {
 fn challenged_in(tokens: [Token]) -> Topic? {
   topic = disputed_in(tokens)
   if topic is some(:food(food)) and is_loved(food, tokens) { :favorite(food) } else { topic }
+}
+
+// How many words at the start of `rest` introduce a suggestion, if any do.
+fn cue_size(rest: [Token]) -> Int? {
+  match rest.first_items(2).map(token => token.text[..]) {
+    ["i" | "it", "ate"] | ["what", "about"] => 2
+    ["suggest", ..] => 1
+    else => none
+  }
+}
+
+fn find_cue(tokens: [Token]) -> Int? {
+  for at in 0..tokens.size {
+    if cue_size(tokens[at..]) is not none { return at }
+  }
+
+  none
+}
+
+const i_ate: List<Token> = vocabulary.tokens_in("I ate")
+
+// With each cue as "I ate", the dishes are read just as a meal would be during the week.
+fn dishes_suggested(said: [Token]) -> List<Food> {
+  var reworded = List<Token>(), next = 0
+  while said.get(next) is some(token) {
+    size = cue_size(said[next..])
+    if size is none { reworded.push(token) } else { reworded.extend(i_ate) }
+    next += size else 1
+  }
+
+  sentences.dishes_in(reworded)
+}
+
+// "I don't think it ate fish" and "It ate fish? Never!" deny it, but "no I ate fish" doesn't.
+fn is_cue_denied(before: [Token], said: [Token]) -> Bool {
+  lead = before[(before.find_last_where(token => token.meaning is :pause) else -1) + 1..]
+  is_retort = lead.last()?.text is some("no" | "wrong")
+  is_echo = said.get(1)?.text == "ate"
+    and said.find_where(token => token.meaning is :pause) is some(end)
+    and said[end - 1].text == "?"
+    and said[end..].any(is_denial)
+  is_echo or not is_retort and lead.any(token => is_denial(token) or token.meaning is :negation)
+}
+
+// The dishes that are put to her, which may be none that she knows. A line that disputes something
+// is no suggestion.
+fn suggestion_in(line: [Token]) -> List<Food>? {
+  tokens = line.filter(token => token.text is not "maybe" | "perhaps")
+  cue = try find_cue(tokens)
+  (before, said) = (tokens[..cue], tokens[cue..])
+  if is_cue_denied(before, said) { return none }
+  dishes = dishes_suggested(said)
+  if not line.any(is_denial) or disputed_in(line) is none { return dishes }
+
+  // In "No, what about eggs?", the "no" isn't to the eggs.
+  is_bare_no = topic_in(before) is none and not before.any(is_outright) and not said.any(is_denial)
+  if is_bare_no and not dishes.is_empty() { dishes } else { none }
 }
 
 // "No, dig" does, but "don't dig" and "how do I dig" don't.
@@ -121,13 +181,21 @@ pub fn request_in(line: Str) -> Request {
   if asks_to_dig(tokens) { return dig_in(words) }
   if says(words, "trace") or words is [_] and label is not none { return :trace(label) }
   if says(words, "why how explain") { return :why(topic) }
-  if says(words, denials) { return :challenge(challenged_in(tokens)) }
+  suggested = suggestion_in(tokens)
+  if says(words, denials) {
+    return if suggested is some(dishes) {
+      :suggest(dishes)
+    } else {
+      :challenge(challenged_in(tokens))
+    }
+  }
+
   if words is [_] and topic is not none { return :challenge(topic) }
   if says(words, "lecture claims menu repeat") { return :lecture }
   if says(words, "scraps evidence look") { return :scraps }
   if says(words, "diary") { return :diary }
   if vocabulary.gist(line) is "reveal" | "reveal truth" | "truth" | "done" { return :finish }
-  :unclear
+  if suggested is some(dishes) { :suggest(dishes) } else { :unclear }
 }
 
 fn says(words: [Text], any_of: Str) -> Bool { any_of.words().any(word => words.has(word)) }

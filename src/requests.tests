@@ -66,10 +66,60 @@ test "love elsewhere in a line leaves its meaning alone" {
 }
 
 test "what the player owns to isn't challenged" {
-  frame = each("No, I ate _", "no I ate _", "you're wrong I ate _", "Wrong! I had _")
   for owned in Food.all {
-    expect request_in(frame.replace("_", owned.many)) == :challenge(none)
+    expect request_in("Wrong! I had {owned.many}") == :challenge(none)
   }
+}
+
+test "each cue suggests the food after it, even after a no or a maybe" {
+  opening = each("", "No, ", "no ", "maybe ", "no maybe ", "you're wrong ", "That's not right. ")
+  cue = each("I ate", "it ate", "suggest", "what about")
+  for food in Food.all {
+    for named in [food.one, food.many, "3 {food.many}?"] {
+      expect request_in("{opening}{cue} {named}") == :suggest([food])
+    }
+  }
+}
+
+test "several dishes are suggested in turn, without what was inside them" {
+  line = each(
+    "I ate frogs and eggs",
+    "what about a frog or an egg?",
+    "What about frogs? What about eggs?",
+    "it ate frogs and it ate eggs",
+    "I ate frogs, maybe eggs too",
+    "I ate a frog that ate a snail, and an egg",
+    "suggest a frog with a snail inside and turtle eggs",
+    "I ate a frog near a lily and an egg, not pizza",
+    "I ate pizza, frogs and eggs. You're wrong!",
+  )
+  expect request_in(line) == :suggest([:frog, :egg])
+}
+
+test "a cue with no food that she knows suggests nothing" {
+  line = each(
+    "suggest",
+    "I ate pizza",
+    "No, I ate rocks",
+    "what about it?",
+    "I ate a Spinosaurus that ate a fish",
+    "I ate everything except fish",
+  )
+  expect request_in(line) == :suggest([])
+}
+
+test "a dish that's denied isn't suggested" {
+  expect request_in(each("I don't think it ate fish", "don't suggest fish")) == :unclear
+  expect request_in("It ate fish? {each("Never!", "No way", "That's wrong")}") == :challenge(none)
+}
+
+test "a line that asks for something else isn't a suggestion" {
+  line =
+    each("challenge it ate fish", "Fish? Never! What about frogs?", "what about eggs, not fish")
+  expect request_in(line) == :challenge(:food(:fish))
+  expect request_in(each("3 is wrong, I ate frogs", "No, what about 3?")) == :challenge(:number(3))
+  expect request_in("what about the scraps?") == :scraps
+  expect request_in("I suggest we dig") == :dig(none)
 }
 
 test "a number is a claim's unless it counts a food" {

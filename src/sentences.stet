@@ -153,7 +153,19 @@ fn Reader.read_clause(edit self, tokens: [Token]) {
 // `in_sight` is a food that the line before ended on without eating, which "eat it" would mean.
 // `player` is the word for the player's own kind of animal.
 pub fn actions_in(line: Str, in_sight: Order? = none, player: Word? = none) -> List<Action> {
-  tokens = subjects.set_others_apart(bellies.reword(vocabulary.tokens_in(line)), player)
+  actions_of(vocabulary.tokens_in(line), in_sight, player)
+}
+
+// The dishes that these words would have the player eat, without what was inside them.
+pub fn dishes_in(typed: [Token]) -> List<Food> {
+  actions_of(typed, in_sight: none, player: none).filter_map(action => {
+    :eat(order) = action else return none
+    order.dish
+  })
+}
+
+fn actions_of(typed: [Token], in_sight: Order?, player: Word?) -> List<Action> {
+  tokens = subjects.set_others_apart(bellies.reword(typed), player)
   var reader = Reader { in_sight }, walk = Walk(tokens), start = 0
   for said in tokens.split_where(token => token.meaning is :pause) {
     rest = tokens[start + said.size..]

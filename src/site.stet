@@ -114,6 +114,13 @@ pub fn Site.challenge(edit self, point: Point) -> Answer {
   answer
 }
 
+// Returns whether she accepts the dish.
+pub fn Site.suggest(edit self, dish: Food) -> Bool {
+  claim identical(@dug, old @dug) and identical(@buried, old @buried)
+
+  @professor.suggest(dish)
+}
+
 // Where a scrap really came from. `source` is the food that it was part of.
 pub data Origin { day: Day, meal: Meal, source: Food }
 
