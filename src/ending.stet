@@ -9,7 +9,9 @@ import ./world { Food }
 
 table Outcome | heading: Str {
   right       | "She was right about"
+  trusted     | "She rightly took your word for"
   invented    | "You never chose, whatever she says"
+  fibbed      | "She fell for your fib about"
   overlooked  | "On her table, but she blamed another dish"
   melted      | "Too soft for her to find"
   buried      | "Still under the ground"
@@ -21,6 +23,10 @@ fn outcome(food: Food, site: Site) -> Outcome? {
   is_in_buried = site.buried.any(dropping => dropping.meals.any(meal => meal.mouthful.dish == food))
   was_eaten = is_in_dug or is_in_buried
   if site.professor.theory.menu.has(food) {
+    if site.professor.memory.has(:suggestion(food)) {
+      return if was_eaten { :trusted } else { :fibbed }
+    }
+
     return if was_eaten { :right } else { :invented }
   }
 
@@ -75,8 +81,8 @@ pub fn tell(life: Life, site: Site, edit page: Page) {
   }
 
   outcomes = Food.all.filter_map(food => outcome(food, site))
-  right = outcomes.count(kind => kind is :right)
-  eaten = outcomes.count(kind => kind is not :invented)
+  right = outcomes.count(kind => kind is :right | :trusted)
+  eaten = outcomes.count(kind => kind is not (:invented | :fibbed))
   page.gap()
   page.say("Dishes she found: {right} of {eaten}. {last_word(right, outcomes.size - right)}")
   page.heading("THE END")

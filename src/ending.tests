@@ -15,3 +15,24 @@ test "the ending says how each dish got past her" {
   expect reply.contains("Still under the ground: eggs.")
   expect reply.contains("0 of 4. You fooled her completely!")
 }
+
+test "a true suggestion is listed as my word, and scores for her" {
+  reply = reply_to(["1", "eat a frog that ate a snail", "skip", "I ate frogs", "reveal"])
+  expect reply.contains("swamp She rightly took your word for: frogs. Dishes she found: 1 of 1.")
+  expect reply.contains("A perfect score!")
+}
+
+test "a fib that's on her last menu is listed as one" {
+  lines = ["6", "eat a fig", "sleep", "eat a shark", "skip", "suggest shrews", "challenge 8"]
+  expect reply_to(lines + ["dig", "reveal"], seed: 6).contains(
+    "She was right about: sharks. She fell for your fib about: shrews. "
+      + "On her table, but she blamed another dish: figs. Dishes she found: 1 of 2."
+  )
+  expect not reply_to(lines + ["reveal"], seed: 6).contains("shrews")
+}
+
+test "a dish that she turned down and then found is her own work" {
+  lines = ["2", "eat a fern and a berry", "sleep", "eat a frog that ate a beetle", "skip"]
+  expect reply_to(lines + ["I ate beetles", "dig", "reveal"], seed: 4)
+    .contains("You never chose, whatever she says: beetles.")
+}
