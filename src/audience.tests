@@ -1,7 +1,7 @@
 // Listens to the professor's printed words, and checks them against the slow model.
 import ./claims { Point, Talent }
 import ./digestion { Day }
-import ./referee { Referee, between, foods_in, letter, listed }
+import ./referee { Referee, between, foods_in, letter, listed, scraps_in_row }
 import ./slow_professor { Guess, SlowProfessor, place_of }
 import ./world { Food, Place, Remnant }
 
@@ -66,12 +66,7 @@ data Find { first_tag: Text, count: Int, story: Text }
 fn finds_told(referee: Referee) -> List<Find> {
   referee.ask("scraps").filter_map(row => {
     story = try between(row, "(from ", ", she says)")
-    [tags, count, ..] = row.words().list() else panic("a find has no tag: {row}")
-    Find {
-      first_tag: tags.cut('-').0,
-      count: if count == "a" { 1 } else { try count.to_int() },
-      story,
-    }
+    Find { first_tag: row.cut(' ').0.cut('-').0, count: scraps_in_row(row), story }
   })
 }
 
@@ -88,6 +83,7 @@ pub data Audience {
   scraps: Map<Text, Tagged> = Map(),
   numbers: Map<Int, Point> = Map(),
   standing: List<Heard> = [],
+  accepted: List<Food> = [],
 }
 
 fn Audience.scrap(self, tag: Str) -> Tagged { @scraps.get(tag) else panic("{tag} wasn't shown") }
@@ -104,6 +100,7 @@ pub fn Audience.see_find(edit self, referee: Referee, day: Day, rows: [Text]) {
   }
 
   @slow.examine(fossil)
+  expect referee.ask("scraps").ends_with(rows.filter(row => row.ends_with(", she says)")))
   @hear_revision(referee, rows)
 }
 
@@ -265,4 +262,25 @@ pub fn Audience.challenge(edit self, edit referee: Referee, heard: Heard, in_wor
     if heard.point is :lived(place) { expect referee.dinners.any(dinner => dinner.place == place) }
     expect claims_in(referee.ask("lecture")) == @standing
   }
+}
+
+// Returns whether she accepts the dish.
+pub fn Audience.suggest(edit self, edit referee: Referee, dish: Food) -> Bool {
+  rows = referee.say("I ate {dish.many}")
+  name = "{dish.many[..1].upper_ascii()}{dish.many[1..]}"
+  if not @slow.suggest(dish) {
+    expect rows == ["PROFESSOR: {name}? Not one scrap on my table says so. Bring me evidence!"]
+    expect claims_in(referee.ask("lecture")) == @standing
+    return false
+  }
+
+  @accepted.push(dish)
+  @hear_revision(referee, rows)
+  heard = @standing.first_where(one => one.point == :ate(dish)) else panic("she left out {name}")
+  story = stories_told(referee)[@scrap(heard.tag).at]
+  expect rows[0] == "She polishes her glasses and looks again."
+  expect rows[1]
+    == "PROFESSOR: {name}? I was just about to say so! "
+      + "Look at scrap {heard.tag}, a {heard.noun}. It came from {story}."
+  true
 }

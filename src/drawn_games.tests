@@ -10,8 +10,12 @@ type Count = Int where 1 <= it <= 3
 // Each number in `belly` picks from the diet of the food before.
 type Step = eat(dish: Food, belly: List<u8>, count: Count) | go(Place) | sleep
 
-// `pick` chooses among the claims that she's making.
-type Question = dig(Day?) | challenge(pick: u8, in_words: Bool)
+// `pick` chooses among the claims that she's making, or the dishes that her scraps could be from.
+type Question =
+  | dig(Day?)
+  | challenge(pick: u8, in_words: Bool)
+  | suggest(Food)
+  | suggest_likely(pick: u8)
 
 type Steps = List<Step> where it.size <= 40
 type Questions = List<Question> where it.size <= 20
@@ -74,12 +78,26 @@ fn play(steps: [Step], questions: [Question], seed: u64) {
         heard = audience.standing[pick % audience.standing.size]
         audience.challenge(edit referee, heard, in_words)
       }
+      :suggest(dish) => _ = audience.suggest(edit referee, dish)
+      :suggest_likely(pick) => {
+        likely = audience.slow.kinds.flat_map(guesses => guesses.map(guess => guess.dish))
+        if not likely.is_empty() {
+          expect audience.suggest(edit referee, likely[pick % likely.size])
+        }
+      }
     }
   }
 
   audience.expect_answers(referee)
   referee.expect_traces()
-  referee.expect_ending(audience.menu())
+  referee.expect_ending(audience.menu(), audience.accepted)
+
+  // Whatever has been said, the truth can still win.
+  var truths = referee.truths(), rng = random.new(seed)
+  rng.shuffle(edit truths)
+  for dish in truths { expect audience.suggest(edit referee, dish) }
+  expect truths.all(dish => audience.menu().has(dish))
+  referee.expect_ending(audience.menu(), audience.accepted)
 }
 
 test "whatever is played, each page keeps the rules" (
@@ -109,6 +127,7 @@ fn long_visit(edit rng: random.Rng) -> List<Question> {
   var questions = List<Question>()
   for _ in 0..rng.below(10) {
     for pick in rng.bytes(Size(rng.below(4))) { questions.push(:challenge(pick, rng.chance(0.5))) }
+    for pick in rng.bytes(Size(rng.below(3))) { questions.push(:suggest_likely(pick)) }
     questions.push(:dig(if rng.chance(0.7) { none } else { rng.choice(Day.all) }))
   }
 

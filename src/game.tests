@@ -5,7 +5,15 @@ type Small = Int where 0 <= it <= 20
 
 type Typed = eat(Food) | eat_stuffed(Food, Food) | go(Place) | sleep | nonsense(Text)
 
-type Asked = dig | why(Small) | challenge(Small) | trace(Small) | lecture | scraps | nonsense(Text)
+type Asked =
+  | dig
+  | why(Small)
+  | challenge(Small)
+  | suggest(Food)
+  | trace(Small)
+  | lecture
+  | scraps
+  | nonsense(Text)
 
 fn Typed.line(self) -> Text {
   match self {
@@ -22,6 +30,7 @@ fn Asked.line(self) -> Text {
     :dig => "dig"
     :why(number) => "why {number}"
     :challenge(number) => "challenge {number}"
+    :suggest(dish) => "I ate {dish.many}"
     :trace(number) => "trace a{number}"
     :lecture => "lecture"
     :scraps => "scraps"
@@ -50,7 +59,8 @@ test "every line gets a printable reply, and every game can be finished" (
 }
 
 test "two different lives that leave the same fossil get the same lecture" {
-  question = each("lecture", "scraps", "why 1", "challenge 1", "challenge 2")
+  question =
+    each("lecture", "scraps", "why 1", "challenge 1", "challenge 2", "I ate ferns", "I ate shrews")
   expect reply_to(["2", "eat figs, ferns and eggs", "skip", question])
     == reply_to(["1", "sleep, eat an egg and a shrew that ate a fig", "skip", question])
 }
@@ -64,6 +74,7 @@ fn order_in_full(dish: Food) -> Text {
 test "she says the same whatever the days, the order, the soft food and the animal" (
   dishes: List<Food>,
   claims: List<Small>,
+  suggested: List<Food>,
   seed: u8,
 ) {
   meals = dishes.map(dish => "eat {order_in_full(dish)}")
@@ -75,7 +86,8 @@ test "she says the same whatever the days, the order, the soft food and the anim
   for line in other { _ = second.respond(line) }
 
   questions = claims.flat_map(number => ["why {number}", "challenge {number}"])
-  for line in questions + ["lecture", "scraps"] {
+  suggestions = (suggested + dishes + [Food.fern, Food.frog]).map(dish => "I ate {dish.many}")
+  for line in questions + suggestions + questions + ["lecture", "scraps"] {
     expect first.respond(line).lines == second.respond(line).lines
   }
 }

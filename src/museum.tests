@@ -179,3 +179,65 @@ test "she asks which dish, and the help says how to name one" {
   expect reply_to(["2", "eat a fig", "skip", "help"])
     .contains("is wrong I ATE EGGS tell her about a dish that she missed (or fib!) TRACE A1")
 }
+
+const two_dinosaurs = [
+  "1",
+  "eat a triceratops and a duckbill",
+  "skip",
+  "No, I ate a Triceratops and a duckbill!",
+]
+
+test "she takes several dishes in turn" {
+  reply = reply_to(two_dinosaurs, seed: 6)
+  expect reply.contains(
+    "The menu: Triceratops. That explains both scraps. She polishes her glasses and looks again. "
+      + "PROFESSOR: Duckbills? I was just about to say so! Look at scrap A1, a pebbly scale."
+  )
+  expect reply.ends_with("The menu: duckbills and Triceratops. That explains both scraps.")
+}
+
+test "like scraps that she reads differently each have their own line, reason and challenge" {
+  expect reply_to(two_dinosaurs + ["scraps"], seed: 6)
+    == "Dropping A: A1 a pebbly scale (from a duckbill, she says) "
+      + "A2 a pebbly scale (from a Triceratops, she says)"
+  expect reply_to(two_dinosaurs + ["why a2"], seed: 6)
+    .starts_with("PROFESSOR: It ate Triceratops. Look at scrap A2, a pebbly scale.")
+  expect reply_to(two_dinosaurs + ["challenge a2"], seed: 6)
+    .starts_with("PROFESSOR: You doubt me? It ate Triceratops!")
+}
+
+test "a dig makes room for the suggestion that a newer one pushed out" {
+  week = ["1", "eat a triceratops", "sleep", "eat a longneck", "skip"]
+  lines = week[..] + ["it ate Triceratops", "what about longnecks?", "dig", "scraps"]
+  expect reply_to(lines[..7], seed: 6).contains("The menu: longnecks.")
+  expect reply_to(lines[..8], seed: 6).contains("The menu: Triceratops and longnecks.")
+  expect reply_to(lines, seed: 6)
+    == "Dropping A: A1 a pebbly scale (from a Triceratops, she says) "
+      + "Dropping B: B1 a pebbly scale (from a longneck, she says)"
+}
+
+test "a challenge and a suggestion can each undo the other" {
+  lines = [
+    "2",
+    "eat a fig and a nut",
+    "skip",
+    "I ate figs",
+    "I ate nuts",
+    "challenge figs",
+    "I ate figs",
+  ]
+  for at, menu in ["figs and shrews", "figs and nuts", "nuts and shrews", "figs and nuts"] {
+    expect reply_to(lines[..at + 4]).ends_with("The menu: {menu}. That explains both scraps.")
+  }
+}
+
+test "she accepts a dish that she already had, but not as her favorite again" {
+  lines = ["1", "eat a fig", "eat a shark", "skip", "I didn't love figs", "I ate figs"]
+  expect reply_to(lines, seed: 2).ends_with(
+    "Figs? I was just about to say so! Look at scrap A1, a fig seed. It came from a fig. "
+      + "PROFESSOR: I need not change a single word. "
+      + "PROFESSOR: The menu: figs and sharks. That explains both scraps."
+  )
+  expect reply_to(lines + ["I ate sharks, not figs"], seed: 2)
+    .starts_with("PROFESSOR: You doubt me? It ate figs!")
+}

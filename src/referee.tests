@@ -103,6 +103,12 @@ fn counted(alike: [Remnant]) -> Text {
   if alike.size == 1 { "a {alike[0].noun}" } else { "{alike.size} {alike[0].noun}s" }
 }
 
+// Reads a row such as "A1-A2 2 fig seeds (from a fig, she says)".
+pub fn scraps_in_row(row: Str) -> Int {
+  count = row.words().get(1) else panic("no scraps are listed: {row}")
+  if count == "a" { 1 } else { count.to_int() else panic("no scraps are listed: {row}") }
+}
+
 // `line` is "sleep" or "skip". Returns the reply, which ends at the museum if the week is over.
 pub fn Referee.sleep(edit self, line: Str) -> List<Text> {
   day = Day.all[@nights]
@@ -133,6 +139,15 @@ pub fn Referee.buried(self) -> List<Day> {
   Day.all.filter(day => not @dug.has(day) and @dinners.any(dinner => dinner.day == day))
 }
 
+// The dishes whose meals really left scraps on her table.
+pub fn Referee.truths(self) -> List<Food> {
+  shown = @dinners.filter(dinner => {
+    @dug.has(dinner.day) and dinner.foods.any(food => food.remnant is not none)
+  })
+
+  Set.of(shown.map(dinner => dinner.foods[0])).keys()
+}
+
 // Checks the page on which a dropping is dug up, and returns the day that it's from.
 pub fn Referee.expect_find(edit self, rows: [Text]) -> Day {
   days = @buried().filter(day => @ask("dig {day.title}")[0].ends_with("already on her table."))
@@ -142,10 +157,16 @@ pub fn Referee.expect_find(edit self, rows: [Text]) -> Day {
 
   var row = 1 + (rows.find("Dropping {name}:") else panic("no dropping is shown")), tag = 1
   for alike in @scraps_of(day).chunks_by(remnant => remnant) {
-    last = if alike.size == 1 { "" } else { "-{name}{tag + alike.size - 1}" }
-    expect rows[row].starts_with("{name}{tag}{last} {counted(alike)} (from ")
-    row += 1
-    tag += alike.size
+    // Like scraps may take several rows. The audience checks where they're split.
+    var left = alike
+    while not left.is_empty() {
+      count = scraps_in_row(rows[row])
+      last = if count == 1 { "" } else { "-{name}{tag + count - 1}" }
+      expect rows[row].starts_with("{name}{tag}{last} {counted(left[..count])} (from ")
+      row += 1
+      tag += count
+      left = left[count..]
+    }
   }
 
   expect rows[row].starts_with(if tag == 1 { "Smooth stone" } else { "PROFESSOR:" })
@@ -210,8 +231,8 @@ fn Referee.expect_meals_listed(self, rows: [Text]) {
   }
 }
 
-// `menu` is the last one that she announced.
-pub fn Referee.expect_ending(self, menu: [Food]) {
+// `menu` is the last one that she announced, and `accepted` has each suggestion that she took up.
+pub fn Referee.expect_ending(self, menu: [Food], accepted: [Food]) {
   rows = @ask("reveal")
   @expect_meals_listed(rows)
 
@@ -223,8 +244,10 @@ pub fn Referee.expect_ending(self, menu: [Food]) {
   shown = @dinners.filter(dinner => @dug.has(dinner.day)).map(dinner => dinner.foods[0])
   invented = menu.filter(dish => not chosen.has(dish))
   for (heading, dishes) in [
-    ("She was right about", right),
-    ("You never chose, whatever she says", invented),
+    ("She was right about", right.filter(dish => not accepted.has(dish))),
+    ("She rightly took your word for", right.filter(dish => accepted.has(dish))),
+    ("You never chose, whatever she says", invented.filter(dish => not accepted.has(dish))),
+    ("She fell for your fib about", invented.filter(dish => accepted.has(dish))),
     ("On her table, but she blamed another dish", hard.filter(dish => shown.has(dish))),
     ("Too soft for her to find", missed.filter(dish => dish.remnant is none)),
     ("Still under the ground", hard.filter(dish => not shown.has(dish))),
