@@ -1,7 +1,7 @@
 // A doubt is a point that the professor has been talked out of. It rules out the readings that
 // would lead her back to it, but never the last reading of a scrap.
 import ./claims { Point }
-import ./evidence { Clue, Reading }
+import ./evidence { Clue, Evidence, Reading, are_separate, is_among, is_sound }
 
 pub spec fn forces(clue: Clue, point: Point) -> Bool {
   every reading in clue { point.follows_from(reading) }
@@ -53,4 +53,31 @@ pub fn without(clues: [Clue], point: Point) -> List<Clue> {
 pub proof fn room_for_one_more(left: [Clue], clues: [Clue], heeded: [Point], doubt: Point) {
   require narrows(left, clues, heeded)
   claim leave_room(heeded + [doubt], clues) == every clue in left { not forces(clue, doubt) }
+}
+
+// The clues that are left offer just the sound readings that respect the doubts, for every tag.
+pub proof fn what_is_left(left: [Clue], shown: Evidence, doubts: [Point]) {
+  require narrows(left, shown.clues, doubts)
+  claim are_separate(left, shown.fossils)
+  claim every reading: Reading {
+    is_among(reading, left, shown.fossils)
+      == (is_sound(reading, shown.fossils) and respects(reading, doubts))
+  }
+
+  prove every at, clue in left {
+    clue[0].label == shown.clues[at][0].label and clue[0].remnant == shown.clues[at][0].remnant
+  }
+
+  prove every reading: Reading {
+    if is_sound(reading, shown.fossils) and respects(reading, doubts) {
+      is_among(reading, left, shown.fossils)
+    }
+  } by {
+    prove evidence.has_clue(shown.clues, reading.label.fossil, reading.remnant)
+    prove every at, clue in shown.clues {
+      if evidence.is_about(clue[0], reading.label.fossil, reading.remnant) {
+        left[at].has(Reading { ..reading, label: clue[0].label })
+      }
+    }
+  }
 }

@@ -52,6 +52,34 @@ pub spec fn has_clue(clues: [Clue], fossil: Int, remnant: Remnant) -> Bool {
   }
 }
 
+// The tag is that of the scrap that's read, or of a like scrap in the same fossil.
+pub spec fn is_like(label: Label, reading: Reading, fossils: [Fossil]) -> Bool {
+  label.fossil == reading.label.fossil
+    and label.fossil < fossils.size
+    and label.scrap < fossils[label.fossil].remnants.size
+    and fossils[label.fossil].remnants[label.scrap] == reading.remnant
+}
+
+// Some clue has this reading, but perhaps with a like scrap's tag.
+pub spec fn is_among(reading: Reading, clues: [Clue], fossils: [Fossil]) -> Bool {
+  any clue in clues {
+    any like in clue {
+      is_like(reading.label, like, fossils)
+        and (like.remnant, like.story, like.place)
+          == (reading.remnant, reading.story, reading.place)
+    }
+  }
+}
+
+// Each clue is about one scrap, and no other clue is about a like one.
+pub spec fn are_separate(clues: [Clue], fossils: [Fossil]) -> Bool {
+  (every clue in clues {
+    every reading in clue {
+      reading.label == clue[0].label and is_like(reading.label, reading, fossils)
+    }
+  }) and clues.all_distinct(clue => (clue[0].label.fossil, clue[0].remnant))
+}
+
 fn could_be_in(food: Food, fossil: Fossil) -> Bool {
   claim result == left_its_mark(food, fossil)
 
@@ -94,6 +122,8 @@ pub type Evidence { pub readonly fossils: List<Fossil> = [], pub readonly clues:
     every reading in clue { is_sound(reading, @fossils) }
   }
 
+  claim are_separate(@clues, @fossils)
+
   // No scrap is overlooked, and nor is any way to read one.
   claim every clue in @clues { is_complete(clue, @fossils[clue[0].label.fossil]) }
   claim every at, fossil in @fossils {
@@ -108,15 +138,19 @@ pub fn Evidence.new() -> Evidence {
 
 fn clues_in(fossil: Fossil, at: Size) -> List<Clue> {
   claim every clue in result {
-    every reading in clue { reading.label.fossil == at and fits(reading, fossil) }
+    every reading in clue {
+      reading.label == clue[0].label and reading.label.fossil == at and fits(reading, fossil)
+    }
   }
 
+  claim result.all_distinct(clue => clue[0].remnant)
   claim every clue in result { is_complete(clue, fossil) }
   claim every remnant in fossil.remnants { has_clue(result, at, remnant) }
 
   var clues = List<Clue>(), seen = Set<Remnant>()
   for scrap, remnant in fossil.remnants {
     invariant every earlier in fossil.remnants[..scrap] { seen.has(earlier) }
+    invariant every clue in clues { seen.has(clue[0].remnant) }
     invariant every kind: Remnant {
       if seen.has(kind) { has_clue(clues, at, kind) }
     }

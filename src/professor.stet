@@ -114,6 +114,8 @@ fn rethink(shown: Evidence, memory: [Hint], favored: [Food]) -> Theory {
     is_among_clues(menu, shown, open.clues, doubts_in(heeded))
   }
 
+  proof doubts.what_is_left(open.clues, shown, doubts_in(heeded))
+  prove every at, clue in shown.clues { open.clues[at][0].label == clue[0].label }
   theory.simplest(open.clues, shown.fossils, open.dishes, favored)
 }
 
@@ -126,11 +128,15 @@ pub fn Professor.examine(edit self, fossil: Fossil) {
 
 // The hint becomes her newest, and she forgets none of the others.
 fn Professor.take_in(edit self, hint: Hint) {
+  proved require hints.fit([hint], @evidence)
   claim identical(@evidence, old @evidence) and @denied_favorites == old @denied_favorites
   claim @memory == [hint] + (old @memory).filter(other => other != hint)
+  claim in_force(@memory, @evidence).has(hint)
 
   @memory.retain(other => other != hint)
   @memory.insert(0, hint)
+  prove @memory[..1] == [hint]
+  proof hints.newest_are_in_force(@memory, 1, @evidence)
   @theory = rethink(@evidence, @memory, favored: @theory.menu)
 }
 
@@ -176,6 +182,7 @@ pub fn Professor.challenge(edit self, point: Point) -> Answer {
   }
 
   if doubts.clincher(@evidence.clues, point) is some(clincher) { return :stands_firm(clincher) }
+  proof hints.doubt_fits(point, @evidence)
   @take_in(:doubt(point))
   :gives_way
 }
@@ -197,8 +204,17 @@ pub fn Professor.suggest(edit self, dish: Food) -> Bool {
     identical(self, old self)
   }
 
+  proof doubts.what_is_left(@evidence.clues, @evidence, [])
   if not @evidence.clues.any(clue => clue.any(reading => reading.story.dish == dish)) {
     return false
+  }
+
+  prove every reading: Reading {
+    if is_sound(reading, @evidence.fossils) {
+      hints.fit([:suggestion(reading.story.dish)], @evidence)
+    }
+  } by {
+    hints.suggestion_fits(reading, @evidence)
   }
 
   @take_in(:suggestion(dish))

@@ -1,6 +1,6 @@
 // A suggested dish needs a scrap of its own, which no other suggested dish has.
 import ./digestion { Fossil }
-import ./evidence { Clue, Label, Reading }
+import ./evidence { Clue, Label, Reading, is_among, is_like }
 import ./matching
 import ./world { Food }
 
@@ -23,16 +23,38 @@ fn is_own_scrap(reading: Reading, dish: Food) -> Bool {
 }
 
 fn own_readings(dish: Food, clues: [Clue]) -> List<Reading> {
+  claim every reading: Reading {
+    result.has(reading) == (is_own(reading, dish) and any clue in clues { clue.has(reading) })
+  }
+
   clues.flat_map(clue => clue.filter(reading => is_own_scrap(reading, dish)))
 }
 
 // The tags, in order, of all the scraps that are like one that's read here.
 fn tags_like(readings: [Reading], fossils: [Fossil]) -> List<Label> {
+  claim every label: Label {
+    result.has(label) == any reading in readings { is_like(label, reading, fossils) }
+  }
+
   var tags = List<Label>()
   for at, fossil in fossils {
+    invariant every label: Label {
+      tags.has(label)
+        == (label.fossil < at and any reading in readings { is_like(label, reading, fossils) })
+    }
+
     kinds = readings.filter(reading => reading.label.fossil == at).map(reading => reading.remnant)
     if kinds.is_empty() { continue }
+    spec earlier = tags
     for scrap, remnant in fossil.remnants {
+      invariant every label: Label {
+        tags.has(label)
+          == (earlier.has(label)
+            or label.fossil == at
+              and label.scrap < scrap
+              and kinds.has(fossil.remnants[label.scrap]))
+      }
+
       if kinds.has(remnant) { tags.push(Label { fossil: at, scrap }) }
     }
   }
@@ -40,17 +62,110 @@ fn tags_like(readings: [Reading], fossils: [Fossil]) -> List<Label> {
   tags
 }
 
+// Each dish wants just the tags that a clue lets it read as its own.
+spec fn are_wants(wants: [List<Label>], dishes: [Food], clues: [Clue], fossils: [Fossil]) -> Bool {
+  wants.size == dishes.size and every at, dish in dishes {
+    every label: Label {
+      wants[at].has(label) == any clue in clues {
+        any like in clue { is_own(like, dish) and is_like(label, like, fossils) }
+      }
+    }
+  }
+}
+
 fn wants_of(dishes: [Food], clues: [Clue], fossils: [Fossil]) -> List<List<Label>> {
+  claim are_wants(result, dishes, clues, fossils)
+
   dishes.map(dish => tags_like(own_readings(dish, clues), fossils))
+}
+
+pub spec fn make_room(
+  readings: [Reading],
+  dishes: [Food],
+  clues: [Clue],
+  fossils: [Fossil],
+) -> Bool {
+  gives_each_a_scrap(readings, dishes)
+    and every reading in readings { is_among(reading, clues, fossils) }
+}
+
+proof fn picks_are_readings(
+  picks: [Label],
+  wants: [List<Label>],
+  dishes: [Food],
+  clues: [Clue],
+  fossils: [Fossil],
+) {
+  require are_wants(wants, dishes, clues, fossils),
+    matching.satisfies(picks, wants),
+    dishes.size <= 1 << 48
+  claim any readings: List<Reading> { make_room(readings, dishes, clues, fossils) }
+
+  if dishes.size == 0 {
+    prove make_room([], dishes, clues, fossils)
+  } else {
+    prove wants[0].has(picks[0])
+    spec all = clues.flat_map(clue => clue)
+    spec readings = range_list(0, dishes.size).map(at => Reading {
+      ..(all.first_where(like => is_own(like, dishes[at]) and is_like(picks[at], like, fossils))
+        else clues[0][0]),
+      label: picks[at],
+    })
+
+    prove every at, dish in dishes {
+      readings[at].label == picks[at]
+        and is_own(readings[at], dish)
+        and is_among(readings[at], clues, fossils)
+    } by {
+      prove wants[at].has(picks[at])
+      prove any like in all { is_own(like, dish) and is_like(picks[at], like, fossils) }
+    }
+
+    prove make_room(readings, dishes, clues, fossils)
+  }
+}
+
+proof fn readings_are_picks(
+  readings: [Reading],
+  wants: [List<Label>],
+  dishes: [Food],
+  clues: [Clue],
+  fossils: [Fossil],
+) {
+  require are_wants(wants, dishes, clues, fossils), make_room(readings, dishes, clues, fossils)
+  require dishes.all_distinct(dish => dish), dishes.size <= 1 << 48
+  claim any picks: List<Label> { matching.satisfies(picks, wants) }
+
+  spec picks =
+    dishes.map(dish => readings[readings.find_where(reading => is_own(reading, dish)) else 0].label)
+  prove every at, pick in picks { wants[at].has(pick) }
+  prove matching.satisfies(picks, wants)
 }
 
 // Whether the clues let each dish have a scrap of its own.
 pub fn have_room(dishes: [Food], clues: [Clue], fossils: [Fossil]) -> Bool {
-  matching.share_out(wants_of(dishes, clues, fossils)) is not none
+  proved require dishes.all_distinct(dish => dish)
+  claim result == any readings: List<Reading> { make_room(readings, dishes, clues, fossils) }
+
+  wants = wants_of(dishes, clues, fossils)
+  if matching.share_out(wants) is some(picks) {
+    proof picks_are_readings(picks, wants, dishes, clues, fossils)
+    return true
+  }
+
+  prove every readings: List<Reading> { not make_room(readings, dishes, clues, fossils) } by {
+    if make_room(readings, dishes, clues, fossils) {
+      readings_are_picks(readings, wants, dishes, clues, fossils)
+    }
+  }
+
+  false
 }
 
 // Holds one dish to these tags, unless that would leave some dish with none.
 fn reserve(edit wants: List<List<Label>>, dish: Size, take tags: List<Label>) -> Bool {
+  claim wants.size == (old wants).size
+
   before = replace(edit wants[dish], tags)
   is_possible = matching.share_out(wants) is not none
   if not is_possible { wants[dish] = before }
@@ -60,6 +175,8 @@ fn reserve(edit wants: List<List<Label>>, dish: Size, take tags: List<Label>) ->
 // A dish keeps a scrap that the usual readings give it. Each of the others, in turn, then takes the
 // last tag that can be spared.
 fn choose_tags(usual: [Reading], dishes: [Food], clues: [Clue], fossils: [Fossil]) -> List<Label> {
+  claim result.size == dishes.size and result.all_distinct(tag => tag)
+
   var wants = wants_of(dishes, clues, fossils), waiting = List<Size>()
   for at, dish in dishes {
     given = tags_like(usual.filter(reading => is_own_scrap(reading, dish)), fossils)
@@ -77,6 +194,8 @@ fn choose_tags(usual: [Reading], dishes: [Food], clues: [Clue], fossils: [Fossil
 
 // The simplest story in which this scrap is the dish's own.
 fn read_as_own(label: Label, dish: Food, clues: [Clue], fossils: [Fossil]) -> Reading {
+  claim result.label == label and is_own(result, dish) and is_among(result, clues, fossils)
+
   remnant = fossils[label.fossil].remnants[label.scrap]
   like = own_readings(dish, clues)
       .first_where(reading => reading.label.fossil == label.fossil and reading.remnant == remnant)
@@ -92,9 +211,33 @@ fn is_same_find(one: Reading, other: Reading) -> Bool {
 // Changes the usual reading of each clue just enough to give each dish a scrap of its own, and
 // returns a reading for each find. The newest suggestion comes first in `dishes`.
 pub fn reread(usual: [Reading], dishes: [Food], clues: [Clue], fossils: [Fossil]) -> List<Reading> {
+  proved require usual.all_distinct(reading => reading.label)
+  claim gives_each_a_scrap(result, dishes)
+  claim every reading in result {
+    usual.has(reading) or dishes.has(reading.story.dish) and is_among(reading, clues, fossils)
+  }
+
+  claim every before in usual {
+    any reading in result { reading.label == before.label }
+  }
+
   tags = choose_tags(usual, dishes, clues, fossils)
   owned = List.filled_by(dishes.size, at => read_as_own(tags[at], dishes[at], clues, fossils))
   firsts = usual.map(reading => owned.first_where(own => own.label == reading.label) else reading)
   split_off = owned.filter(own => not firsts.any(first => is_same_find(first, own)))
+  prove owned.all_distinct(own => own.label)
+  prove every at, first in firsts { first.label == usual[at].label }
+  prove every own in split_off {
+    every first in firsts { first.label != own.label }
+  }
+
+  prove split_off.all_distinct(own => own.label)
+  prove (firsts + split_off).all_distinct(reading => reading.label)
+  prove every at, dish in dishes {
+    any reading in firsts + split_off { is_own(reading, dish) }
+  } by {
+    prove is_own(owned[at], dish)
+  }
+
   (firsts + split_off).sorted_by(reading => (reading.label.fossil, reading.label.scrap))
 }
