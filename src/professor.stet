@@ -223,6 +223,12 @@ pub fn Professor.suggest(edit self, dish: Food) -> Bool {
 
 // How she now reads the scrap with this tag, if it's on her table.
 pub fn Professor.reading_of(self, label: Label) -> Reading? {
+  claim if result is some(reading) {
+    reading.label == label
+      and is_sound(reading, @evidence.fossils)
+      and @theory.menu.has(reading.story.dish)
+  }
+
   remnant = try (try @evidence.fossils.get(label.fossil)).remnants.get(label.scrap)
   find = @theory.readings.last_where(one => {
     one.label.fossil == label.fossil and one.remnant == remnant and one.label.scrap <= label.scrap

@@ -1,10 +1,15 @@
 // The dig site, which stands between the real week and the professor. It hands her each dropping's
 // fossil as that's dug up, and keeps the meals to itself.
+part proofs/site
+
 import random
 import ./claims { Point }
-import ./digestion { Day, Dropping, Fossil, Meal, could_happen }
-import ./evidence { Label, Reading, is_sound }
+import ./digestion { Day, Dropping, Fossil, Meal, Scrap, could_happen }
+import ./doubts
+import ./evidence { Evidence, Label, Reading, is_sound }
+import ./hints { Hint }
 import ./professor { Answer, Professor }
+import ./suggestions { is_own }
 import ./world { Food, Mouthful }
 
 spec fn is_fossil_of(fossil: Fossil, dropping: Dropping) -> Bool {
@@ -28,13 +33,25 @@ spec fn true_story(meal: Meal, source: Food) -> Mouthful {
   Mouthful { dish, swallowed: swallowed[..depth] }
 }
 
+spec fn true_reading(dropping: Dropping, label: Label) -> Reading {
+  require label.scrap < dropping.scraps.size
+
+  scrap = dropping.scraps[label.scrap]
+  meal = dropping.meals[scrap.meal]
+  Reading {
+    label,
+    remnant: scrap.remnant,
+    story: true_story(meal, scrap.source),
+    place: meal.place,
+  }
+}
+
 // What really happened is always one of the ways in which she could read a scrap.
 proof fn truth_is_a_reading(fossils: [Fossil], dropping: Dropping, label: Label) {
   require label.fossil < fossils.size, is_fossil_of(fossils[label.fossil], dropping)
   require label.scrap < dropping.scraps.size, could_happen(dropping.meals)
-  claim any truth: Reading {
-    truth.label == label and is_sound(truth, fossils) and was_eaten(truth, dropping)
-  }
+  claim is_sound(true_reading(dropping, label), fossils)
+  claim was_eaten(true_reading(dropping, label), dropping)
 
   spec scrap = dropping.scraps[label.scrap]
   spec meal = dropping.meals[scrap.meal]
@@ -47,6 +64,17 @@ proof fn truth_is_a_reading(fossils: [Fossil], dropping: Dropping, label: Label)
   }
 
   prove is_sound(Reading { label, remnant: scrap.remnant, story, place: meal.place }, fossils)
+}
+
+// A meal of this dish really left a scrap in one of the droppings.
+spec fn left_scraps(dish: Food, dug: [Dropping]) -> Bool {
+  any dropping in dug {
+    any scrap in dropping.scraps { dropping.meals[scrap.meal].mouthful.dish == dish }
+  }
+}
+
+spec fn are_truths(told: [Hint], dug: [Dropping]) -> Bool {
+  every hint in told { hint is :suggestion(dish) and left_scraps(dish, dug) }
 }
 
 pub type Site {
@@ -118,7 +146,42 @@ pub fn Site.challenge(edit self, point: Point) -> Answer {
 pub fn Site.suggest(edit self, dish: Food) -> Bool {
   claim identical(@dug, old @dug) and identical(@buried, old @buried)
 
-  @professor.suggest(dish)
+  // The truth can always win. She accepts a dish whose meal really left a scrap on her table, and
+  // it becomes her newest hint. Any run of such hints that's newest is all on her menu.
+  claim if left_scraps(dish, @dug) { result }
+  claim if result {
+    @professor.memory
+      == [Hint.suggestion(dish)] + (old @professor.memory).filter(hint => hint != :suggestion(dish))
+  }
+
+  claim every count in 0..=@professor.memory.size {
+    if are_truths(@professor.memory[..count], @dug) {
+      every hint in @professor.memory[..count] {
+        hint is :suggestion(told) and @professor.theory.menu.has(told)
+      }
+    }
+  }
+
+  proof has_own_reading(dish, @dug, @professor.evidence)
+  is_accepted = @professor.suggest(dish)
+  prove every count in 0..=@professor.memory.size {
+    if are_truths(@professor.memory[..count], @dug) {
+      every hint in @professor.memory[..count] {
+        hints.in_force(@professor.memory, @professor.evidence).has(hint)
+      }
+    }
+  } by {
+    truths_are_heeded(@professor.memory, count, @dug, @professor.evidence)
+  }
+
+  spec heeded = hints.in_force(@professor.memory, @professor.evidence)
+  prove every told: Food {
+    if heeded.has(:suggestion(told)) { @professor.theory.menu.has(told) }
+  } by {
+    prove hints.dishes_in(heeded).has(told)
+  }
+
+  is_accepted
 }
 
 // Where a scrap really came from. `source` is the food that it was part of.

@@ -1,0 +1,104 @@
+// Why the truth can always win: each dish that was really eaten left a scrap of its own.
+part of site
+
+spec fn has_seen(shown: Evidence, dug: [Dropping]) -> Bool {
+  shown.fossils.size == dug.size and every at, dropping in dug {
+    is_fossil_of(shown.fossils[at], dropping) and could_happen(dropping.meals)
+  }
+}
+
+spec fn is_own_scrap(scrap: Scrap, dropping: Dropping, dish: Food) -> Bool {
+  scrap.meal < dropping.meals.size
+    and dropping.meals[scrap.meal].mouthful.dish == dish
+    and (dish.remnant is none or scrap.source == dish)
+}
+
+// The true reading of the first scrap that's really the dish's own.
+spec fn own_reading(dish: Food, dug: [Dropping]) -> Reading? {
+  fossil = try dug.find_where(
+    dropping => dropping.scraps.any(scrap => is_own_scrap(scrap, dropping, dish))
+  )
+  scrap = try dug[fossil].scraps.find_where(one => is_own_scrap(one, dug[fossil], dish))
+  true_reading(dug[fossil], Label { fossil: try Size.of(fossil), scrap })
+}
+
+proof fn has_own_reading(dish: Food, dug: [Dropping], shown: Evidence) {
+  require has_seen(shown, dug), dug.size <= 1 << 48
+  claim if left_scraps(dish, dug) { own_reading(dish, dug) is not none }
+  claim if own_reading(dish, dug) is some(truth) {
+    is_sound(truth, shown.fossils)
+      and is_own(truth, dish)
+      and is_own_scrap(
+        dug[truth.label.fossil].scraps[truth.label.scrap],
+        dug[truth.label.fossil],
+        dish,
+      )
+  }
+
+  prove every dropping in dug {
+    every scrap in dropping.scraps {
+      if dropping.meals[scrap.meal].mouthful.dish == dish {
+        any own in dropping.scraps { is_own_scrap(own, dropping, dish) }
+      }
+    }
+  } by {
+    prove digestion.contains(dropping.meals[scrap.meal], dish)
+  }
+
+  if own_reading(dish, dug) is some(truth) {
+    truth_is_a_reading(shown.fossils, dug[truth.label.fossil], truth.label)
+  }
+}
+
+// One reading for each of the dishes, however often it's named.
+spec fn own_readings(dishes: [Food], dug: [Dropping]) -> [Reading] {
+  last = dishes.last() else return []
+  earlier = dishes[..dishes.size - 1]
+  if not earlier.has(last) and own_reading(last, dug) is some(truth) {
+    own_readings(earlier, dug) + [truth]
+  } else {
+    own_readings(earlier, dug)
+  }
+}
+
+// Different dishes were different meals, so they can't have left the same scrap.
+proof fn each_has_its_own(dishes: [Food], dug: [Dropping], shown: Evidence) {
+  require has_seen(shown, dug), dug.size <= 1 << 48, every dish in dishes { left_scraps(dish, dug) }
+  claim suggestions.gives_each_a_scrap(own_readings(dishes, dug), dishes)
+  claim own_readings(dishes, dug).size <= dishes.size
+  claim every truth in own_readings(dishes, dug) {
+    is_sound(truth, shown.fossils)
+      and dishes.has(truth.story.dish)
+      and is_own_scrap(
+        dug[truth.label.fossil].scraps[truth.label.scrap],
+        dug[truth.label.fossil],
+        truth.story.dish,
+      )
+  }
+
+  if dishes.last() is some(last) {
+    each_has_its_own(dishes[..dishes.size - 1], dug, shown)
+    has_own_reading(last, dug, shown)
+  }
+}
+
+proof fn truths_fit(told: [Hint], dug: [Dropping], shown: Evidence) {
+  require has_seen(shown, dug), dug.size <= 1 << 48, told.size <= 1 << 48, are_truths(told, dug)
+  claim hints.fit(told, shown)
+
+  each_has_its_own(hints.dishes_in(told), dug, shown)
+  prove every clue in shown.clues { doubts.respects(clue[0], hints.doubts_in(told)) }
+  prove hints.bear_out(own_readings(hints.dishes_in(told), dug), told, shown)
+}
+
+proof fn truths_are_heeded(memory: [Hint], count: Int, dug: [Dropping], shown: Evidence) {
+  require has_seen(shown, dug), dug.size <= 1 << 48
+  require 0 <= count <= memory.size <= 1 << 48, are_truths(memory[..count], dug)
+  claim every hint in memory[..count] { hints.in_force(memory, shown).has(hint) }
+
+  prove every size in 1..=count { hints.fit(memory[..size], shown) } by {
+    truths_fit(memory[..size], dug, shown)
+  }
+
+  hints.newest_are_in_force(memory, count, shown)
+}
