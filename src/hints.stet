@@ -42,6 +42,7 @@ pub spec fn in_force(hints: [Hint], shown: Evidence) -> [Hint] {
 // The readings that her doubts leave open, and the dishes that have to be on her menu.
 pub data Heeded { clues: List<Clue>, dishes: List<Food> }
 
+// The clues and dishes are just what these hints leave open and call for.
 pub spec fn stand_for(clues: [Clue], dishes: [Food], hints: [Hint], shown: Evidence) -> Bool {
   narrows(clues, shown.clues, doubts_in(hints))
     and every dish: Food { dishes.has(dish) == dishes_in(hints).has(dish) }
@@ -63,17 +64,16 @@ proof fn room_is_fit(clues: [Clue], dishes: [Food], hints: [Hint], shown: Eviden
   }
 }
 
+// The newest hint comes first.
 pub fn heed(hints: [Hint], shown: Evidence) -> Heeded {
   claim stand_for(result.clues, result.dishes, in_force(hints, shown), shown)
 
   var clues = shown.clues, dishes = List<Food>()
   for at, hint in hints {
     invariant stand_for(clues, dishes, in_force(hints[..at], shown), shown)
-    invariant dishes.all_distinct(dish => dish)
 
     spec heeded = in_force(hints[..at], shown)
     spec more = heeded + [hint]
-    prove in_force(hints[..at + 1], shown) == if fit(more, shown) { more } else { heeded }
     match hint {
       :doubt(point) => {
         prove doubts_in(more) == doubts_in(heeded) + [point]
@@ -85,7 +85,6 @@ pub fn heed(hints: [Hint], shown: Evidence) -> Heeded {
       }
       :suggestion(dish) => if not dishes.has(dish) {
         dishes.push(dish)
-        prove doubts_in(more) == doubts_in(heeded)
         proof room_is_fit(clues, dishes, more, shown)
         if not suggestions.have_room(dishes, clues, shown.fossils) { _ = dishes.pop() }
       }
@@ -103,9 +102,7 @@ pub proof fn newest_are_in_force(hints: [Hint], count: Int, shown: Evidence) {
 
   if hints.size > 0 {
     spec older = hints[..hints.size - 1]
-    prove every size in 1..=older.size { older[..size] == hints[..size] }
     newest_are_in_force(older, min(count, older.size), shown)
-    prove older + [hints[hints.size - 1]] == hints and hints[..hints.size] == hints
   }
 }
 
@@ -122,7 +119,6 @@ pub proof fn suggestion_fits(reading: Reading, shown: Evidence) {
   claim fit([:suggestion(reading.story.dish)], shown)
 
   spec dish = reading.story.dish
-  prove every clue in shown.clues { respects(clue[0], doubts_in([:suggestion(dish)])) }
   if dish.remnant is some(remnant) {
     spec scrap = shown.fossils[reading.label.fossil].remnants.find(remnant) else 0
     spec own = Reading {

@@ -135,7 +135,6 @@ fn Professor.take_in(edit self, hint: Hint) {
 
   @memory.retain(other => other != hint)
   @memory.insert(0, hint)
-  prove @memory[..1] == [hint]
   proof hints.newest_are_in_force(@memory, 1, @evidence)
   @theory = rethink(@evidence, @memory, favored: @theory.menu)
 }

@@ -1,4 +1,6 @@
 // A suggested dish needs a scrap of its own, which no other suggested dish has.
+part proofs/suggestions
+
 import ./digestion { Fossil }
 import ./evidence { Clue, Label, Reading, is_among, is_like }
 import ./matching
@@ -38,11 +40,6 @@ fn tags_like(readings: [Reading], fossils: [Fossil]) -> List<Label> {
 
   var tags = List<Label>()
   for at, fossil in fossils {
-    invariant every label: Label {
-      tags.has(label)
-        == (label.fossil < at and any reading in readings { is_like(label, reading, fossils) })
-    }
-
     kinds = readings.filter(reading => reading.label.fossil == at).map(reading => reading.remnant)
     if kinds.is_empty() { continue }
     spec earlier = tags
@@ -79,6 +76,7 @@ fn wants_of(dishes: [Food], clues: [Clue], fossils: [Fossil]) -> List<List<Label
   dishes.map(dish => tags_like(own_readings(dish, clues), fossils))
 }
 
+// The readings give each dish a scrap of its own, in ways that the clues allow.
 pub spec fn make_room(
   readings: [Reading],
   dishes: [Food],
@@ -87,59 +85,6 @@ pub spec fn make_room(
 ) -> Bool {
   gives_each_a_scrap(readings, dishes)
     and every reading in readings { is_among(reading, clues, fossils) }
-}
-
-proof fn picks_are_readings(
-  picks: [Label],
-  wants: [List<Label>],
-  dishes: [Food],
-  clues: [Clue],
-  fossils: [Fossil],
-) {
-  require are_wants(wants, dishes, clues, fossils),
-    matching.satisfies(picks, wants),
-    dishes.size <= 1 << 48
-  claim any readings: List<Reading> { make_room(readings, dishes, clues, fossils) }
-
-  if dishes.size == 0 {
-    prove make_room([], dishes, clues, fossils)
-  } else {
-    prove wants[0].has(picks[0])
-    spec all = clues.flat_map(clue => clue)
-    spec readings = range_list(0, dishes.size).map(at => Reading {
-      ..(all.first_where(like => is_own(like, dishes[at]) and is_like(picks[at], like, fossils))
-        else clues[0][0]),
-      label: picks[at],
-    })
-
-    prove every at, dish in dishes {
-      readings[at].label == picks[at]
-        and is_own(readings[at], dish)
-        and is_among(readings[at], clues, fossils)
-    } by {
-      prove wants[at].has(picks[at])
-      prove any like in all { is_own(like, dish) and is_like(picks[at], like, fossils) }
-    }
-
-    prove make_room(readings, dishes, clues, fossils)
-  }
-}
-
-proof fn readings_are_picks(
-  readings: [Reading],
-  wants: [List<Label>],
-  dishes: [Food],
-  clues: [Clue],
-  fossils: [Fossil],
-) {
-  require are_wants(wants, dishes, clues, fossils), make_room(readings, dishes, clues, fossils)
-  require dishes.all_distinct(dish => dish), dishes.size <= 1 << 48
-  claim any picks: List<Label> { matching.satisfies(picks, wants) }
-
-  spec picks =
-    dishes.map(dish => readings[readings.find_where(reading => is_own(reading, dish)) else 0].label)
-  prove every at, pick in picks { wants[at].has(pick) }
-  prove matching.satisfies(picks, wants)
 }
 
 // Whether the clues let each dish have a scrap of its own.
@@ -225,19 +170,8 @@ pub fn reread(usual: [Reading], dishes: [Food], clues: [Clue], fossils: [Fossil]
   owned = List.filled_by(dishes.size, at => read_as_own(tags[at], dishes[at], clues, fossils))
   firsts = usual.map(reading => owned.first_where(own => own.label == reading.label) else reading)
   split_off = owned.filter(own => not firsts.any(first => is_same_find(first, own)))
-  prove owned.all_distinct(own => own.label)
-  prove every at, first in firsts { first.label == usual[at].label }
-  prove every own in split_off {
-    every first in firsts { first.label != own.label }
-  }
 
-  prove split_off.all_distinct(own => own.label)
+  // A dish that takes a clue's first tag replaces its usual reading, so no tag is read twice.
   prove (firsts + split_off).all_distinct(reading => reading.label)
-  prove every at, dish in dishes {
-    any reading in firsts + split_off { is_own(reading, dish) }
-  } by {
-    prove is_own(owned[at], dish)
-  }
-
   (firsts + split_off).sorted_by(reading => (reading.label.fossil, reading.label.scrap))
 }

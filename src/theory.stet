@@ -83,7 +83,6 @@ pub fn simplest(clues: [Clue], fossils: [Fossil], suggested: [Food], favored: [F
   // A dish that no reading blames could be left off, and the menu wouldn't be a shortest one.
   prove every dish in menu { is_blamed(dish, readings) } by {
     spec rest = menu.filter(other => other != dish)
-    prove rest.size < menu.size
     prove if not is_blamed(dish, readings) { menus.meets(rest, needs) }
   }
 

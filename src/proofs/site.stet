@@ -87,8 +87,6 @@ proof fn truths_fit(told: [Hint], dug: [Dropping], shown: Evidence) {
   claim hints.fit(told, shown)
 
   each_has_its_own(hints.dishes_in(told), dug, shown)
-  prove every clue in shown.clues { doubts.respects(clue[0], hints.doubts_in(told)) }
-  prove hints.bear_out(own_readings(hints.dishes_in(told), dug), told, shown)
 }
 
 proof fn truths_are_heeded(memory: [Hint], count: Int, dug: [Dropping], shown: Evidence) {
