@@ -98,9 +98,35 @@ fn cue_size(rest: [Token]) -> Int? {
   }
 }
 
-fn find_cue(tokens: [Token]) -> Int? {
-  for at in 0..tokens.size {
-    if cue_size(tokens[at..]) is not none { return at }
+fn find_cue(clause: [Token]) -> Int? {
+  for at in 0..clause.size {
+    if cue_size(clause[at..]) is not none { return at }
+  }
+
+  none
+}
+
+// "I don't think it ate fish" and "It ate fish? Never!" deny it, but "no I ate fish" doesn't.
+fn is_cue_denied(clause: [Token], cue: Int, later: [[Token]]) -> Bool {
+  lead = clause[..cue]
+  is_retort = lead.last()?.text is some("no" | "wrong")
+  is_echo = clause.get(cue + 1)?.text == "ate"
+    and clause.last()?.text == "?"
+    and later.first_where(next => not next.is_empty()) is some(answer)
+    and answer.any(is_denial)
+  is_echo or not is_retort and lead.any(token => is_denial(token) or token.meaning is :negation)
+}
+
+// The position of the first cue that's meant.
+fn suggestion_start(tokens: [Token]) -> Int? {
+  clauses = tokens.split_where(token => token.meaning is :pause)
+  var start = 0
+  for at, clause in clauses {
+    if find_cue(clause) is some(cue) and not is_cue_denied(clause, cue, clauses[at + 1..]) {
+      return start + cue
+    }
+
+    start += clause.size + 1
   }
 
   none
@@ -108,8 +134,8 @@ fn find_cue(tokens: [Token]) -> Int? {
 
 const i_ate: List<Token> = vocabulary.tokens_in("I ate")
 
-// With each cue as "I ate", the dishes are read just as a meal would be during the week.
-fn dishes_suggested(said: [Token]) -> List<Food> {
+// With each cue as "I ate", the dishes can be read just as meals are during the week.
+fn reword_cues(said: [Token]) -> List<Token> {
   var reworded = List<Token>(), next = 0
   while said.get(next) is some(token) {
     size = cue_size(said[next..])
@@ -117,32 +143,21 @@ fn dishes_suggested(said: [Token]) -> List<Food> {
     next += size else 1
   }
 
-  sentences.dishes_in(reworded)
-}
-
-// "I don't think it ate fish" and "It ate fish? Never!" deny it, but "no I ate fish" doesn't.
-fn is_cue_denied(before: [Token], said: [Token]) -> Bool {
-  lead = before[(before.find_last_where(token => token.meaning is :pause) else -1) + 1..]
-  is_retort = lead.last()?.text is some("no" | "wrong")
-  is_echo = said.get(1)?.text == "ate"
-    and said.find_where(token => token.meaning is :pause) is some(end)
-    and said[end - 1].text == "?"
-    and said[end..].any(is_denial)
-  is_echo or not is_retort and lead.any(token => is_denial(token) or token.meaning is :negation)
+  reworded
 }
 
 // The dishes that are put to her, which may be none that she knows. A line that disputes something
 // is no suggestion.
 fn suggestion_in(line: [Token]) -> List<Food>? {
   tokens = line.filter(token => token.text is not "maybe" | "perhaps")
-  cue = try find_cue(tokens)
-  (before, said) = (tokens[..cue], tokens[cue..])
-  if is_cue_denied(before, said) { return none }
-  dishes = dishes_suggested(said)
+  start = try suggestion_start(tokens)
+  (before, said) = (tokens[..start], reword_cues(tokens[start..]))
+  dishes = sentences.dishes_in(said)
   if not line.any(is_denial) or disputed_in(line) is none { return dishes }
 
   // In "No, what about eggs?", the "no" isn't to the eggs.
-  is_bare_no = topic_in(before) is none and not before.any(is_outright) and not said.any(is_denial)
+  is_bare_no =
+    topic_in(before) is none and not before.any(is_outright) and disputed_in(said) is none
   if is_bare_no and not dishes.is_empty() { dishes } else { none }
 }
 

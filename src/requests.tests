@@ -86,6 +86,10 @@ test "several dishes are suggested in turn, without what was inside them" {
     "I ate frogs and eggs",
     "what about a frog or an egg?",
     "What about frogs? What about eggs?",
+    "No, what about frogs? No, what about eggs?",
+    "What about frogs and eggs? You're wrong!",
+    "It ate fish? No, it ate frogs and eggs",
+    "I don't think it ate fish. I ate frogs and eggs",
     "it ate frogs and it ate eggs",
     "I ate frogs, maybe eggs too",
     "I ate a frog that ate a snail, and an egg",
