@@ -134,13 +134,20 @@ fn suggestion_start(tokens: [Token]) -> Int? {
 
 const i_ate: List<Token> = vocabulary.tokens_in("I ate")
 
-// With each cue as "I ate", the dishes can be read just as meals are during the week.
+// With each cue as a plain "I ate", the dishes can be read just as meals are during the week.
 fn reword_cues(said: [Token]) -> List<Token> {
   var reworded = List<Token>(), next = 0
   while said.get(next) is some(token) {
-    size = cue_size(said[next..])
-    if size is none { reworded.push(token) } else { reworded.extend(i_ate) }
-    next += size else 1
+    if cue_size(said[next..]) is some(size) {
+      // A "no" that leads into the cue is only a pause.
+      lead = (reworded.find_last_where(word => word.text is not "no" | ",") else -1) + 1
+      for edit word in reworded[lead..] { word = Token { text: ",", meaning: :pause } }
+      reworded.extend(i_ate)
+      next += size
+    } else {
+      reworded.push(token)
+      next += 1
+    }
   }
 
   reworded
@@ -156,8 +163,7 @@ fn suggestion_in(line: [Token]) -> List<Food>? {
   if not line.any(is_denial) or disputed_in(line) is none { return dishes }
 
   // In "No, what about eggs?", the "no" isn't to the eggs.
-  is_bare_no =
-    topic_in(before) is none and not before.any(is_outright) and disputed_in(said) is none
+  is_bare_no = topic_in(before) is none and not before.any(is_outright) and not said.any(is_denial)
   if is_bare_no and not dishes.is_empty() { dishes } else { none }
 }
 

@@ -87,7 +87,8 @@ test "several dishes are suggested in turn, without what was inside them" {
     "what about a frog or an egg?",
     "What about frogs? What about eggs?",
     "No, what about frogs? No, what about eggs?",
-    "What about frogs and eggs? You're wrong!",
+    "no it ate frogs no it ate eggs",
+    "I ate frogs. I don't think it ate fish. I ate eggs",
     "It ate fish? No, it ate frogs and eggs",
     "I don't think it ate fish. I ate frogs and eggs",
     "it ate frogs and it ate eggs",
@@ -118,8 +119,12 @@ test "a dish that's denied isn't suggested" {
 }
 
 test "a line that asks for something else isn't a suggestion" {
-  line =
-    each("challenge it ate fish", "Fish? Never! What about frogs?", "what about eggs, not fish")
+  line = each(
+    "challenge it ate fish",
+    "What about fish? Never!",
+    "Fish? Never! What about frogs?",
+    "what about eggs, not fish",
+  )
   expect request_in(line) == :challenge(:food(:fish))
   expect request_in(each("3 is wrong, I ate frogs", "No, what about 3?")) == :challenge(:number(3))
   expect request_in("what about the scraps?") == :scraps
