@@ -8,8 +8,9 @@ expect_text() {
 
 # The game in README.md.
 printf '%s\n' 'T. rex' 'go to the river and eat a fish that ate a snail' sleep \
-  'eat a frog that ate a snail' skip 'dig' 'challenge fish' 'trace a1' reveal |
+  'eat a frog that ate a snail' skip 'dig' 'I ate frogs' 'challenge fish' 'trace a1' reveal |
   "$PROGRAM" --seed 1 > out
+expect_text 'She rightly took your word for: frogs.'
 expect_text 'The menu: snails and fish.'
 expect_text 'THE END'
 
@@ -18,7 +19,8 @@ printf '\033[2J\377dragon\neat \033[31mrocks\000\n' | "$PROGRAM" > out
 expect_text 'Monday'
 if grep -q "$(printf '\033')" out; then echo "an escape character was echoed"; exit 1; fi
 
-# A glutton eats 14,000 meals, digs up every dropping and challenges every claim.
+# A glutton eats 14,000 meals, digs up every dropping and challenges every claim. Then it tells
+# her all that it ate, and some fibs, and challenges every claim again.
 foods='figs, nuts, berries, pine cones, lilies, eggs, beetles, snails, clams, crabs, fish, sharks,'
 foods="$foods lizards, turtles, crocodiles, duckbills, raptors, a rex, birds, frogs,"
 {
@@ -29,9 +31,13 @@ foods="$foods lizards, turtles, crocodiles, duckbills, raptors, a rex, birds, fr
   done
   for _ in $(seq 6); do echo dig; done
   seq 60
+  echo "I ate $foods shrews, squid, ammonites, pterosaurs, longnecks and a Triceratops"
+  seq 90
+  echo "I ate $foods"
   echo reveal
 } | "$PROGRAM" --seed 1 > out
 expect_text 'Dropping G:'
+expect_text 'Dishes she found: 20 of 20.'
 expect_text 'THE END'
 if grep -q '.\{79\}' out; then echo "a line is too wide:"; grep -m 1 '.\{79\}' out; exit 1; fi
 
@@ -56,3 +62,11 @@ grep -qx '  Monday: a worm' out || { echo "the long lines were misread:"; tail -
 } | timeout 60 "$PROGRAM" --seed 1 > out
 expect_text 'Tuesday'
 if grep -q -e 'You eat a duckbill' -e Wednesday out; then echo "the long line was misread"; exit 1; fi
+
+# And so is a line that suggests 40,000 dishes.
+{
+  printf '%s\n' 1 'eat a fig' skip
+  yes 'No, what about figs and a shrew with a fig inside?' | head -n 20000 | tr '\n' ' '
+  echo
+} | timeout 60 "$PROGRAM" --seed 1 > out
+[ "$(grep -c 'just about to say so' out)" = 40000 ] || { echo "some suggestions were lost"; exit 1; }
