@@ -42,27 +42,31 @@
 - A meal leaves one scrap for each hard food in it, however large the helping.
 - The diary names a meal once for each day, however often it was eaten.
 - Bones and teeth dissolve, so a frog or a bird leaves only what it had swallowed.
-- What prey had swallowed is up to chance, unless the player says. Either way it follows the food web.
+- What prey had swallowed is up to chance, unless the player says. Either way it follows the food
+  web.
 - Droppings are dug in a random order, but the first has a scrap in it if any does. They're lettered
   as they're found, and the professor isn't told their days.
 - A day to dig may be shortened or misspelled. If it's unclear which is meant, nothing is dug up.
 - She blames a scrap on a dish's belly only if that dish's own hard part, if it has one, is in the
   same dropping. For that she goes by which kinds of scrap a dropping has, and not by how many.
-- She keeps her menu for as long as it's a shortest one that fits. With no scraps, she claims nothing.
+- She keeps her menu for as long as it's a shortest one that fits. With no scraps, she claims
+  nothing.
 - A challenge tells her nothing about the week: it makes her look for another reading of the same
   scraps. She can be argued out of a true claim as well as a false one.
 - She accepts a suggested dish exactly when some scrap on her table could have come from it or its
   belly. If none could, she forgets it, so a later dig doesn't bring it back.
 - She goes through the suggestions that she accepted and the challenges that she gave way to, newest
   first, and heeds each that fits with the scraps and those heeded so far. Saying one again makes it
-  the newest. One that's set aside returns when there's room. A challenge to a favorite always holds.
+  the newest. One that's set aside returns when there's room. A challenge to a favorite always
+  holds.
 - Each suggested dish that she heeds is on her menu, and needs a different scrap: its hard part or,
   for a soft dish, something from its belly.
-- She reads a scrap by the simplest story on her menu. A heeded dish that this leaves without a scrap
-  of its own takes the last tag that can be spared, newest suggestion first. A tag can be spared if
-  every other heeded dish keeps a scrap that it had, and those still waiting can each get one.
-- Like scraps in one dropping are one find if she reads them alike. If not, they're separate finds on
-  separate lines, and `why` and `challenge` go by each tag's own reading.
+- She reads a scrap by the simplest story on her menu. A heeded dish that this leaves without a
+  scrap of its own takes the last tag that can be spared, newest suggestion first. A tag can be
+  spared if every other heeded dish keeps a scrap that it had, and those still waiting can each get
+  one.
+- Like scraps in one dropping are one find if she reads them alike. If not, they're separate finds
+  on separate lines, and `why` and `challenge` go by each tag's own reading.
 - A suggestion never makes her stand firm, and never revives a denied favorite.
 - She knows everywhere that a food is found, as `look` lists it. She places each dish at its usual
   home or, while I've talked her out of that, at the first place left where it's found: forest,
@@ -74,8 +78,8 @@
   none, and says that no dish explains more finds only if that's so.
 - To give up a talent, she has to do without every dish that takes it.
 - A claim can be denied in words, as in "I ate eggs, not fish". The challenge is to what's denied.
-- A challenge with "love" or "loved" before the food is to that food as her favorite. If it isn't her
-  favorite, she's making no such claim.
+- A challenge with "love" or "loved" before the food is to that food as her favorite. If it isn't
+  her favorite, she's making no such claim.
 - A scrap's tag stands for the first claim that cites it. If none does, `why` has her say how she
   reads the scrap, and `challenge` is to her "It ate ..." claim for the dish that she blames it on.
 - A claim keeps its number for the whole game.

@@ -17,6 +17,7 @@ Try these lines, one at a time, with `--seed 1`:
     eat a frog that ate a snail
     skip
     dig
+    I ate frogs
     challenge fish
     trace a1
     reveal
@@ -30,8 +31,9 @@ Her first lecture begins:
   week. There are also `look` and `diary`.
 - **At the museum,** `dig` (or `dig tuesday`) shows her another dropping, `why 2` asks for the scrap
   behind a claim, and `challenge 2` disputes it. Both also take any scrap on her table, as in
-  `why a2`. `trace a1` tells you, but not her, which meal a scrap came from. `lecture` and `scraps`
-  repeat things, and `reveal` shows how close she came.
+  `why a2`. `I ate eggs` suggests a dish, truthfully or as a fib, and she takes it up if some scrap
+  could be from it. `trace a1` tells you, but not her, which meal a scrap came from. `lecture` and
+  `scraps` repeat things, and `reveal` shows how close she came.
 - `help` and `quit` work at any time.
 
 ## How sentences are read
@@ -77,6 +79,15 @@ The game goes by keywords and a few simple rules, so an unusual sentence can sti
   inside`, each food is in the one before. Any other "with", or another body part, is a second meal.
   So is `with a snail inside the cave`. Any food later in a "that" clause is inside, whatever the
   verb.
+- **Suggestions.** At the museum, one begins with exactly "I ate", "it ate", "suggest" or "what
+  about", so `I had frogs` and `I also ate frogs` aren't any. The dishes after that are read as
+  meals are in the week, with the limits above. Other words may come first, such as "No," or
+  "maybe", but not a denial of the dish (`I don't think it ate fish`). `It ate fish? Never!` isn't
+  one either. A line that also challenges a claim or gives a command does only that: `I ate eggs,
+  not fish` is a challenge, `Look, I ate frogs` shows the scraps, and `how about frogs` asks why.
+- **Favorites.** A challenge is to her favorite if "love" or "loved" comes before the food in the
+  same clause (`I didn't love figs`), or just before its "not" (`I loved eggs, not figs`). "Don't"
+  makes no challenge, and `why loved figs` asks why it ate them.
 
 ## What's proved
 
@@ -96,19 +107,27 @@ The game goes by keywords and a few simple rules, so an unusual sentence can sti
   traced to its meal.
 - Each claim that she makes follows from her reading of a scrap that she has been shown. Her
   "It ate ..." claims are exactly the dishes on her menu.
-- After any digs and challenges, she explains every kind of scrap in every dug dropping by a dish on
-  her menu. Her story follows the food web, puts the dish in a place where it's found, and would
-  leave no kind of scrap that the dropping lacks. She doesn't count how many there are of each.
-- The menu that she announces heeds her doubts, and no shorter one could do that and explain the
-  scraps. Her doubts are the challenges that she gave way to, apart from those to a favorite. She
-  sets one aside only if the scraps and the newer ones leave no way around it.
+- After any digs, challenges and suggestions, she explains every kind of scrap in every dug dropping
+  by a dish on her menu, and every dish on it has a scrap behind it. Her story follows the food web,
+  puts the dish in a place where it's found, and would leave no kind of scrap that the dropping
+  lacks, though it may call for more of a kind than there are.
+- She accepts a suggestion exactly when some scrap on her table could have come from the dish or its
+  belly, and then it's on her menu. Otherwise nothing in her mind changes.
+- She remembers the suggestions that she accepted and the challenges that she gave way to, apart
+  from those to a favorite. She sets one aside only if it can't fit with the scraps and the newer
+  ones that she heeds. The menu that she announces heeds the rest, and no shorter one could do that
+  and explain the scraps.
+- Each suggested dish that she heeds has a different scrap: its hard part or, for a soft dish,
+  something from its belly.
+- The truth can always win. If you suggest, one after another, dishes whose meals really left scraps
+  on her table, she accepts them all and has them all on her menu together.
 - If she gives way to a challenge, the claim is gone. If she stands firm, she has a scrap that leads
   to the claim however it's read.
 - If she stands firm, a meal that the player really ate leads to the claim. So she never insists on
   a dish that you didn't eat, or on a home where you ate no meal. She can insist on a wrong talent,
   which is only her guess at what that meal took.
-- She always gives up a favorite, with no change to her menu or her doubts, and never names it as
-  the favorite again.
+- She always gives up a favorite, with no change to her menu or to what else she remembers, and
+  never names it as the favorite again, whatever you suggest.
 
 **Where the proofs stop.** They begin after a line has been understood, and end before anything is
 put into words. They take as given the tables of who eats whom, where each food is found and which
@@ -120,17 +139,20 @@ don't show that the game never crashes, or that the search for a menu ends.
 - **What's printed.** A referee plays drawn games and reads only their pages. It checks each
   dropping against the meals, that the tag beside each claim is a scrap that the claim follows from,
   that `trace` names each scrap's own meal, her answer for each scrap, the printed menu, each
-  challenge, the claims' numbers, and the score. The rest of the wording has only examples.
-- **Her choices.** Which of its places she puts a dish in, which home, talent and favorite dish she
-  names, which other claims she makes, and that she keeps a menu while it's still a shortest one.
-  She's compared with a slow model, on fossils of any size and challenges of every kind. The model
-  has its own rule for what follows from a meal, but shares the tables of foods.
+  challenge and suggestion, the claims' numbers, and the last page's lists and score. The rest of
+  the wording has only examples.
+- **Her choices.** Which story she tells of each tag, which tag a suggested dish takes, which of its
+  places she puts a dish in, which home, talent and favorite dish she names, which other claims she
+  makes, and that she keeps a menu while it's still a shortest one. She's compared with a slow
+  model, on fossils of any size, and challenges and suggestions of every kind. The model has its own
+  rule for what follows from a meal, but shares the tables of foods.
 - That challenging a favorite makes no difference to her later menus either.
-- That two weeks which leave the same fossil get the same words from her.
+- That two weeks which leave the same fossil get the same words from her, whatever is suggested.
 - That the first dropping dug up has a scrap in it, if any does.
-- **Understanding what's typed,** from the choice of animal to which claim is challenged and which
-  day is dug up. The rules above are tried on sentences built from the game's own foods and places,
-  and every meal that the diary can write is read back. Other ways to write a name have to give the
-  same game as the usual one.
+- **Understanding what's typed,** from the choice of animal to which claim is challenged, which
+  dishes are suggested and which day is dug up. The rules above are tried on sentences built from
+  the game's own foods and places, and every meal that the diary can write is read back. Other ways
+  to write a name have to give the same game as the usual one.
 
-That each kind of scrap has some food to explain it is tested, and also checked as the game runs.
+That each kind of scrap has some food to explain it is tested, and also checked as the game runs. So
+is that each tag has a reading, and that there's a tag to hand to each dish that she heeds.
