@@ -1,10 +1,11 @@
 # Notes
 
 ## Open questions
-- Should a dish that I didn't suggest need a scrap of its own too? Here it doesn't, so she can blame
-  a fig seed on a longneck's belly while the only pebbly scale goes to the Triceratops that I named.
-- Should "Look, I ate frogs" and "how about frogs" be suggestions? Here they still mean SCRAPS and
-  WHY, since a line that already worked means what it did.
+- What should UNDO do if I've dug since the step? The ticket sends her back to the menu that she had
+  before it, which may not explain the newer scraps, and rule 5 says that it must. Here the dig
+  stays, and she ends up just where she'd be if I had never taken the step.
+- Should "undo everything" and "take it all back" take back every step? Here they say more than
+  UNDO does, so they do nothing.
 
 ## Rules that must always hold
 1. Soft food leaves nothing. Seeds, scales and shell always survive, even from inside my prey.
@@ -28,6 +29,8 @@
 14. Whatever I suggest, every scrap is still explained, and every dish on her menu has a scrap
     behind it.
 15. Two weeks that leave the same fossils get the same answers to my suggestions.
+16. A step followed at once by UNDO leaves her LECTURE and SCRAPS word for word as they were.
+17. Once I've taken back every step, the ending lists no dish as my word or my fib.
 
 ## Other rules
 - Any name will do for the player's animal, and one that isn't on the list lives in the forest. An
@@ -60,7 +63,7 @@
   the newest. One that's set aside returns when there's room. A challenge to a favorite always
   holds.
 - Each suggested dish that she heeds is on her menu, and needs a different scrap: its hard part or,
-  for a soft dish, something from its belly.
+  for a soft dish, something from its belly. A dish that I didn't suggest needs no scrap of its own.
 - She reads a scrap by the simplest story on her menu. A heeded dish that this leaves without a
   scrap of its own takes the last tag that can be spared, newest suggestion first. A tag can be
   spared if every other heeded dish keeps a scrap that it had, and those still waiting can each get
@@ -74,18 +77,26 @@
 - When she gives up a home, her line ends with the scrap's new place.
 - She names one home, one talent and one favorite dish: those that the most finds support. In a tie,
   the earlier find wins.
-- A denied favorite never comes back. She names the best of the dishes that are left on her menu, or
-  none, and says that no dish explains more finds only if that's so.
+- A denied favorite comes back only if I take that challenge back. She names the best of the dishes
+  that are left on her menu, or none, and says that no dish explains more finds only if that's so.
 - To give up a talent, she has to do without every dish that takes it.
 - A claim can be denied in words, as in "I ate eggs, not fish". The challenge is to what's denied.
 - A challenge with "love" or "loved" before the food is to that food as her favorite. If it isn't
   her favorite, she's making no such claim.
 - A scrap's tag stands for the first claim that cites it. If none does, `why` has her say how she
   reads the scrap, and `challenge` is to her "It ate ..." claim for the dish that she blames it on.
-- A claim keeps its number for the whole game.
+- "How about" followed by a food means "what about". "Look, I ate frogs" only shows the scraps.
+- A step is a challenge that she gave way to, even to her favorite, or one suggested dish that she
+  accepted, even one that I'd said before. UNDO takes back the last step that's left, and can't
+  itself be undone.
+- She forgets a step that I take back: her menu, her claims and the order of her memory are what
+  they were just before it. She then looks again at each dropping dug since, in the same order.
+- A claim keeps its number for the whole game, even one that she made only because of a step that I
+  took back.
 - The score counts only the dishes that the player chose, and not what was inside them.
-- At the end, a dish on her menu that she ever accepted from me is listed as my word or my fib, even
-  if she had it already or has set the suggestion aside. It scores as any other dish does.
-- `skip` and `reveal` (or `done`) can't be undone, so they need a line that says no more than that,
-  and isn't a question.
+- At the end, a dish on her menu that she accepted from me, in a step that I haven't taken back, is
+  listed as my word or my fib, even if she had it already or has set the suggestion aside. It scores
+  as any other dish does.
+- `skip`, `reveal` (or `done`) and `undo` (or `take it back` or `take that back`) can't be undone,
+  so they need a line that says no more than that, and isn't a question.
 - Nothing is saved. The end of the input ends the game quietly.
