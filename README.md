@@ -84,7 +84,8 @@ The game goes by keywords and a few simple rules, so an unusual sentence can sti
   meals are in the week, with the limits above. Other words may come first, such as "No," or
   "maybe", but not a denial of the dish (`I don't think it ate fish`). `It ate fish? Never!` isn't
   one either. A line that also challenges a claim or gives a command does only that: `I ate eggs,
-  not fish` is a challenge, `Look, I ate frogs` shows the scraps, and `how about frogs` asks why.
+  not fish` is a challenge, and `Look, I ate frogs` shows the scraps. "How about" means "what about"
+  if the next thing that its clause names is a food. Otherwise it asks why, as in `how about 3`.
 - **Favorites.** A challenge is to her favorite if "love" or "loved" comes before the food in the
   same clause (`I didn't love figs`), or just before its "not" (`I loved eggs, not figs`). "Don't"
   makes no challenge, and `why loved figs` asks why it ate them.

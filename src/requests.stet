@@ -89,6 +89,29 @@ fn challenged_in(tokens: [Token]) -> Topic? {
   if topic is some(:food(food)) and is_loved(food, tokens) { :favorite(food) } else { topic }
 }
 
+// Whether the first thing that the next clause names is a food. It stops at any later "how".
+fn leads_to_food(rest: [Token]) -> Bool {
+  start = rest.find_where(token => token.meaning is not :pause) else return false
+  size = rest[start..].find_where(token => token.meaning is :pause or token.text == "how")
+  clause = rest[start..].first_items(size else rest.size)
+  topic = topic_in(clause) else return clause.any(token => token.meaning is :modern_food(_))
+  topic is :food(_)
+}
+
+// "How about frogs" is only another way to say "what about frogs", but "how about 3" asks why.
+fn reword_how_about(take tokens: List<Token>) -> List<Token> {
+  var cues = List<Size>()
+  for at, token in tokens {
+    if token.text == "how" and tokens.get(at + 1)?.text == "about" { cues.push(at) }
+  }
+
+  if cues.any(at => leads_to_food(tokens[at + 2..])) {
+    for at in cues { tokens[at].text = "what" }
+  }
+
+  tokens
+}
+
 // How many words at the start of `rest` introduce a suggestion, if any do.
 fn cue_size(rest: [Token]) -> Int? {
   match rest.first_items(2).map(token => token.text[..]) {
@@ -196,12 +219,12 @@ fn dig_in(words: [Text]) -> Request {
 pub fn request_in(line: Str) -> Request {
   words = vocabulary.command_words(line)
   label = words.filter_map(word => label_in(word)).first()
-  tokens = vocabulary.tokens_in(line)
+  tokens = reword_how_about(vocabulary.tokens_in(line))
   topic = topic_in(tokens)
   if words.is_empty() or says(words, "help") { return :help }
   if asks_to_dig(tokens) { return dig_in(words) }
   if says(words, "trace") or words is [_] and label is not none { return :trace(label) }
-  if says(words, "why how explain") { return :why(topic) }
+  if tokens.any(token => token.text is "why" | "how" | "explain") { return :why(topic) }
   suggested = suggestion_in(tokens)
   if says(words, denials) {
     return if suggested is some(dishes) {

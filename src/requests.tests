@@ -73,7 +73,7 @@ test "what the player owns to isn't challenged" {
 
 test "each cue suggests the food after it, even after a no or a maybe" {
   opening = each("", "No, ", "no ", "maybe ", "no maybe ", "you're wrong ", "That's not right. ")
-  cue = each("I ate", "it ate", "suggest", "what about")
+  cue = each("I ate", "it ate", "suggest", "what about", "how about")
   for food in Food.all {
     for named in [food.one, food.many, "3 {food.many}?"] {
       expect request_in("{opening}{cue} {named}") == :suggest([food])
@@ -100,6 +100,35 @@ test "several dishes are suggested in turn, without what was inside them" {
   )
   expect request_in(line) == :suggest([:frog, :egg])
 }
+
+test "how about before a food is read just as what about is" {
+  frame = each(
+    "_ frogs and eggs",
+    "_... some delicious frogs?",
+    "_ a frog that ate a snail",
+    "_ sea snails",
+    "_ pizza",
+    "_ rocks? _ frogs?",
+    "I ate eggs. _ frogs?",
+    "_ eggs, not fish",
+    "_ fish? Never!",
+    "Look, _ frogs",
+    "why fish? _ frogs?",
+    "how so? _ frogs?",
+  )
+  expect request_in(frame.replace("_", "How about")) == request_in(frame.replace("_", "What about"))
+}
+
+test "any other how still asks why" {
+  expect request_in(each("how about 3", "how about claim 3, the fish")) == :why(:number(3))
+  expect request_in("how about a1?") == :why(:scrap(Label { fossil: 0, scrap: 0 }))
+  expect request_in("how about the river") == :why(:place(:river))
+  expect request_in(each("how about", "how about it?", "how about we dig")) == :why(none)
+  expect request_in(each("how do you know about frogs", "How about that! Frogs!"))
+    == :why(:food(:frog))
+}
+
+expect request_in("Look, I ate frogs") == :scraps
 
 test "a cue with no food that she knows suggests nothing" {
   line = each(
