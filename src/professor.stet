@@ -30,7 +30,7 @@ pub spec fn satisfies(menu: [Food], fossils: [Fossil], heeded: [Hint]) -> Bool {
 }
 
 pub type Professor {
-  pub readonly evidence: Evidence,
+  pub readonly evidence: Frozen<Evidence>,  // It's large, so the copies kept for UNDO share it.
   pub readonly theory: Theory,
   // The newest comes first, and wins if two of them conflict.
   pub readonly memory: List<Hint> = [],
@@ -68,7 +68,7 @@ pub type Professor {
 pub fn Professor.new() -> Professor {
   claim result.evidence.fossils.is_empty()
 
-  Professor { evidence: Evidence(), theory: Theory {} }
+  Professor { evidence: Frozen.of(Evidence()), theory: Theory {} }
 }
 
 // The search only looks at the clues, but it misses no menu that accounts for the fossils.
@@ -122,7 +122,7 @@ fn rethink(shown: Evidence, memory: [Hint], favored: [Food]) -> Theory {
 pub fn Professor.examine(edit self, fossil: Fossil) {
   claim @evidence.fossils == old @evidence.fossils + [fossil] and @memory == old @memory
 
-  @evidence.add(fossil)
+  @evidence.edit_value(shown => shown.add(fossil))
   @theory = rethink(@evidence, @memory, favored: @theory.menu)
 }
 

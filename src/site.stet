@@ -77,10 +77,14 @@ spec fn are_truths(told: [Hint], dug: [Dropping]) -> Bool {
   every hint in told { hint is :suggestion(dish) and left_scraps(dish, dug) }
 }
 
+// A challenge that she gave way to or a dish that she accepted, and her mind just before that.
+pub data Step { said: Hint, before: Professor }
+
 pub type Site {
   pub readonly buried: List<Dropping>,
   pub readonly dug: List<Dropping>,
   pub readonly professor: Professor,
+  pub readonly steps: List<Step> = [],  // The newest comes last.
 }
   // The professor has seen the droppings that were dug up, and nothing else.
   claim @professor.evidence.fossils.size == @dug.size
@@ -130,7 +134,9 @@ pub fn Site.challenge(edit self, point: Point) -> Answer {
     any meal in @dug[clincher.label.fossil].meals { meal.place == place }
   }
 
+  step = Step { said: :doubt(point), before: @professor }
   answer = @professor.challenge(point)
+  if answer is :gives_way { @steps.push(step) }
   if answer is :stands_firm(clincher) {
     proof truth_is_a_reading(
       @professor.evidence.fossils,
@@ -163,7 +169,9 @@ pub fn Site.suggest(edit self, dish: Food) -> Bool {
   }
 
   proof has_own_reading(dish, @dug, @professor.evidence)
+  step = Step { said: :suggestion(dish), before: @professor }
   is_accepted = @professor.suggest(dish)
+  if is_accepted { @steps.push(step) }
   prove every count in 0..=@professor.memory.size {
     if are_truths(@professor.memory[..count], @dug) {
       every hint in @professor.memory[..count] {
@@ -182,6 +190,16 @@ pub fn Site.suggest(edit self, dish: Food) -> Bool {
   }
 
   is_accepted
+}
+
+// Takes back the last step, if there is one, and returns what was said in it.
+pub fn Site.undo(edit self) -> Hint? {
+  Step { said, before } = try @steps.pop()
+  @professor = before
+
+  // Her old menu may not explain what has been dug up since, so she's shown that again.
+  for dropping in @dug[@professor.evidence.fossils.size..] { @professor.examine(dropping.fossil()) }
+  said
 }
 
 // Where a scrap really came from. `source` is the food that it was part of.
