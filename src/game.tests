@@ -10,6 +10,7 @@ type Asked =
   | why(Small)
   | challenge(Small)
   | suggest(Food)
+  | undo
   | trace(Small)
   | lecture
   | scraps
@@ -31,6 +32,7 @@ fn Asked.line(self) -> Text {
     :why(number) => "why {number}"
     :challenge(number) => "challenge {number}"
     :suggest(dish) => "I ate {dish.many}"
+    :undo => "undo"
     :trace(number) => "trace a{number}"
     :lecture => "lecture"
     :scraps => "scraps"
@@ -87,7 +89,7 @@ test "she says the same whatever the days, the order, the soft food and the anim
 
   questions = claims.flat_map(number => ["why {number}", "challenge {number}"])
   suggestions = (suggested + dishes + [Food.fern, Food.frog]).map(dish => "I ate {dish.many}")
-  for line in questions + suggestions + questions + ["lecture", "scraps"] {
+  for line in questions + suggestions + questions + ["lecture", "scraps", "undo", "undo"] {
     expect first.respond(line).lines == second.respond(line).lines
   }
 }
@@ -154,4 +156,24 @@ test "the truth is revealed just when a line says that and no more" {
   for line in near_misses(command) + ["{command}?"] {
     expect not game_after(["1", "eat a fig", "skip", line]).is_over()
   }
+}
+
+test "a step is taken back just when a line says that and no more" {
+  command = each("undo", "take it back", "take that back", "I take that back!")
+  lines = ["1", "eat a fig", "skip", "I ate shrews"]
+  for line in ["{command}", "OK, please {command} now"] {
+    expect reply_to(lines[..] + [line[..]]).starts_with("You take back the shrews.")
+  }
+
+  // A "that" in place of "it", or beside it, says no more.
+  same = ["undo that", "take that back", "take that it back", "take it that back", command]
+  for line in near_misses(command) + ["{command}?", "don't {command}", "{command} all"] {
+    expect reply_to(lines[..] + [line[..]]).starts_with("You take back") == same.has(line.trim())
+  }
+}
+
+test "nothing is taken back during the week" {
+  lines = ["1", "eat a fig", each("undo", "take it back", "take that back")]
+  expect reply_to(lines).starts_with("ROAR! Nothing much happens.")
+  expect reply_to(lines + ["diary"]).ends_with("Monday: a fig")
 }

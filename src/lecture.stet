@@ -14,7 +14,7 @@ pub fn Lecture.point(self, number: Int) -> Point? {
   if number < 1 { none } else { @numbered.get(number - 1) }
 }
 
-fn Lecture.number(self, point: Point) -> Int {
+pub fn Lecture.number(self, point: Point) -> Int {
   1 + (@numbered.find(point) else panic("a point is numbered before it's spoken"))
 }
 

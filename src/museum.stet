@@ -52,6 +52,7 @@ fn explain(edit page: Page) {
   page.item("  WHY 1        ", "ask for the scrap behind a claim")
   page.item("  CHALLENGE 1  ", "tell her that a claim is wrong")
   page.item("  I ATE EGGS   ", "tell her about a dish that she missed (or fib!)")
+  page.item("  UNDO         ", "take back your last challenge or dish")
   page.item("  TRACE A1     ", "remember which meal a scrap really came from")
   page.item("  REVEAL       ", "end the game, and see how close she came")
   page.say("Or look again at her LECTURE, the SCRAPS or your DIARY.")
@@ -163,6 +164,21 @@ fn Museum.suggest(edit self, dishes: [Food], edit page: Page) {
   }
 }
 
+fn Museum.undo(edit self, edit page: Page) {
+  said = @site.undo() else {
+    speak(edit page, "Take back what? Every word of this lecture is my own.")
+    return
+  }
+
+  page.say(match said {
+    :doubt(point) => "You take back your challenge to claim {@lecture.number(point)}."
+    :suggestion(dish) => "You take back the {dish.many}."
+  })
+
+  speak(edit page, "Hmph. I never believed a word of it.")
+  @lecture.revise(@site.professor, edit page)
+}
+
 fn Museum.trace(self, wanted: Label?, edit page: Page) {
   if wanted is some(label) and @site.origin(label) is some(origin) {
     page.say(
@@ -183,6 +199,7 @@ pub fn Museum.respond(edit self, line: Str, edit page: Page) {
     :why(topic) => @justify(topic, edit page)
     :challenge(topic) => @challenge(topic, edit page)
     :suggest(dishes) => @suggest(dishes, edit page)
+    :undo => @undo(edit page)
     :trace(label) => @trace(label, edit page)
     :lecture => @lecture.repeat(@site.professor, edit page)
     :scraps => for at in 0..@site.dug.size { lecture.show_fossil(@site.professor, at, edit page) }

@@ -1,4 +1,4 @@
-import ./playing { reply_to }
+import ./playing { reply_to, transcript }
 
 // Monday leaves a fig seed and Tuesday a nutshell. Either may be dug up first.
 const fruit_and_nut = "eat a fig, sleep, eat a nut"
@@ -177,7 +177,7 @@ test "she asks which dish, and the help says how to name one" {
   expect reply_to(["2", "eat a fig", "skip", each("I ate pizza", "suggest")])
     == "PROFESSOR: Which dish? Name one, as in I ATE EGGS."
   expect reply_to(["2", "eat a fig", "skip", "help"])
-    .contains("is wrong I ATE EGGS tell her about a dish that she missed (or fib!) TRACE A1")
+    .contains("is wrong I ATE EGGS tell her about a dish that she missed (or fib!) UNDO take")
 }
 
 const two_dinosaurs = [
@@ -240,4 +240,77 @@ test "she accepts a dish that she already had, but not as her favorite again" {
   )
   expect reply_to(lines + ["I ate sharks, not figs"], seed: 2)
     .starts_with("PROFESSOR: You doubt me? It ate figs!")
+}
+
+const fish_supper = ["1", "eat a fish that ate a snail", "skip"]
+const nothing_to_take_back = "PROFESSOR: Take back what? Every word of this lecture is my own."
+const hmph = "PROFESSOR: Hmph. I never believed a word of it. "
+
+test "the help says how to take a step back" {
+  expect transcript(fish_supper).has("  UNDO         take back your last challenge or dish")
+  expect reply_to(fish_supper[..] + ["help"]).contains("last challenge or dish TRACE A1")
+}
+
+test "a fib can be taken back, and the ending doesn't count it" {
+  lines = fish_supper[..] + ["I ate frogs", "undo"]
+  expect reply_to(lines)
+    == "You take back the frogs. {hmph}PROFESSOR: Ahem. Kindly cross out: x It ate frogs (7) "
+      + "PROFESSOR: The menu: fish. That explains both scraps."
+  expect reply_to(lines + ["scraps"]).ends_with("(from a snail inside a fish, she says)")
+  expect reply_to(lines + ["reveal"])
+    .contains("river She was right about: fish. Dishes she found: 1 of 1.")
+}
+
+test "a challenge can be taken back, and the claims return with their numbers" {
+  week = ["1", "eat a fish that ate a snail", "sleep", "eat a fig", "skip"]
+  expect reply_to(week + ["undo"]) == nothing_to_take_back
+
+  lines = week[..] + ["undo", "dig", "challenge 7", "take it back"]
+  expect reply_to(lines)
+    == "You take back your challenge to claim 7. {hmph}PROFESSOR: Ahem. Kindly cross out: "
+      + "x It ate shrews (9) x It swallowed figs only by accident (10) "
+      + "PROFESSOR: What I meant to say, of course, is: "
+      + "7. It ate figs. I'd bet my hat on it. [B1: fig seed] "
+      + "8. It was a gentle soul who loved plants. [B1: fig seed] "
+      + "PROFESSOR: The menu: figs and fish. That explains all 3 scraps."
+  expect reply_to(lines + ["lecture"]) == reply_to(week + ["dig", "lecture"])
+  expect reply_to(lines + ["undo"]) == nothing_to_take_back
+}
+
+test "a denied favorite can be her favorite again" {
+  expect reply_to(["2", "eat a fig", "eat a nut", "skip", "challenge 7", "I take that back!"])
+    == "You take back your challenge to claim 7. {hmph}"
+      + "PROFESSOR: Just as I suspected all along! Furthermore: "
+      + "7. It loved shrews best, so I name it Snatchosaurus plopi. [A1: fig seed] "
+      + "PROFESSOR: The menu: shrews. That explains both scraps."
+}
+
+const one_pebbly_scale = ["1", "eat a triceratops that ate ferns", "skip"]
+
+test "each dish on a line is a step of its own" {
+  lines = one_pebbly_scale[..] + ["I ate a triceratops and a longneck", "undo", "undo", "undo"]
+  (first, second) = (reply_to(lines[..5]), reply_to(lines[..6]))
+  expect first.starts_with("You take back the longnecks.") and first.contains("menu: Triceratops.")
+  expect second.starts_with("You take back the Triceratops.")
+    and second.contains("menu: duckbills.")
+  expect reply_to(lines) == nothing_to_take_back
+}
+
+test "a dish that I said twice is still my word after I take back the second time" {
+  lines = one_pebbly_scale[..] + ["I ate a triceratops", "I ate a longneck", "I ate a triceratops"]
+  expect reply_to(lines + ["undo"]).contains("The menu: longnecks.")
+  expect reply_to(lines + ["undo", "undo", "reveal"])
+    .contains("She rightly took your word for: Triceratops.")
+}
+
+test "what she refused, or didn't follow, is no step" {
+  lines = fish_supper[..] + ["how about frogs?", "I ate sharks", "challenge 3", "can I undo that?"]
+  expect reply_to(lines).starts_with("She peers at you over her glasses.")
+  expect reply_to(lines + ["undo"]).starts_with("You take back the frogs.")
+}
+
+test "a dig isn't taken back with the step before it" {
+  lines = ["2", "eat a fig", "sleep", "eat an egg", "skip", "I ate shrews", "dig", "undo"]
+  expect reply_to(lines).starts_with("You take back the shrews.")
+  expect reply_to(lines).ends_with("The menu: figs and eggs. That explains both scraps.")
 }

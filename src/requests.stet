@@ -14,6 +14,7 @@ pub type Request =
   | why(Topic?)
   | challenge(Topic?)
   | suggest(List<Food>)
+  | undo
   | trace(Label?)
   | lecture
   | scraps
@@ -216,6 +217,12 @@ fn dig_in(words: [Text]) -> Request {
   if days is [day] { :dig(day) } else { :unclear }
 }
 
+// "Undo it" does, but "undo everything" asks for more than one step.
+fn asks_to_undo(gist: Str, words: [Text]) -> Bool {
+  gist is "undo" | "undo that" | "take back" | "take that back"
+    and not says(words, "all everything")
+}
+
 pub fn request_in(line: Str) -> Request {
   words = vocabulary.command_words(line)
   label = words.filter_map(word => label_in(word)).first()
@@ -238,7 +245,9 @@ pub fn request_in(line: Str) -> Request {
   if says(words, "lecture claims menu repeat") { return :lecture }
   if says(words, "scraps evidence look") { return :scraps }
   if says(words, "diary") { return :diary }
-  if vocabulary.gist(line) is "reveal" | "reveal truth" | "truth" | "done" { return :finish }
+  gist = vocabulary.gist(line)
+  if gist is "reveal" | "reveal truth" | "truth" | "done" { return :finish }
+  if asks_to_undo(gist, words) { return :undo }
   if suggested is some(dishes) { :suggest(dishes) } else { :unclear }
 }
 
