@@ -78,12 +78,19 @@ fn stories_told(referee: Referee) -> List<Text> {
 // `at` is the scrap's position among the model's tags.
 data Tagged { remnant: Remnant, at: Int }
 
+// Her LECTURE and SCRAPS, with this many droppings on her table.
+data Pages { dug: Int, rows: List<Text> }
+
+fn pages_of(referee: Referee) -> Pages {
+  Pages { dug: referee.dug.size, rows: referee.ask("lecture") + referee.ask("scraps") }
+}
+
 pub data Audience {
   slow: SlowProfessor = SlowProfessor {},
   scraps: Map<Text, Tagged> = Map(),
   numbers: Map<Int, Point> = Map(),
   standing: List<Heard> = [],
-  accepted: List<Food> = [],
+  before_steps: List<Pages> = [],
 }
 
 fn Audience.scrap(self, tag: Str) -> Tagged { @scraps.get(tag) else panic("{tag} wasn't shown") }
@@ -241,6 +248,7 @@ fn Audience.concession(self, referee: Referee, heard: Heard) -> Text {
 
 // With `in_words`, the player denies the claim without giving its number, if there's a way to.
 pub fn Audience.challenge(edit self, edit referee: Referee, heard: Heard, in_words: Bool) {
+  before = pages_of(referee)
   rows = referee.say(match heard.point {
     :ate(food) | :stowaway(food) if in_words => "I never ate {food.many}"
     :named_for(food) if in_words => "I didn't love {food.many}"
@@ -251,6 +259,7 @@ pub fn Audience.challenge(edit self, edit referee: Referee, heard: Heard, in_wor
   reply = rows.join(" ")
   expect point_in(reply.trim_prefix("PROFESSOR: You doubt me? ")) == heard.point
   if @slow.challenge(heard.point) {
+    @before_steps.push(before)
     @hear_revision(referee, rows)
     expect between(reply, "Although... ", ". PROFESSOR") == @concession(referee, heard)
     expect not @standing.any(one => one.point == heard.point)
@@ -266,6 +275,7 @@ pub fn Audience.challenge(edit self, edit referee: Referee, heard: Heard, in_wor
 
 // Returns whether she accepts the dish.
 pub fn Audience.suggest(edit self, edit referee: Referee, dish: Food) -> Bool {
+  before = pages_of(referee)
   rows = referee.say("I ate {dish.many}")
   name = "{dish.many[..1].upper_ascii()}{dish.many[1..]}"
   if not @slow.suggest(dish) {
@@ -274,7 +284,7 @@ pub fn Audience.suggest(edit self, edit referee: Referee, dish: Food) -> Bool {
     return false
   }
 
-  @accepted.push(dish)
+  @before_steps.push(before)
   @hear_revision(referee, rows)
   heard = @standing.first_where(one => one.point == :ate(dish)) else panic("she left out {name}")
   story = stories_told(referee)[@scrap(heard.tag).at]
@@ -282,5 +292,28 @@ pub fn Audience.suggest(edit self, edit referee: Referee, dish: Food) -> Bool {
   expect rows[1]
     == "PROFESSOR: {name}? I was just about to say so! "
       + "Look at scrap {heard.tag}, a {heard.noun}. It came from {story}."
+  true
+}
+
+// Returns whether there was a step to take back.
+pub fn Audience.undo(edit self, edit referee: Referee) -> Bool {
+  rows = referee.say("undo")
+  told = @slow.undo() else {
+    expect rows == ["PROFESSOR: Take back what? Every word of this lecture is my own."]
+    expect claims_in(referee.ask("lecture")) == @standing
+    return false
+  }
+
+  match told {
+    :suggested(dish) => expect rows[0] == "You take back the {dish.many}."
+    :denied(point) => expect @numbers.any((number, numbered) => {
+      numbered == point and rows[0] == "You take back your challenge to claim {number}."
+    })
+  }
+
+  expect rows[1] == "PROFESSOR: Hmph. I never believed a word of it."
+  @hear_revision(referee, rows)
+  before = @before_steps.pop() else panic("the model had a step")
+  if before.dug == referee.dug.size { expect pages_of(referee) == before }
   true
 }

@@ -16,6 +16,7 @@ type Question =
   | challenge(pick: u8, in_words: Bool)
   | suggest(Food)
   | suggest_likely(pick: u8)
+  | undo
 
 type Steps = List<Step> where it.size <= 40
 type Questions = List<Question> where it.size <= 20
@@ -78,6 +79,7 @@ fn play(steps: [Step], questions: [Question], seed: u64) {
         heard = audience.standing[pick % audience.standing.size]
         audience.challenge(edit referee, heard, in_words)
       }
+      :undo => _ = audience.undo(edit referee)
       :suggest(dish) => _ = audience.suggest(edit referee, dish)
       :suggest_likely(pick) => {
         likely = audience.slow.kinds.flat_map(guesses => guesses.map(guess => guess.dish))
@@ -90,14 +92,18 @@ fn play(steps: [Step], questions: [Question], seed: u64) {
 
   audience.expect_answers(referee)
   referee.expect_traces()
-  referee.expect_ending(audience.menu(), audience.accepted)
+  referee.expect_ending(audience.menu(), audience.slow.accepted())
 
   // Whatever has been said, the truth can still win.
   var truths = referee.truths(), rng = random.new(seed)
   rng.shuffle(edit truths)
   for dish in truths { expect audience.suggest(edit referee, dish) }
   expect truths.all(dish => audience.menu().has(dish))
-  referee.expect_ending(audience.menu(), audience.accepted)
+  referee.expect_ending(audience.menu(), audience.slow.accepted())
+
+  // And with every step taken back, no dish is my word or my fib.
+  while audience.undo(edit referee) {}
+  referee.expect_ending(audience.menu(), accepted: [])
 }
 
 test "whatever is played, each page keeps the rules" (
@@ -128,6 +134,7 @@ fn long_visit(edit rng: random.Rng) -> List<Question> {
   for _ in 0..rng.below(10) {
     for pick in rng.bytes(Size(rng.below(4))) { questions.push(:challenge(pick, rng.chance(0.5))) }
     for pick in rng.bytes(Size(rng.below(3))) { questions.push(:suggest_likely(pick)) }
+    while rng.chance(0.3) { questions.push(:undo) }
     questions.push(:dig(if rng.chance(0.7) { none } else { rng.choice(Day.all) }))
   }
 

@@ -57,12 +57,11 @@ pub type Told = denied(Point) | suggested(Food)
 pub data Heeded { doubts: List<Point> = [], dishes: List<Food> = [] }
 
 // `kinds` has the guesses for each kind of scrap in each fossil, and `tags` has the kind of each
-// scrap on her table. The newest thing that she was told comes last.
+// scrap on her table. `told` has each step that I haven't taken back, with the newest last.
 pub data SlowProfessor {
   kinds: List<List<Guess>> = [],
   tags: List<Int> = [],
   told: List<Told> = [],
-  unloved: List<Food> = [],
 }
 
 pub fn guesses_for(remnant: Remnant, fossil: [Remnant]) -> List<Guess> {
@@ -112,12 +111,7 @@ fn SlowProfessor.can_heed(self, heeded: Heeded) -> Bool {
 
 // Returns whether she gives way.
 pub fn SlowProfessor.challenge(edit self, point: Point) -> Bool {
-  if point is :named_for(dish) {
-    @unloved.push(dish)
-    return true
-  }
-
-  gives_way = @can_heed(Heeded { doubts: [point] })
+  gives_way = point is :named_for(_) or @can_heed(Heeded { doubts: [point] })
   if gives_way { @told.push(:denied(point)) }
   gives_way
 }
@@ -129,12 +123,21 @@ pub fn SlowProfessor.suggest(edit self, dish: Food) -> Bool {
   accepts
 }
 
+// She forgets the last step, which is returned.
+pub fn SlowProfessor.undo(edit self) -> Told? { @told.pop() }
+
+// The dishes that the ending may list as my word or my fib.
+pub fn SlowProfessor.accepted(self) -> List<Food> {
+  Food.all.filter(dish => @told.has(:suggested(dish)))
+}
+
 // She heeds what she can, newest first.
 pub fn SlowProfessor.heeded(self) -> Heeded {
   var heeded = Heeded {}
   for told in reverse @told {
     var more = copy heeded
     match told {
+      :denied(:named_for(_)) => continue
       :denied(point) => more.doubts.push_unique(point)
       :suggested(dish) => more.dishes.push_unique(dish)
     }
@@ -211,7 +214,7 @@ pub fn SlowProfessor.favorite(self, blamed: [Food]) -> Food? {
   var best: Food? = none, most = 0
   for dish in blamed {
     finds = blamed.count(other => other == dish)
-    if finds > most and not @unloved.has(dish) {
+    if finds > most and not @told.has(:denied(:named_for(dish))) {
       best = dish
       most = finds
     }
