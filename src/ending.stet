@@ -19,6 +19,11 @@ table Outcome | heading: Str {
 
 // Returns none for a food that's on neither menu.
 fn outcome(food: Food, site: Site) -> Outcome? {
+  // A dish on her menu is my word or my fib just if I suggested it, and haven't taken that back.
+  claim (result is some(:trusted | :fibbed))
+    == (site.professor.theory.menu.has(food)
+      and any step in site.steps { step.said == :suggestion(food) })
+
   is_in_dug = site.dug.any(dropping => dropping.meals.any(meal => meal.mouthful.dish == food))
   is_in_buried = site.buried.any(dropping => dropping.meals.any(meal => meal.mouthful.dish == food))
   was_eaten = is_in_dug or is_in_buried

@@ -7,6 +7,7 @@ import ./remarks
 
 // A point keeps its number for the whole game, even if she drops it and comes back to it.
 pub type Lecture { numbered: List<Point> = [], standing: List<Point> = [] }
+  claim every method { @numbered.starts_with(old @numbered) }
 
 pub fn Lecture.new() -> Lecture { Lecture {} }
 

@@ -34,9 +34,10 @@ pub type Professor {
   pub readonly theory: Theory,
   // The newest comes first, and wins if two of them conflict.
   pub readonly memory: List<Hint> = [],
-  denied_favorites: List<Food> = [],  // These aren't doubts, so that they can't sway her menu.
+  // These aren't doubts, so that they can't sway her menu.
+  pub readonly denied_favorites: List<Food> = [],
 }
-  // A favorite that has been denied stays denied.
+  // A favorite that has been denied stays denied, short of going back to an earlier Professor.
   claim every method { @denied_favorites.starts_with(old @denied_favorites) }
 
   // Each of her readings is of a scrap that she has been shown, and blames a dish on her menu.
@@ -67,6 +68,7 @@ pub type Professor {
 
 pub fn Professor.new() -> Professor {
   claim result.evidence.fossils.is_empty()
+  claim result.memory.is_empty() and result.denied_favorites.is_empty()
 
   Professor { evidence: Frozen.of(Evidence()), theory: Theory {} }
 }
@@ -121,6 +123,7 @@ fn rethink(shown: Evidence, memory: [Hint], favored: [Food]) -> Theory {
 
 pub fn Professor.examine(edit self, fossil: Fossil) {
   claim @evidence.fossils == old @evidence.fossils + [fossil] and @memory == old @memory
+  claim @denied_favorites == old @denied_favorites
 
   @evidence.edit_value(shown => shown.add(fossil))
   @theory = rethink(@evidence, @memory, favored: @theory.menu)

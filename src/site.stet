@@ -80,6 +80,28 @@ spec fn are_truths(told: [Hint], dug: [Dropping]) -> Bool {
 // A challenge that she gave way to or a dish that she accepted, and her mind just before that.
 pub data Step { said: Hint, before: Professor }
 
+spec fn was_said(hint: Hint, steps: [Step]) -> Bool {
+  any step in steps { step.said == hint }
+}
+
+// She remembers what was said in these steps, and nothing else.
+spec fn remembers_just(steps: [Step], mind: Professor) -> Bool {
+  (every hint: Hint {
+    mind.memory.has(hint) == (was_said(hint, steps) and hint is not :doubt(:named_for(_)))
+  })
+    and every dish: Food {
+      mind.denied_favorites.has(dish) == was_said(:doubt(:named_for(dish)), steps)
+    }
+}
+
+// `after` is `before` with one more step, which holds the mind that she had then.
+spec fn adds_step(said: Hint, before: Site, after: Site) -> Bool {
+  after.steps.size == before.steps.size + 1
+    and identical(after.steps[..before.steps.size], before.steps[..])
+    and after.steps[before.steps.size].said == said
+    and identical(after.steps[before.steps.size].before, before.professor)
+}
+
 pub type Site {
   pub readonly buried: List<Dropping>,
   pub readonly dug: List<Dropping>,
@@ -91,9 +113,20 @@ pub type Site {
   claim every at, dropping in @dug { is_fossil_of(@professor.evidence.fossils[at], dropping) }
   claim every dropping in @dug + @buried { could_happen(dropping.meals) }
 
+  // She remembers just the steps that I haven't taken back.
+  claim remembers_just(@steps, @professor)
+
+  // Each mind that she can go back to has seen only earlier fossils, and remembers the earlier
+  // steps.
+  claim every step in @steps {
+    @professor.evidence.fossils.starts_with(step.before.evidence.fossils)
+  }
+  claim every at, step in @steps { remembers_just(@steps[..at], step.before) }
+
 // The droppings lie in a random order, but the top one has a scrap in it if any of them does.
 pub fn Site.new(droppings: [Dropping], edit rng: random.Rng) -> Site {
   proved require every dropping in droppings { could_happen(dropping.meals) }
+  claim result.steps.is_empty()
   claim result.dug.is_empty() and is_permutation(result.buried, droppings)
 
   var buried = droppings.list()
@@ -111,6 +144,7 @@ pub fn Site.dig(edit self, day: Day?) -> Bool {
   claim @dug.starts_with(old @dug) and @dug.size == old @dug.size + if result { 1 } else { 0 }
   claim result == (old @buried).any(dropping => day is none or day == dropping.day)
   claim if result and day is some(wanted) { @dug.last()?.day == wanted }
+  claim identical(@steps, old @steps)
 
   at = @buried.find_where(dropping => day is none or day == dropping.day) else return false
   dropping = @buried.remove(at)
@@ -121,6 +155,11 @@ pub fn Site.dig(edit self, day: Day?) -> Bool {
 
 pub fn Site.challenge(edit self, point: Point) -> Answer {
   claim identical(@dug, old @dug) and identical(@buried, old @buried)
+  claim if result is :gives_way {
+    adds_step(:doubt(point), old self, self)
+  } else {
+    identical(self, old self)
+  }
 
   // She can't insist on something false: a meal that the player really ate leads to the point.
   claim if result is :stands_firm(clincher) {
@@ -151,6 +190,11 @@ pub fn Site.challenge(edit self, point: Point) -> Answer {
 // Returns whether she accepts the dish.
 pub fn Site.suggest(edit self, dish: Food) -> Bool {
   claim identical(@dug, old @dug) and identical(@buried, old @buried)
+  claim if result {
+    adds_step(:suggestion(dish), old self, self)
+  } else {
+    identical(self, old self)
+  }
 
   // The truth can always win. She accepts a dish whose meal really left a scrap on her table, and
   // it becomes her newest hint. Any run of such hints that's newest is all on her menu.
@@ -194,6 +238,18 @@ pub fn Site.suggest(edit self, dish: Food) -> Bool {
 
 // Takes back the last step, if there is one, and returns what was said in it.
 pub fn Site.undo(edit self) -> Hint? {
+  claim identical(@dug, old @dug) and identical(@buried, old @buried)
+  claim if (old @steps).is_empty() { result is none and identical(self, old self) }
+
+  // Her memory is as it was before the step. So is all of her mind, unless I've dug since.
+  claim if (old @steps).last() is some(step) {
+    result == step.said
+      and identical(@steps[..], (old @steps)[..(old @steps).size - 1])
+      and @professor.memory == step.before.memory
+      and @professor.denied_favorites == step.before.denied_favorites
+      and if step.before.evidence.fossils.size == @dug.size { identical(@professor, step.before) }
+  }
+
   Step { said, before } = try @steps.pop()
   @professor = before
 

@@ -1,4 +1,5 @@
-// Why the truth can always win: each dish that was really eaten left a scrap of its own.
+// Why the truth can always win: each dish that was really eaten left a scrap of its own. And, at
+// the end, that UNDO leaves nothing of a step.
 part of site
 
 spec fn has_seen(shown: Evidence, dug: [Dropping]) -> Bool {
@@ -99,4 +100,18 @@ proof fn truths_are_heeded(memory: [Hint], count: Int, dug: [Dropping], shown: E
   }
 
   hints.newest_are_in_force(memory, count, shown)
+}
+
+// A step that's taken back at once leaves everything as it was. Only the prover calls this.
+pub fn undo_restores(site: Site, said: Hint) -> ProofOnly<Bool> {
+  claim result
+
+  var after = copy site
+  is_step = match said {
+    :doubt(point) => after.challenge(point) is :gives_way
+    :suggestion(dish) => after.suggest(dish)
+  }
+
+  if is_step { _ = after.undo() }
+  proof_only(identical(after, site))
 }
