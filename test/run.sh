@@ -23,12 +23,15 @@ if grep -q "$(printf '\033')" out; then echo "an escape character was echoed"; e
 # her all that it ate, and some fibs, and challenges every claim again.
 foods='figs, nuts, berries, pine cones, lilies, eggs, beetles, snails, clams, crabs, fish, sharks,'
 foods="$foods lizards, turtles, crocodiles, duckbills, raptors, a rex, birds, frogs,"
-{
+gluttons_week() {
   echo 1
   for _ in $(seq 7); do
     for _ in $(seq 100); do printf 'eat %s ' "$foods"; done
     echo sleep
   done
+}
+{
+  gluttons_week
   for _ in $(seq 6); do echo dig; done
   seq 60
   echo "I ate $foods shrews, squid, ammonites, pterosaurs, longnecks and a Triceratops"
@@ -40,6 +43,21 @@ expect_text 'Dropping G:'
 expect_text 'Dishes she found: 20 of 20.'
 expect_text 'THE END'
 if grep -q '.\{79\}' out; then echo "a line is too wide:"; grep -m 1 '.\{79\}' out; exit 1; fi
+
+# It argues both before and after the digs, and takes it all back. She's left as if it never had.
+{
+  gluttons_week
+  echo "I ate $foods"
+  seq 60
+  for _ in $(seq 6); do echo dig; done
+  echo "I ate $foods"
+  yes undo | head -n 101
+  printf '%s\n' scraps reveal
+} | "$PROGRAM" --seed 1 > out
+expect_text 'Take back what?'
+{ gluttons_week; yes dig | head -n 6; printf '%s\n' scraps reveal; } | "$PROGRAM" --seed 1 > silent
+last_pages() { tail -n "+$(grep -nx 'Dropping A:' "$1" | tail -n 1 | cut -d: -f1)" "$1"; }
+[ "$(last_pages out)" = "$(last_pages silent)" ] || { echo "a step left its mark"; exit 1; }
 
 # One line of 60,000 sentences, and one meal nested 50,000 deep, are read without a long wait.
 {
@@ -63,10 +81,20 @@ grep -qx '  Monday: a worm' out || { echo "the long lines were misread:"; tail -
 expect_text 'Tuesday'
 if grep -q -e 'You eat a duckbill' -e Wednesday out; then echo "the long line was misread"; exit 1; fi
 
-# And so is a line that suggests 40,000 dishes.
+# And so is a line that suggests 40,000 dishes, each of which can be taken back.
 {
   printf '%s\n' 1 'eat a fig' skip
   yes 'No, what about figs and a shrew with a fig inside?' | head -n 20000 | tr '\n' ' '
   echo
+  yes undo | head -n 40001
 } | timeout 60 "$PROGRAM" --seed 1 > out
 [ "$(grep -c 'just about to say so' out)" = 40000 ] || { echo "some suggestions were lost"; exit 1; }
+[ "$(grep -c '^You take back' out)" = 40000 ] || { echo "some steps were lost"; exit 1; }
+
+# And one that says "how about" 40,000 times before it comes to a food.
+{
+  printf '%s\n' 1 'eat a fig' skip
+  yes 'how about' | head -n 40000 | tr '\n' ' '
+  echo shrews
+} | timeout 60 "$PROGRAM" --seed 1 > out
+expect_text 'The menu: shrews.'
