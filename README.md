@@ -19,6 +19,7 @@ Try these lines, one at a time, with `--seed 1`:
     dig
     I ate frogs
     challenge fish
+    undo
     trace a1
     reveal
 
@@ -32,7 +33,9 @@ Her first lecture begins:
 - **At the museum,** `dig` (or `dig tuesday`) shows her another dropping, `why 2` asks for the scrap
   behind a claim, and `challenge 2` disputes it. Both also take any scrap on her table, as in
   `why a2`. `I ate eggs` suggests a dish, truthfully or as a fib, and she takes it up if some scrap
-  could be from it. `trace a1` tells you, but not her, which meal a scrap came from. `lecture` and
+  could be from it. `undo` (or `take it back`) makes her forget your last step: a challenge that she
+  gave way to, or a dish that she accepted. Say it again to go further back. It never buries a
+  dropping again. `trace a1` tells you, but not her, which meal a scrap came from. `lecture` and
   `scraps` repeat things, and `reveal` shows how close she came.
 - `help` and `quit` work at any time.
 
@@ -86,6 +89,9 @@ The game goes by keywords and a few simple rules, so an unusual sentence can sti
   one either. A line that also challenges a claim or gives a command does only that: `I ate eggs,
   not fish` is a challenge, and `Look, I ate frogs` shows the scraps. "How about" means "what about"
   if the next thing that its clause names is a food. Otherwise it asks why, as in `how about 3`.
+- **Taking back.** `undo`, `undo that`, `take it back` and `take that back` allow only trimmings
+  such as "I", "please" and "now". `No, undo`, `undo 7`, `undo everything` and `undo?` take nothing
+  back.
 - **Favorites.** A challenge is to her favorite if "love" or "loved" comes before the food in the
   same clause (`I didn't love figs`), or just before its "not" (`I loved eggs, not figs`). "Don't"
   makes no challenge, and `why loved figs` asks why it ate them.
@@ -108,16 +114,16 @@ The game goes by keywords and a few simple rules, so an unusual sentence can sti
   traced to its meal.
 - Each claim that she makes follows from her reading of a scrap that she has been shown. Her
   "It ate ..." claims are exactly the dishes on her menu.
-- After any digs, challenges and suggestions, she explains every kind of scrap in every dug dropping
-  by a dish on her menu, and every dish on it has a scrap behind it. Her story follows the food web,
-  puts the dish in a place where it's found, and would leave no kind of scrap that the dropping
-  lacks, though it may call for more of a kind than there are.
+- After any digs, challenges, suggestions and undos, she explains every kind of scrap in every dug
+  dropping by a dish on her menu, and every dish on it has a scrap behind it. Her story follows the
+  food web, puts the dish in a place where it's found, and would leave no kind of scrap that the
+  dropping lacks, though it may call for more of a kind than there are.
 - She accepts a suggestion exactly when some scrap on her table could have come from the dish or its
   belly, and then it's on her menu. Otherwise nothing in her mind changes.
 - She remembers the suggestions that she accepted and the challenges that she gave way to, apart
-  from those to a favorite. She sets one aside only if it can't fit with the scraps and the newer
-  ones that she heeds. The menu that she announces heeds the rest, and no shorter one could do that
-  and explain the scraps.
+  from those to a favorite and those that you took back. She sets one aside only if it can't fit
+  with the scraps and the newer ones that she heeds. The menu that she announces heeds the rest, and
+  no shorter one could do that and explain the scraps.
 - Each suggested dish that she heeds has a different scrap: its hard part or, for a soft dish,
   something from its belly.
 - The truth can always win. If you suggest, one after another, dishes whose meals really left scraps
@@ -128,7 +134,15 @@ The game goes by keywords and a few simple rules, so an unusual sentence can sti
   a dish that you didn't eat, or on a home where you ate no meal. She can insist on a wrong talent,
   which is only her guess at what that meal took.
 - She always gives up a favorite, with no change to her menu or to what else she remembers, and
-  never names it as the favorite again, whatever you suggest.
+  never names it as the favorite again, whatever you suggest, unless you take that challenge back.
+
+**Taking a step back**
+- Each challenge that she gives way to, and each dish that she accepts, is one step. Digs, and what
+  she refuses, are none. An undo removes just the last step, and with none left it changes nothing.
+- After an undo, what she remembers, its order and the favorites that you've denied are as they were
+  just before that step. If you haven't dug since the step, so are her menu and all her readings.
+- The ending counts a dish on her menu as your word or your fib exactly when you suggested it in a
+  step that you haven't taken back. So with every step taken back, it counts none.
 
 **Where the proofs stop.** They begin after a line has been understood, and end before anything is
 put into words. They take as given the tables of who eats whom, where each food is found and which
@@ -140,14 +154,17 @@ don't show that the game never crashes, or that the search for a menu ends.
 - **What's printed.** A referee plays drawn games and reads only their pages. It checks each
   dropping against the meals, that the tag beside each claim is a scrap that the claim follows from,
   that `trace` names each scrap's own meal, her answer for each scrap, the printed menu, each
-  challenge and suggestion, the claims' numbers, and the last page's lists and score. The rest of
-  the wording has only examples.
+  challenge, suggestion and undo, the claims' numbers, and the last page's lists and score. With no
+  dig in between, it checks that an undo leaves `lecture` and `scraps` word for word as they were
+  before the step. The rest of the wording has only examples.
 - **Her choices.** Which story she tells of each tag, which tag a suggested dish takes, which of its
   places she puts a dish in, which home, talent and favorite dish she names, which other claims she
   makes, and that she keeps a menu while it's still a shortest one. She's compared with a slow
   model, on fossils of any size, and challenges and suggestions of every kind. The model has its own
   rule for what follows from a meal, but shares the tables of foods.
 - That challenging a favorite makes no difference to her later menus either.
+- That if you dig and then undo an earlier step, she has the very menu that she'd have had without
+  that step.
 - That two weeks which leave the same fossil get the same words from her, whatever is suggested.
 - That the first dropping dug up has a scrap in it, if any does.
 - **Understanding what's typed,** from the choice of animal to which claim is challenged, which

@@ -8,10 +8,11 @@ expect_text() {
 
 # The game in README.md.
 printf '%s\n' 'T. rex' 'go to the river and eat a fish that ate a snail' sleep \
-  'eat a frog that ate a snail' skip 'dig' 'I ate frogs' 'challenge fish' 'trace a1' reveal |
-  "$PROGRAM" --seed 1 > out
+  'eat a frog that ate a snail' skip 'dig' 'I ate frogs' 'challenge fish' undo 'trace a1' \
+  reveal | "$PROGRAM" --seed 1 > out
 expect_text 'She rightly took your word for: frogs.'
 expect_text 'The menu: snails and fish.'
+expect_text 'You take back your challenge to claim 1.'
 expect_text 'THE END'
 
 # Bytes that aren't text do no harm, and never reach the terminal.
