@@ -103,33 +103,36 @@ The game goes by keywords and a few simple rules, so an unusual sentence can sti
 - Every meal is eaten in a place where its dish is found.
 - Every belly follows the food web, whether the player or chance filled it. If the web allows all
   that the player put there, it's there.
-- A day's dropping has one scrap for each hard food eaten that day, prey's bellies included, and
-  like scraps lie together. Each is the hard part of something in one particular meal, so soft food
-  leaves none.
+- Each meal leaves one scrap in that day's dropping for each hard food in it, prey's bellies
+  included, however large the helping. There are no other scraps, so soft food leaves none. Like
+  scraps lie together.
 - The droppings at the dig site are the week's own: one for each day with a meal, of just that day's
   meals. Digging and arguing never lose, add or change one, and any that's buried can be dug up.
 
 **The professor**
-- Her evidence is exactly the scraps of the droppings dug up so far, and each of those scraps can be
-  traced to its meal.
+- Her evidence is exactly the scraps of the droppings dug up so far.
+- Each of those scraps can be traced to a meal of that day which left that kind of scrap. If several
+  did, picking the right one is only tested.
 - Each claim that she makes follows from her reading of a scrap that she has been shown. Her
   "It ate ..." claims are exactly the dishes on her menu.
 - After any digs, challenges, suggestions and undos, she explains every kind of scrap in every dug
-  dropping by a dish on her menu, and every dish on it has a scrap behind it. Her story follows the
-  food web, puts the dish in a place where it's found, and would leave no kind of scrap that the
-  dropping lacks, though it may call for more of a kind than there are.
+  dropping by a dish on her menu, and every dish on it has a scrap behind it.
+- Her story of a scrap follows the food web, and puts the dish in a place where it's found. That
+  meal would leave no kind of scrap that the dropping lacks, but it might leave more of a kind than
+  there are.
 - She accepts a suggestion exactly when some scrap on her table could have come from the dish or its
   belly, and then it's on her menu. Otherwise nothing in her mind changes.
 - She remembers the suggestions that she accepted and the challenges that she gave way to, apart
   from those to a favorite and those that you took back. She sets one aside only if it can't fit
-  with the scraps and the newer ones that she heeds. The menu that she announces heeds the rest, and
-  no shorter one could do that and explain the scraps.
+  with the scraps and the newer ones that she heeds.
+- Her menu heeds all that she hasn't set aside, and no shorter one could do that and explain the
+  scraps.
 - Each suggested dish that she heeds has a different scrap: its hard part or, for a soft dish,
   something from its belly.
 - The truth can always win. If you suggest, one after another, dishes whose meals really left scraps
   on her table, she accepts them all and has them all on her menu together.
-- If she gives way to a challenge, the claim is gone. If she stands firm, she has a scrap that leads
-  to the claim however it's read.
+- If she gives way to a challenge, the claim is gone for as long as she heeds that challenge. If she
+  stands firm, she has a scrap that leads to the claim however it's read.
 - If she stands firm, a meal that the player really ate leads to the claim. So she never insists on
   a dish that you didn't eat, or on a home where you ate no meal. She can insist on a wrong talent,
   which is only her guess at what that meal took.
@@ -142,12 +145,19 @@ The game goes by keywords and a few simple rules, so an unusual sentence can sti
 - After an undo, what she remembers, its order and the favorites that you've denied are as they were
   just before that step. If you haven't dug since the step, so are her menu and all her readings.
 - The ending counts a dish on her menu as your word or your fib exactly when you suggested it in a
-  step that you haven't taken back. So with every step taken back, it counts none.
+  step that you haven't taken back. So with every step taken back, it counts none. Telling your word
+  from your fib is only tested.
 
-**Where the proofs stop.** They begin after a line has been understood, and end before anything is
-put into words. They take as given the tables of who eats whom, where each food is found and which
-hard part it has, and the rule for what follows from a meal, such as the talent that it takes. They
-don't show that the game never crashes, or that the search for a menu ends.
+**Where the proofs stop**
+- They're about what one meal, night, dig, challenge, suggestion or undo does. That your line sets
+  off the right ones, once each, is only tested, and so is all that's printed. REVIEWS.md lists
+  lines that are misread.
+- They take as given who eats whom, where each food is found, which hard part it has, and what
+  follows from a meal, such as the talent that it takes.
+- They don't show that the game never crashes, or that the search for a menu ends.
+- They rely on three things that are tested, and checked as the game runs: each kind of scrap has
+  some food to explain it, she has a reading for each tag, and there's a scrap to hand to each
+  suggested dish that she heeds. If one failed, the game would stop.
 
 ## What's only tested
 
@@ -171,6 +181,3 @@ don't show that the game never crashes, or that the search for a menu ends.
   dishes are suggested and which day is dug up. The rules above are tried on sentences built from
   the game's own foods and places, and every meal that the diary can write is read back. Other ways
   to write a name have to give the same game as the usual one.
-
-That each kind of scrap has some food to explain it is tested, and also checked as the game runs. So
-is that each tag has a reading, and that there's a tag to hand to each dish that she heeds.
