@@ -76,3 +76,87 @@ README.md or NOTES.md allows each of these, or is silent. I tried each.
   one.
 
 The two open questions in NOTES.md behave as it says.
+
+## 2027-01-06, a second review, at bc38955
+
+The code is the same as above, so that review's bugs still stand, and aren't repeated here.
+
+**Tried,** all through the built program, and mostly where the first review didn't look:
+- What she says against what changes. In 3,000 drawn games I compared LECTURE before and after every
+  dig, challenge, suggestion and undo, and the last page's verdict with its score. That found bugs 6
+  and 7. A claim that she gave up was always gone, and none was both "ate" and "only by accident".
+- About 150 handwritten lines: answers to her own questions, her own words typed back, ways to name
+  a day, and bellies that are empty or belong to no food. That found the other bugs.
+- Rule 10 for every link of the food web, in 11 kinds of sentence, and every food by each name that
+  the game prints. All were right.
+- A real terminal, CRLF, a byte order mark, no last newline, odd spaces, bad seeds, a closed input, a
+  full disk, the game's own output as input, and lines of 20,000 words. Nothing crashed or was slow.
+
+### Bugs, worst first
+Each game is `tmp/main --seed 1`, with `1` as its first line. A `/` separates lines. "The fish week"
+is `eat a fish that ate a snail` / `skip`.
+
+1. **Answering her question challenges her.**
+   - Input: the fish week, and then `I ate` / `fish`. She has just asked "Which dish? Name one".
+   - Right: fish is suggested, or else nothing changes. I've twice said that I ate it.
+   - Seen: "You doubt me? It ate fish!" She crosses out the true dish, and takes up pterosaurs.
+   - Likewise `why` / `1`, after her "Give me its number", challenges claim 1. And `I ate pizza` /
+     `frogs` gets "I am making no such claim".
+2. **A short day's name digs up another day.**
+   - Input: `eat a fig` / `sleep` / `eat a nut` / `sleep` / `eat an egg` / `sleep` / `eat a clam` /
+     `skip` / `dig weds`.
+   - Right: Wednesday's eggshell, or else nothing. NOTES.md: "A day to dig may be shortened or
+     misspelled. If it's unclear which is meant, nothing is dug up."
+   - Seen: Thursday's clam shell, with no word that it's another day's, and a dig can't be undone.
+     `dig day 2` does the same, though the game itself calls Tuesday "day 2 of 7". `dig tu`, `dig
+     tusdy` and `dig wensdy` also take whichever dropping is on top.
+3. **I eat a dish that I never chose.**
+   - Input: `eat a snake that ate a frog` (or `with a frog inside`).
+   - Right: no meal, as with `eat a snake` and `eat an allosaurus that ate a fish`. The frog is the
+     snake's meal, and a scrap has to be from one of mine (rule 2).
+   - Seen: I walk to the swamp, and "You eat a frog", with no word about the snake. So it goes for a
+     whale or a dragon. At the museum, `I ate a snake that ate a frog` suggests frogs.
+   - Likewise `eat everything but figs` eats figs and nothing else, and after the fish week `I ate
+     everything but frogs` puts frogs on her menu.
+4. **A belly holds what I said that it doesn't.**
+   - Input: `eat a fig` / `eat a frog with nothing inside`.
+   - Right: an empty frog, which leaves no scrap. NOTES.md: a belly "is up to chance, unless the
+     player says". It's the plain way to hide a meal from her.
+   - Seen: "Your dinner had swallowed a beetle", and its wing shell is in the dropping. `that ate
+     nothing` and `with an empty tummy` are ignored too. After the fig, `eat a fish that didn't eat
+     a snail` gives "Your dinner had swallowed a snail" and then "You leave the snails uneaten".
+5. **She's challenged on a claim that I didn't dispute.**
+   - Input: the fish week, and then `I ate fish and I can prove it`.
+   - Right: a suggestion of fish. The challenge is to what's denied (NOTES.md), and nothing is.
+   - Seen: she crosses out "It ate fish". So she does for `don't challenge 1` and `I ate 2 fish, not
+     1`. `I ate 3 fish, not 2` challenges claim 2, about snails.
+   - Likewise, after `eat a pine cone and a nut` / `skip`, where A1 is "a pine seed", `challenge
+     pine seed` crosses out "It ate nuts", and `why pine seed` explains the nutshell.
+6. **The last line contradicts the score.**
+   - Input: the fish week, and then `I ate frogs` / `reveal`.
+   - Right: a verdict that fits, since she found my only dish and I have no secret left.
+   - Seen: "Dishes she found: 1 of 1. You kept most of your secrets." In 173 of the 3,000 games it
+     said so when she had found more than half, as with "2 of 3".
+7. **"I need not change a single word", as she changes her lecture.**
+   - Input: `eat a fish that ate a snail` / `sleep` / `eat a frog that ate a snail` / `skip` / `I ate
+     frogs` / `lecture` / `dig` / `lecture`.
+   - Right: she tells of the change, or doesn't say that there's none.
+   - Seen: she says it after the dig. But claim 2 has gone from "Blame the frogs" to "Blame the
+     fish", and claim 7's scrap from A2 to B1. It happened in 17 of the 3,000 games.
+
+### For the owner to decide
+README.md or NOTES.md allows each of these, or is silent. I tried each.
+
+- **Should she repeat a claim whose culprit has changed?** After the fish week and `challenge 1`,
+  the screen still has "2. ... Blame the fish", while LECTURE has "Blame the pterosaurs". A culprit
+  changed unannounced in 653 of the 3,000 games.
+- **Should a bare number or food be a challenge at all?** No page says that it is. `fish?` and `1?`
+  challenge, and so does the Delete key followed by Enter, which a terminal sends with a 3 in it.
+- **Should "plants" mean her claim about plants?** While she claims "It was a gentle soul who loved
+  plants", `why plants`, `challenge plants` and `I never ate plants` all get "I am making no such
+  claim".
+- **Should a place that only describes a food move me?** `eat a mountain of figs` walks to the
+  volcano and back, and the last page says that I roamed there. `eat a sea snail` goes by the beach.
+- **Should a stranger's meal be mine?** `my mom eats a fish` and `a snake eats an egg` are my meals.
+- **Should a question dig?** `did you dig Tuesday?` digs it up.
+- **Should `I quit` quit?** In the week it's "ROAR!", and at the start it makes me "a young Quit".
