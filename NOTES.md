@@ -1,11 +1,7 @@
 # Notes
 
 ## Open questions
-- What should UNDO do if I've dug since the step? The ticket sends her back to the menu that she had
-  before it, which may not explain the newer scraps, and rule 5 says that it must. Here the dig
-  stays, and she ends up just where she'd be if I had never taken the step.
-- Should "undo everything" and "take it all back" take back every step? Here they say more than
-  UNDO does, so they do nothing.
+None.
 
 ## Rules that must always hold
 1. Soft food leaves nothing. Seeds, scales and shell always survive, even from inside my prey.
@@ -90,7 +86,8 @@
   accepted, even one that I'd said before. UNDO takes back the last step that's left, and can't
   itself be undone.
 - She forgets a step that I take back: her menu, her claims and the order of her memory are what
-  they were just before it. She then looks again at each dropping dug since, in the same order.
+  they were just before it. She then looks again at each dropping dug since, in the same order, so
+  she ends up where she'd be had I never taken the step.
 - A claim keeps its number for the whole game, even one that she made only because of a step that I
   took back.
 - The score counts only the dishes that the player chose, and not what was inside them.
@@ -98,5 +95,6 @@
   listed as my word or my fib, even if she had it already or has set the suggestion aside. It scores
   as any other dish does.
 - `skip`, `reveal` (or `done`) and `undo` (or `take it back` or `take that back`) can't be undone,
-  so they need a line that says no more than that, and isn't a question.
+  so they need a line that says no more than that, and isn't a question. So "undo everything" takes
+  nothing back.
 - Nothing is saved. The end of the input ends the game quietly.
