@@ -207,3 +207,28 @@ test "twelve fish aren't one fish" {
   reply = reply_to(["1", "eat twelve fish", "eat nineteen snails", "diary"])
   expect reply.contains("Monday: 12 fish") and reply.contains(" and 19 snails")
 }
+
+test "going to bed once costs one day, however often I say it" {
+  line = each(
+    "I go to bed and sleep",
+    "go to bed and fall asleep",
+    "I go to sleep. Goodnight!",
+    "Time for bed. I go to sleep.",
+  )
+  expect reply_to(["1", "eat a fig", line]) == reply_to(["1", "eat a fig", "sleep"])
+}
+
+test "a meal between two sleeps makes them two nights" {
+  expect reply_to([
+    "1",
+    "eat a fig",
+    "I go to bed and sleep",
+    "I eat a nut before bed, then sleep",
+    "sleep, eat a fig, sleep",
+    "Time for bed. I go to sleep.",
+    "eat a berry",
+    "go to bed and fall asleep",
+    "eat a nut",
+    "diary",
+  ]).ends_with("Monday: a fig Tuesday: a nut Thursday: a fig Saturday: a berry Sunday: a nut")
+}
