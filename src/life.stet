@@ -145,6 +145,9 @@ fn skips_week(line: Str) -> Bool {
 pub fn Life.respond(edit self, line: Str, edit rng: random.Rng, edit page: Page) {
   require @week.today() is not none
 
+  // Apart from SKIP, one line never ends two days unless I eat between them.
+  claim skips_week(line) or @week.ate_daily_since(old @week)
+
   match vocabulary.command_words(line) {
     [] | ["help"] => explain(edit page)
     ["look"] | ["look", "around"] => @look(edit page)

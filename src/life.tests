@@ -1,4 +1,4 @@
-import ./playing { reply_to }
+import ./playing { reply_to, transcript }
 
 test "the week starts at the chosen animal's home" {
   expect reply_to(["spinosaurus"]).contains("=== Monday, day 1 of 7 === You wake up by the river.")
@@ -231,4 +231,27 @@ test "a meal between two sleeps makes them two nights" {
     "eat a nut",
     "diary",
   ]).ends_with("Monday: a fig Tuesday: a nut Thursday: a fig Saturday: a berry Sunday: a nut")
+}
+
+// Only `meal` feeds me, and each of the first three says that I sleep.
+table Sentence | text: Str {
+  sleep        | "Sleep"
+  bed          | "I go to bed and fall asleep"
+  goodnight    | "Goodnight"
+  meal         | "I eat a fig"
+  walk         | "I go to the river"
+  sight        | "I see a frog"
+  refusal      | "I don't eat the nut"
+  craving      | "I eat pizza"
+  search       | "I eat a rock"
+}
+
+fn Sentence.is_sleep(self) -> Bool { self is :sleep | :bed | :goodnight }
+
+test "a line has one night for each run of sleeps that no meal breaks" (said: List<Sentence>) {
+  deeds = said.filter(one => one.is_sleep() or one is :meal).map(one => one.is_sleep())
+  nights = deeds.chunks_by(is_sleep => is_sleep).count(run => run[0])
+  line = said.map(one => "{one.text}.").join(" ")
+  printed = transcript(["1", line])
+  expect printed.count(row => row.starts_with("You curl up")) == min(nights, Day.all.size)
 }

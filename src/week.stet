@@ -40,6 +40,13 @@ pub fn Week.new(place: Place) -> Week {
 // Returns none once the week is over.
 pub fn Week.today(self) -> Day? { Day.all.get(@nights) }
 
+// Each day that has both begun and ended since `earlier` had a meal in it.
+pub spec fn Week.ate_daily_since(self, earlier: Week) -> Bool {
+  every day, meals in @past_days {
+    if day > earlier.nights { not meals.is_empty() }
+  }
+}
+
 pub fn Week.go(edit self, place: Place) {
   claim identical(@meals, old @meals) and identical(@droppings, old @droppings)
   claim @today() == old @today()
