@@ -76,7 +76,9 @@ The game goes by keywords and a few simple rules, so an unusual sentence can sti
   list (`I dream of figs and sleep`, `I love to swim and take a nap`). A bare "and sleep" is taken
   for a list unless you were eating, walking or settling down, or the verb has no object, so `I
   watch the stars and sleep` needs a "then". A name is somebody else's only if it's one word, with a
-  verb straight after it, and the sleep is told as a story (`Mom yawned and fell asleep`).
+  verb straight after it, and the sleep is told as a story (`Mom yawned and fell asleep`). However
+  often a line says that you sleep, it's one night, taken at the first, unless you eat a meal in
+  between. So `I go to bed and sleep` is one, and `sleep, eat a fig, sleep` is two.
 - **What's inside.** After a food, "with ... inside", "with ... in it" and "with ... in its tummy"
   (or belly, or stomach) mean "that ate ...". In a list such as the diary's `with a snail and a leaf
   inside`, each food is in the one before. Any other "with", or another body part, is a second meal.
@@ -100,6 +102,7 @@ The game goes by keywords and a few simple rules, so an unusual sentence can sti
 
 **The week**
 - Once a sentence has been read as actions, only eating makes a meal, and only sleep ends a day.
+- Apart from `skip`, one line never ends two days unless you eat between them.
 - Every meal is eaten in a place where its dish is found.
 - Every belly follows the food web, whether the player or chance filled it. If the web allows all
   that the player put there, it's there.

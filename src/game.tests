@@ -81,8 +81,8 @@ test "she says the same whatever the days, the order, the soft food and the anim
 ) {
   meals = dishes.map(dish => "eat {order_in_full(dish)}")
   plain = ["1", (meals + ["eat an egg"]).join(", "), "skip"]
-  disguise = "eat a frog that ate a worm, sleep, sleep, eat ferns"
-  other = ["4", "{disguise}, eat an egg, {meals.reversed().join(", ")}", "skip"]
+  disguise = ["4", "eat a frog that ate a worm, sleep", "sleep, eat ferns"]
+  other = disguise.map(line => "{line}") + ["eat an egg, {meals.reversed().join(", ")}", "skip"]
   var first = Game(1), second = Game(seed)
   for line in plain { _ = first.respond(line) }
   for line in other { _ = second.respond(line) }

@@ -122,14 +122,23 @@ fn Life.act(edit self, action: Action, edit rng: random.Rng, edit page: Page) {
 }
 
 fn Life.follow(edit self, line: Str, edit rng: random.Rng, edit page: Page) {
+  claim @week.ate_daily_since(old @week)
+
   actions = sentences.actions_in(line, @in_sight, @animal.kind())
   @in_sight = if actions.last() is some(:spot(order)) { order } else { none }
   if actions.is_empty() {
     page.say("ROAR! Nothing much happens. Try GO TO THE SWAMP, EAT A FROG or HELP.")
   }
 
+  first_day = @week.today()
   for action in actions {
+    invariant @week.ate_daily_since(old @week)
+
     if @week.today() is none { return }
+
+    // However often a line says that I sleep, it's one night until I eat again.
+    has_just_slept = @week.today() != first_day and @week.meals.is_empty()
+    if action is :sleep and has_just_slept { continue }
     @act(action, edit rng, edit page)
   }
 

@@ -23,12 +23,12 @@ test "\"next\" ends the day too" {
 }
 
 test "what's typed after Sunday's sleep is dropped" {
-  week = "eat a nut, {"sleep, ".repeat(7)}"
+  week = "eat a nut, sleep, ".repeat(7)
   expect reply_to(["2", "{week}eat an egg, sleep"]) == reply_to(["2", week])
 }
 
 test "the diary has every day's meals" {
-  expect reply_to(["2", "eat a fern, sleep, sleep, eat lots of nuts", "diary"])
+  expect reply_to(["2", "eat a fern, sleep", "sleep, eat lots of nuts", "diary"])
     .ends_with("Monday: a fern Wednesday: heaps of nuts")
 }
 
