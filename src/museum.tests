@@ -314,3 +314,27 @@ test "a dig isn't taken back with the step before it" {
   expect reply_to(lines).starts_with("You take back the shrews.")
   expect reply_to(lines).ends_with("The menu: figs and eggs. That explains both scraps.")
 }
+
+test "answering her question finishes what I'd asked" {
+  (asking, answer, whole) = each(
+    ("why", "1", "why 1"),
+    ("why", "a2", "why a2"),
+    ("challenge", "4", "challenge 4"),
+    ("I ate", "fish", "I ate fish"),
+    ("I ate pizza", "frogs", "I ate frogs"),
+  )
+  expect reply_to(fish_supper[..] + [asking, answer]) == reply_to(fish_supper[..] + [whole])
+}
+
+test "an answer that's no dish only has her ask again" {
+  lines = fish_supper[..] + ["I ate", "1"]
+  expect reply_to(lines) == "PROFESSOR: Which dish? Name one, as in I ATE EGGS."
+  expect reply_to(lines + ["frogs and sharks"])
+    == reply_to(fish_supper[..] + ["I ate frogs and sharks"])
+}
+
+test "her question lapses if I go on to something else" {
+  expect reply_to(fish_supper[..] + ["I ate frogs", "why", "undo"])
+    .starts_with("You take back the frogs.")
+  expect reply_to(fish_supper[..] + ["why", "scraps", "a1"]).starts_with("Only you know the truth.")
+}
