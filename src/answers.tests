@@ -1,0 +1,115 @@
+// Whatever has been said before, her questions can be answered or ignored.
+import ./game { Game }
+import ./world { Food, Place }
+
+type Small = Int where 0 <= it <= 12
+type Dishes = List<Food> where 1 <= it.size <= 3
+
+// Each `line` has her ask a question, and `whole` says the same with the answer in it.
+table Asking      | line: Str                   | whole: Str {
+  why             | "why"                       | "why _"
+  how             | "How do you know?"          | "why _"
+  challenge       | "challenge"                 | "challenge _"
+  wrong           | "You're wrong!"             | "challenge _"
+  wrong_with_love | "I love you but it's wrong" | "challenge _"
+  not_loved       | "I didn't love it!"         | "challenge loved _"
+  ate             | "I ate"                     | "I ate _"
+  pizza           | "No, I ate pizza"           | "I ate _"
+  suggest         | "suggest"                   | "suggest _"
+}
+
+type Answer =
+  | number(Small)
+  | tag(Small)
+  | place(Place)
+  | at(Place)
+  | one(Food)
+  | counted(Food)
+  | several(Dishes)
+  | pizza
+
+fn Answer.line(self) -> Text {
+  match self {
+    :number(number) => "{number}"
+    :tag(number) => "A{number + 1}"
+    :place(place) => place.name
+    :at(place) => place.at
+    :one(food) => food.one
+    :counted(food) => "3 {food.many}"
+    :several(foods) => foods.map(food => "{food.many}").join(" and ")
+    :pizza => "pizza"
+  }
+}
+
+type Said = dig | challenge(Small) | suggest(Food)
+type History = List<Said> where it.size <= 3
+
+fn at_museum(history: History) -> Game {
+  var game = Game(1)
+  for line in ["1", "eat a fish that ate a snail and a fig, sleep, eat an egg", "skip"] {
+    _ = game.respond(line)
+  }
+
+  for said in history {
+    _ = game.respond(match said {
+      :dig => "dig"
+      :challenge(number) => "challenge {number}"
+      :suggest(dish) => "I ate {dish.many}"
+    })
+  }
+
+  game
+}
+
+fn ask(edit game: Game, asking: Asking) {
+  expect game.respond(asking.line).lines.any(row => row.starts_with("PROFESSOR: Which "))
+}
+
+// The "1" shows whether she's waiting for an answer, and the rest what's in her mind.
+fn expect_alike(edit first: Game, edit second: Game) {
+  for line in ["1", "lecture", "scraps", "undo", "undo", "reveal"] {
+    expect first.respond(line).lines == second.respond(line).lines
+  }
+}
+
+test "answering her question does just what asking in one line does" (
+  history: History,
+  asking: Asking,
+  answer: Answer,
+  has_mark: Bool,
+) {
+  var answered = at_museum(history), direct = at_museum(history)
+  ask(edit answered, asking)
+  line = "{answer.line()}{if has_mark { "!" } else { "" }}"
+  expect answered.respond(line).lines == direct.respond(asking.whole.replace("_", line)).lines
+  expect_alike(edit answered, edit direct)
+}
+
+test "any other line is read as if she hadn't asked, and her question lapses" (
+  history: History,
+  asking: Asking,
+  answer: Answer,
+) {
+  for frame in [
+    "",
+    "dig",
+    "another",
+    "undo",
+    "scraps",
+    "hello",
+    "1 and 2",
+    "not _",
+    "why _",
+    "trace _",
+    "I ate _",
+    "I'm _",
+    "eat _",
+    "_ is wrong",
+  ] {
+    var asked = at_museum(history), unasked = at_museum(history)
+    ask(edit asked, asking)
+    line = frame.replace("_", answer.line())
+    expect asked.respond(line).lines == unasked.respond(line).lines
+    expect_alike(edit asked, edit unasked)
+  }
+}
