@@ -91,6 +91,12 @@ The game goes by keywords and a few simple rules, so an unusual sentence can sti
   one either. A line that also challenges a claim or gives a command does only that: `I ate eggs,
   not fish` is a challenge, and `Look, I ate frogs` shows the scraps. "How about" means "what about"
   if the next thing that its clause names is a food. Otherwise it asks why, as in `how about 3`.
+- **Answers.** Straight after her "Which claim?" or "Which dish?", a line that's only a number, a
+  tag, a place or some foods finishes what you'd asked. So `why` and then `1` is `why 1`, `I ate` and
+  then `frogs` is `I ate frogs`, and `I didn't love it` and then `figs` is about her favorite. An
+  answer that doesn't fit has her ask again. Small words such as "the", "by" and "please" are
+  allowed, and so is what a food had inside it. Any other line, even `claim 1`, is read by itself,
+  and her question lapses.
 - **Taking back.** `undo`, `undo that`, `take it back` and `take that back` allow only trimmings
   such as "I", "please" and "now". `No, undo`, `undo 7`, `undo everything` and `undo?` take nothing
   back.
@@ -179,6 +185,8 @@ The game goes by keywords and a few simple rules, so an unusual sentence can sti
 - That if you dig and then undo an earlier step, she has the very menu that she'd have had without
   that step.
 - That two weeks which leave the same fossil get the same words from her, whatever is suggested.
+- That answering her question does just what asking in one line does, and that any other line is
+  read as if she hadn't asked.
 - That the first dropping dug up has a scrap in it, if any does.
 - **Understanding what's typed,** from the choice of animal to which claim is challenged, which
   dishes are suggested and which day is dug up. The rules above are tried on sentences built from

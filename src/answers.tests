@@ -1,4 +1,3 @@
-// Whatever has been said before, her questions can be answered or ignored.
 import ./game { Game }
 import ./world { Food, Place }
 
@@ -26,6 +25,8 @@ type Answer =
   | one(Food)
   | counted(Food)
   | several(Dishes)
+  | that_ate(Food, Food)
+  | with_inside(Food, Food)
   | pizza
 
 fn Answer.line(self) -> Text {
@@ -37,6 +38,8 @@ fn Answer.line(self) -> Text {
     :one(food) => food.one
     :counted(food) => "3 {food.many}"
     :several(foods) => foods.map(food => "{food.many}").join(" and ")
+    :that_ate(dish, prey) => "{dish.one} that ate {prey.one}"
+    :with_inside(dish, prey) => "{dish.one} with {prey.one} inside"
     :pizza => "pizza"
   }
 }

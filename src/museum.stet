@@ -1,5 +1,6 @@
 // The second half of the game, in which the player digs and argues.
 import random
+import ./answers { Unfinished }
 import ./claims { Claim, Point }
 import ./digestion { Day }
 import ./ending
@@ -13,7 +14,13 @@ import ./scenery
 import ./site { Site }
 import ./world { Food }
 
-pub type Museum { life: Life, site: Site, lecture: Lecture, pub readonly is_closed: Bool = false }
+pub type Museum {
+  life: Life,
+  site: Site,
+  lecture: Lecture,
+  unfinished: Unfinished? = none,  // She has just asked "Which claim?" or "Which dish?"
+  pub readonly is_closed: Bool = false,
+}
   // The droppings at the site, dug or buried, are those of the player's whole week.
   claim @life.week.today() is none
   claim is_permutation(@site.dug + @site.buried, @life.week.droppings)
@@ -194,7 +201,10 @@ pub fn Museum.respond(edit self, line: Str, edit page: Page) {
   // Nothing that's typed here changes the week, or takes a dropping off her table.
   claim identical(@life, old @life) and @site.dug.starts_with(old @site.dug)
 
-  match requests.request_in(line) {
+  said = answers.in_full(line, @unfinished)
+  request = requests.request_in(said)
+  @unfinished = answers.unfinished_by(request, said)
+  match request {
     :dig(day) => @dig(day, edit page)
     :why(topic) => @justify(topic, edit page)
     :challenge(topic) => @challenge(topic, edit page)

@@ -24,7 +24,7 @@ pub type Request =
   | unclear
 
 // Reads a tag such as "b2".
-fn label_in(word: Str) -> Label? {
+pub fn label_in(word: Str) -> Label? {
   fossil = try remarks.letters.lower_ascii().find(try word.get(0))
   number = try word[1..].to_int()
   Label { fossil, scrap: try Size.of(number - 1) }
@@ -69,6 +69,19 @@ fn disputed_in(tokens: [Token]) -> Topic? {
   if tokens.any(is_outright) or not may_own_to_it { topic_in(tokens) } else { none }
 }
 
+fn starts_love(token: Token) -> Bool { token.text is "love" | "loved" }
+
+fn ends_love(token: Token) -> Bool { token.text is "i" | "ate" | "challenge" }
+
+// "I didn't love it" does, but "I love you but it's wrong" and "I'd love to challenge" don't.
+pub fn denies_love(line: Str) -> Bool {
+  vocabulary.tokens_in(line).split_where(token => token.meaning is :pause).any(clause => {
+    clause.any(is_denial)
+      and clause.last_where(token => starts_love(token) or ends_love(token)) is some(last)
+      and starts_love(last)
+  })
+}
+
 // Whether "love" or "loved" leads up to the food. It carries on over a "not", as in "I loved eggs,
 // not figs".
 fn is_loved(food: Food, tokens: [Token]) -> Bool {
@@ -76,8 +89,8 @@ fn is_loved(food: Food, tokens: [Token]) -> Bool {
   for clause in tokens.split_where(token => token.meaning is :pause) {
     if clause.first() is some(first) and first.text != "not" { is_loving = false }
     for token in clause {
-      if token.text is "love" | "loved" { is_loving = true }
-      if token.text is "i" | "ate" | "challenge" { is_loving = false }
+      if starts_love(token) { is_loving = true }
+      if ends_love(token) { is_loving = false }
       if is_loving and token.meaning is :food(named, _) and named == food { return true }
     }
   }

@@ -1,0 +1,60 @@
+// Reads the answer to her "Which claim?" or "Which dish?" as the rest of what the player had asked.
+import ./bellies
+import ./requests { Request }
+import ./vocabulary { Token }
+
+// What she's waiting to hear the rest of. `opening` is how it would begin if said in one line.
+pub table Unfinished | opening: Str {
+  why                | "why"
+  challenge          | "challenge"
+  favorite           | "challenge loved"
+  suggestion         | "I ate"
+}
+
+// These add nothing to what's named, as in "by the river" or "a fish and some big frogs, please".
+fn is_trimming(token: Token) -> Bool {
+  token.meaning is :filler and not vocabulary.says_i(token.text)
+    or token.text is "," | "and" | "a" | "an" | "by"
+}
+
+fn is_number(token: Token) -> Bool {
+  token.text.bytes.all(byte => byte.is_digit())
+    or token.text == "one"
+    or token.meaning is :amount(:counted(_))
+}
+
+fn is_food(token: Token) -> Bool { token.meaning is :food(_, _) | :modern_food(_) }
+
+// Whether the words only list foods, as in "3 sea snails" or "a frog that ate a worm".
+fn lists_foods(named: [Token]) -> Bool {
+  for at, token in named {
+    is_belly = token.meaning is :inside
+      or token.meaning is :eat and named.get(at - 1)?.meaning is some(:inside)
+    if not (is_food(token) or is_belly or token.meaning is :amount(_) | :place(_)) { return false }
+  }
+
+  named.last() is some(last) and is_food(last)
+}
+
+// Whether the line is only a number, a tag, a place or some foods.
+fn is_answer(line: Str) -> Bool {
+  named = bellies.reword(vocabulary.tokens_in(line)).filter(token => not is_trimming(token))
+  lists_foods(named)
+    or named is [only]
+      and (is_number(only) or requests.label_in(only.text) is not none or only.meaning is :place(_))
+}
+
+// An answer becomes the whole request. Any other line stays as it is.
+pub fn in_full(line: Str, unfinished: Unfinished?) -> Text {
+  if unfinished is some(asked) and is_answer(line) { "{asked.opening} {line}" } else { line }
+}
+
+// What this line's request leaves her to ask about, if anything.
+pub fn unfinished_by(request: Request, line: Str) -> Unfinished? {
+  match request {
+    :why(none) => :why
+    :challenge(none) => if requests.denies_love(line) { :favorite } else { :challenge }
+    :suggest(dishes) if dishes.is_empty() => :suggestion
+    else => none
+  }
+}
