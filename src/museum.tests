@@ -338,3 +338,21 @@ test "her question lapses if I go on to something else" {
     .starts_with("You take back the frogs.")
   expect reply_to(fish_supper[..] + ["why", "scraps", "a1"]).starts_with("Only you know the truth.")
 }
+
+const how_to_undo = "UNDO, by itself, takes back your last challenge or dish. A dig stays dug."
+
+test "asking to take something back doesn't do it again" {
+  week = ["1", "eat a fig", "sleep", "eat a nut", "sleep", "eat an egg", "skip", "challenge 5"]
+  line = each(
+    "undo the dig",
+    "undo challenge 1",
+    "take back my challenge to claim 1",
+    "oops, undo",
+    "undo, I ate figs",
+    "undo everything",
+  )
+  expect reply_to(week + [line]) == how_to_undo
+  for next in ["take it back", "reveal"] {
+    expect reply_to(week + [line, next]) == reply_to(week + [next])
+  }
+}
