@@ -177,3 +177,31 @@ test "nothing is taken back during the week" {
   expect reply_to(lines).starts_with("ROAR! Nothing much happens.")
   expect reply_to(lines + ["diary"]).ends_with("Monday: a fig")
 }
+
+const undo_frames = [
+  "undo _",
+  "_, UNDO!",
+  "oops, undo? _",
+  "don't undo _",
+  "take back _",
+  "take _ back",
+  "_. I take it all back",
+  "take _, and put it back",
+]
+
+test "whatever else a line about undoing asks for, it only says how UNDO works" (
+  earlier: List<Asked>,
+  asked: Asked,
+) {
+  if asked is :undo | :nonsense(_) { return }
+  var game = game_after(["1", "eat a fig, sleep, eat a fish that ate a snail", "skip"])
+  for one in earlier.filter(one => one is not :nonsense(_)) { _ = game.respond(one.line()) }
+  for frame in undo_frames {
+    var told = copy game, untold = copy game
+    expect told.respond(frame.replace("_", asked.line())).lines
+      == ["", "UNDO, by itself, takes back your last challenge or dish. A dig stays dug.", ""]
+    for line in ["lecture", "scraps", "undo", "dig"] {
+      expect told.respond(line).lines == untold.respond(line).lines
+    }
+  }
+}

@@ -236,7 +236,18 @@ fn asks_to_undo(gist: Str, words: [Text]) -> Bool {
     and not says(words, "all everything")
 }
 
+// The words have "undo", or "take" and then "back".
+spec fn speaks_of_undoing(words: [Text]) -> Bool {
+  words.has("undo")
+    or any at, word in words { word == "take" and words[at + 1..].has("back") }
+}
+
 pub fn request_in(line: Str) -> Request {
+  // A line that asks to take something back never digs, challenges or suggests.
+  claim if speaks_of_undoing(vocabulary.command_words(line)) {
+    result is not (:dig(_) | :challenge(_) | :suggest(_))
+  }
+
   words = vocabulary.command_words(line)
   label = words.filter_map(word => label_in(word)).first()
   tokens = reword_how_about(vocabulary.tokens_in(line))
