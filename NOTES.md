@@ -29,6 +29,7 @@ None.
 17. Once I've taken back every step, the ending lists no dish as my word or my fib.
 18. Apart from SKIP, one line never ends two days unless I eat between them.
 19. Answering her question does just what asking in one line does.
+20. A line that asks to take something back never digs, challenges or suggests.
 
 ## Other rules
 - Any name will do for the player's animal, and one that isn't on the list lives in the forest. An

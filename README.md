@@ -98,8 +98,10 @@ The game goes by keywords and a few simple rules, so an unusual sentence can sti
   allowed, and so is what a food had inside it. Any other line, even `claim 1`, is read by itself,
   and her question lapses.
 - **Taking back.** `undo`, `undo that`, `take it back` and `take that back` allow only trimmings
-  such as "I", "please" and "now". `No, undo`, `undo 7`, `undo everything` and `undo?` take nothing
-  back.
+  such as "I", "please" and "now". Any other line with "undo", or with "take" and then "back", only
+  says how `undo` works, unless it asks for `help`. So `No, undo`, `undo challenge 1`, `undo the
+  dig`, `undo everything` and `undo?` change nothing. Other words for it, such as "cancel" or "took
+  back", aren't known, so `cancel challenge 1` is still a challenge.
 - **Favorites.** A challenge is to her favorite if "love" or "loved" comes before the food in the
   same clause (`I didn't love figs`), or just before its "not" (`I loved eggs, not figs`). "Don't"
   makes no challenge, and `why loved figs` asks why it ate them.
@@ -151,6 +153,8 @@ The game goes by keywords and a few simple rules, so an unusual sentence can sti
 **Taking a step back**
 - Each challenge that she gives way to, and each dish that she accepts, is one step. Digs, and what
   she refuses, are none. An undo removes just the last step, and with none left it changes nothing.
+- A line whose words have "undo", or "take" and then "back", is never read as a dig, a challenge or
+  a suggestion. Splitting a line into words is only tested.
 - After an undo, what she remembers, its order and the favorites that you've denied are as they were
   just before that step. If you haven't dug since the step, so are her menu and all her readings.
 - The ending counts a dish on her menu as your word or your fib exactly when you suggested it in a
@@ -158,9 +162,9 @@ The game goes by keywords and a few simple rules, so an unusual sentence can sti
   from your fib is only tested.
 
 **Where the proofs stop**
-- They're about what one meal, night, dig, challenge, suggestion or undo does. That your line sets
-  off the right ones, once each, is only tested, and so is all that's printed. REVIEWS.md lists
-  lines that are misread.
+- They're about what one meal, night, dig, challenge, suggestion or undo does. Apart from the two
+  rules above about a whole line, that your line sets off the right ones, once each, is only tested,
+  and so is all that's printed. REVIEWS.md lists lines that are misread.
 - They take as given who eats whom, where each food is found, which hard part it has, and what
   follows from a meal, such as the talent that it takes.
 - They don't show that the game never crashes, or that the search for a menu ends.

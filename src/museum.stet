@@ -210,6 +210,8 @@ pub fn Museum.respond(edit self, line: Str, edit page: Page) {
     :challenge(topic) => @challenge(topic, edit page)
     :suggest(dishes) => @suggest(dishes, edit page)
     :undo => @undo(edit page)
+    :unclear_undo =>
+      page.say("UNDO, by itself, takes back your last challenge or dish. A dig stays dug.")
     :trace(label) => @trace(label, edit page)
     :lecture => @lecture.repeat(@site.professor, edit page)
     :scraps => for at in 0..@site.dug.size { lecture.show_fossil(@site.professor, at, edit page) }

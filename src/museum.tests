@@ -244,6 +244,7 @@ test "she accepts a dish that she already had, but not as her favorite again" {
 
 const fish_supper = ["1", "eat a fish that ate a snail", "skip"]
 const nothing_to_take_back = "PROFESSOR: Take back what? Every word of this lecture is my own."
+const how_to_undo = "UNDO, by itself, takes back your last challenge or dish. A dig stays dug."
 const hmph = "PROFESSOR: Hmph. I never believed a word of it. "
 
 test "the help says how to take a step back" {
@@ -305,7 +306,7 @@ test "a dish that I said twice is still my word after I take back the second tim
 
 test "what she refused, or didn't follow, is no step" {
   lines = fish_supper[..] + ["how about frogs?", "I ate sharks", "challenge 3", "can I undo that?"]
-  expect reply_to(lines).starts_with("She peers at you over her glasses.")
+  expect reply_to(lines) == how_to_undo
   expect reply_to(lines + ["undo"]).starts_with("You take back the frogs.")
 }
 
@@ -338,8 +339,6 @@ test "her question lapses if I go on to something else" {
     .starts_with("You take back the frogs.")
   expect reply_to(fish_supper[..] + ["why", "scraps", "a1"]).starts_with("Only you know the truth.")
 }
-
-const how_to_undo = "UNDO, by itself, takes back your last challenge or dish. A dig stays dug."
 
 test "asking to take something back doesn't do it again" {
   week = ["1", "eat a fig", "sleep", "eat a nut", "sleep", "eat an egg", "skip", "challenge 5"]

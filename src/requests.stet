@@ -15,6 +15,7 @@ pub type Request =
   | challenge(Topic?)
   | suggest(List<Food>)
   | undo
+  | unclear_undo
   | trace(Label?)
   | lecture
   | scraps
@@ -230,16 +231,20 @@ fn dig_in(words: [Text]) -> Request {
   if days is [day] { :dig(day) } else { :unclear }
 }
 
-// "Undo it" does, but "undo everything" asks for more than one step.
-fn asks_to_undo(gist: Str, words: [Text]) -> Bool {
-  gist is "undo" | "undo that" | "take back" | "take that back"
+// "Undo it" takes a step back, but "undo everything" and "undo the dig" ask for more than that.
+fn undo_in(line: Str, words: [Text]) -> Request {
+  is_plain = vocabulary.gist(line) is "undo" | "undo that" | "take back" | "take that back"
     and not says(words, "all everything")
+  if is_plain { :undo } else { :unclear_undo }
 }
 
 // The words have "undo", or "take" and then "back".
-spec fn speaks_of_undoing(words: [Text]) -> Bool {
-  words.has("undo")
-    or any at, word in words { word == "take" and words[at + 1..].has("back") }
+fn speaks_of_undoing(words: [Text]) -> Bool {
+  claim result
+    == (words.has("undo")
+      or any at, word in words { word == "take" and words[at + 1..].has("back") })
+
+  words.has("undo") or words.find("take") is some(at) and words[at + 1..].has("back")
 }
 
 pub fn request_in(line: Str) -> Request {
@@ -253,6 +258,7 @@ pub fn request_in(line: Str) -> Request {
   tokens = reword_how_about(vocabulary.tokens_in(line))
   topic = topic_in(tokens)
   if words.is_empty() or says(words, "help") { return :help }
+  if speaks_of_undoing(words) { return undo_in(line, words) }
   if asks_to_dig(tokens) { return dig_in(words) }
   if says(words, "trace") or words is [_] and label is not none { return :trace(label) }
   if tokens.any(token => token.text is "why" | "how" | "explain") { return :why(topic) }
@@ -269,9 +275,7 @@ pub fn request_in(line: Str) -> Request {
   if says(words, "lecture claims menu repeat") { return :lecture }
   if says(words, "scraps evidence look") { return :scraps }
   if says(words, "diary") { return :diary }
-  gist = vocabulary.gist(line)
-  if gist is "reveal" | "reveal truth" | "truth" | "done" { return :finish }
-  if asks_to_undo(gist, words) { return :undo }
+  if vocabulary.gist(line) is "reveal" | "reveal truth" | "truth" | "done" { return :finish }
   if suggested is some(dishes) { :suggest(dishes) } else { :unclear }
 }
 

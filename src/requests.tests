@@ -189,3 +189,6 @@ test "a dig that's refused or asked about isn't done" {
   expect request_in("{opening} dig {each("", "tuesday", "another")}") is not :dig(_)
   expect request_in(each("no, dig", "Wrong! Dig again", "can we dig", "dig more")) == :dig(none)
 }
+
+expect request_in(each("help undo", "help me take it back")) == :help
+expect request_in("go back and take a dig") == :dig(none)
