@@ -255,3 +255,18 @@ test "a line has one night for each run of sleeps that no meal breaks" (said: Li
   printed = transcript(["1", line])
   expect printed.count(row => row.starts_with("You curl up")) == min(nights, Day.all.size)
 }
+
+test "a food that I catch, want or find, and then eat, is one meal" {
+  (line, meal) = each(
+    ("I catch a fish and eat the fish", "eat a fish"),
+    ("I want a fish so I eat a fish", "eat a fish"),
+    ("I want a clam so I eat a clam", "eat a clam"),
+    ("I find a fig and eat the fig", "eat a fig"),
+  )
+  expect transcript(["1", line, "sleep"]) == transcript(["1", meal, "sleep"])
+}
+
+test "a second fish is still a second meal" {
+  line = each("eat a fish and eat a fish", "I catch a fish and eat another fish")
+  expect reply_to(["1", line, "sleep"]).contains("2 shiny scales")
+}
