@@ -55,6 +55,13 @@ The game goes by keywords and a few simple rules, so an unusual sentence can sti
   `eat it` means the last food that was seen. If that's an animal, so do `eat him`, `eat her`, `eat
   its meat` and `eat the meat`, but `eat her eggs` is eggs, and `eat meat` is a duckbill. Every food
   after "eat" is a meal unless it's "near", "from" or the like, so `eat a frog on a lily` is two.
+- **A food named twice.** If you see, find, want, hunt, catch or steal a food, and later in the line
+  take that food a step further, it's one meal, eaten where it's last named. The steps are seeing
+  or finding, wanting, hunting, catching or stealing, and eating, and "want to eat" may come anywhere
+  before the last. The meal keeps the earlier helping and belly unless you give it new ones, so `I
+  catch 3 fish and eat the fish` is 3 fish. The rule doesn't reach past a sleep or to the next line,
+  and "another", "more", "other", "second" or "different" always makes a new meal. So does the same
+  step twice (`eat a fish and eat the fish`), and "have" counts as eating.
 - **Clauses.** `so I` starts a new clause, as `, so I` does, so `I'm not hungry so I eat a fig` is a
   meal. `It's bedtime so I go to sleep` is still one night, and a "but" after such a clause still
   takes the sleep back.

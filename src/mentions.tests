@@ -1,5 +1,4 @@
-import ./sentences { Action, actions_in }
-import ./world { Food }
+import ./sentences { actions_in }
 
 const lead_ups = [
   "I find _",
@@ -90,6 +89,8 @@ test "saying the same thing twice is twice, and what I refuse leads up to nothin
     ("I eat a fish", "I eat the fish"),
     ("I have a fish", "I eat a fish"),
     ("I catch a fish", "I catch a fish"),
+    ("I catch a fish", "I catch a fish and eat it"),
+    ("I catch a fish and eat it", "I eat a fish"),
     ("I eat a fish", "I catch a fish"),
     ("I don't want a fish that ate a snail", "I eat a fish"),
   )
@@ -107,6 +108,8 @@ test "what's said at the meal counts over what was said before it" {
     ),
     ("I want a fish so I go to the swamp and eat a fish", "eat a fish in the swamp"),
     ("I catch a fish to eat the fish", "eat a fish"),
+    ("I catch 3 fish and I want to eat the fish", "eat 3 fish"),
+    ("I want to eat 3 fish so I catch the fish and eat them", "eat 3 fish"),
   )
   expect actions_in(line) == actions_in(meal)
 }

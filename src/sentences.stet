@@ -1,6 +1,7 @@
 // Works out what the animal does from a line such as "stomp to the river and eat 3 fish".
 import ./bedtime
 import ./bellies
+import ./mentions { Mention, Stage }
 import ./pronouns
 import ./subjects
 import ./vocabulary { Amount, Token, Word }
@@ -18,10 +19,13 @@ pub type Action =
   | search_for(Text?)  // The player wants to eat, but named no food that the game knows.
   | sleep
 
-// `is_eating` carries a verb from one clause to the next, as in "watch a frog and a fish".
+// `is_eating` and `stage` carry a verb from one clause to the next, as in "watch a frog and a
+// fish".
 type Reader {
   actions: List<Action> = [],
+  mentions: Map<Int, Mention> = Map(),  // By the action's position. A refused food has none.
   is_eating: Bool = true,
+  stage: Stage = :eaten,
   in_sight: Order? = none,
   is_after_other_animal: Bool = false,  // The last name was of an animal that's no food.
 }
@@ -48,12 +52,14 @@ fn is_remark(words: [Token]) -> Bool {
 
 fn is_food(word: Word) -> Bool { word is :food(_, _) | :modern_food(_) }
 
-// Reads the foods that follow a verb.
-fn Reader.read_foods(edit self, tokens: [Token]) {
+// Reads the foods that follow a verb. `has_negation` is about their whole clause.
+fn Reader.read_foods(edit self, tokens: [Token], has_negation: Bool) {
   words = tokens.map(token => token.meaning)
-  var amount: Amount? = none, is_meal = @is_eating, is_inside = false
+  var amount: Amount? = none, is_meal = @is_eating, is_inside = false, is_another = false
   for at, word in words {
+    if mentions.says_another(tokens[at]) { is_another = true }
     match word {
+      :eat => if at > 0 and not is_inside { @stage = mentions.stage_of(tokens, at) }
       :amount(said) => amount = said
       :negation | :nearby => {
         is_meal = false
@@ -69,10 +75,16 @@ fn Reader.read_foods(edit self, tokens: [Token]) {
           order.swallowed.push(dish)
         } else {
           order = Order { dish, amount: amount else usual }
+          if is_meal or not has_negation {
+            stage: Stage = if is_meal { @stage } else { :seen }
+            @mentions[@actions.size] = Mention { stage, is_another, has_amount: amount is not none }
+          }
+
           @actions.push(if is_meal { :eat(order) } else { :spot(order) })
         }
 
         amount = none
+        is_another = false
         if tokens.get(at + 1)?.text == "with" { is_inside = false }
       }
       else => {}
@@ -107,6 +119,13 @@ fn Reader.read_bare_eat(edit self, eating: [Token]) {
   } else if @actions.last() is not some(:eat(_)) {
     @actions.push(:search_for(none))
   }
+
+  // What was only in view is now caught, and once it's eaten no later meal can be that one.
+  if @actions.last() is some(:eat(_)) {
+    edit mention = @mentions.get_or_insert(@actions.size - 1, Mention { stage: :seen })
+    if mention.stage is :seen { mention.stage = :caught }
+    if @stage is :eaten { mention.is_finished = true }
+  }
 }
 
 // Whether "it" would now mean an animal.
@@ -126,26 +145,28 @@ fn Reader.read_clause(edit self, tokens: [Token]) {
 
   // Nothing after a "not" is done.
   meant = clause[..clause.find(:negation) else clause.size]
+  has_negation = meant.size < clause.size
 
   // In "a fish that ate a snail", the verb is the fish's.
   carrier = clause.find_where(is_food) else clause.size
   own_words = clause[..carrier + (clause[carrier..].find(:inside) else clause.size - carrier)]
   if own_words.find(:eat) is some(verb) {
     @is_eating = verb < meant.size
+    @stage = mentions.stage_of(tokens, verb)
     if clause[verb..].any(is_food) {
-      @read_foods(tokens[verb..])
+      @read_foods(tokens[verb..], has_negation)
     } else {
       // "Have a nap" asks for no food, but "eat it in bed" does.
       wants_food = @is_eating and (says_it(tokens[verb..]) or not clause.has(:sleep))
       @is_eating = false
-      @read_foods(tokens[..verb])
+      @read_foods(tokens[..verb], has_negation)
       if wants_food { @read_bare_eat(tokens[verb..]) }
       @is_eating = verb < meant.size
     }
   } else {
     if has_other_verb(tokens) or is_remark(tokens[..own_words.size]) { @is_eating = false }
     if clause.has(:mealtime) { @is_eating = true }
-    @read_foods(tokens)
+    @read_foods(tokens, has_negation)
     if @is_eating and clause is [:amount(_), :unknown(name)] { @actions.push(:search_for(name)) }
   }
 }
@@ -178,5 +199,5 @@ fn actions_of(typed: [Token], in_sight: Order?, player: Word?) -> List<Action> {
     }
   }
 
-  reader.actions
+  mentions.merge(reader.actions, reader.mentions)
 }

@@ -267,7 +267,7 @@ const sleep_words = [
   "sleep", "sleeps", "slept", "asleep", "bed", "bedtime", "goodnight", "nap", "snooze", "zzz",
 ]
 
-const mentions = [
+const sleep_mentions = [
   "I wake up from my _",
   "I get out of _",
   "I dream about _",
@@ -316,7 +316,7 @@ const bedtimes = [
 fn ends_day(line: Str) -> Bool { actions_in(line).has(:sleep) }
 
 test "a sentence that only mentions sleep never ends the day" {
-  mention = mentions[each(0..mentions.size)]
+  mention = sleep_mentions[each(0..sleep_mentions.size)]
   for word in sleep_words { expect not ends_day(mention.replace("_", word)) }
 }
 
@@ -678,7 +678,9 @@ test "what an animal owns isn't the animal, and nor is plain meat" {
     ("the crocodile meat", eats(:crocodile)),
   )
   for food in Food.all {
-    expect actions_in("I see {food.one} and eat {wanted}") == [spots(food), action]
+    is_the_food_seen = action is :eat(order) and order.dish == food
+    expect actions_in("I see {food.one} and eat {wanted}")
+      == if is_the_food_seen { [action][..] } else { [spots(food), action][..] }
   }
 }
 

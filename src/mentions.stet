@@ -1,0 +1,72 @@
+// Makes one meal of a food that's named twice, as in "I catch a fish and eat the fish".
+import ./sentences { Action, Order }
+import ./vocabulary { Token }
+import ./world { Food }
+
+// The steps toward a meal, in order. Any but the first is a meal if the line goes no further.
+pub type Stage = seen | planned | wanted | hunted | caught | eaten
+
+// A plan, which is "I want to eat a fish", may come before the other steps or after them.
+fn leads_to(earlier: Stage, later: Stage) -> Bool {
+  Int(earlier) < Int(later) or later is :planned and earlier is :wanted | :hunted | :caught
+}
+
+// How the food of one action was spoken of.
+pub data Mention {
+  stage: Stage,
+  is_another: Bool = false,
+  has_amount: Bool = false,
+  is_finished: Bool = false,  // An "eat it" has followed.
+}
+
+// How far the word for eating at `verb` takes its food.
+pub fn stage_of(tokens: [Token], verb: Int) -> Stage {
+  if tokens[..verb].last_items(2) is [want, to] and want.text == "want" and to.text == "to" {
+    return :planned
+  }
+
+  match tokens[verb].text {
+    "want" => :wanted
+    "hunt" | "hunts" | "hunted" => :hunted
+    "catch" | "catches" | "caught" | "steal" | "stole" => :caught
+    else => :eaten
+  }
+}
+
+pub fn says_another(token: Token) -> Bool {
+  token.text is "another" | "more" | "other" | "second" | "different"
+}
+
+// The meal keeps the helping and the belly that it was given earlier, unless it has its own.
+fn carry_over(earlier: Order, edit meal: Order, mention: Mention) {
+  if not mention.has_amount and earlier.amount is not :one { meal.amount = earlier.amount }
+  if meal.swallowed.is_empty() { meal.swallowed = earlier.swallowed }
+}
+
+// Each meal replaces that day's last mention of its food at each stage that leads up to it.
+// `mentions` goes by the actions' positions.
+pub fn merge(take actions: List<Action>, mentions: Map<Int, Mention>) -> List<Action> {
+  var waiting = Map<(Food, Stage), List<(Int, Order)>>(), replaced = Set<Int>()
+  for at, edit action in actions {
+    if action is :sleep { waiting.clear() }
+    mention = mentions.get(at) else continue
+    if edit action is :eat(meal) and not mention.is_another {
+      for stage in Stage.all.filter(earlier => leads_to(earlier, mention.stage)) {
+        (position, earlier) = waiting.get_or_insert((meal.dish, stage), []).pop() else continue
+        carry_over(earlier, edit meal, mention)
+        replaced.add(position)
+      }
+    }
+
+    if action is :eat(order) | :spot(order) and not mention.is_finished {
+      waiting.get_or_insert((order.dish, mention.stage), []).push((at, order))
+    }
+  }
+
+  var merged = List<Action>()
+  for at, action in actions {
+    if not replaced.has(at) { merged.push(action) }
+  }
+
+  merged
+}
