@@ -36,3 +36,11 @@ test "a dish that she turned down and then found is her own work" {
   expect reply_to(lines + ["I ate beetles", "dig", "reveal"], seed: 4)
     .contains("You never chose, whatever she says: beetles.")
 }
+
+test "I haven't kept most of my secrets if she found half of my dishes" {
+  expect reply_to(["1", "eat a fish that ate a snail", "skip", "I ate frogs", "reveal"])
+    .contains("1 of 1. Not bad, for somebody who had only poop to go on.")
+  expect reply_to(["1", "eat a fig and a fern", "skip", "reveal"]).contains("1 of 2. Not bad,")
+  expect reply_to(["1", "eat a fig, a fern and a leaf", "skip", "reveal"])
+    .contains("1 of 3. You kept most of your secrets.")
+}
