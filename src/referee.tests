@@ -260,7 +260,10 @@ pub fn Referee.expect_ending(self, menu: [Food], accepted: [Food]) {
   }
 
   expect page.contains("Dishes she found: {right.size} of {chosen.size}.")
-  expect page.contains("A perfect score!") == (missed.is_empty() and invented.is_empty())
+
+  is_perfect = missed.is_empty() and invented.is_empty()
+  expect page.contains("A perfect score!") == is_perfect
   expect page.contains("You fooled her completely!") == right.is_empty()
-  expect page.contains("Not bad") == (0 < missed.size + invented.size < right.size)
+  expect page.contains("You kept most of your secrets.") == (0 < right.size < missed.size)
+  expect page.contains("Not bad") == (right.size >= missed.size and not is_perfect)
 }
