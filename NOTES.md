@@ -94,6 +94,9 @@ None.
 - A claim keeps its number for the whole game, even one that she made only because of a step that I
   took back.
 - The score counts only the dishes that the player chose, and not what was inside them.
+- The last line calls it a perfect score if her menu is just my dishes, and says that I fooled her
+  completely if she found none. Otherwise I kept most of my secrets if she found fewer than half,
+  and it's "Not bad" if she found more or exactly half.
 - At the end, a dish on her menu that she accepted from me, in a step that I haven't taken back, is
   listed as my word or my fib, even if she had it already or has set the suggestion aside. It scores
   as any other dish does.

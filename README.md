@@ -184,9 +184,9 @@ The game goes by keywords and a few simple rules, so an unusual sentence can sti
 - **What's printed.** A referee plays drawn games and reads only their pages. It checks each
   dropping against the meals, that the tag beside each claim is a scrap that the claim follows from,
   that `trace` names each scrap's own meal, her answer for each scrap, the printed menu, each
-  challenge, suggestion and undo, the claims' numbers, and the last page's lists and score. With no
-  dig in between, it checks that an undo leaves `lecture` and `scraps` word for word as they were
-  before the step. The rest of the wording has only examples.
+  challenge, suggestion and undo, the claims' numbers, and the last page's lists, score and verdict.
+  With no dig in between, it checks that an undo leaves `lecture` and `scraps` word for word as they
+  were before the step. The rest of the wording has only examples.
 - **Her choices.** Which story she tells of each tag, which tag a suggested dish takes, which of its
   places she puts a dish in, which home, talent and favorite dish she names, which other claims she
   makes, and that she keeps a menu while it's still a shortest one. She's compared with a slow

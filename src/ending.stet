@@ -57,12 +57,13 @@ fn trace_scraps(site: Site, edit page: Page) {
   }
 }
 
-fn last_word(right: Int, wrong: Int) -> Str {
-  if wrong == 0 {
+// She found `right` of the `eaten` dishes, and has `made_up` others on her menu.
+fn last_word(right: Int, eaten: Int, made_up: Int) -> Str {
+  if right == eaten and made_up == 0 {
     "A perfect score! She takes a bow, and knocks over a skeleton."
   } else if right == 0 {
     "You fooled her completely! She wins a medal for it anyway."
-  } else if right > wrong {
+  } else if 2 * right >= eaten {
     "Not bad, for somebody who had only poop to go on."
   } else {
     "You kept most of your secrets. Her book sells a million copies anyway."
@@ -89,6 +90,6 @@ pub fn tell(life: Life, site: Site, edit page: Page) {
   right = outcomes.count(kind => kind is :right | :trusted)
   eaten = outcomes.count(kind => kind is not (:invented | :fibbed))
   page.gap()
-  page.say("Dishes she found: {right} of {eaten}. {last_word(right, outcomes.size - right)}")
+  page.say("Dishes she found: {right} of {eaten}. {last_word(right, eaten, outcomes.size - eaten)}")
   page.heading("THE END")
 }
