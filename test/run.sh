@@ -99,3 +99,28 @@ if grep -q -e 'You eat a duckbill' -e Wednesday out; then echo "the long line wa
   echo shrews
 } | timeout 60 "$PROGRAM" --seed 1 > out
 expect_text 'The menu: shrews.'
+
+# A line that says 40,000 times that I sleep is one night, and 20,000 figs that are all found before
+# any is eaten are 20,000 meals.
+{
+  echo 1
+  yes 'I go to bed and sleep.' | head -n 20000 | tr '\n' ' '
+  echo
+  yes 'I find a fig.' | head -n 20000 | tr '\n' ' '
+  yes 'I eat the fig.' | head -n 20000 | tr '\n' ' '
+  printf '\n%s\n' 'skip'
+} | timeout 60 "$PROGRAM" --seed 1 > out
+expect_text 'Tuesday, day 2'
+if grep -q -e uneaten -e Wednesday out; then echo "the long week was misread"; exit 1; fi
+[ "$(grep -c '^You eat a fig' out)" = 20000 ] || { echo "the figs were miscounted"; exit 1; }
+
+# Her question can be answered with 20,000 dishes, and "take" can be that far from its "back".
+{
+  printf '%s\n' 1 'eat a fig' skip 'I ate'
+  yes 'figs and shrews,' | head -n 10000 | tr '\n' ' '
+  echo
+  yes 'take challenge 6,' | head -n 20000 | tr '\n' ' '
+  echo back
+} | timeout 60 "$PROGRAM" --seed 1 > out
+[ "$(grep -c 'just about to say so' out)" = 20000 ] || { echo "the answer was misread"; exit 1; }
+expect_text 'UNDO, by itself'
