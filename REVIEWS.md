@@ -1,5 +1,8 @@
 # Reviews
 
+Since fixed: bugs 1, 3 and 4 of the first review, apart from `Another thing, I ate shrews` in bug 3,
+and bugs 1 and 6 of the second. The rest still stand.
+
 ## 2027-01-06, at 8f1dd41
 
 **Tried,** all through the built program: about 400 handwritten lines for the choice of animal, the
