@@ -2,7 +2,8 @@
 
 ## Open questions
 - Should `I catch a fish, sleep, eat the fish` be one meal? Here it's two. Catching is a meal by
-  itself, and making them one would take Monday's dinner away from `catch a fish, sleep, eat a fish`.
+  itself, and making them one would take Monday's dinner away from `catch a fish, sleep, eat a
+  fish`.
 - Should the game's own "Which scrap?" wait for an answer, as her two questions do? Here it doesn't,
   so `trace` and then `1` challenges claim 1.
 

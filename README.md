@@ -56,8 +56,8 @@ The game goes by keywords and a few simple rules, so an unusual sentence can sti
   its meat` and `eat the meat`, but `eat her eggs` is eggs, and `eat meat` is a duckbill. Every food
   after "eat" is a meal unless it's "near", "from" or the like, so `eat a frog on a lily` is two.
 - **A food named twice.** If you see, find, want, hunt, catch or steal a food, and later in the line
-  take that food a step further, it's one meal, eaten where it's last named. The steps are seeing
-  or finding, wanting, hunting, catching or stealing, and eating, and "want to eat" may come anywhere
+  take that food a step further, it's one meal, eaten where it's last named. The steps are seeing or
+  finding, wanting, hunting, catching or stealing, and eating, and "want to eat" may come anywhere
   before the last. The meal keeps the earlier helping and belly unless you give it new ones, so `I
   catch 3 fish and eat the fish` is 3 fish. The rule doesn't reach past a sleep or to the next line,
   and "another", "more", "other", "second" or "different" always makes a new meal. So does the same
@@ -99,9 +99,9 @@ The game goes by keywords and a few simple rules, so an unusual sentence can sti
   not fish` is a challenge, and `Look, I ate frogs` shows the scraps. "How about" means "what about"
   if the next thing that its clause names is a food. Otherwise it asks why, as in `how about 3`.
 - **Answers.** Straight after her "Which claim?" or "Which dish?", a line that's only a number, a
-  tag, a place or some foods finishes what you'd asked. So `why` and then `1` is `why 1`, `I ate` and
-  then `frogs` is `I ate frogs`, and `I didn't love it` and then `figs` is about her favorite. An
-  answer that doesn't fit has her ask again. Small words such as "the", "by" and "please" are
+  tag, a place or some foods finishes what you'd asked. So `why` and then `1` is `why 1`, `I ate`
+  and then `frogs` is `I ate frogs`, and `I didn't love it` and then `figs` is about her favorite.
+  An answer that doesn't fit has her ask again. Small words such as "the", "by" and "please" are
   allowed, and so is what a food had inside it. Any other line, even `claim 1`, is read by itself,
   and her question lapses.
 - **Taking back.** `undo`, `undo that`, `take it back` and `take that back` allow only trimmings
@@ -117,7 +117,8 @@ The game goes by keywords and a few simple rules, so an unusual sentence can sti
 
 **The week**
 - Once a sentence has been read as actions, only eating makes a meal, and only sleep ends a day.
-- Apart from `skip`, one line never ends two days unless you eat between them.
+- Apart from `skip`, one line never ends two days unless you eat between them. Telling which lines
+  say `skip`, and that a line still gets each night that it should, are only tested.
 - Every meal is eaten in a place where its dish is found.
 - Every belly follows the food web, whether the player or chance filled it. If the web allows all
   that the player put there, it's there.
