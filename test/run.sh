@@ -10,6 +10,10 @@ expect_text() {
 printf '%s\n' 'T. rex' 'go to the river and eat a fish that ate a snail' sleep \
   'eat a frog that ate a snail' skip 'dig' 'I ate frogs' 'challenge fish' undo 'trace a1' \
   reveal | "$PROGRAM" --seed 1 > out
+expect_text '  A2     a spiral shell (from a snail inside a fish, she says)'
+expect_text "   1. It ate fish. I'd bet my hat on it. [A1: shiny scale]"
+expect_text '   2. It swallowed snails only by accident. Blame the fish. [A2: spiral shell]'
+expect_text 'Dishes she found: 2 of 2.'
 expect_text 'She rightly took your word for: frogs.'
 expect_text 'The menu: snails and fish.'
 expect_text 'You take back your challenge to claim 1.'
