@@ -44,3 +44,26 @@ test "I haven't kept most of my secrets if she found half of my dishes" {
   expect reply_to(["1", "eat a fig, a fern and a leaf", "skip", "reveal"])
     .contains("1 of 3. You kept most of your secrets.")
 }
+
+test "a week of soft food gives her nothing to claim, and fools her completely" {
+  lines = [
+    "1",
+    "eat a worm that ate a shark",
+    "eat ferns",
+    "skip",
+    "why 1",
+    "I ate worms",
+    "reveal",
+  ]
+  expect reply_to(lines[..3]).contains("(A T. rex eating salad? Well, nobody is looking.)")
+  expect reply_to(lines[..4]).contains(
+    "Dropping A: Smooth stone right through, without a single scrap. "
+      + "PROFESSOR: No scraps, no claims. I am a scientist, not a fortune teller."
+  )
+  expect reply_to(lines[..5]).starts_with("PROFESSOR: I am making no such claim.")
+  expect reply_to(lines[..6]).starts_with("PROFESSOR: Worms? Not one scrap on my table says so.")
+  expect reply_to(lines).ends_with(
+    "roamed the forest. Too soft for her to find: ferns and worms. Dishes she found: 0 of 2. "
+      + "You fooled her completely! She wins a medal for it anyway. === THE END ==="
+  )
+}

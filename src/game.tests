@@ -1,4 +1,4 @@
-import ./playing { reply_to }
+import ./playing { reply_to, transcript }
 import ./world { Food, Place }
 
 type Small = Int where 0 <= it <= 20
@@ -204,4 +204,34 @@ test "whatever else a line about undoing asks for, it only says how UNDO works" 
       expect told.respond(line).lines == untold.respond(line).lines
     }
   }
+}
+
+test "the game asks until I've chosen one animal, and says nothing after I quit" {
+  lines = ["Triceratops, not T. rex", "9", "I want to be a tricerotops", "look", "help", "quit"]
+  expect reply_to(lines[..each(1, 2)]).starts_with("Which animal are you?")
+  expect reply_to(lines[..3]).starts_with("You are a young Triceratops, and you are HUNGRY.")
+  expect reply_to(lines[..4]).starts_with("You are on the plains. The ground trembles")
+  expect reply_to(lines[..5]).starts_with("Type where you wander and what you eat, like this:")
+  expect reply_to(lines) == "The mud closes over your footprints. Goodbye!"
+  expect transcript(lines + ["look"]) == transcript(lines)
+}
+
+test "a made-up animal that never finds a meal ends the game with the week" {
+  lines = [
+    "a dragon", "eat pizza", "eat a rock", "eat", "do a cartwheel", "next", "skip it", "skip",
+  ]
+  for at, opening in [
+    "You are a young Dragon,",
+    "Sorry, no \"pizza\" for another hundred million years.",
+    "You sniff about, but find no \"rock\" to eat. You could eat ferns, leaves,",
+    "Eat what? You could eat ferns, leaves,",
+    "ROAR! Nothing much happens.",
+    "You curl up with a rumbling tummy. No dinner, no dropping. === Tuesday",
+    "ROAR! Nothing much happens.",
+  ] {
+    expect reply_to(lines[..at + 1]).starts_with(opening)
+  }
+
+  expect reply_to(lines).ends_with("Next time, have some dinner!")
+  expect transcript(lines + ["dig"]) == transcript(lines)
 }

@@ -270,3 +270,22 @@ test "a second fish is still a second meal" {
   line = each("eat a fish and eat a fish", "I catch a fish and eat another fish")
   expect reply_to(["1", line, "sleep"]).contains("2 shiny scales")
 }
+
+test "a day that's told as a story has just my own meals, and one night" {
+  expect reply_to([
+    "3",
+    "the spinosaurus eats a clam",
+    "a spinosaurus eats a clam",
+    "I catch 3 clams and eat the clams",
+    "eat a raptor's egg and a jelly fish",
+    "I want to sleep so I can dream but I'm still hungry",
+    "I dream of figs and sleep",
+    "It's bedtime so I go to sleep",
+    "diary",
+  ]).ends_with("Monday: a clam, 3 clams, an egg and a jellyfish Tuesday: nothing")
+}
+
+test "a fish that's caught before a sleep and eaten after it is two meals" {
+  expect reply_to(["1", "I catch a fish, sleep, eat the fish"])
+    == reply_to(["1", "eat a fish, sleep, eat a fish"])
+}

@@ -355,3 +355,60 @@ test "asking to take something back doesn't do it again" {
     expect reply_to(week + [line, next]) == reply_to(week + [next])
   }
 }
+
+test "an unclear or refused dig leaves a dropping buried to the end" {
+  week = ["2", "eat a fig and a fern, sleep, eat a nut, sleep, eat an egg", "skip"]
+  lines = week[..] + ["dig friday", "dig toosday", "don't dig", "dig monday", "dig tues", "reveal?"]
+  for at, opening in [
+    "You ate nothing on Friday, so there's no dropping to find. (2 droppings are still buried.)",
+    "She peers at you",
+    "She peers at you",
+    "Dropping B: B1 a fig seed (from a fig inside a shrew, she says)",
+    "Tuesday's dropping is already on her table. (One dropping is still buried.)",
+    "She peers at you",
+  ] {
+    expect reply_to(lines[..at + 4], seed: 2).starts_with(opening)
+  }
+
+  expect reply_to(lines + ["I'm done"], seed: 2).contains(
+    "You never chose, whatever she says: shrews. "
+      + "On her table, but she blamed another dish: figs and nuts. "
+      + "Too soft for her to find: ferns. Still under the ground: eggs. Dishes she found: 0 of 4."
+  )
+}
+
+test "like scraps from different meals are each traced to their own" {
+  lines = [
+    "1",
+    "eat a snail that ate a leaf",
+    "go to the river and eat 2 frogs that ate a snail that ate a leaf",
+    "skip",
+  ]
+  expect reply_to(lines).contains("A1-A2 2 spiral shells (from a snail, she says)")
+  expect reply_to(lines + ["trace a1"]).ends_with("ate a snail (with a leaf inside) in the swamp.")
+  expect reply_to(lines + ["a2"])
+    .ends_with("ate 2 frogs (with a snail and a leaf inside) by the river.")
+  expect reply_to(lines + ["trace a3"]).starts_with("Which scrap?")
+  expect reply_to(lines + ["diary"])
+    .ends_with("Monday: a snail (with a leaf inside) and 2 frogs (with a snail and a leaf inside)")
+}
+
+test "an argument in plain words goes as the commands do" {
+  week = ["1", "eat a fig and an egg", "skip", "I didn't love it"]
+  expect reply_to(week) == "PROFESSOR: Which claim? Give me its number, as in WHY 1 or CHALLENGE 1."
+
+  in_words = week[..] + [
+    "figs",
+    "how about 3",
+    "Look, I ate shrews",
+    "No, what about a shrew with a fig inside?",
+    "I ate figs, not shrews",
+  ]
+  expect transcript(in_words)
+    == transcript(week + ["challenge 7", "why 3", "scraps", "I ate shrews", "challenge 9"])
+  expect reply_to(in_words).ends_with("The menu: figs and eggs. That explains both scraps.")
+}
+
+test "\"Which scrap?\" waits for no answer" {
+  expect reply_to(fish_supper[..] + ["trace", "1"]) == reply_to(fish_supper[..] + ["challenge 1"])
+}
