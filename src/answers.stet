@@ -1,6 +1,7 @@
 // Reads the answer to her "Which claim?" or "Which dish?" as the rest of what the player had asked.
 import ./bellies
 import ./requests { Request }
+import ./requests/topics
 import ./vocabulary { Token }
 
 // What she's waiting to hear the rest of. `opening` is how it would begin if said in one line.
@@ -41,7 +42,7 @@ fn is_answer(line: Str) -> Bool {
   named = bellies.reword(vocabulary.tokens_in(line)).filter(token => not is_trimming(token))
   lists_foods(named)
     or named is [only]
-      and (is_number(only) or requests.label_in(only.text) is not none or only.meaning is :place(_))
+      and (is_number(only) or topics.label_in(only.text) is not none or only.meaning is :place(_))
 }
 
 // An answer becomes the whole request. Any other line stays as it is.

@@ -9,7 +9,8 @@ import ./lecture { Lecture, speak }
 import ./life { Life }
 import ./prose { Page }
 import ./remarks
-import ./requests { Topic }
+import ./requests
+import ./requests/topics { Topic }
 import ./scenery
 import ./site { Site }
 import ./world { Food }

@@ -1,13 +1,12 @@
 // Works out what the player asks for at the museum.
 import ./digestion { Day }
 import ./evidence { Label }
-import ./remarks
+import ./requests/denials { disputed_in, is_denial, is_outright }
+import ./requests/topics { Topic, label_in, topic_in }
+import ./requests/undoing { is_plain_undo, speaks_of_undoing }
 import ./sentences
 import ./vocabulary { Token }
-import ./world { Food, Place }
-
-// A claim may be picked out by its number, its scrap or what it's about.
-pub type Topic = number(Int) | scrap(Label) | food(Food) | favorite(Food) | place(Place)
+import ./world { Food }
 
 pub type Request =
   | dig(Day?)
@@ -23,52 +22,6 @@ pub type Request =
   | finish
   | help
   | unclear
-
-// Reads a tag such as "b2".
-pub fn label_in(word: Str) -> Label? {
-  fossil = try remarks.letters.lower_ascii().find(try word.get(0))
-  number = try word[1..].to_int()
-  Label { fossil, scrap: try Size.of(number - 1) }
-}
-
-// The first thing that's named. In "3 fish" and "sea snails", that's the food.
-fn topic_in(tokens: [Token]) -> Topic? {
-  for at, token in tokens {
-    next = tokens[at + 1..].first_where(later => later.meaning is not :filler)
-    is_before_food = next?.meaning is some(:food(_, _))
-    is_after_cue = tokens.get(at - 1)?.text is some("challenge" | "why" | "claim" | "number")
-    if token.text.to_int() is some(number) and (is_after_cue or not is_before_food) {
-      return :number(number)
-    }
-
-    if label_in(token.text) is some(label) { return :scrap(label) }
-    if token.meaning is :food(food, _) { return :food(food) }
-    if token.meaning is :place(place) and not is_before_food { return :place(place) }
-  }
-
-  none
-}
-
-const denials = "challenge wrong no not never didnt prove"
-
-fn is_denial(token: Token) -> Bool { denials.words().has(token.text) }
-
-fn is_outright(token: Token) -> Bool { token.text is "challenge" | "prove" }
-
-// What's denied: the fish in "I ate eggs, not fish", and nothing in "No, I ate eggs".
-fn disputed_in(tokens: [Token]) -> Topic? {
-  for clause in tokens.split_where(token => token.meaning is :pause) {
-    command = clause.find_where(token => token.text == "challenge")
-    denial = (command else clause.find_last_where(is_denial)) else continue
-    is_retort = clause[denial].text is "no" | "wrong" and clause.get(denial + 1)?.text == "i"
-    if is_retort { continue }
-    if (topic_in(clause[denial..]) else topic_in(clause)) is some(topic) { return topic }
-  }
-
-  // "Fish? Never!" and "It ate fish? Prove it!" name it in a clause of its own.
-  may_own_to_it = tokens.any(token => token.text == "i" or token.meaning is :eat)
-  if tokens.any(is_outright) or not may_own_to_it { topic_in(tokens) } else { none }
-}
 
 fn starts_love(token: Token) -> Bool { token.text is "love" | "loved" }
 
@@ -231,22 +184,6 @@ fn dig_in(words: [Text]) -> Request {
   if days is [day] { :dig(day) } else { :unclear }
 }
 
-// "Undo it" takes a step back, but "undo everything" and "undo the dig" ask for more than that.
-fn undo_in(line: Str, words: [Text]) -> Request {
-  is_plain = vocabulary.gist(line) is "undo" | "undo that" | "take back" | "take that back"
-    and not says(words, "all everything")
-  if is_plain { :undo } else { :unclear_undo }
-}
-
-// The words have "undo", or "take" and then "back".
-fn speaks_of_undoing(words: [Text]) -> Bool {
-  claim result
-    == (words.has("undo")
-      or any at, word in words { word == "take" and words[at + 1..].has("back") })
-
-  words.has("undo") or words.find("take") is some(at) and words[at + 1..].has("back")
-}
-
 pub fn request_in(line: Str) -> Request {
   // A line that asks to take something back never digs, challenges or suggests.
   claim if speaks_of_undoing(vocabulary.command_words(line)) {
@@ -258,12 +195,15 @@ pub fn request_in(line: Str) -> Request {
   tokens = reword_how_about(vocabulary.tokens_in(line))
   topic = topic_in(tokens)
   if words.is_empty() or says(words, "help") { return :help }
-  if speaks_of_undoing(words) { return undo_in(line, words) }
+  if speaks_of_undoing(words) {
+    return if is_plain_undo(line, words) { :undo } else { :unclear_undo }
+  }
+
   if asks_to_dig(tokens) { return dig_in(words) }
   if says(words, "trace") or words is [_] and label is not none { return :trace(label) }
   if tokens.any(token => token.text is "why" | "how" | "explain") { return :why(topic) }
   suggested = suggestion_in(tokens)
-  if says(words, denials) {
+  if tokens.any(is_denial) {
     return if suggested is some(dishes) {
       :suggest(dishes)
     } else {
