@@ -1,6 +1,7 @@
 // Reads the answer to her "Which claim?" or "Which dish?" as the rest of what the player had asked.
 import ./bellies
 import ./requests { Request }
+import ./requests/favorites
 import ./requests/topics
 import ./vocabulary { Token }
 
@@ -54,7 +55,11 @@ pub fn in_full(line: Str, unfinished: Unfinished?) -> Text {
 pub fn unfinished_by(request: Request, line: Str) -> Unfinished? {
   match request {
     :why(none) => :why
-    :challenge(none) => if requests.denies_love(line) { :favorite } else { :challenge }
+    :challenge(none) => if favorites.love_in(vocabulary.tokens_in(line)).is_denied {
+      :favorite
+    } else {
+      :challenge
+    }
     :suggest(dishes) if dishes.is_empty() => :suggestion
     else => none
   }

@@ -2,6 +2,7 @@
 import ./digestion { Day }
 import ./evidence { Label }
 import ./requests/denials { disputed_in, is_denial, is_outright }
+import ./requests/favorites { love_in }
 import ./requests/topics { Topic, label_in, topic_in }
 import ./requests/undoing { is_plain_undo, speaks_of_undoing }
 import ./sentences
@@ -23,38 +24,13 @@ pub type Request =
   | help
   | unclear
 
-fn starts_love(token: Token) -> Bool { token.text is "love" | "loved" }
-
-fn ends_love(token: Token) -> Bool { token.text is "i" | "ate" | "challenge" }
-
-// "I didn't love it" does, but "I love you but it's wrong" and "I'd love to challenge" don't.
-pub fn denies_love(line: Str) -> Bool {
-  vocabulary.tokens_in(line).split_where(token => token.meaning is :pause).any(clause => {
-    clause.any(is_denial)
-      and clause.last_where(token => starts_love(token) or ends_love(token)) is some(last)
-      and starts_love(last)
-  })
-}
-
-// Whether "love" or "loved" leads up to the food. It carries on over a "not", as in "I loved eggs,
-// not figs".
-fn is_loved(food: Food, tokens: [Token]) -> Bool {
-  var is_loving = false
-  for clause in tokens.split_where(token => token.meaning is :pause) {
-    if clause.first() is some(first) and first.text != "not" { is_loving = false }
-    for token in clause {
-      if starts_love(token) { is_loving = true }
-      if ends_love(token) { is_loving = false }
-      if is_loving and token.meaning is :food(named, _) and named == food { return true }
-    }
-  }
-
-  false
-}
-
 fn challenged_in(tokens: [Token]) -> Topic? {
   topic = disputed_in(tokens)
-  if topic is some(:food(food)) and is_loved(food, tokens) { :favorite(food) } else { topic }
+  if topic is some(:food(food)) and love_in(tokens).foods.has(food) {
+    :favorite(food)
+  } else {
+    topic
+  }
 }
 
 // Whether the first thing that the next clause names is a food. It stops at any later "how".
