@@ -1,16 +1,17 @@
 // Reads the answer to her "Which claim?" or "Which dish?" as the rest of what the player had asked.
 import ./bellies
-import ./requests { Request }
-import ./requests/favorites
 import ./requests/topics
 import ./vocabulary { Token }
 
-// What she's waiting to hear the rest of. `opening` is how it would begin if said in one line.
-pub table Unfinished | opening: Str {
-  why                | "why"
-  challenge          | "challenge"
-  favorite           | "challenge loved"
-  suggestion         | "I ate"
+const which_claim = "Which claim? Give me its number, as in WHY 1 or CHALLENGE 1."
+const which_dish = "Which dish? Name one, as in I ATE EGGS."
+
+// A request that names no claim or dish. `opening` is how it would begin if said in one line.
+pub table Unfinished | opening: Str      | question: Str {
+  why                | "why"             | which_claim
+  challenge          | "challenge"       | which_claim
+  favorite           | "challenge loved" | which_claim
+  suggestion         | "I ate"           | which_dish
 }
 
 // These add nothing to what's named, as in "by the river" or "a fish and some big frogs, please".
@@ -49,18 +50,4 @@ fn is_answer(line: Str) -> Bool {
 // An answer becomes the whole request. Any other line stays as it is.
 pub fn in_full(line: Str, unfinished: Unfinished?) -> Text {
   if unfinished is some(asked) and is_answer(line) { "{asked.opening} {line}" } else { line }
-}
-
-// What this line's request leaves her to ask about, if anything.
-pub fn unfinished_by(request: Request, line: Str) -> Unfinished? {
-  match request {
-    :why(none) => :why
-    :challenge(none) => if favorites.love_in(vocabulary.tokens_in(line)).is_denied {
-      :favorite
-    } else {
-      :challenge
-    }
-    :suggest(dishes) if dishes.is_empty() => :suggestion
-    else => none
-  }
 }

@@ -100,43 +100,51 @@ fn Museum.is_about(self, made: Claim, topic: Topic) -> Bool {
   }
 }
 
-// If she's making no such claim, she says so.
-fn Museum.find_claim(self, topic: Topic?, edit page: Page) -> Claim? {
-  wanted = topic else {
-    speak(edit page, "Which claim? Give me its number, as in WHY 1 or CHALLENGE 1.")
-    return none
-  }
-
+fn Museum.find_claim(self, topic: Topic) -> Claim? {
   for made in @site.professor.claims() {
-    if @is_about(made, wanted) { return made }
+    if @is_about(made, topic) { return made }
   }
 
-  was_withdrawn = wanted is :number(number) and @lecture.point(number) is not none
-  excuse = if was_withdrawn { "I crossed that one out! " } else { "" }
-  speak(edit page, "{excuse}I am making no such claim. Ask for my LECTURE, and I'll repeat it.")
   none
 }
 
+fn Museum.say_no_such_claim(self, topic: Topic, edit page: Page) {
+  was_withdrawn = topic is :number(number) and @lecture.point(number) is not none
+  excuse = if was_withdrawn { "I crossed that one out! " } else { "" }
+  speak(edit page, "{excuse}I am making no such claim. Ask for my LECTURE, and I'll repeat it.")
+}
+
+fn Museum.ask_and_wait(edit self, unfinished: Unfinished, edit page: Page) {
+  speak(edit page, unfinished.question)
+  @unfinished = unfinished
+}
+
 // How she reads the scrap that's asked about, if it's on her table and no claim cites it.
-fn Museum.uncited(self, topic: Topic?) -> Reading? {
-  some(:scrap(label)) = topic else return none
+fn Museum.uncited(self, topic: Topic) -> Reading? {
+  :scrap(label) = topic else return none
   professor = @site.professor
   if professor.claims().any(made => made.grounds.label == label) { return none }
   professor.reading_of(label)
 }
 
-fn Museum.justify(self, topic: Topic?, edit page: Page) {
+fn Museum.justify(self, topic: Topic, edit page: Page) {
   if @uncited(topic) is some(reading) {
     speak(edit page, remarks.account(reading))
-  } else if @find_claim(topic, edit page) is some(made) {
+  } else if @find_claim(topic) is some(made) {
     reasoning = remarks.reasoning(made, @site.professor.theory)
     speak(edit page, "{remarks.statement(made.point)}. {reasoning}")
+  } else {
+    @say_no_such_claim(topic, edit page)
   }
 }
 
-fn Museum.challenge(edit self, topic: Topic?, edit page: Page) {
+fn Museum.challenge(edit self, topic: Topic, edit page: Page) {
   disputed = if @uncited(topic) is some(reading) { Topic.food(reading.story.dish) } else { topic }
-  made = @find_claim(disputed, edit page) else return
+  made = @find_claim(disputed) else {
+    @say_no_such_claim(disputed, edit page)
+    return
+  }
+
   reasoning = remarks.reasoning(made, @site.professor.theory)
   speak(edit page, "You doubt me? {remarks.statement(made.point)}! {reasoning}")
   match @site.challenge(made.point) {
@@ -157,12 +165,10 @@ fn Museum.challenge(edit self, topic: Topic?, edit page: Page) {
 }
 
 fn Museum.suggest(edit self, dishes: [Food], edit page: Page) {
-  if dishes.is_empty() { speak(edit page, "Which dish? Name one, as in I ATE EGGS.") }
   for dish in dishes {
     name = prose.capitalized(dish.many)
     if @site.suggest(dish) {
-      made =
-        @find_claim(:food(dish), edit page) else panic("a dish that she accepts is on her menu")
+      made = @find_claim(:food(dish)) else panic("a dish that she accepts is on her menu")
       page.say("She polishes her glasses and looks again.")
       speak(edit page, "{name}? I was just about to say so! {remarks.account(made.grounds)}")
       @lecture.revise(@site.professor, edit page)
@@ -202,14 +208,14 @@ pub fn Museum.respond(edit self, line: Str, edit page: Page) {
   // Nothing that's typed here changes the week, or takes a dropping off her table.
   claim identical(@life, old @life) and @site.dug.starts_with(old @site.dug)
 
-  said = answers.in_full(line, @unfinished)
-  request = requests.request_in(said)
-  @unfinished = answers.unfinished_by(request, said)
-  match request {
+  // She waits for just one line, whether or not it's an answer.
+  said = answers.in_full(line, @unfinished.take())
+  match requests.request_in(said) {
     :dig(day) => @dig(day, edit page)
     :why(topic) => @justify(topic, edit page)
     :challenge(topic) => @challenge(topic, edit page)
     :suggest(dishes) => @suggest(dishes, edit page)
+    :unfinished(unfinished) => @ask_and_wait(unfinished, edit page)
     :undo => @undo(edit page)
     :unclear_undo =>
       page.say("UNDO, by itself, takes back your last challenge or dish. A dig stays dug.")

@@ -1,4 +1,5 @@
 // Works out what the player asks for at the museum.
+import ./answers { Unfinished }
 import ./digestion { Day }
 import ./evidence { Label }
 import ./requests/denials { disputed_in, is_denial, is_outright }
@@ -11,9 +12,10 @@ import ./world { Food }
 
 pub type Request =
   | dig(Day?)
-  | why(Topic?)
-  | challenge(Topic?)
+  | why(Topic)
+  | challenge(Topic)
   | suggest(List<Food>)
+  | unfinished(Unfinished)
   | undo
   | unclear_undo
   | trace(Label?)
@@ -24,13 +26,16 @@ pub type Request =
   | help
   | unclear
 
-fn challenged_in(tokens: [Token]) -> Topic? {
-  topic = disputed_in(tokens)
-  if topic is some(:food(food)) and love_in(tokens).foods.has(food) {
-    :favorite(food)
-  } else {
-    topic
+fn challenge_in(tokens: [Token]) -> Request {
+  match disputed_in(tokens) {
+    some(:food(food)) if love_in(tokens).foods.has(food) => :challenge(:favorite(food))
+    some(topic) => :challenge(topic)
+    none => :unfinished(if love_in(tokens).is_denied { :favorite } else { :challenge })
   }
+}
+
+fn suggestion_of(take dishes: List<Food>) -> Request {
+  if dishes.is_empty() { :unfinished(:suggestion) } else { :suggest(dishes) }
 }
 
 // Whether the first thing that the next clause names is a food. It stops at any later "how".
@@ -163,7 +168,7 @@ fn dig_in(words: [Text]) -> Request {
 pub fn request_in(line: Str) -> Request {
   // A line that asks to take something back never digs, challenges or suggests.
   claim if speaks_of_undoing(vocabulary.command_words(line)) {
-    result is not (:dig(_) | :challenge(_) | :suggest(_))
+    result is not (:dig(_) | :challenge(_) | :suggest(_) | :unfinished(_))
   }
 
   words = vocabulary.command_words(line)
@@ -177,22 +182,21 @@ pub fn request_in(line: Str) -> Request {
 
   if asks_to_dig(tokens) { return dig_in(words) }
   if says(words, "trace") or words is [_] and label is not none { return :trace(label) }
-  if tokens.any(token => token.text is "why" | "how" | "explain") { return :why(topic) }
-  suggested = suggestion_in(tokens)
-  if tokens.any(is_denial) {
-    return if suggested is some(dishes) {
-      :suggest(dishes)
-    } else {
-      :challenge(challenged_in(tokens))
-    }
+  if tokens.any(token => token.text is "why" | "how" | "explain") {
+    return if topic is some(asked) { :why(asked) } else { :unfinished(:why) }
   }
 
-  if words is [_] and topic is not none { return :challenge(topic) }
+  suggested = suggestion_in(tokens)
+  if tokens.any(is_denial) {
+    return if suggested is some(dishes) { suggestion_of(dishes) } else { challenge_in(tokens) }
+  }
+
+  if words is [_] and topic is some(named) { return :challenge(named) }
   if says(words, "lecture claims menu repeat") { return :lecture }
   if says(words, "scraps evidence look") { return :scraps }
   if says(words, "diary") { return :diary }
   if vocabulary.gist(line) is "reveal" | "reveal truth" | "truth" | "done" { return :finish }
-  if suggested is some(dishes) { :suggest(dishes) } else { :unclear }
+  if suggested is some(dishes) { suggestion_of(dishes) } else { :unclear }
 }
 
 fn says(words: [Text], any_of: Str) -> Bool { any_of.words().any(word => words.has(word)) }

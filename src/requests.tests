@@ -6,7 +6,7 @@ expect request_in("I didn't eat any fish") == :challenge(:food(:fish))
 expect request_in("I never went to the swamp") == :challenge(:place(:swamp))
 expect request_in("why a1") == :why(:scrap(Label { fossil: 0, scrap: 0 }))
 expect request_in(each("challenge 2 not 3", "challenge 2, not 3")) == :challenge(:number(2))
-expect request_in("challenge") == :challenge(none)
+expect request_in("challenge") == :unfinished(:challenge)
 expect request_in(each("trace B2", "b2")) == :trace(Label { fossil: 1, scrap: 1 })
 expect request_in(each("trace", "trace B0", "trace Z1", "trace é1")) == :trace(none)
 expect request_in("reveal") == :finish
@@ -65,9 +65,15 @@ test "love elsewhere in a line leaves its meaning alone" {
   expect request_in("challenge 7 loved figs") == :challenge(:number(7))
 }
 
+test "a challenge that names nothing is to her favorite only if it denies love" {
+  expect request_in(each("I didn't love it", "challenge loved")) == :unfinished(:favorite)
+  line = each("I love you but it's wrong", "I'd love to challenge", "I loved eggs, not that")
+  expect request_in(line) == :unfinished(:challenge)
+}
+
 test "what the player owns to isn't challenged" {
   for owned in Food.all {
-    expect request_in("Wrong! I had {owned.many}") == :challenge(none)
+    expect request_in("Wrong! I had {owned.many}") == :unfinished(:challenge)
   }
 }
 
@@ -123,7 +129,7 @@ test "any other how still asks why" {
   expect request_in(each("how about 3", "how about claim 3, the fish")) == :why(:number(3))
   expect request_in("how about a1?") == :why(:scrap(Label { fossil: 0, scrap: 0 }))
   expect request_in("how about the river") == :why(:place(:river))
-  expect request_in(each("how about", "how about it?", "how about we dig")) == :why(none)
+  expect request_in(each("how about", "how about it?", "how about we dig")) == :unfinished(:why)
   expect request_in(each("how do you know about frogs", "How about that! Frogs!"))
     == :why(:food(:frog))
 }
@@ -139,12 +145,13 @@ test "a cue with no food that she knows suggests nothing" {
     "I ate a Spinosaurus that ate a fish",
     "I ate everything except fish",
   )
-  expect request_in(line) == :suggest([])
+  expect request_in(line) == :unfinished(:suggestion)
 }
 
 test "a dish that's denied isn't suggested" {
   expect request_in(each("I don't think it ate fish", "don't suggest fish")) == :unclear
-  expect request_in("It ate fish? {each("Never!", "No way", "That's wrong")}") == :challenge(none)
+  expect request_in("It ate fish? {each("Never!", "No way", "That's wrong")}")
+    == :unfinished(:challenge)
 }
 
 test "a line that asks for something else isn't a suggestion" {
