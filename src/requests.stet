@@ -3,7 +3,9 @@ import ./answers { Unfinished }
 import ./digestion { Day }
 import ./evidence { Label }
 import ./requests/denials { disputed_in, is_denial, is_outright }
+import ./requests/digging { asks_to_dig, days_like }
 import ./requests/favorites { love_in }
+import ./requests/questions { has_question, offers_food }
 import ./requests/topics { Topic, label_in, topic_in }
 import ./requests/undoing { is_plain_undo, speaks_of_undoing }
 import ./sentences
@@ -38,33 +40,10 @@ fn suggestion_of(take dishes: List<Food>) -> Request {
   if dishes.is_empty() { :unfinished(:suggestion) } else { :suggest(dishes) }
 }
 
-// Whether the first thing that the next clause names is a food. It stops at any later "how".
-fn leads_to_food(rest: [Token]) -> Bool {
-  start = rest.find_where(token => token.meaning is not :pause) else return false
-  size = rest[start..].find_where(token => token.meaning is :pause or token.text == "how")
-  clause = rest[start..].first_items(size else rest.size)
-  topic = topic_in(clause) else return clause.any(token => token.meaning is :modern_food(_))
-  topic is :food(_)
-}
-
-// "How about frogs" is only another way to say "what about frogs", but "how about 3" asks why.
-fn reword_how_about(take tokens: List<Token>) -> List<Token> {
-  var cues = List<Size>()
-  for at, token in tokens {
-    if token.text == "how" and tokens.get(at + 1)?.text == "about" { cues.push(at) }
-  }
-
-  if cues.any(at => leads_to_food(tokens[at + 2..])) {
-    for at in cues { tokens[at].text = "what" }
-  }
-
-  tokens
-}
-
 // How many words at the start of `rest` introduce a suggestion, if any do.
 fn cue_size(rest: [Token]) -> Int? {
   match rest.first_items(2).map(token => token.text[..]) {
-    ["i" | "it", "ate"] | ["what", "about"] => 2
+    ["i" | "it", "ate"] | ["what" | "how", "about"] => 2
     ["suggest", ..] => 1
     else => none
   }
@@ -139,27 +118,6 @@ fn suggestion_in(line: [Token]) -> List<Food>? {
   if is_bare_no and not dishes.is_empty() { dishes } else { none }
 }
 
-// "No, dig" does, but "don't dig" and "how do I dig" don't.
-fn asks_to_dig(tokens: [Token]) -> Bool {
-  tokens.first()?.text == "another"
-    or tokens.split_where(token => token.meaning is :pause).any(clause => {
-      clause.find_where(token => token.text == "dig") is some(at)
-        and not clause[..at].any(token => token.meaning is :negation or token.text is "why" | "how")
-    })
-}
-
-// The days that a word could be short for, or a slip for. It's none if it's nothing like a day.
-fn days_like(word: Str) -> List<Day>? {
-  close = Day.all.filter(day => {
-    word.size >= 3 and day.name.starts_with(word)
-      or vocabulary.slips_from(day.name, word) is not none
-  })
-
-  if not close.is_empty() { return close }
-  if not word.trim_suffix("s").ends_with("day") or word.size <= 4 { return none }
-  Day.all.filter(day => day.name[0] == word[0])
-}
-
 fn dig_in(words: [Text]) -> Request {
   days = words.filter_map(word => days_like(word)).first() else return :dig(none)
   if days is [day] { :dig(day) } else { :unclear }
@@ -173,16 +131,17 @@ pub fn request_in(line: Str) -> Request {
 
   words = vocabulary.command_words(line)
   label = words.filter_map(word => label_in(word)).first()
-  tokens = reword_how_about(vocabulary.tokens_in(line))
+  tokens = vocabulary.tokens_in(line)
+  is_offer = offers_food(tokens)
   topic = topic_in(tokens)
   if words.is_empty() or says(words, "help") { return :help }
   if speaks_of_undoing(words) {
     return if is_plain_undo(line, words) { :undo } else { :unclear_undo }
   }
 
-  if asks_to_dig(tokens) { return dig_in(words) }
+  if asks_to_dig(tokens, is_offer) { return dig_in(words) }
   if says(words, "trace") or words is [_] and label is not none { return :trace(label) }
-  if tokens.any(token => token.text is "why" | "how" | "explain") {
+  if has_question(tokens, is_offer) or says(words, "explain") {
     return if topic is some(asked) { :why(asked) } else { :unfinished(:why) }
   }
 

@@ -121,6 +121,8 @@ test "how about before a food is read just as what about is" {
     "Look, _ frogs",
     "why fish? _ frogs?",
     "how so? _ frogs?",
+    "_ 3? _ frogs?",
+    "_ we dig for frogs",
   )
   expect request_in(frame.replace("_", "How about")) == request_in(frame.replace("_", "What about"))
 }
