@@ -201,3 +201,11 @@ test "a dig that's refused or asked about isn't done" {
 
 expect request_in(each("help undo", "help me take it back")) == :help
 expect request_in("go back and take a dig") == :dig(none)
+
+test "a line with the words of two requests means the one that ranks first" {
+  expect request_in("Why? Dig again") == :dig(none)
+  expect request_in("No, trace A1") == :trace(Label { fossil: 0, scrap: 0 })
+  expect request_in(each("why not fish?", "why do you say I ate fish?")) == :why(:food(:fish))
+  expect request_in("Your menu is wrong") == :unfinished(:challenge)
+  expect request_in("No, look, I ate frogs") == :suggest([:frog])
+}
