@@ -147,8 +147,9 @@ fn Life.follow(edit self, line: Str, edit rng: random.Rng, edit page: Page) {
 
 // "Skip it" may be about a meal, and "skip the rest of the day" is about less than the week.
 fn skips_week(line: Str) -> Bool {
-  vocabulary.split(line).filter(word => word != ",") is ["skip"]
-    or vocabulary.gist(line) is "skip week" | "skip rest" | "skip rest of week"
+  typed = vocabulary.split(line)
+  typed.filter(word => word != ",") is ["skip"]
+    or vocabulary.gist(typed) is "skip week" | "skip rest" | "skip rest of week"
 }
 
 pub fn Life.respond(edit self, line: Str, edit rng: random.Rng, edit page: Page) {

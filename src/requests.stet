@@ -5,11 +5,12 @@ import ./evidence { Label }
 import ./requests/denials { disputed_in, is_denial }
 import ./requests/digging { asks_to_dig, days_like }
 import ./requests/favorites { love_in }
+import ./requests/lines { Line }
 import ./requests/questions { has_question, offers_food }
 import ./requests/suggesting { suggestion_in }
 import ./requests/topics { Topic, label_in, topic_in }
 import ./requests/undoing { is_plain_undo, speaks_of_undoing }
-import ./vocabulary { Token }
+import ./vocabulary
 import ./world { Food }
 
 pub type Request =
@@ -28,71 +29,69 @@ pub type Request =
   | help
   | unclear
 
-fn challenge_in(tokens: [Token]) -> Request {
-  match disputed_in(tokens) {
-    some(:food(food)) if love_in(tokens).foods.has(food) => :challenge(:favorite(food))
+fn challenge_in(line: Line) -> Request {
+  match disputed_in(line.tokens) {
+    some(:food(food)) if love_in(line.tokens).foods.has(food) => :challenge(:favorite(food))
     some(topic) => :challenge(topic)
-    none => :unfinished(if love_in(tokens).is_denied { :favorite } else { :challenge })
+    none => :unfinished(if love_in(line.tokens).is_denied { :favorite } else { :challenge })
   }
 }
 
-fn dig_in(words: [Text]) -> Request {
-  days = words.filter_map(word => days_like(word)).first() else return :dig(none)
+fn dig_in(line: Line) -> Request {
+  days = line.words.filter_map(word => days_like(word)).first() else return :dig(none)
   if days is [day] { :dig(day) } else { :unclear }
 }
 
 // The page that the line asks to see. The last page ends the game, so it needs a line to itself.
-fn page_in(line: Str, words: [Text]) -> Request? {
-  if says(words, "lecture claims menu repeat") { return :lecture }
-  if says(words, "scraps evidence look") { return :scraps }
-  if says(words, "diary") { return :diary }
-  if vocabulary.gist(line) is "reveal" | "reveal truth" | "truth" | "done" { :finish } else { none }
+fn page_in(line: Line) -> Request? {
+  if line.says("lecture claims menu repeat") { return :lecture }
+  if line.says("scraps evidence look") { return :scraps }
+  if line.says("diary") { return :diary }
+  if line.gist() is "reveal" | "reveal truth" | "truth" | "done" { :finish } else { none }
 }
 
 // A line may have the words of several requests, and means the first that fits.
-pub fn request_in(line: Str) -> Request {
+pub fn request_in(text: Str) -> Request {
   // A line that asks to take something back never digs, challenges or suggests.
-  claim if speaks_of_undoing(vocabulary.command_words(line)) {
+  claim if speaks_of_undoing(vocabulary.command_words(text)) {
     result is not (:dig(_) | :challenge(_) | :suggest(_) | :unfinished(_))
   }
 
+  line = Line(text)
+
   // HELP changes nothing, so it's the safe reading of any line that has it.
-  words = vocabulary.command_words(line)
-  if words.is_empty() or says(words, "help") { return :help }
+  if line.words.is_empty() or line.says("help") { return :help }
 
   // "Undo the dig" names a request only to regret it.
-  if speaks_of_undoing(words) {
-    return if is_plain_undo(line, words) { :undo } else { :unclear_undo }
+  if speaks_of_undoing(line.words) {
+    return if is_plain_undo(line) { :undo } else { :unclear_undo }
   }
 
   // A command counts over the talk around it, as in "Why? Dig again" or "No, trace A1".
-  tokens = vocabulary.tokens_in(line)
-  is_offer = offers_food(tokens)
-  if asks_to_dig(tokens, is_offer) { return dig_in(words) }
-  if says(words, "trace") {
-    return :trace(words.filter_map(word => label_in(word)).first())
+  is_offer = offers_food(line.tokens)
+  if asks_to_dig(line, is_offer) { return dig_in(line) }
+  if line.says("trace") {
+    return :trace(line.words.filter_map(word => label_in(word)).first())
   }
 
   // One word that only names something is short for a command.
-  if words is [_] and topic_in(tokens) is some(topic) {
+  if line.words is [_] and topic_in(line.tokens) is some(topic) {
     return if topic is :scrap(label) { :trace(label) } else { :challenge(topic) }
   }
 
   // A question may have a denial or a cue in it: "why not fish?", "why do you say I ate fish?"
-  if has_question(tokens, is_offer) or says(words, "explain") {
-    return if topic_in(tokens) is some(topic) { :why(topic) } else { :unfinished(:why) }
+  if has_question(line.tokens, is_offer) or line.says("explain") {
+    return if topic_in(line.tokens) is some(topic) { :why(topic) } else { :unfinished(:why) }
   }
 
   // "What about the scraps?" has a cue, but asks for a page. "Your menu is wrong" asks for none.
-  has_denial = tokens.any(is_denial)
-  if not has_denial and page_in(line, words) is some(page) { return page }
+  has_denial = line.tokens.any(is_denial)
+  if not has_denial and page_in(line) is some(page) { return page }
 
   // A denial may only lead up to a suggestion, as in "No, I ate eggs", so a challenge comes last.
-  if suggestion_in(tokens) is some(dishes) {
+  if suggestion_in(line.tokens) is some(dishes) {
     return if dishes.is_empty() { :unfinished(:suggestion) } else { :suggest(dishes) }
   }
 
-  if has_denial { challenge_in(tokens) } else { :unclear }
+  if has_denial { challenge_in(line) } else { :unclear }
 }
-
-fn says(words: [Text], any_of: Str) -> Bool { any_of.words().any(word => words.has(word)) }

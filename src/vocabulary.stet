@@ -309,14 +309,16 @@ pub fn split(line: Str) -> List<Text> {
 
 pub fn is_mark(word: Str) -> Bool { word is "," | "?" }
 
-pub fn command_words(line: Str) -> List<Text> { split(line).filter(word => not is_mark(word)) }
+pub fn without_marks(typed: [Text]) -> List<Text> { typed.filter(word => not is_mark(word)) }
+
+pub fn command_words(line: Str) -> List<Text> { without_marks(split(line)) }
 
 const trimmings = word_set("please now ok okay i im am want to lets the my this it all everything")
 
 // What's left of a command without its trimmings: "I'm done now" is just "done". A question
 // keeps its "?".
-pub fn gist(line: Str) -> Text {
-  split(line).filter(word => word != "," and not trimmings.has(word)).join(" ")
+pub fn gist(typed: [Text]) -> Text {
+  typed.filter(word => word != "," and not trimmings.has(word)).join(" ")
 }
 
 // The name that two words spell together, as "jelly fish" and "Utah raptor" do.
@@ -369,8 +371,7 @@ fn named_by(first: Token, second: Token) -> Token? {
 }
 
 // A name is one token, even if it was typed as two words.
-pub fn tokens_in(line: Str) -> List<Token> {
-  typed = split(line)
+pub fn tokens_of(typed: [Text]) -> List<Token> {
   var tokens = List<Token>()
   for at, text in typed {
     // "I want a fish" is a meal, but "I want to see a fish" isn't.
@@ -387,5 +388,7 @@ pub fn tokens_in(line: Str) -> List<Token> {
 
   tokens
 }
+
+pub fn tokens_in(line: Str) -> List<Token> { tokens_of(split(line)) }
 
 pub fn words_in(line: Str) -> List<Word> { tokens_in(line).map(token => token.meaning) }

@@ -1,13 +1,14 @@
 // Tells whether a line asks for a dig, and for which day.
 import ../digestion { Day }
-import ../vocabulary { Token }
+import ../vocabulary
+import ./lines { Line }
 import ./questions { has_question }
 
 // "No, dig" does, but "don't dig" and "how do I dig" don't. `is_offer` says whether the line
 // offers food.
-pub fn asks_to_dig(tokens: [Token], is_offer: Bool) -> Bool {
-  tokens.first()?.text == "another"
-    or tokens.split_where(token => token.meaning is :pause).any(clause => {
+pub fn asks_to_dig(line: Line, is_offer: Bool) -> Bool {
+  line.tokens.first()?.text == "another"
+    or line.tokens.split_where(token => token.meaning is :pause).any(clause => {
       clause.find_where(token => token.text == "dig") is some(at)
         and not clause[..at].any(token => token.meaning is :negation)
         and not has_question(clause[..at], is_offer)

@@ -1,5 +1,5 @@
 // Tells a plain UNDO from other talk of taking something back.
-import ../vocabulary
+import ./lines { Line }
 
 // The words have "undo", or "take" and then "back".
 pub fn speaks_of_undoing(words: [Text]) -> Bool {
@@ -11,7 +11,7 @@ pub fn speaks_of_undoing(words: [Text]) -> Bool {
 }
 
 // "Undo it" takes a step back, but "undo everything" and "undo the dig" ask for more than that.
-pub fn is_plain_undo(line: Str, words: [Text]) -> Bool {
-  vocabulary.gist(line) is "undo" | "undo that" | "take back" | "take that back"
-    and not words.any(word => word is "all" | "everything")
+pub fn is_plain_undo(line: Line) -> Bool {
+  line.gist() is "undo" | "undo that" | "take back" | "take that back"
+    and not line.says("all everything")
 }

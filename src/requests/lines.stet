@@ -1,0 +1,18 @@
+// A line that's typed at the museum. It's split once, and nothing goes back to its text.
+import ../vocabulary { Token }
+
+pub type Line {
+  pub readonly words: List<Text>,    // A command only has to be among these.
+  pub readonly tokens: List<Token>,  // These have the clauses, and the names of foods and places.
+}
+
+pub fn Line.new(text: Str) -> Line {
+  claim result.words == vocabulary.command_words(text)
+
+  typed = vocabulary.split(text)
+  Line { words: vocabulary.without_marks(typed), tokens: vocabulary.tokens_of(typed) }
+}
+
+pub fn Line.says(self, any_of: Str) -> Bool { any_of.words().any(word => @words.has(word)) }
+
+pub fn Line.gist(self) -> Text { vocabulary.gist(@tokens.map(token => token.text)) }
