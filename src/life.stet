@@ -1,10 +1,11 @@
 // The first half of the game, in which the player wanders and eats.
 import random
+import ./actions { Action, Order }
 import ./animal { Animal }
 import ./digestion { Day, Meal }
 import ./prose { Page }
 import ./scenery
-import ./sentences { Action, Order }
+import ./sentences
 import ./vocabulary
 import ./week { Week }
 import ./world { Place }

@@ -1,5 +1,5 @@
 // Makes one meal of a food that's named twice, as in "I catch a fish and eat the fish".
-import ./sentences { Action, Order }
+import ./actions { Action, Order }
 import ./vocabulary { Token }
 import ./world { Food }
 

@@ -1,4 +1,5 @@
 // Works out what the animal does from a line such as "stomp to the river and eat 3 fish".
+import ./actions { Action, Order }
 import ./bedtime
 import ./bellies
 import ./mentions { Mention, Stage }
@@ -6,18 +7,7 @@ import ./pronouns
 import ./subjects
 import ./vocabulary { Amount, Token, Word }
 import ./walking { Walk }
-import ./world { Food, Place }
-
-// `swallowed` is what the player says was inside the dish, outermost first.
-pub data Order { dish: Food, amount: Amount = :one, swallowed: List<Food> = [] }
-
-pub type Action =
-  | go(Place)
-  | eat(Order)
-  | spot(Order)        // The food was mentioned, but not as a meal.
-  | crave(Text)        // It's a food from our own time.
-  | search_for(Text?)  // The player wants to eat, but named no food that the game knows.
-  | sleep
+import ./world { Food }
 
 // `is_eating` and `stage` carry a verb from one clause to the next, as in "watch a frog and a
 // fish".

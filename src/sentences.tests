@@ -1,5 +1,6 @@
 import ./digestion { Meal }
 import ./scenery
+import ./world { Place }
 
 fn eats(dish: Food, amount: Amount = :one) -> Action { :eat(Order { dish, amount }) }
 fn spots(dish: Food) -> Action { :spot(Order { dish }) }

@@ -1,7 +1,7 @@
 // The animal's week: where it is, what it has eaten today, and the droppings of earlier days.
 import random
+import ./actions { Order }
 import ./digestion { Day, Dropping, Meal, could_happen }
-import ./sentences { Order }
 import ./world { Food, Mouthful, Place, follows_web }
 
 // How often an animal that's eaten turns out to have something in its belly.
