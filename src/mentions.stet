@@ -19,6 +19,9 @@ pub data Mention {
   is_finished: Bool = false,  // An "eat it" has followed.
 }
 
+// An action as the line tells it. It has no mention if it has no food, or one that's refused.
+pub data Entry { action: Action, mention: Mention? = none }
+
 // How far the word for eating at `verb` takes its food.
 pub fn stage_of(tokens: [Token], verb: Int) -> Stage {
   if tokens[..verb].last_items(2) is [want, to] and want.text == "want" and to.text == "to" {
@@ -37,6 +40,16 @@ pub fn says_another(token: Token) -> Bool {
   token.text is "another" | "more" | "other" | "second" | "different"
 }
 
+// The mention once a verb with no food of its own, such as "eat it", has come back to it. What was
+// only in view is now caught, and once it's eaten no later meal can be that one.
+pub fn Mention.followed_by(self, verb: Stage) -> Mention {
+  Mention {
+    ..self,
+    stage: if @stage is :seen { :caught } else { @stage },
+    is_finished: @is_finished or verb is :eaten,
+  }
+}
+
 // The meal keeps the helping and the belly that it was given earlier, unless it has its own.
 fn carry_over(earlier: Order, edit meal: Order, mention: Mention) {
   if not mention.has_amount and earlier.amount is not :one { meal.amount = earlier.amount }
@@ -44,13 +57,12 @@ fn carry_over(earlier: Order, edit meal: Order, mention: Mention) {
 }
 
 // Each meal replaces that day's last mention of its food at each stage that leads up to it.
-// `mentions` goes by the actions' positions.
-pub fn merge(take actions: List<Action>, mentions: Map<Int, Mention>) -> List<Action> {
+pub fn merge(take entries: List<Entry>) -> List<Action> {
   var waiting = Map<(Food, Stage), List<(Int, Order)>>(), replaced = Set<Int>()
-  for at, edit action in actions {
-    if action is :sleep { waiting.clear() }
-    mention = mentions.get(at) else continue
-    if edit action is :eat(meal) and not mention.is_another {
+  for at, edit entry in entries {
+    if entry.action is :sleep { waiting.clear() }
+    mention = entry.mention else continue
+    if edit entry.action is :eat(meal) and not mention.is_another {
       for stage in Stage.all.filter(earlier => leads_to(earlier, mention.stage)) {
         (position, earlier) = waiting.get_or_insert((meal.dish, stage), []).pop() else continue
         carry_over(earlier, edit meal, mention)
@@ -58,14 +70,14 @@ pub fn merge(take actions: List<Action>, mentions: Map<Int, Mention>) -> List<Ac
       }
     }
 
-    if action is :eat(order) | :spot(order) and not mention.is_finished {
+    if entry.action is :eat(order) | :spot(order) and not mention.is_finished {
       waiting.get_or_insert((order.dish, mention.stage), []).push((at, order))
     }
   }
 
   var merged = List<Action>()
-  for at, action in actions {
-    if not replaced.has(at) { merged.push(action) }
+  for at, entry in entries {
+    if not replaced.has(at) { merged.push(entry.action) }
   }
 
   merged

@@ -2,22 +2,25 @@
 import ./actions { Action, Order }
 import ./bedtime
 import ./bellies
-import ./mentions { Mention, Stage }
+import ./mentions { Entry, Mention, Stage }
 import ./pronouns
 import ./subjects
 import ./vocabulary { Amount, Token, Word }
 import ./walking { Walk }
 import ./world { Food }
 
-// `is_eating` and `stage` carry a verb from one clause to the next, as in "watch a frog and a
-// fish".
+// Reads a line one clause at a time.
 type Reader {
-  actions: List<Action> = [],
-  mentions: Map<Int, Mention> = Map(),  // By the action's position. A refused food has none.
+  entries: List<Entry> = [],
+  // These two tell of the last verb, which carries on, as in "watch a frog and a fish".
   is_eating: Bool = true,
   stage: Stage = :eaten,
-  in_sight: Order? = none,
+  in_sight: Order? = none,              // The line before ended on this food without eating it.
   is_after_other_animal: Bool = false,  // The last name was of an animal that's no food.
+}
+
+fn Reader.add(edit self, take action: Action, mention: Mention? = none) {
+  @entries.push(Entry { action, mention })
 }
 
 // Whether the clause opens with a verb of the player's own, as in "tickle a turtle". A word by
@@ -42,10 +45,11 @@ fn is_remark(words: [Token]) -> Bool {
 
 fn is_food(word: Word) -> Bool { word is :food(_, _) | :modern_food(_) }
 
-// Reads the foods that follow a verb. `has_negation` is about their whole clause.
-fn Reader.read_foods(edit self, tokens: [Token], has_negation: Bool) {
+// Reads a run of foods. With `are_meals`, they're eaten until a "not" or a "near" comes.
+// `has_negation` is about their whole clause.
+fn Reader.read_foods(edit self, tokens: [Token], are_meals: Bool, has_negation: Bool) {
   words = tokens.map(token => token.meaning)
-  var amount: Amount? = none, is_meal = @is_eating, is_inside = false, is_another = false
+  var amount: Amount? = none, is_meal = are_meals, is_inside = false, is_another = false
   for at, word in words {
     if mentions.says_another(tokens[at]) { is_another = true }
     match word {
@@ -56,21 +60,24 @@ fn Reader.read_foods(edit self, tokens: [Token], has_negation: Bool) {
         is_inside = false
       }
       :inside => is_inside = is_inside or words[..at].any(is_food)
-      :modern_food(name) => if is_meal { @actions.push(:crave(name)) }
+      :modern_food(name) => if is_meal { @add(:crave(name)) }
       :food(dish, usual) => {
         // In "turtle eggs" and "fig leaves", the first word only describes the second.
         part: Food = if dish.is_plant { :leaf } else { :egg }
         if words.get(at + 1) is some(:food(next, _)) and next == part and usual is :one { continue }
-        if is_inside and edit @actions.last() is some(:eat(order) | :spot(order)) {
+        if is_inside
+            and edit @entries.last() is some(Entry { action: :eat(order) | :spot(order), .. }) {
           order.swallowed.push(dish)
         } else {
           order = Order { dish, amount: amount else usual }
-          if is_meal or not has_negation {
-            stage: Stage = if is_meal { @stage } else { :seen }
-            @mentions[@actions.size] = Mention { stage, is_another, has_amount: amount is not none }
+          mention = Mention { stage: @stage, is_another, has_amount: amount is not none }
+          if is_meal {
+            @add(:eat(order), mention)
+          } else if has_negation {
+            @add(:spot(order))
+          } else {
+            @add(:spot(order), Mention { ..mention, stage: :seen })
           }
-
-          @actions.push(if is_meal { :eat(order) } else { :spot(order) })
         }
 
         amount = none
@@ -98,32 +105,27 @@ fn strange_dish(eating: [Token]) -> Text? {
   none
 }
 
+// The food that "it" would now mean.
+fn Reader.food_in_view(self) -> read Order? {
+  last = @entries.last() else return try @in_sight
+  if last.action is :spot(order) | :eat(order) { order } else { none }
+}
+
+fn Reader.has_animal_in_view(self) -> Bool {
+  @is_after_other_animal or @food_in_view() is some(order) and order.dish.is_animal()
+}
+
 // Reads an "eat" with no food after it, as in "find a fish and eat it".
 fn Reader.read_bare_eat(edit self, eating: [Token]) {
   if strange_dish(eating) is some(name) {
-    @actions.push(:search_for(name))
-  } else if @actions.last() is some(:spot(order)) {
-    @actions[@actions.size - 1] = :eat(order)
-  } else if @actions.is_empty() and @in_sight is some(order) {
-    @actions.push(:eat(order))
-  } else if @actions.last() is not some(:eat(_)) {
-    @actions.push(:search_for(none))
-  }
-
-  // What was only in view is now caught, and once it's eaten no later meal can be that one.
-  if @actions.last() is some(:eat(_)) {
-    edit mention = @mentions.get_or_insert(@actions.size - 1, Mention { stage: :seen })
-    if mention.stage is :seen { mention.stage = :caught }
-    if @stage is :eaten { mention.is_finished = true }
-  }
-}
-
-// Whether "it" would now mean an animal.
-fn Reader.has_animal_in_view(self) -> Bool {
-  @is_after_other_animal or match @actions.last() {
-    some(:spot(order) | :eat(order)) => order.dish.is_animal()
-    some(_) => false
-    none => @in_sight is some(order) and order.dish.is_animal()
+    @add(:search_for(name))
+  } else if @food_in_view() is some(order) {
+    // The meal replaces the food's own entry, if that's on this line.
+    meal = Action.eat(order)
+    mention = @entries.pop()?.mention else Mention { stage: :seen }
+    @add(meal, mention.followed_by(@stage))
+  } else {
+    @add(:search_for(none))
   }
 }
 
@@ -144,20 +146,20 @@ fn Reader.read_clause(edit self, tokens: [Token]) {
     @is_eating = verb < meant.size
     @stage = mentions.stage_of(tokens, verb)
     if clause[verb..].any(is_food) {
-      @read_foods(tokens[verb..], has_negation)
+      @read_foods(tokens[verb..], are_meals: @is_eating, has_negation)
     } else {
+      // In "find a fig to eat", the fig comes into view before it's eaten.
+      @read_foods(tokens[..verb], are_meals: false, has_negation)
+
       // "Have a nap" asks for no food, but "eat it in bed" does.
       wants_food = @is_eating and (says_it(tokens[verb..]) or not clause.has(:sleep))
-      @is_eating = false
-      @read_foods(tokens[..verb], has_negation)
       if wants_food { @read_bare_eat(tokens[verb..]) }
-      @is_eating = verb < meant.size
     }
   } else {
     if has_other_verb(tokens) or is_remark(tokens[..own_words.size]) { @is_eating = false }
     if clause.has(:mealtime) { @is_eating = true }
-    @read_foods(tokens, has_negation)
-    if @is_eating and clause is [:amount(_), :unknown(name)] { @actions.push(:search_for(name)) }
+    @read_foods(tokens, are_meals: @is_eating, has_negation)
+    if @is_eating and clause is [:amount(_), :unknown(name)] { @add(:search_for(name)) }
   }
 }
 
@@ -182,12 +184,10 @@ fn actions_of(typed: [Token], in_sight: Order?, player: Word?) -> List<Action> {
     rest = tokens[start + said.size..]
     start += said.size + 1
     clause = pronouns.reword(said, reader.has_animal_in_view())
-    if walk.destination(clause) is some(place) { reader.actions.push(:go(place)) }
+    if walk.destination(clause) is some(place) { reader.add(:go(place)) }
     reader.read_clause(clause)
-    if bedtime.is_said_in(clause) and not bedtime.is_taken_back(clause, rest) {
-      reader.actions.push(:sleep)
-    }
+    if bedtime.is_said_in(clause) and not bedtime.is_taken_back(clause, rest) { reader.add(:sleep) }
   }
 
-  mentions.merge(reader.actions, reader.mentions)
+  mentions.merge(reader.entries)
 }

@@ -109,8 +109,8 @@ test "a meal that the game doesn't have is noticed" {
 test "no clause eats a food that it doesn't name" (clause: List<Token>) {
   var reader = Reader {}
   reader.read_clause(clause)
-  for action in reader.actions {
-    if action is :eat(order) {
+  for entry in reader.entries {
+    if entry.action is :eat(order) {
       expect clause.any(token => token.meaning is :food(dish, _) and dish == order.dish)
     }
   }
