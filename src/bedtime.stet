@@ -72,9 +72,9 @@ fn is_going_to_sleep(phrase: [Token]) -> Bool {
     and if stands_alone { rest.all(token => token.text is "time" | "now") } else { is_sequel(rest) }
 }
 
-// Whether the player goes to sleep in this clause. They can say so at its start, after "so", or
+// Whether the clause says that the player goes to sleep. It can say so at its start, after "so", or
 // with "before" once they've eaten or walked: "eat a fish before bed".
-pub fn is_said_in(clause: [Token]) -> Bool {
+fn is_said_in(clause: [Token]) -> Bool {
   var start = 0, may_count = true, has_acted = false
   for at, token in clause {
     if token.text is "so" | "before" | "because" {
@@ -99,22 +99,38 @@ fn next_clause(rest: [Token]) -> ([Token], [Token]) {
   (rest[..gap], after[..after.find_where(token => token.meaning is :pause) else after.size])
 }
 
-// Whether the rest of the line shows that the clause's sleep isn't done after all, as in "I want to
-// sleep but I'm hungry" or "sleep and figs are the best".
-pub fn is_taken_back(clause: [Token], rest: [Token]) -> Bool {
+fn starts_with_so_i(clause: [Token]) -> Bool {
+  clause is [so, subject, ..] and so.text == "so" and vocabulary.says_i(subject.text)
+}
+
+// What the rest of the line does to a clause's sleep.
+type Fate =
+  | stands
+  | taken_back  // "I want to sleep but I'm hungry", or "sleep and figs are the best"
+  | put_off     // "It's bedtime so I go to the cave to sleep", where the night is spent in the cave
+
+fn fate_of(clause: [Token], rest: [Token]) -> Fate {
   var left = rest
   loop {
     (joints, next) = next_clause(left)
-    if next.is_empty() { return false }
-    if joints.any(token => token.text == "but") { return true }
-    if not (next is [so, subject, ..] and so.text == "so" and vocabulary.says_i(subject.text)) {
-      return joints.any(token => token.text == "and")
+    if next.is_empty() { return :stands }
+    if joints.any(token => token.text == "but") { return :taken_back }
+    if not starts_with_so_i(next) {
+      is_subject = joints.any(token => token.text == "and")
         and next.any(token => token.text == "are")
         and not clause.any(token => token.text == "i")
+      return if is_subject { :taken_back } else { :stands }
     }
 
-    // "It's bedtime so I go to sleep" is one night. Past any other "so I", a "but" still counts.
-    if is_said_in(next) { return true }
+    if is_said_in(next) { return :put_off }
+
+    // Past any other "so I", a "but" still counts.
     left = left[joints.size + next.size..]
   }
+}
+
+// Whether the player goes to sleep at this clause. A sleep that's put off is only the reason for a
+// later one. Any other repeats are all reported, and Life.follow makes one night of them.
+pub fn sleeps_at(clause: [Token], rest: [Token]) -> Bool {
+  is_said_in(clause) and fate_of(clause, rest) is :stands
 }

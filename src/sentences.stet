@@ -186,7 +186,7 @@ fn actions_of(typed: [Token], in_sight: Order?, player: Word?) -> List<Action> {
     clause = pronouns.reword(said, reader.has_animal_in_view())
     if walk.destination(clause) is some(place) { reader.add(:go(place)) }
     reader.read_clause(clause)
-    if bedtime.is_said_in(clause) and not bedtime.is_taken_back(clause, rest) { reader.add(:sleep) }
+    if bedtime.sleeps_at(clause, rest) { reader.add(:sleep) }
   }
 
   mentions.merge(reader.entries)

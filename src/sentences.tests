@@ -731,6 +731,11 @@ test "\"so I\" doesn't make two nights of one, or hide an objection to sleep" {
   expect not ends_day("I {bedtime}{link} can dream but I'm still hungry")
 }
 
+test "a sleep that \"so I\" leads on to another is put off until then" {
+  expect actions_in("It's bedtime so I go to the cave to sleep") == [:go(:volcano), :sleep]
+  expect actions_in("I want to sleep so I eat a fig so I sleep") == [eats(:fig), :sleep]
+}
+
 test "every number below twenty counts the same in words as in digits" {
   names = "zero one two three four five six seven eight nine ten eleven twelve thirteen fourteen "
     + "fifteen sixteen seventeen eighteen nineteen"
