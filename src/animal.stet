@@ -1,5 +1,6 @@
 // Who the player is.
 import ./prose { Page }
+import ./splitting
 import ./vocabulary { Token, Word }
 import ./world { Place }
 
@@ -8,7 +9,7 @@ pub data Animal { name: Text, home: Place, likes_plants: Bool? }
 
 // The word for the player's kind of animal, if the game knows one.
 pub fn Animal.kind(self) -> Word? {
-  words = vocabulary.words_in(@name)
+  words = splitting.words_in(@name)
   if words.last() is some(:food(food, _)) { return :food(food, :one) }
   words.last_where(word => word is :unknown(name) and vocabulary.is_other_animal(name))
 }
@@ -41,8 +42,8 @@ fn species_called(token: Token) -> Species? {
 
 // Returns none if the line has no name in it, or leaves it in doubt which is meant.
 pub fn named_in(line: Str) -> Animal? {
-  tokens = vocabulary.tokens_in(line)
-    .filter(token => not vocabulary.is_mark(token.text) and token.text != "please")
+  tokens = splitting.tokens_in(line)
+    .filter(token => not splitting.is_mark(token.text) and token.text != "please")
   if tokens.first()?.text is some("eat" | "go") { return none }
   if tokens.filter_map(species_called).first() is some(species) {
     is_in_doubt = tokens.any(token => match species_called(token) {

@@ -1,6 +1,7 @@
 // Reads the answer to her "Which claim?" or "Which dish?" as the rest of what the player had asked.
 import ./bellies
 import ./requests/topics
+import ./splitting
 import ./vocabulary { Token }
 
 const which_claim = "Which claim? Give me its number, as in WHY 1 or CHALLENGE 1."
@@ -41,7 +42,7 @@ fn lists_foods(named: [Token]) -> Bool {
 
 // Whether the line is only a number, a tag, a place or some foods.
 fn is_answer(line: Str) -> Bool {
-  named = bellies.reword(vocabulary.tokens_in(line)).filter(token => not is_trimming(token))
+  named = bellies.reword(splitting.tokens_in(line)).filter(token => not is_trimming(token))
   lists_foods(named)
     or named is [only]
       and (is_number(only) or topics.label_in(only.text) is not none or only.meaning is :place(_))

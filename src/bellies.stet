@@ -1,7 +1,8 @@
 // Gives every way of saying what's inside a dish the one form "a fish that ate a snail".
+import ./splitting
 import ./vocabulary { Token }
 
-const that_ate: List<Token> = vocabulary.tokens_in("that ate")
+const that_ate: List<Token> = splitting.tokens_in("that ate")
 
 // How many of these words say "in it" or "in its tummy", or the like.
 fn closing_size(rest: [Token]) -> Int? {

@@ -4,7 +4,7 @@ import ./animal
 import ./life { Life }
 import ./museum { Museum }
 import ./prose { Page }
-import ./vocabulary
+import ./splitting
 
 type Stage = choosing | living(Life) | arguing(Museum) | over
 
@@ -32,7 +32,7 @@ pub fn opening() -> Page {
 pub fn Game.respond(edit self, line: Str) -> Page {
   var page = Page()
   page.gap()
-  words = vocabulary.command_words(line)
+  words = splitting.command_words(line)
   if words is ["quit" | "exit" | "bye"] {
     page.say("The mud closes over your footprints. Goodbye!")
     @stage = :over

@@ -6,7 +6,7 @@ import ./digestion { Day, Meal }
 import ./prose { Page }
 import ./scenery
 import ./sentences
-import ./vocabulary
+import ./splitting
 import ./week { Week }
 import ./world { Place }
 
@@ -148,9 +148,9 @@ fn Life.follow(edit self, line: Str, edit rng: random.Rng, edit page: Page) {
 
 // "Skip it" may be about a meal, and "skip the rest of the day" is about less than the week.
 fn skips_week(line: Str) -> Bool {
-  typed = vocabulary.split(line)
+  typed = splitting.split(line)
   typed.filter(word => word != ",") is ["skip"]
-    or vocabulary.gist(typed) is "skip week" | "skip rest" | "skip rest of week"
+    or splitting.gist(typed) is "skip week" | "skip rest" | "skip rest of week"
 }
 
 pub fn Life.respond(edit self, line: Str, edit rng: random.Rng, edit page: Page) {
@@ -159,7 +159,7 @@ pub fn Life.respond(edit self, line: Str, edit rng: random.Rng, edit page: Page)
   // Apart from SKIP, one line never ends two days unless I eat between them.
   claim skips_week(line) or @week.ate_daily_since(old @week)
 
-  match vocabulary.command_words(line) {
+  match splitting.command_words(line) {
     [] | ["help"] => explain(edit page)
     ["look"] | ["look", "around"] => @look(edit page)
     ["diary"] | ["read", "diary"] => @show_diary(edit page)

@@ -1,5 +1,8 @@
 // However a name is written, the game goes just as it does for the name that the game prints.
 import ./playing { transcript }
+import ./splitting { words_in }
+import ./vocabulary { foods }
+import ./world { Food }
 
 // Each has an "_" for a name, in the singular.
 const frames = [
@@ -97,4 +100,34 @@ test "an animal that eats is me just when it's my own kind" {
       }
     }
   }
+}
+
+test "each name of a food is that food, with a word for its kind or a second name after it" {
+  for name, food in foods {
+    if name is "dinosaur" | "dino" { continue }
+    seconds = if food.is_plant { "plant fruit seed" } else { "dinosaur dino meat rex" }
+    for second in "{seconds} {food.name}".words() {
+      if second == name { continue }
+      expect words_in("{name} {second}") == [:food(food, :one)]
+    }
+  }
+}
+
+test "either word of a name can make it plural" {
+  expect words_in(each("tyrannosaurus rexes", "tyrannosauruses rex", "T. rex dinosaurs"))
+    == [:food(:tyrannosaur, :several)]
+  expect words_in("jelly fishes") == [:food(:jellyfish, :several)]
+}
+
+test "two foods in a row are still two, without a comma" {
+  for first in Food.all {
+    for second in Food.all {
+      named = words_in("{first.many} {second.many}").filter(word => word is not :filler)
+      expect named is [:food(one, _), :food(other, _)] and one == first and other == second
+    }
+  }
+}
+
+test "everyday words don't run together into a name" {
+  expect words_in(each("me at", "a corn", "to ad", "long neck")).size == 2
 }

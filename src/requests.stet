@@ -10,7 +10,7 @@ import ./requests/questions { has_question, offers_food }
 import ./requests/suggesting { suggestion_in }
 import ./requests/topics { Topic, label_in, topic_in }
 import ./requests/undoing { is_plain_undo, speaks_of_undoing }
-import ./vocabulary
+import ./splitting
 import ./world { Food }
 
 pub type Request =
@@ -53,7 +53,7 @@ fn page_in(line: Line) -> Request? {
 // A line may have the words of several requests, and means the first that fits.
 pub fn request_in(text: Str) -> Request {
   // A line that asks to take something back never digs, challenges or suggests.
-  claim if speaks_of_undoing(vocabulary.command_words(text)) {
+  claim if speaks_of_undoing(splitting.command_words(text)) {
     result is not (:dig(_) | :challenge(_) | :suggest(_) | :unfinished(_))
   }
 

@@ -4,6 +4,7 @@ import ./bedtime
 import ./bellies
 import ./mentions { Entry, Mention, Stage }
 import ./pronouns
+import ./splitting
 import ./subjects
 import ./vocabulary { Amount, Token, Word }
 import ./walking { Walk }
@@ -166,7 +167,7 @@ fn Reader.read_clause(edit self, tokens: [Token]) {
 // `in_sight` is a food that the line before ended on without eating, which "eat it" would mean.
 // `player` is the word for the player's own kind of animal.
 pub fn actions_in(line: Str, in_sight: Order? = none, player: Word? = none) -> List<Action> {
-  actions_of(vocabulary.tokens_in(line), in_sight, player)
+  actions_of(splitting.tokens_in(line), in_sight, player)
 }
 
 // The dishes that these words would have the player eat, without what was inside them.

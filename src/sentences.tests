@@ -1,5 +1,6 @@
 import ./digestion { Meal }
 import ./scenery
+import ./splitting
 import ./world { Place }
 
 fn eats(dish: Food, amount: Amount = :one) -> Action { :eat(Order { dish, amount }) }
@@ -550,7 +551,7 @@ test "asking for what's no food gives no meal, whatever was seen before" {
   wanted = each("the spinosaurus", "allosauruses", "a mammoth", "rocks", "my big bananas")
   link = each(" and", " and I", ",", ". Then I")
   for food in Food.all {
-    name = vocabulary.command_words(wanted).last() else panic("it has a name")
+    name = splitting.command_words(wanted).last() else panic("it has a name")
     expect actions_in("I see {food.one}{link} eat {wanted}") == [spots(food), :search_for(name)]
     expect actions_in("eat {wanted}", Order { dish: food }) == [:search_for(name)]
   }

@@ -1,5 +1,4 @@
 // The words that a player might type, and what each one means.
-import unicode
 import ./world { Food, Place }
 
 pub type Amount = one | counted(Int) | several | heaps
@@ -155,7 +154,7 @@ fn other_words() -> Map<Text, Word> {
   words
 }
 
-const foods: Map<Text, Food> = food_names()
+pub const foods: Map<Text, Food> = food_names()
 const others: Map<Text, Word> = other_words()
 
 // "Allosaur" is as good a name as "allosaurus".
@@ -163,7 +162,7 @@ const other_animal_names = word_set("{other_animals} {other_animals.replace("sau
 const other_animals_by_initial = other_animal_names.keys().group_by(name => name[0])
 
 // What the word would be in the singular, if it's a plural.
-fn singulars(word: Str) -> List<Text> {
+pub fn singulars(word: Str) -> List<Text> {
   [("s", ""), ("es", ""), ("ies", "y"), ("ves", "f")].filter_map(((plural, singular)) => {
     "{try word.strip_suffix(plural)}{singular}"
   })
@@ -234,7 +233,7 @@ pub fn is_same_animal(first: Str, second: Str) -> Bool {
     and (one.starts_with(other) or other.starts_with(one))
 }
 
-fn meaning_of(word: Str) -> Word {
+pub fn meaning_of(word: Str) -> Word {
   if others.get(word) is some(meaning) { return meaning }
   if foods.get(word) is some(food) { return :food(food, :one) }
   for singular in singulars(word) {
@@ -261,134 +260,6 @@ fn meaning_of(word: Str) -> Word {
   :unknown(word)
 }
 
-// Writes "a raptor's egg" as "a raptor egg", so that the raptor isn't taken for a plural.
-fn without_owners(line: Str) -> Text {
-  var plain = line.replace("’", "'")
-  for ending in ["'s", "s'"] {
-    for part in ["egg", "leaf", "leaves"] { plain = plain.replace("{ending} {part}", " {part}") }
-  }
-
-  plain
-}
-
 pub fn says_i(word: Str) -> Bool { word is "i" | "im" | "ill" | "ive" | "id" }
 
-// A line's words in lower case, with "," for any punctuation that ends a clause. A question keeps
-// its "?" as a last word. "T. rex" is just "rex", whatever comes between the two. "So I" starts
-// a clause, with or without its comma.
-pub fn split(line: Str) -> List<Text> {
-  chars = without_owners(unicode.lower(line).replace("long-neck", "longneck")).char_list()
-  var spaced = ""
-  for at, char in chars {
-    is_in_number = at > 0 and chars[at - 1].is_digit() and chars.get(at + 1)?.is_digit() == true
-    match char {
-      '\'' => {}
-      ',' if is_in_number => {}
-      '?' => spaced.add(" ? , ")
-      ',' | '.' | ';' | '!' | '&' | '+' => spaced.add(" , ")
-      else => spaced.push_char(if unicode.is_letter(char) or char.is_digit() { char } else { ' ' })
-    }
-  }
-
-  var words = List<Text>()
-  for word in spaced.words() {
-    if word.starts_with("rex") {
-      if words.last_items(2) is ["t", ","] { _ = words.pop() }
-      if words.last() == "t" { _ = words.pop() }
-    }
-
-    if says_i(word) and words.last_items(2) is [before, "so"] and before != "," {
-      words.insert(words.size - 1, ",")
-    }
-
-    words.push(word)
-  }
-
-  words
-}
-
-pub fn is_mark(word: Str) -> Bool { word is "," | "?" }
-
-pub fn without_marks(typed: [Text]) -> List<Text> { typed.filter(word => not is_mark(word)) }
-
-pub fn command_words(line: Str) -> List<Text> { without_marks(split(line)) }
-
-const trimmings = word_set("please now ok okay i im am want to lets the my this it all everything")
-
-// What's left of a command without its trimmings: "I'm done now" is just "done". A question
-// keeps its "?".
-pub fn gist(typed: [Text]) -> Text {
-  typed.filter(word => word != "," and not trimmings.has(word)).join(" ")
-}
-
-// The name that two words spell together, as "jelly fish" and "Utah raptor" do.
-fn spelled_by(first: Token, second: Token) -> Token? {
-  // "Me at" isn't meat, and "a long neck" is mostly just a neck.
-  is_part = first.meaning is :unknown(_) | :food(_, _) | :place(_)
-    and second.meaning is :unknown(_) | :food(_, _)
-  if not is_part or first.text == "long" { return none }
-  text = "{first.text}{second.text}"
-  is_name = is_exact_name(text) or singulars(text).any(is_exact_name)
-  if is_name { Token { text, meaning: meaning_of(text) } } else { none }
-}
-
-fn is_exact_name(word: Str) -> Bool { foods.has(word) or other_animal_names.has(word) }
-
-fn is_dinosaur(token: Token) -> Bool { token.text is "dinosaur" | "dinosaurs" | "dino" | "dinos" }
-
-// Whether the word only says what kind of thing was named, or what part of it.
-fn is_kind_word(token: Token, is_plant: Bool) -> Bool {
-  if is_plant {
-    token.text is "plant" | "plants" | "fruit" | "fruits" | "seed" | "seeds"
-  } else {
-    is_dinosaur(token) or token.text is "meat" | "rex"
-  }
-}
-
-// The one thing that two names in a row mean, as in "Tyrannosaurus rex" or "raptor dinosaur".
-fn named_by(first: Token, second: Token) -> Token? {
-  // In "a dinosaur called Spinosaurus", only the name says what it is.
-  if is_dinosaur(first) and second.text is "called" | "named" {
-    return Token { ..second, meaning: :filler }
-  }
-
-  if is_dinosaur(first) and second.names_other_animal() { return second }
-  :food(second_food, usual) = second.meaning else return none
-
-  // A name that's only repeated, as in "fish fish fish", is a list.
-  if first.text == second.text or singulars(second.text).has(first.text) { return none }
-  match first.meaning {
-    :food(food, :one) if food == second_food => second
-    :food(_, :one) if is_dinosaur(first) and not second_food.is_plant => second
-    :food(food, :one) if is_kind_word(second, food.is_plant) => Token {
-      ..first,
-      meaning: :food(food, usual),
-    }
-    :food(:tyrannosaur, _) if second.text == "rex" => first
-    :unknown(name) if is_kind_word(second, is_plant: false) and is_other_animal(name) => first
-    else => none
-  }
-}
-
-// A name is one token, even if it was typed as two words.
-pub fn tokens_of(typed: [Text]) -> List<Token> {
-  var tokens = List<Token>()
-  for at, text in typed {
-    // "I want a fish" is a meal, but "I want to see a fish" isn't.
-    is_helper = text is "want" | "have" | "has" | "had" | "try" and typed.get(at + 1) == "to"
-    is_a_bit = text == "bit" and typed.get(at - 1) is some("a" | "little" | "tiny")
-    token = Token { text, meaning: if is_helper or is_a_bit { :filler } else { meaning_of(text) } }
-    if edit tokens.last() is some(last)
-        and (spelled_by(last, token) else named_by(last, token)) is some(name) {
-      last = name
-    } else {
-      tokens.push(token)
-    }
-  }
-
-  tokens
-}
-
-pub fn tokens_in(line: Str) -> List<Token> { tokens_of(split(line)) }
-
-pub fn words_in(line: Str) -> List<Word> { tokens_in(line).map(token => token.meaning) }
+pub fn is_exact_name(word: Str) -> Bool { foods.has(word) or other_animal_names.has(word) }

@@ -1,9 +1,6 @@
 import ./animal
 import ./prose { Page }
-
-expect split("  Don't eat 1,000 T. rexes!") == ["dont", "eat", "1000", "rexes", ","]
-expect split("a nut. Rex roars") == ["a", "nut", ",", "rex", "roars"]
-expect split("\u{1b}[2Jcrème\tbrûlée") == ["2jcrème", "brûlée"]
+import ./splitting { words_in }
 
 expect words_in("fig figs leaves")
   == [:food(:fig, :one), :food(:fig, :several), :food(:leaf, :several)]
@@ -99,36 +96,6 @@ test "none of the other animals is a food, in the singular or the plural" {
   for name in other_animals.words() {
     for typed in ["{name}", "{name}s", "{name}es"] { expect words_in(typed) == [:unknown(typed)] }
   }
-}
-
-test "each name of a food is that food, with a word for its kind or a second name after it" {
-  for name, food in foods {
-    if name is "dinosaur" | "dino" { continue }
-    seconds = if food.is_plant { "plant fruit seed" } else { "dinosaur dino meat rex" }
-    for second in "{seconds} {food.name}".words() {
-      if second == name { continue }
-      expect words_in("{name} {second}") == [:food(food, :one)]
-    }
-  }
-}
-
-test "either word of a name can make it plural" {
-  expect words_in(each("tyrannosaurus rexes", "tyrannosauruses rex", "T. rex dinosaurs"))
-    == [:food(:tyrannosaur, :several)]
-  expect words_in("jelly fishes") == [:food(:jellyfish, :several)]
-}
-
-test "two foods in a row are still two, without a comma" {
-  for first in Food.all {
-    for second in Food.all {
-      named = words_in("{first.many} {second.many}").filter(word => word is not :filler)
-      expect named is [:food(one, _), :food(other, _)] and one == first and other == second
-    }
-  }
-}
-
-test "everyday words don't run together into a name" {
-  expect words_in(each("me at", "a corn", "to ad", "long neck")).size == 2
 }
 
 // Some 8,500 English words were tried as meals, and these are the ones that lie near a food's name.

@@ -1,4 +1,5 @@
 // A line that's typed at the museum. It's split once, and nothing goes back to its text.
+import ../splitting
 import ../vocabulary { Token }
 
 pub type Line {
@@ -7,12 +8,12 @@ pub type Line {
 }
 
 pub fn Line.new(text: Str) -> Line {
-  claim result.words == vocabulary.command_words(text)
+  claim result.words == splitting.command_words(text)
 
-  typed = vocabulary.split(text)
-  Line { words: vocabulary.without_marks(typed), tokens: vocabulary.tokens_of(typed) }
+  typed = splitting.split(text)
+  Line { words: splitting.without_marks(typed), tokens: splitting.tokens_of(typed) }
 }
 
 pub fn Line.says(self, any_of: Str) -> Bool { any_of.words().any(word => @words.has(word)) }
 
-pub fn Line.gist(self) -> Text { vocabulary.gist(@tokens.map(token => token.text)) }
+pub fn Line.gist(self) -> Text { splitting.gist(@tokens.map(token => token.text)) }

@@ -1,5 +1,6 @@
 // Finds the dishes that a line suggests. They follow a cue, such as "I ate" or "what about".
 import ../sentences
+import ../splitting
 import ../vocabulary { Token }
 import ../world { Food }
 import ./denials { disputed_in, is_denial, is_outright }
@@ -48,7 +49,7 @@ fn suggestion_start(tokens: [Token]) -> Int? {
   none
 }
 
-const i_ate: List<Token> = vocabulary.tokens_in("I ate")
+const i_ate: List<Token> = splitting.tokens_in("I ate")
 
 // With each cue as a plain "I ate", the dishes can be read just as meals are during the week.
 fn reword_cues(said: [Token]) -> List<Token> {
