@@ -1,7 +1,9 @@
 // Who the player is.
 import ./prose { Page }
+import ./spelling
 import ./splitting
-import ./vocabulary { Token, Word }
+import ./tokens { Token }
+import ./vocabulary { Word }
 import ./world { Place }
 
 // `likes_plants` is none for an animal that the player made up.
@@ -11,7 +13,7 @@ pub data Animal { name: Text, home: Place, likes_plants: Bool? }
 pub fn Animal.kind(self) -> Word? {
   words = splitting.words_in(@name)
   if words.last() is some(:food(food, _)) { return :food(food, :one) }
-  words.last_where(word => word is :unknown(name) and vocabulary.is_other_animal(name))
+  words.last_where(word => word is :unknown(name) and spelling.is_other_animal(name))
 }
 
 table Species   | title: Str      | home: Place | likes_plants: Bool | names: Str {
@@ -36,7 +38,7 @@ fn Species.animal(self) -> Animal {
 }
 
 fn species_called(token: Token) -> Species? {
-  name = vocabulary.spelled_right(token.text)
+  name = spelling.spelled_right(token.text)
   Species.all.first_where(species => species.names.words().has(name))
 }
 

@@ -2,7 +2,8 @@
 import ./bellies
 import ./requests/topics
 import ./splitting
-import ./vocabulary { Token }
+import ./tokens { Token }
+import ./vocabulary
 
 const which_claim = "Which claim? Give me its number, as in WHY 1 or CHALLENGE 1."
 const which_dish = "Which dish? Name one, as in I ATE EGGS."

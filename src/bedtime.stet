@@ -1,5 +1,6 @@
 // Tells going to sleep from a mention of it. When in doubt, the day goes on.
-import ./vocabulary { Token }
+import ./tokens { Token }
+import ./vocabulary
 import ./walking
 
 // These may open the phrase, as in "now I will sleep".

@@ -1,6 +1,6 @@
 // Gives every way of saying what's inside a dish the one form "a fish that ate a snail".
 import ./splitting
-import ./vocabulary { Token }
+import ./tokens { Token }
 
 const that_ate: List<Token> = splitting.tokens_in("that ate")
 

@@ -1,6 +1,6 @@
 // Makes one meal of a food that's named twice, as in "I catch a fish and eat the fish".
 import ./actions { Action, Order }
-import ./vocabulary { Token }
+import ./tokens { Token }
 import ./world { Food }
 
 // The steps toward a meal, in order. Any but the first is a meal if the line goes no further.

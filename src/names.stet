@@ -1,5 +1,7 @@
 // Makes one name of two words, as in "jelly fish" or "Tyrannosaurus rex".
-import ./vocabulary { Token, is_exact_name, is_other_animal, meaning_of, singulars }
+import ./spelling { is_other_animal, meaning_of }
+import ./tokens { Token }
+import ./vocabulary { is_exact_name, singulars }
 
 // The name that two words spell together, as "jelly fish" and "Utah raptor" do.
 fn spelled_by(first: Token, second: Token) -> Token? {

@@ -1,6 +1,7 @@
 // Gives "eat him", "eat her" and "eat its meat" the one form "eat it", if they're about an animal.
 import ./subjects
-import ./vocabulary { Token }
+import ./tokens { Token }
+import ./vocabulary
 
 const plain_it = Token { text: "it", meaning: :filler }
 

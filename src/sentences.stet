@@ -6,7 +6,8 @@ import ./mentions { Entry, Mention, Stage }
 import ./pronouns
 import ./splitting
 import ./subjects
-import ./vocabulary { Amount, Token, Word }
+import ./tokens { Token }
+import ./vocabulary { Amount, Word }
 import ./walking { Walk }
 import ./world { Food }
 

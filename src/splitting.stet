@@ -1,7 +1,9 @@
 // Splits a line into words, and makes tokens of those.
 import unicode
 import ./names
-import ./vocabulary { Token, Word, meaning_of, says_i, word_set }
+import ./spelling { meaning_of }
+import ./tokens { Token }
+import ./vocabulary { Word, says_i, word_set }
 
 // Writes "a raptor's egg" as "a raptor egg", so that the raptor isn't taken for a plural.
 fn without_owners(line: Str) -> Text {

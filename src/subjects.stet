@@ -1,5 +1,7 @@
 // Tells what other animals do from what the player does, as in "a crocodile chases me".
-import ./vocabulary { Token, Word }
+import ./spelling
+import ./tokens { Token }
+import ./vocabulary { Word }
 import ./walking
 
 // Words that can follow a food without being something that it does. So can any adverb in -ly.
@@ -30,7 +32,7 @@ fn is_player(token: Token) -> Bool { token.text is "i" | "im" | "ill" | "we" | "
 
 fn is_own_kind(token: Token, player: Word?) -> Bool {
   if token.meaning is :unknown(name) and player is some(:unknown(own)) {
-    return vocabulary.is_same_animal(name, own)
+    return spelling.is_same_animal(name, own)
   }
 
   token.meaning == player
@@ -78,7 +80,7 @@ fn Part.doer(self, player: Word?) -> Int? {
     :food(food, _) => not food.is_plant
     // "The spinosaurus" is the player if they are one, but "a spinosaurus" never is.
     :unknown(name) =>
-      vocabulary.is_other_animal(name) and (has_amount or not is_own_kind(word, player))
+      spelling.is_other_animal(name) and (has_amount or not is_own_kind(word, player))
     else => false
   })
 

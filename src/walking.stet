@@ -1,5 +1,6 @@
 // Tells where the player is going from the landmarks that they leave or pass.
-import ./vocabulary { Token }
+import ./tokens { Token }
+import ./vocabulary
 import ./world { Place }
 
 const walking_words = vocabulary.word_set(

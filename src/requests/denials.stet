@@ -1,5 +1,5 @@
 // Finds what a challenge denies.
-import ../vocabulary { Token }
+import ../tokens { Token }
 import ./topics { Topic, topic_in }
 
 pub fn is_denial(token: Token) -> Bool {

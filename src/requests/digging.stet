@@ -1,6 +1,6 @@
 // Tells whether a line asks for a dig, and for which day.
 import ../digestion { Day }
-import ../vocabulary
+import ../spelling
 import ./lines { Line }
 import ./questions { has_question }
 
@@ -18,8 +18,7 @@ pub fn asks_to_dig(line: Line, is_offer: Bool) -> Bool {
 // The days that a word could be short for, or a slip for. It's none if it's nothing like a day.
 pub fn days_like(word: Str) -> List<Day>? {
   close = Day.all.filter(day => {
-    word.size >= 3 and day.name.starts_with(word)
-      or vocabulary.slips_from(day.name, word) is not none
+    word.size >= 3 and day.name.starts_with(word) or spelling.slips_from(day.name, word) is not none
   })
 
   if not close.is_empty() { return close }

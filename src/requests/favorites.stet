@@ -1,5 +1,5 @@
 // Tells a challenge to her favorite, "I didn't love figs", from one to a dish, "I didn't eat figs".
-import ../vocabulary { Token }
+import ../tokens { Token }
 import ../world { Food }
 import ./denials { is_denial }
 

@@ -1,6 +1,6 @@
 // A line that's typed at the museum. It's split once, and nothing goes back to its text.
 import ../splitting
-import ../vocabulary { Token }
+import ../tokens { Token }
 
 pub type Line {
   pub readonly words: List<Text>,    // A command only has to be among these.

@@ -1,5 +1,5 @@
 // Tells when "why" and "how" ask a question. "How about 3" does, but "how about frogs" offers food.
-import ../vocabulary { Token }
+import ../tokens { Token }
 import ./topics { topic_in }
 
 // Whether the first thing that the next clause names is a food. It stops at any later "how",

@@ -1,7 +1,7 @@
 // Finds the dishes that a line suggests. They follow a cue, such as "I ate" or "what about".
 import ../sentences
 import ../splitting
-import ../vocabulary { Token }
+import ../tokens { Token }
 import ../world { Food }
 import ./denials { disputed_in, is_denial, is_outright }
 import ./topics { topic_in }

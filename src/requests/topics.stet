@@ -1,7 +1,7 @@
 // Finds the claim or the scrap that a request is about.
 import ../evidence { Label }
 import ../remarks
-import ../vocabulary { Token }
+import ../tokens { Token }
 import ../world { Food, Place }
 
 // A claim may be picked out by its number, its scrap or what it's about.
