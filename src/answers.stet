@@ -28,17 +28,17 @@ fn is_number(token: Token) -> Bool {
     or token.meaning is :amount(:counted(_))
 }
 
-fn is_food(token: Token) -> Bool { token.meaning is :food(_, _) | :modern_food(_) }
-
 // Whether the words only list foods, as in "3 sea snails" or "a frog that ate a worm".
 fn lists_foods(named: [Token]) -> Bool {
   for at, token in named {
     is_belly = token.meaning is :inside
       or token.meaning is :eat and named.get(at - 1)?.meaning is some(:inside)
-    if not (is_food(token) or is_belly or token.meaning is :amount(_) | :place(_)) { return false }
+    if not (token.is_food_of_any_age() or is_belly or token.meaning is :amount(_) | :place(_)) {
+      return false
+    }
   }
 
-  named.last() is some(last) and is_food(last)
+  named.last() is some(last) and last.is_food_of_any_age()
 }
 
 // Whether the line is only a number, a tag, a place or some foods.

@@ -3,8 +3,8 @@ import ./tokens { Token }
 import ./vocabulary
 import ./walking
 
-// These may open the phrase, as in "now I will sleep".
-const openers = vocabulary.word_set("i im ill am will we lets now just ok okay please finally")
+// With a word for the player, these may open the phrase, as in "now I will sleep".
+const openers = vocabulary.word_set("am will now just ok okay please finally")
 
 // With places and words for walking, these are all that may lead up to the word for sleep.
 const lead_words = vocabulary.word_set(
@@ -21,6 +21,8 @@ const sequels = vocabulary.word_set(
   "now again please early well tight soundly happily here there more some all everyone in on at by "
     + "near under beside next inside with without instead like until till for"
 )
+
+fn may_open(token: Token) -> Bool { token.is_player() or openers.has(token.text) }
 
 fn may_lead(token: Token) -> Bool {
   lead_words.has(token.text)
@@ -47,7 +49,7 @@ fn is_done(word: Str, lead: [Token]) -> Bool {
 // Whether what follows the word for sleep only says where or how.
 fn is_sequel(rest: [Token]) -> Bool {
   next = rest.first() else return true
-  is_after_meal = next.text == "after" and rest.any(token => token.meaning is :food(_, _))
+  is_after_meal = next.text == "after" and rest.any(Token.is_food)
   (sequels.has(next.text) or is_after_meal or next.text == "time" and rest.size == 1)
     and not rest.any(
       token => token.text is "is" | "was" | "later" | "last" | "tomorrow" | "yesterday" | "?"
@@ -61,7 +63,7 @@ fn is_going_to_sleep(phrase: [Token]) -> Bool {
   // "It's time for bed" is about me, but "it's going to bed" isn't.
   is_about_time = phrase.any(token => token.text is "time" | "bedtime")
   lead = phrase[..at].filter(
-    token => not (openers.has(token.text) or is_about_time and token.text is "it" | "is" | "its")
+    token => not (may_open(token) or is_about_time and token.text is "it" | "is" | "its")
   )
   has_subject = lead.first()?.text is some("the" | "a" | "my" | "some")
 
@@ -95,9 +97,9 @@ fn is_said_in(clause: [Token]) -> Bool {
 
 // The pauses that come next, and the clause after them.
 fn next_clause(rest: [Token]) -> ([Token], [Token]) {
-  gap = rest.find_where(token => token.meaning is not :pause) else rest.size
+  gap = rest.find_where(token => not token.is_pause()) else rest.size
   after = rest[gap..]
-  (rest[..gap], after[..after.find_where(token => token.meaning is :pause) else after.size])
+  (rest[..gap], after[..after.find_where(Token.is_pause) else after.size])
 }
 
 fn starts_with_so_i(clause: [Token]) -> Bool {

@@ -23,8 +23,6 @@ fn closing_size(rest: [Token]) -> Int? {
   }
 }
 
-fn is_food(token: Token) -> Bool { token.meaning is :food(_, _) }
-
 // Whether the sentence has moved on from the dish.
 fn changes_subject(token: Token) -> Bool {
   token.text is "i" | "me" | "while" | "when" | "before" | "because" | "so"
@@ -51,7 +49,7 @@ fn reword_withs(tokens: [Token]) -> List<Token> {
       }
     } else if token.text == "with" {
       if has_dish { open.push(at) }
-    } else if token.meaning is :pause {
+    } else if token.is_pause() {
       if not open.is_empty() and continues_list(token, tokens[at + 1..]) {
         open.push(at)
       } else {
@@ -61,7 +59,7 @@ fn reword_withs(tokens: [Token]) -> List<Token> {
       has_dish = has_dish and token.text == "," and tokens.get(at + 1)?.text == "with"
     } else if changes_subject(token) or token.text is "has" | "have" | "had" {
       open.clear()  // In "figs with a fish that has a snail inside", "inside" goes with "has".
-    } else if is_food(token) or token.names_other_animal() {
+    } else if token.is_food_or_animal() {
       has_dish = true
     }
   }
@@ -85,7 +83,7 @@ fn belly_size(rest: [Token]) -> Int {
     changes_subject(token) or token.meaning is :pause | :place(_) | :nearby
   }) else rest.size
 
-  if opens_belly(rest) or rest[..size].any(is_food) { size } else { 0 }
+  if opens_belly(rest) or rest[..size].any(Token.is_food) { size } else { 0 }
 }
 
 // Leaves out what would make a separate meal of a belly's contents: a comma before them, or the
@@ -95,7 +93,7 @@ pub fn reword(line: [Token]) -> List<Token> {
   var kept = List<Token>(), is_no_food = false, belly_end = 0
   for at, token in tokens {
     if at >= belly_end and is_no_food { belly_end = at + belly_size(tokens[at..]) }
-    is_comma = token.text == "," and kept.last() is some(dish) and (is_food(dish) or is_no_food)
+    is_comma = token.text == "," and kept.last() is some(dish) and (dish.is_food() or is_no_food)
     if at < belly_end or is_comma and opens_belly(tokens[at + 1..]) { continue }
     kept.push(token)
     if token.names_other_animal() {

@@ -28,8 +28,6 @@ fn stand_in_size(rest: [Token]) -> Int? {
   if word == "him" or word == "her" and after.first_items(1).all(is_sequel) { at + 1 } else { none }
 }
 
-pub fn is_name(token: Token) -> Bool { token.meaning is :food(_, _) or token.names_other_animal() }
-
 // `had_animal` says whether "it" meant an animal when the clause began.
 pub fn reword(clause: [Token], had_animal: Bool) -> List<Token> {
   // In "my raptor eats the meat", the animal that opens the clause is the one that's eating.

@@ -6,7 +6,7 @@ import ./mentions { Entry, Mention, Stage }
 import ./pronouns
 import ./splitting
 import ./subjects
-import ./tokens { Token }
+import ./tokens { Token, clauses_of }
 import ./vocabulary { Amount, Word }
 import ./walking { Walk }
 import ./world { Food }
@@ -37,15 +37,13 @@ fn has_other_verb(clause: [Token]) -> Bool {
 
 // Whether the words talk about a food, and don't just list it: "I'm a raptor" or "sleep on a fern".
 fn is_remark(words: [Token]) -> Bool {
-  food = words.find_where(token => is_food(token.meaning)) else return false
+  food = words.find_where(token => token.is_food_of_any_age()) else return false
   words[..food].any(token => token.text == "im" or token.meaning is :sleep)
     or words is [its, article, ..]
       and its.text == "its"
       and article.text is "a" | "an" | "some" | "the"
     or words.any(token => token.text is "is" | "are" | "was" | "were")
 }
-
-fn is_food(word: Word) -> Bool { word is :food(_, _) | :modern_food(_) }
 
 // Reads a run of foods. With `are_meals`, they're eaten until a "not" or a "near" comes.
 // `has_negation` is about their whole clause.
@@ -61,7 +59,7 @@ fn Reader.read_foods(edit self, tokens: [Token], are_meals: Bool, has_negation: 
         is_meal = false
         is_inside = false
       }
-      :inside => is_inside = is_inside or words[..at].any(is_food)
+      :inside => is_inside = is_inside or tokens[..at].any(Token.is_food_of_any_age)
       :modern_food(name) => if is_meal { @add(:crave(name)) }
       :food(dish, usual) => {
         // In "turtle eggs" and "fig leaves", the first word only describes the second.
@@ -133,7 +131,7 @@ fn Reader.read_bare_eat(edit self, eating: [Token]) {
 
 fn Reader.read_clause(edit self, tokens: [Token]) {
   clause = tokens.map(token => token.meaning)
-  if tokens.last_where(pronouns.is_name) is some(name) {
+  if tokens.last_where(Token.is_food_or_animal) is some(name) {
     @is_after_other_animal = name.names_other_animal()
   }
 
@@ -142,12 +140,12 @@ fn Reader.read_clause(edit self, tokens: [Token]) {
   has_negation = meant.size < clause.size
 
   // In "a fish that ate a snail", the verb is the fish's.
-  carrier = clause.find_where(is_food) else clause.size
+  carrier = tokens.find_where(Token.is_food_of_any_age) else clause.size
   own_words = clause[..carrier + (clause[carrier..].find(:inside) else clause.size - carrier)]
   if own_words.find(:eat) is some(verb) {
     @is_eating = verb < meant.size
     @stage = mentions.stage_of(tokens, verb)
-    if clause[verb..].any(is_food) {
+    if tokens[verb..].any(Token.is_food_of_any_age) {
       @read_foods(tokens[verb..], are_meals: @is_eating, has_negation)
     } else {
       // In "find a fig to eat", the fig comes into view before it's eaten.
@@ -182,7 +180,7 @@ pub fn dishes_in(typed: [Token]) -> List<Food> {
 fn actions_of(typed: [Token], in_sight: Order?, player: Word?) -> List<Action> {
   tokens = subjects.set_others_apart(bellies.reword(typed), player)
   var reader = Reader { in_sight }, walk = Walk(tokens), start = 0
-  for said in tokens.split_where(token => token.meaning is :pause) {
+  for said in clauses_of(tokens) {
     rest = tokens[start + said.size..]
     start += said.size + 1
     clause = pronouns.reword(said, reader.has_animal_in_view())

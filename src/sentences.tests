@@ -737,6 +737,12 @@ test "a sleep that \"so I\" leads on to another is put off until then" {
   expect actions_in("I want to sleep so I eat a fig so I sleep") == [eats(:fig), :sleep]
 }
 
+test "the two lists of words for \"I\" differ" {
+  expect ends_day(each("we sleep", "let's sleep")) and not ends_day(each("I'd sleep", "I've slept"))
+  expect actions_in("I'm not hungry so I'd eat a fig") == [eats(:fig)]
+  expect actions_in("I'm not hungry so we eat a fig") == [spots(:fig)]
+}
+
 test "every number below twenty counts the same in words as in digits" {
   names = "zero one two three four five six seven eight nine ten eleven twelve thirteen fourteen "
     + "fifteen sixteen seventeen eighteen nineteen"

@@ -23,12 +23,10 @@ fn could_be_verb(token: Token) -> Bool {
 }
 
 fn is_link(token: Token) -> Bool {
-  token.meaning is :pause
+  token.is_pause()
     or token.text is "when" | "while" | "as" | "so" | "until" | "before" | "after" | "because"
       | "if"
 }
-
-fn is_player(token: Token) -> Bool { token.text is "i" | "im" | "ill" | "we" | "lets" }
 
 fn is_own_kind(token: Token, player: Word?) -> Bool {
   if token.meaning is :unknown(name) and player is some(:unknown(own)) {
@@ -59,7 +57,7 @@ fn parts_of(tokens: [Token]) -> List<Part> {
   for token in tokens {
     if is_link(token) {
       parts.push(replace(edit part, Part { link: token }))
-    } else if is_player(token) {
+    } else if token.is_player() {
       parts.push(replace(edit part, Part { link: none, words: [token] }))
     } else if token.text == "leaves" and part.awaits_verb() {
       part.words.push(Token { ..token, meaning: :unknown(token.text) })
@@ -99,7 +97,7 @@ fn Part.doer(self, player: Word?) -> Int? {
 // Whether a verb or "I" comes first, as in "see a fish swimming".
 fn Part.opens_with_player(self) -> Bool {
   @words.first_where(word => not is_aside(word)) is some(first)
-    and (is_player(first) or could_be_verb(first))
+    and (first.is_player() or could_be_verb(first))
 }
 
 // Whether the animal is the player, who says "my raptor", or "the raptor" and is one.
@@ -113,14 +111,14 @@ fn Part.names_player(self, animal: Int, player: Word?) -> Bool {
 // Whether the player speaks again, by "I" or by a command after a comma or a period.
 fn Part.returns_to_player(self) -> Bool {
   first = @words.first() else return false
-  is_player(first) or @link?.text == "," and first.text is "eat" | "go" | "sleep" | "goodnight"
+  first.is_player() or @link?.text == "," and first.text is "eat" | "go" | "sleep" | "goodnight"
 }
 
 // Whether someone else is eating, though no animal is named: "it eats a fish" or "it bit me".
 fn Part.is_anothers_meal(self) -> Bool {
   verb = @words.find_last_where(word => word.meaning is :eat) else return false
   @words[0].text is "it" | "they" and not @words.any(word => word.text == "time")
-    or is_victim(@words, verb + 1) and not @words[verb..].any(word => word.meaning is :food(_, _))
+    or is_victim(@words, verb + 1) and not @words[verb..].any(Token.is_food)
 }
 
 // Whether a "sleep" that follows might be somebody else's, or be refused along with this part. So
@@ -157,7 +155,7 @@ type Listing = deeds | things | wishes
 // What's being listed once this part has been said.
 fn Part.listing(self, before: Listing) -> Listing {
   at = @words.find_where(word => {
-    not is_player(word) and not is_aside(word) and word.text is not "will" | "am" | "gonna"
+    not word.is_player() and not is_aside(word) and word.text is not "will" | "am" | "gonna"
   }) else return before
 
   (verb, rest) = (@words[at], @words[at + 1..])
@@ -184,7 +182,7 @@ fn Part.is_listed(self, listing: Listing, next: Part?) -> Bool {
 }
 
 fn Part.make_scenery(edit self) {
-  if @words.find_where(word => word.meaning is :food(_, _)) is some(first) {
+  if @words.find_where(Token.is_food) is some(first) {
     @words.insert(first, Token { text: "", meaning: :nearby })
   }
 }

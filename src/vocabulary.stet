@@ -188,6 +188,15 @@ pub fn exact_meaning_of(word: Str) -> Word? {
   none
 }
 
-pub fn says_i(word: Str) -> Bool { word is "i" | "im" | "ill" | "ive" | "id" }
-
 pub fn is_exact_name(word: Str) -> Bool { foods.has(word) or other_animal_names.has(word) }
+
+// There are two lists of words for "I", and making them one would change how some lines are read.
+// These words are on both.
+fn is_plain_i(word: Str) -> Bool { word is "i" | "im" | "ill" }
+
+// Any form of "I" itself. "We" isn't one, so "so I'd" starts a clause and "so we" doesn't.
+pub fn says_i(word: Str) -> Bool { is_plain_i(word) or word is "ive" | "id" }
+
+// A subject that makes the next deed the player's. "I've" and "I'd" don't, so "we sleep" ends the
+// day and "I'd sleep" doesn't.
+pub fn is_player(word: Str) -> Bool { is_plain_i(word) or word is "we" | "lets" }

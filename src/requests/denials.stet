@@ -1,5 +1,5 @@
 // Finds what a challenge denies.
-import ../tokens { Token }
+import ../tokens { Token, clauses_of }
 import ./topics { Topic, topic_in }
 
 pub fn is_denial(token: Token) -> Bool {
@@ -10,7 +10,7 @@ pub fn is_outright(token: Token) -> Bool { token.text is "challenge" | "prove" }
 
 // What's denied: the fish in "I ate eggs, not fish", and nothing in "No, I ate eggs".
 pub fn disputed_in(tokens: [Token]) -> Topic? {
-  for clause in tokens.split_where(token => token.meaning is :pause) {
+  for clause in clauses_of(tokens) {
     command = clause.find_where(token => token.text == "challenge")
     denial = (command else clause.find_last_where(is_denial)) else continue
     is_retort = clause[denial].text is "no" | "wrong" and clause.get(denial + 1)?.text == "i"

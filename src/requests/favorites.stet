@@ -1,5 +1,5 @@
 // Tells a challenge to her favorite, "I didn't love figs", from one to a dish, "I didn't eat figs".
-import ../tokens { Token }
+import ../tokens { Token, clauses_of }
 import ../world { Food }
 import ./denials { is_denial }
 
@@ -18,7 +18,7 @@ fn ends_love(token: Token) -> Bool { token.text is "i" | "ate" | "challenge" }
 
 pub fn love_in(tokens: [Token]) -> Love {
   var love = Love {}, is_loving = false
-  for clause in tokens.split_where(token => token.meaning is :pause) {
+  for clause in clauses_of(tokens) {
     // Love ends with its clause, unless a "not" carries it on, as in "I loved eggs, not figs".
     if clause.first() is some(first) and first.text != "not" { is_loving = false }
     for token in clause {

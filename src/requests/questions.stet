@@ -5,8 +5,8 @@ import ./topics { topic_in }
 // Whether the first thing that the next clause names is a food. It stops at any later "how",
 // which gets its own turn, so that a long line is read only once.
 fn leads_to_food(rest: [Token]) -> Bool {
-  start = rest.find_where(token => token.meaning is not :pause) else return false
-  size = rest[start..].find_where(token => token.meaning is :pause or token.text == "how")
+  start = rest.find_where(token => not token.is_pause()) else return false
+  size = rest[start..].find_where(token => token.is_pause() or token.text == "how")
   clause = rest[start..].first_items(size else rest.size)
   topic = topic_in(clause) else return clause.any(token => token.meaning is :modern_food(_))
   topic is :food(_)

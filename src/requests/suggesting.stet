@@ -1,7 +1,7 @@
 // Finds the dishes that a line suggests. They follow a cue, such as "I ate" or "what about".
 import ../sentences
 import ../splitting
-import ../tokens { Token }
+import ../tokens { Token, clauses_of }
 import ../world { Food }
 import ./denials { disputed_in, is_denial, is_outright }
 import ./topics { topic_in }
@@ -36,7 +36,7 @@ fn is_cue_denied(clause: [Token], cue: Int, later: [[Token]]) -> Bool {
 
 // The position of the first cue that's meant.
 fn suggestion_start(tokens: [Token]) -> Int? {
-  clauses = tokens.split_where(token => token.meaning is :pause)
+  clauses = clauses_of(tokens)
   var start = 0
   for at, clause in clauses {
     if find_cue(clause) is some(cue) and not is_cue_denied(clause, cue, clauses[at + 1..]) {
