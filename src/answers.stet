@@ -17,7 +17,7 @@ pub table Unfinished | opening: Str      | question: Str {
 }
 
 // These add nothing to what's named, as in "by the river" or "a fish and some big frogs, please".
-fn is_trimming(token: Token) -> Bool {
+fn is_small_word(token: Token) -> Bool {
   token.meaning is :filler and not vocabulary.says_i(token.text)
     or token.text is "," | "and" | "a" | "an" | "by"
 }
@@ -43,7 +43,7 @@ fn lists_foods(named: [Token]) -> Bool {
 
 // Whether the line is only a number, a tag, a place or some foods.
 fn is_answer(line: Str) -> Bool {
-  named = bellies.reword(splitting.tokens_in(line)).filter(token => not is_trimming(token))
+  named = bellies.reword(splitting.tokens_in(line)).filter(token => not is_small_word(token))
   lists_foods(named)
     or named is [only]
       and (is_number(only) or topics.label_in(only.text) is not none or only.meaning is :place(_))

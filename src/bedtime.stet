@@ -14,10 +14,10 @@ const lead_words = vocabulary.word_set(
 )
 
 // And so may these, as in "a nice long nap".
-const trimmings = vocabulary.word_set("a my some little quick short long nice good big cozy")
+const modifiers = vocabulary.word_set("a my some little quick short long nice good big cozy")
 
-// One of these has to come next, if anything does.
-const sequels = vocabulary.word_set(
+// One of these has to follow the word for sleep, if anything does.
+const manner_words = vocabulary.word_set(
   "now again please early well tight soundly happily here there more some all everyone in on at by "
     + "near under beside next inside with without instead like until till for"
 )
@@ -26,7 +26,7 @@ fn may_open(token: Token) -> Bool { token.is_player() or openers.has(token.text)
 
 fn may_lead(token: Token) -> Bool {
   lead_words.has(token.text)
-    or trimmings.has(token.text)
+    or modifiers.has(token.text)
     or walking.is_walking_word(token)
     or token.meaning is :place(_)
 }
@@ -34,7 +34,7 @@ fn may_lead(token: Token) -> Bool {
 // Whether the word for sleep is something that's done, given the words that lead up to it.
 fn is_done(word: Str, lead: [Token]) -> Bool {
   last = lead.last_where(token => token.text != "my")?.text
-  verb = lead.last_where(token => not trimmings.has(token.text))?.text
+  verb = lead.last_where(token => not modifiers.has(token.text))?.text
   match word {
     "sleep" | "nap" | "snooze" => lead.is_empty()
       or verb is some("to" | "for" | "before" | "go" | "want" | "get")
@@ -47,10 +47,10 @@ fn is_done(word: Str, lead: [Token]) -> Bool {
 }
 
 // Whether what follows the word for sleep only says where or how.
-fn is_sequel(rest: [Token]) -> Bool {
+fn says_where_or_how(rest: [Token]) -> Bool {
   next = rest.first() else return true
   is_after_meal = next.text == "after" and rest.any(Token.is_food)
-  (sequels.has(next.text) or is_after_meal or next.text == "time" and rest.size == 1)
+  (manner_words.has(next.text) or is_after_meal or next.text == "time" and rest.size == 1)
     and not rest.any(
       token => token.text is "is" | "was" | "later" | "last" | "tomorrow" | "yesterday" | "?"
     )
@@ -72,7 +72,11 @@ fn is_going_to_sleep(phrase: [Token]) -> Bool {
   lead.all(may_lead)
     and not has_subject
     and is_done(word, lead)
-    and if stands_alone { rest.all(token => token.text is "time" | "now") } else { is_sequel(rest) }
+    and if stands_alone {
+      rest.all(token => token.text is "time" | "now")
+    } else {
+      says_where_or_how(rest)
+    }
 }
 
 // Whether the clause says that the player goes to sleep. It can say so at its start, after "so", or

@@ -6,13 +6,15 @@ import ./vocabulary
 const plain_it = Token { text: "it", meaning: :filler }
 
 // Like an aside, these show that the "her" before them owns nothing, unlike that in "her nest".
-const sequels = vocabulary.word_set(
+const unownable_words = vocabulary.word_set(
   "up down all whole in on at for with to i im please today very quick straight anyway myself ? "
     + "before after when as so until if"
 )
 
-fn is_sequel(token: Token) -> Bool {
-  sequels.has(token.text) or subjects.is_aside(token) or token.meaning is :nearby | :negation
+fn cannot_be_owned(token: Token) -> Bool {
+  unownable_words.has(token.text)
+    or subjects.is_aside(token)
+    or token.meaning is :nearby | :negation
 }
 
 // How many of the words after an "eat" stand for an animal, as "all of him" or "its juicy meat" do.
@@ -25,7 +27,11 @@ fn stand_in_size(rest: [Token]) -> Int? {
     return at + noun + 2
   }
 
-  if word == "him" or word == "her" and after.first_items(1).all(is_sequel) { at + 1 } else { none }
+  if word == "him" or word == "her" and after.first_items(1).all(cannot_be_owned) {
+    at + 1
+  } else {
+    none
+  }
 }
 
 // `had_animal` says whether "it" meant an animal when the clause began.

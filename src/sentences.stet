@@ -2,7 +2,7 @@
 import ./actions { Action, Order }
 import ./bedtime
 import ./bellies
-import ./mentions { Entry, Mention, Stage }
+import ./mentions { Entry, Mention, Progress }
 import ./pronouns
 import ./splitting
 import ./subjects
@@ -16,7 +16,7 @@ type Reader {
   entries: List<Entry> = [],
   // These two tell of the last verb, which carries on, as in "watch a frog and a fish".
   is_eating: Bool = true,
-  stage: Stage = :eaten,
+  progress: Progress = :eaten,
   in_sight: Order? = none,              // The line before ended on this food without eating it.
   is_after_other_animal: Bool = false,  // The last name was of an animal that's no food.
 }
@@ -53,7 +53,7 @@ fn Reader.read_foods(edit self, tokens: [Token], are_meals: Bool, has_negation: 
   for at, word in words {
     if mentions.says_another(tokens[at]) { is_another = true }
     match word {
-      :eat => if at > 0 and not is_inside { @stage = mentions.stage_of(tokens, at) }
+      :eat => if at > 0 and not is_inside { @progress = mentions.progress_of(tokens, at) }
       :amount(said) => amount = said
       :negation | :nearby => {
         is_meal = false
@@ -70,13 +70,13 @@ fn Reader.read_foods(edit self, tokens: [Token], are_meals: Bool, has_negation: 
           order.swallowed.push(dish)
         } else {
           order = Order { dish, amount: amount else usual }
-          mention = Mention { stage: @stage, is_another, has_amount: amount is not none }
+          mention = Mention { progress: @progress, is_another, has_amount: amount is not none }
           if is_meal {
             @add(:eat(order), mention)
           } else if has_negation {
             @add(:spot(order))
           } else {
-            @add(:spot(order), Mention { ..mention, stage: :seen })
+            @add(:spot(order), Mention { ..mention, progress: :seen })
           }
         }
 
@@ -122,8 +122,8 @@ fn Reader.read_bare_eat(edit self, eating: [Token]) {
   } else if @food_in_view() is some(order) {
     // The meal replaces the food's own entry, if that's on this line.
     meal = Action.eat(order)
-    mention = @entries.pop()?.mention else Mention { stage: :seen }
-    @add(meal, mention.followed_by(@stage))
+    mention = @entries.pop()?.mention else Mention { progress: :seen }
+    @add(meal, mention.followed_by(@progress))
   } else {
     @add(:search_for(none))
   }
@@ -144,7 +144,7 @@ fn Reader.read_clause(edit self, tokens: [Token]) {
   own_words = clause[..carrier + (clause[carrier..].find(:inside) else clause.size - carrier)]
   if own_words.find(:eat) is some(verb) {
     @is_eating = verb < meant.size
-    @stage = mentions.stage_of(tokens, verb)
+    @progress = mentions.progress_of(tokens, verb)
     if tokens[verb..].any(Token.is_food_of_any_age) {
       @read_foods(tokens[verb..], are_meals: @is_eating, has_negation)
     } else {
@@ -170,7 +170,7 @@ pub fn actions_in(line: Str, in_sight: Order? = none, player: Word? = none) -> L
 }
 
 // The dishes that these words would have the player eat, without what was inside them.
-pub fn dishes_in(typed: [Token]) -> List<Food> {
+pub fn dishes_eaten_in(typed: [Token]) -> List<Food> {
   actions_of(typed, in_sight: none, player: none).filter_map(action => {
     :eat(order) = action else return none
     order.dish

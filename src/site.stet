@@ -212,7 +212,7 @@ pub fn Site.suggest(edit self, dish: Food) -> Bool {
     }
   }
 
-  proof has_own_reading(dish, @dug, @professor.evidence)
+  proof truth_is_own(dish, @dug, @professor.evidence)
   step = Step { said: :suggestion(dish), before: @professor }
   is_accepted = @professor.suggest(dish)
   if is_accepted { @steps.push(step) }

@@ -8,28 +8,28 @@ spec fn has_seen(shown: Evidence, dug: [Dropping]) -> Bool {
   }
 }
 
-spec fn is_own_scrap(scrap: Scrap, dropping: Dropping, dish: Food) -> Bool {
+spec fn is_truly_own(scrap: Scrap, dropping: Dropping, dish: Food) -> Bool {
   scrap.meal < dropping.meals.size
     and dropping.meals[scrap.meal].mouthful.dish == dish
     and (dish.remnant is none or scrap.source == dish)
 }
 
 // The true reading of the first scrap that's really the dish's own.
-spec fn own_reading(dish: Food, dug: [Dropping]) -> Reading? {
+spec fn truth_about(dish: Food, dug: [Dropping]) -> Reading? {
   fossil = try dug.find_where(
-    dropping => dropping.scraps.any(scrap => is_own_scrap(scrap, dropping, dish))
+    dropping => dropping.scraps.any(scrap => is_truly_own(scrap, dropping, dish))
   )
-  scrap = try dug[fossil].scraps.find_where(one => is_own_scrap(one, dug[fossil], dish))
+  scrap = try dug[fossil].scraps.find_where(one => is_truly_own(one, dug[fossil], dish))
   true_reading(dug[fossil], Label { fossil: try Size.of(fossil), scrap })
 }
 
-proof fn has_own_reading(dish: Food, dug: [Dropping], shown: Evidence) {
+proof fn truth_is_own(dish: Food, dug: [Dropping], shown: Evidence) {
   require has_seen(shown, dug), dug.size <= 1 << 48
-  claim if left_scraps(dish, dug) { own_reading(dish, dug) is not none }
-  claim if own_reading(dish, dug) is some(truth) {
+  claim if left_scraps(dish, dug) { truth_about(dish, dug) is not none }
+  claim if truth_about(dish, dug) is some(truth) {
     is_sound(truth, shown.fossils)
       and is_own(truth, dish)
-      and is_own_scrap(
+      and is_truly_own(
         dug[truth.label.fossil].scraps[truth.label.scrap],
         dug[truth.label.fossil],
         dish,
@@ -39,38 +39,38 @@ proof fn has_own_reading(dish: Food, dug: [Dropping], shown: Evidence) {
   prove every dropping in dug {
     every scrap in dropping.scraps {
       if dropping.meals[scrap.meal].mouthful.dish == dish {
-        any own in dropping.scraps { is_own_scrap(own, dropping, dish) }
+        any own in dropping.scraps { is_truly_own(own, dropping, dish) }
       }
     }
   } by {
     prove digestion.contains(dropping.meals[scrap.meal], dish)
   }
 
-  if own_reading(dish, dug) is some(truth) {
+  if truth_about(dish, dug) is some(truth) {
     truth_is_a_reading(shown.fossils, dug[truth.label.fossil], truth.label)
   }
 }
 
 // One reading for each of the dishes, however often it's named.
-spec fn own_readings(dishes: [Food], dug: [Dropping]) -> [Reading] {
+spec fn truths_about(dishes: [Food], dug: [Dropping]) -> [Reading] {
   last = dishes.last() else return []
   earlier = dishes[..dishes.size - 1]
-  if not earlier.has(last) and own_reading(last, dug) is some(truth) {
-    own_readings(earlier, dug) + [truth]
+  if not earlier.has(last) and truth_about(last, dug) is some(truth) {
+    truths_about(earlier, dug) + [truth]
   } else {
-    own_readings(earlier, dug)
+    truths_about(earlier, dug)
   }
 }
 
 // Different dishes were different meals, so they can't have left the same scrap.
 proof fn each_has_its_own(dishes: [Food], dug: [Dropping], shown: Evidence) {
   require has_seen(shown, dug), dug.size <= 1 << 48, every dish in dishes { left_scraps(dish, dug) }
-  claim suggestions.gives_each_a_scrap(own_readings(dishes, dug), dishes)
-  claim own_readings(dishes, dug).size <= dishes.size
-  claim every truth in own_readings(dishes, dug) {
+  claim suggestions.gives_each_a_scrap(truths_about(dishes, dug), dishes)
+  claim truths_about(dishes, dug).size <= dishes.size
+  claim every truth in truths_about(dishes, dug) {
     is_sound(truth, shown.fossils)
       and dishes.has(truth.story.dish)
-      and is_own_scrap(
+      and is_truly_own(
         dug[truth.label.fossil].scraps[truth.label.scrap],
         dug[truth.label.fossil],
         truth.story.dish,
@@ -79,7 +79,7 @@ proof fn each_has_its_own(dishes: [Food], dug: [Dropping], shown: Evidence) {
 
   if dishes.last() is some(last) {
     each_has_its_own(dishes[..dishes.size - 1], dug, shown)
-    has_own_reading(last, dug, shown)
+    truth_is_own(last, dug, shown)
   }
 }
 

@@ -76,7 +76,7 @@ pub fn suggestion_in(line: [Token]) -> List<Food>? {
   tokens = line.filter(token => token.text is not "maybe" | "perhaps")
   start = try suggestion_start(tokens)
   (before, said) = (tokens[..start], reword_cues(tokens[start..]))
-  dishes = sentences.dishes_in(said)
+  dishes = sentences.dishes_eaten_in(said)
   if not line.any(is_denial) or disputed_in(line) is none { return dishes }
 
   // In "No, what about eggs?", the "no" isn't to the eggs.
