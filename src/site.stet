@@ -9,6 +9,7 @@ import ./doubts
 import ./evidence { Evidence, Label, Reading, is_sound }
 import ./hints { Hint }
 import ./professor { Answer, Professor }
+import ./proofs/sizes { max_list_size }
 import ./suggestions { is_own }
 import ./world { Food, Mouthful }
 

@@ -181,10 +181,13 @@ fn Part.is_listed(self, listing: Listing, next: Part?) -> Bool {
   is_joined and (listing is :wishes or listing is :things and is_thing)
 }
 
+// Like "beside", this has the foods after it only seen. It has no text, so that no rule which goes
+// by a word's spelling can match it, as the one that makes a landmark of a place after "near"
+// would.
+const scenery_mark = Token { text: "", meaning: :nearby }
+
 fn Part.make_scenery(edit self) {
-  if @words.find_where(Token.is_food) is some(first) {
-    @words.insert(first, Token { text: "", meaning: :nearby })
-  }
+  if @words.find_where(Token.is_food) is some(first) { @words.insert(first, scenery_mark) }
 }
 
 fn Part.give_away(edit self) {

@@ -4,6 +4,7 @@ part proofs/suggestions
 import ./digestion { Fossil }
 import ./evidence { Clue, Label, Reading, is_among, is_like }
 import ./matching
+import ./proofs/sizes { max_list_size }
 import ./world { Food }
 
 // The scrap is read as the dish's hard part or, for a soft dish, as something from its belly.

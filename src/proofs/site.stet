@@ -24,7 +24,7 @@ spec fn truth_about(dish: Food, dug: [Dropping]) -> Reading? {
 }
 
 proof fn truth_is_own(dish: Food, dug: [Dropping], shown: Evidence) {
-  require has_seen(shown, dug), dug.size <= 1 << 48
+  require has_seen(shown, dug), dug.size <= max_list_size
   claim if left_scraps(dish, dug) { truth_about(dish, dug) is not none }
   claim if truth_about(dish, dug) is some(truth) {
     is_sound(truth, shown.fossils)
@@ -64,7 +64,9 @@ spec fn truths_about(dishes: [Food], dug: [Dropping]) -> [Reading] {
 
 // Different dishes were different meals, so they can't have left the same scrap.
 proof fn each_has_its_own(dishes: [Food], dug: [Dropping], shown: Evidence) {
-  require has_seen(shown, dug), dug.size <= 1 << 48, every dish in dishes { left_scraps(dish, dug) }
+  require has_seen(shown, dug),
+    dug.size <= max_list_size,
+    every dish in dishes { left_scraps(dish, dug) }
   claim suggestions.gives_each_a_scrap(truths_about(dishes, dug), dishes)
   claim truths_about(dishes, dug).size <= dishes.size
   claim every truth in truths_about(dishes, dug) {
@@ -84,15 +86,18 @@ proof fn each_has_its_own(dishes: [Food], dug: [Dropping], shown: Evidence) {
 }
 
 proof fn truths_fit(told: [Hint], dug: [Dropping], shown: Evidence) {
-  require has_seen(shown, dug), dug.size <= 1 << 48, told.size <= 1 << 48, are_truths(told, dug)
+  require has_seen(shown, dug),
+    dug.size <= max_list_size,
+    told.size <= max_list_size,
+    are_truths(told, dug)
   claim hints.fit(told, shown)
 
   each_has_its_own(hints.dishes_in(told), dug, shown)
 }
 
 proof fn truths_are_heeded(memory: [Hint], count: Int, dug: [Dropping], shown: Evidence) {
-  require has_seen(shown, dug), dug.size <= 1 << 48
-  require 0 <= count <= memory.size <= 1 << 48, are_truths(memory[..count], dug)
+  require has_seen(shown, dug), dug.size <= max_list_size
+  require 0 <= count <= memory.size <= max_list_size, are_truths(memory[..count], dug)
   claim every hint in memory[..count] { hints.in_force(memory, shown).has(hint) }
 
   prove every size in 1..=count { hints.fit(memory[..size], shown) } by {

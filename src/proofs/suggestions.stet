@@ -10,7 +10,7 @@ proof fn picks_are_readings(
 ) {
   require are_wants(wants, dishes, clues, fossils),
     matching.satisfies(picks, wants),
-    dishes.size <= 1 << 48
+    dishes.size <= max_list_size
   claim any readings: List<Reading> { make_room(readings, dishes, clues, fossils) }
 
   if dishes.size == 0 {
@@ -45,7 +45,7 @@ proof fn readings_are_picks(
   fossils: [Fossil],
 ) {
   require are_wants(wants, dishes, clues, fossils), make_room(readings, dishes, clues, fossils)
-  require dishes.all_distinct(dish => dish), dishes.size <= 1 << 48
+  require dishes.all_distinct(dish => dish), dishes.size <= max_list_size
   claim any picks: List<Label> { matching.satisfies(picks, wants) }
 
   spec picks =
