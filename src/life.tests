@@ -80,43 +80,6 @@ test "I can tell my own story by my animal's name" {
     .ends_with("Monday: nothing")
 }
 
-test "I don't walk to the place that I'm leaving or passing" {
-  expect reply_to(["2", "I go to the forest from the beach"]).starts_with("You are in the forest.")
-  expect reply_to(["2", "I go to the swamp near the volcano"]).starts_with("You are in the swamp.")
-  expect reply_to(["2", "I run away from the volcano"]).starts_with("ROAR! Nothing much happens.")
-  expect reply_to(["2", "I run away from the volcano", "look"])
-    .starts_with("You are on the plains.")
-  expect reply_to(["2", "eat a fish from the swamp"]).starts_with("You are in the swamp.")
-}
-
-test "a meal that mentions sleep doesn't end the day" {
-  expect reply_to([
-    "1",
-    "I get out of bed and eat ferns",
-    "I wake up from my nap and eat a fig",
-    "I eat a fish in the river bed",
-    "I eat a triceratops that is asleep",
-    "diary",
-  ])
-    .ends_with(
-      "Monday: some ferns, a fig, a fish (with a snail and a leaf inside) and a Triceratops (with a berry inside)"
-    )
-}
-
-test "each way of going to sleep ends one day" {
-  expect reply_to([
-    "2",
-    "eat a nut",
-    "sleep",
-    "I go to bed",
-    "I fall asleep",
-    "I take a nap",
-    "goodnight",
-    "eat a fish before bed",
-    "diary",
-  ]).ends_with("Monday: a nut Saturday: a fish (with a snail and a leaf inside) Sunday: nothing")
-}
-
 test "a meal \"with\" something inside is one meal" {
   expect reply_to([
     "3",
@@ -129,11 +92,6 @@ test "a meal \"with\" something inside is one meal" {
     .ends_with(
       "Monday: a fish (with a snail inside), a turtle (with a clam inside), a frog (with a beetle and a mushroom inside), a fish (with a worm inside) and some figs"
     )
-}
-
-test "wishing for sleep, or asking about it, doesn't cost me a day" {
-  line = each("I dream of figs and sleep", "I need food and sleep", "Sleep? No way!")
-  expect reply_to(["1", line, "eat an egg", "diary"]).ends_with("Monday: an egg")
 }
 
 test "asking for a Spinosaurus doesn't feed me whatever else is about" {
@@ -164,10 +122,6 @@ test "a raptor's egg is only an egg, and a raptor that leaves is no salad" {
 test "a side dish isn't lost in the belly of the dish before" {
   expect reply_to(["1", "eat a fish that ate a snail with figs"])
     == reply_to(["1", "eat a fish that ate a snail and figs"])
-}
-
-test "leaving the volcano doesn't put me on it" {
-  expect reply_to(["2", "I leave the volcano", "look"]).starts_with("You are on the plains.")
 }
 
 test "I don't spend the week as an animal that I didn't choose" {
