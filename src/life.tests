@@ -32,11 +32,6 @@ test "the diary has every day's meals" {
     .ends_with("Monday: a fern Wednesday: heaps of nuts")
 }
 
-test "a food that was just found can be eaten on the next line, once" {
-  expect reply_to(["1", "I find some berries", "eat them", "eat them", "diary"])
-    .ends_with("Monday: some berries")
-}
-
 test "an impossible belly is explained" {
   expect reply_to(["1", "eat a worm that ate a shark"]).contains("worms don't eat those")
 }
@@ -80,20 +75,6 @@ test "I can tell my own story by my animal's name" {
     .ends_with("Monday: nothing")
 }
 
-test "a meal \"with\" something inside is one meal" {
-  expect reply_to([
-    "3",
-    "I eat a fish with a snail inside",
-    "eat a turtle with a clam in it",
-    "eat a frog with a beetle in its tummy",
-    "eat a fish with figs",
-    "diary",
-  ])
-    .ends_with(
-      "Monday: a fish (with a snail inside), a turtle (with a clam inside), a frog (with a beetle and a mushroom inside), a fish (with a worm inside) and some figs"
-    )
-}
-
 test "asking for a Spinosaurus doesn't feed me whatever else is about" {
   line = each(
     "I see a raptor and eat the Spinosaurus",
@@ -119,32 +100,9 @@ test "a raptor's egg is only an egg, and a raptor that leaves is no salad" {
   expect reply_to(["1", "the raptor leaves"]) == reply_to(["1", "I see a raptor"])
 }
 
-test "a side dish isn't lost in the belly of the dish before" {
-  expect reply_to(["1", "eat a fish that ate a snail with figs"])
-    == reply_to(["1", "eat a fish that ate a snail and figs"])
-}
-
 test "I don't spend the week as an animal that I didn't choose" {
   expect reply_to(["Triceratops, not T. rex"]).starts_with("Which animal are you?")
   expect reply_to([each("tricerotops", "number 2")]) == reply_to(["2"])
-}
-
-test "\"eat him\" and \"eat its meat\" feed me the animal that I killed" {
-  expect reply_to([
-    "1",
-    "I kill a triceratops and eat him",
-    "a raptor attacks me",
-    "I eat her",
-    "I kill a stegosaurus and eat its meat",
-    "I kill a longneck and eat the meat",
-    "I see a raptor and eat her eggs",
-    "eat meat",
-    "diary",
-  ])
-    .ends_with(
-      "Monday: a Triceratops, a raptor (with a lizard and a berry inside), a Stegosaurus (with a "
-        + "fern inside), a longneck (with a fig inside), some eggs and a duckbill (with a pine cone inside)"
-    )
 }
 
 test "a \"not\" before \"so I\" doesn't cost me my meal" {

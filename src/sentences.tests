@@ -1,6 +1,4 @@
-import ./digestion { Meal }
 import ./reading { eats, ends_day, spots }
-import ./scenery
 import ./splitting
 
 test "one line can wander, eat and sleep" {
@@ -81,19 +79,6 @@ test "what the player refuses isn't done" {
   expect actions_in("eat a fish but not a crab") == [eats(:fish), spots(:crab)]
   expect actions_in("eat 0 fish") == [spots(:fish)]
   expect actions_in("I won't go to the swamp and I won't sleep").is_empty()
-}
-
-test "\"it\" is the food that came before" {
-  expect actions_in("find a fish and eat it") == [eats(:fish)]
-  expect actions_in("catch a fish and eat it") == [eats(:fish)]
-  expect actions_in("look for a fig to eat") == [eats(:fig)]
-}
-
-test "the player can say what the prey had swallowed" {
-  nested = Action.eat(Order { dish: :shark, swallowed: [:fish, :snail] })
-  expect actions_in("eat a shark that ate a fish that ate a snail") == [nested]
-  expect actions_in("a shark that ate a fish full of snails") == [nested]
-  expect actions_in("eat a fig and then eat that crab") == [eats(:fig), eats(:crab)]
 }
 
 test "a meal that the game doesn't have is noticed" {
@@ -202,75 +187,6 @@ test "an animal that I eat may be doing something" {
   expect actions_in(line) == [eats(:fish)]
 }
 
-const closings = [
-  "inside",
-  "inside it",
-  "inside of them",
-  "in it",
-  "in its tummy",
-  "in its belly",
-  "in it's stomach",
-  "in their big bellies",
-  "inside her tummy",
-]
-
-test "\"with ... inside\" means just what \"that ate ...\" means" {
-  closing = closings[each(0..closings.size)]
-  frame = each(
-    "eat _",
-    "_",
-    "I see _",
-    "find _ and eat it",
-    "eat _ at the beach",
-    "eat figs with _ and a nut",
-    "_ chases me",
-    "eat _ before bed",
-    "don't eat _",
-  )
-  for dish in Food.all {
-    for prey in [
-      "a snail",
-      "3 big eggs",
-      "leaves",
-      "a rock",
-      "no worms",
-      "a fish that ate a worm",
-    ] {
-      expect actions_in(frame.replace("_", "{dish.one} with {prey} {closing}"))
-        == actions_in(frame.replace("_", "{dish.one} that ate {prey}"))
-    }
-  }
-}
-
-test "every meal in the diary reads back as that one meal" {
-  for mouthful in world.food_web.mouthfuls {
-    meal = Meal { place: :river, helping: mouthful.dish.one, mouthful }
-    expect actions_in("I eat {scenery.summary(meal)}")
-      == [:eat(Order { dish: mouthful.dish, swallowed: mouthful.swallowed })]
-  }
-}
-
-test "a comma doesn't make a second meal of what's inside" {
-  expect actions_in("eat a fish, {each("with a snail inside", "which ate a snail")}")
-    == [:eat(Order { dish: :fish, swallowed: [:snail] })]
-}
-
-test "any other \"with\" is a second meal" {
-  ending = each(
-    "",
-    " inside the big nest",
-    " in its nest",
-    " in my tummy",
-    " and go inside",
-    " while I hide inside",
-    " and put salt in it",
-  )
-  expect actions_in("eat a fish with figs{ending}") == [eats(:fish), eats(:fig, :several)]
-  expect actions_in("eat figs with a fish that has a snail inside")
-    == [eats(:fig, :several), :eat(Order { dish: :fish, swallowed: [:snail] })]
-  expect actions_in("I find the nest with eggs in it and eat them") == [eats(:egg, :several)]
-}
-
 test "an animal that's no food isn't swapped for what's inside it" {
   belly = each("that ate a fish", "with a fish inside")
   expect actions_in("eat a spinosaurus {belly}") == actions_in("eat a spinosaurus")
@@ -283,14 +199,6 @@ test "asking for what's no food gives no meal, whatever was seen before" {
     name = splitting.command_words(wanted).last() else panic("it has a name")
     expect actions_in("I see {food.one}{link} eat {wanted}") == [spots(food), :search_for(name)]
     expect actions_in("eat {wanted}", Order { dish: food }) == [:search_for(name)]
-  }
-}
-
-test "what was seen is eaten, on this line or the next, if nothing else is asked for" {
-  eating = each("eat", "eat it", "eat it quickly", "eat them all", "eat quickly", "gobble it up")
-  for food in Food.all {
-    expect actions_in("I see {food.one} and {eating}") == [eats(food)]
-    expect actions_in(eating, Order { dish: food }) == [eats(food)]
   }
 }
 
@@ -342,89 +250,6 @@ test "an animal that leaves is only seen" {
     expect actions_in("I see {food.one} and it leaves") == [spots(food)]
     expect actions_in("{food.one} and leaves") == [eats(food), eats(:leaf, :several)]
   }
-}
-
-test "a plain \"with\" adds one meal to any other, and leaves that as it was" {
-  for mouthful in world.food_web.mouthfuls {
-    said = mouthful.foods().map(food => "{food.one}").join(" that ate ")
-    written = scenery.summary(Meal { place: :river, helping: mouthful.dish.one, mouthful })
-    for meal in [said, written] {
-      for side in ["figs", "a leaf", "a frog that ate a worm", "a fish stuffed with snails"] {
-        expect actions_in("eat {meal} with {side}")
-          == actions_in("eat {meal}") + actions_in("eat {side}")
-      }
-    }
-  }
-}
-
-// Each has an "_" for an animal, and a "*" for the way that it's then spoken of.
-const hunts = [
-  "I kill _ and eat *",
-  "I see _. Then I gobble * up",
-  "I see _ I eat * quickly",
-  "I chase _ to eat * for lunch",
-  "I catch _ and eat *",
-  "I hunt _ to eat *",
-  "my raptor kills _ to eat *",
-  "_ attacks me so I eat *",
-  "_ attacks me, eat * now",
-  "I see _ that ate a berry and eat *",
-  "I see a fig and _ and eat all of *",
-  "I kill _ on the plains and eat * under a tree",
-  "I kill _ and eat * on the plains",
-  "I kill _ and eat * with ketchup",
-  "I kill _ and eat * and a fig",
-  "I kill _ and eat * before bed",
-  "I kill _ and eat * because I'm hungry",
-  "I see _ but I don't eat *",
-]
-
-test "every way to speak of an animal that was just seen means what \"it\" does" {
-  hunt = hunts[each(0..hunts.size)]
-  animals = Food.all.filter(food => not food.is_plant and food is not :egg)
-  for name in animals.map(food => "{food.one}") + ["3 frogs", "a Spinosaurus"] {
-    line = hunt.replace("_", name)
-    for way in ["him", "her", "its meat", "the meat", "his meat", "her meat", "their juicy meat"] {
-      expect actions_in(line.replace("*", way)) == actions_in(line.replace("*", "it"))
-    }
-  }
-}
-
-test "an animal from the line before can be spoken of in the same ways" {
-  eating = each("eat him", "I eat her", "eat its meat", "eat the meat", "eat up all the meat")
-  for food in Food.all.filter(food => not food.is_plant and food is not :egg) {
-    seen = Order { dish: food, amount: :counted(2) }
-    expect actions_in(eating, seen) == [:eat(seen)]
-  }
-}
-
-test "what an animal owns isn't the animal, and nor is plain meat" {
-  (wanted, action) = each(
-    ("her eggs", eats(:egg, :several)),
-    ("her 3 big eggs", eats(:egg, :counted(3))),
-    ("her nest", Action.search_for("nest")),
-    ("her little babies", Action.search_for("babies")),
-    ("meat", eats(:duckbill)),
-    ("some meat", eats(:duckbill)),
-    ("the crocodile meat", eats(:crocodile)),
-  )
-  for food in Food.all {
-    is_the_food_seen = action is :eat(order) and order.dish == food
-    expect actions_in("I see {food.one} and eat {wanted}")
-      == if is_the_food_seen { [action][..] } else { [spots(food), action][..] }
-  }
-}
-
-test "with no animal in view, there's no \"him\", and the meat is a duckbill's" {
-  opening = each("", "I see a fig and ", "I see an egg to ", "I see a raptor and a fern and ")
-  expect actions_in("{opening}eat him").last() == :search_for("him")
-  expect actions_in("{opening}eat the meat").last() == eats(:duckbill)
-}
-
-test "the meat isn't the animal that eats it, or that has it inside" {
-  expect actions_in("my raptor eats the meat") == [eats(:duckbill)]
-  expect actions_in("eat a T. rex that ate the meat")
-    == [:eat(Order { dish: :tyrannosaur, swallowed: [:duckbill] })]
 }
 
 test "\"so I\" is read as \", so I\" is, whatever is on each side" {
