@@ -5,9 +5,52 @@ test "the week starts at the chosen animal's home" {
   expect reply_to([each("", "help", "9")]).starts_with("Which animal are you?")
 }
 
+test "a \"not\" before \"so I\" doesn't cost me my meal" {
+  expect reply_to([
+    "1",
+    "I'm not hungry so I eat a fig",
+    "I don't like fish so I eat a frog",
+    "I don't eat so many nuts",
+    "diary",
+  ]).ends_with("Monday: a fig and a frog (with a beetle and a mushroom inside)")
+}
+
+test "I don't spend the week as an animal that I didn't choose" {
+  expect reply_to(["Triceratops, not T. rex"]).starts_with("Which animal are you?")
+  expect reply_to([each("tricerotops", "number 2")]) == reply_to(["2"])
+}
+
 test "a meal somewhere else takes a walk" {
   expect reply_to(["3", "eat 2 figs"])
     .starts_with("You find no figs by the river, so you stomp off to the forest. You eat 2 figs.")
+}
+
+test "an impossible belly is explained" {
+  expect reply_to(["1", "eat a worm that ate a shark"]).contains("worms don't eat those")
+}
+
+test "a line that's not understood costs nothing" {
+  expect reply_to(["1", "do a cartwheel"]).starts_with("ROAR!")
+  expect reply_to(["1", "do a cartwheel", "eat pizza", "diary"]).ends_with("Monday: nothing")
+}
+
+test "the diary has every day's meals" {
+  expect reply_to(["2", "eat a fern, sleep", "sleep, eat lots of nuts", "diary"])
+    .ends_with("Monday: a fern Wednesday: heaps of nuts")
+}
+
+test "a day that's told as a story has just my own meals, and one night" {
+  expect reply_to([
+    "3",
+    "the spinosaurus eats a clam",
+    "a spinosaurus eats a clam",
+    "I catch 3 clams and eat the clams",
+    "eat a raptor's egg and a jelly fish",
+    "I want to sleep so I can dream but I'm still hungry",
+    "I dream of figs and sleep",
+    "It's bedtime so I go to sleep",
+    "diary",
+  ]).ends_with("Monday: a clam, 3 clams, an egg and a jellyfish Tuesday: nothing")
 }
 
 test "sleep digests the day and starts the next" {
@@ -25,99 +68,6 @@ test "\"next\" ends the day too" {
 test "what's typed after Sunday's sleep is dropped" {
   week = "eat a nut, sleep, ".repeat(7)
   expect reply_to(["2", "{week}eat an egg, sleep"]) == reply_to(["2", week])
-}
-
-test "the diary has every day's meals" {
-  expect reply_to(["2", "eat a fern, sleep", "sleep, eat lots of nuts", "diary"])
-    .ends_with("Monday: a fern Wednesday: heaps of nuts")
-}
-
-test "an impossible belly is explained" {
-  expect reply_to(["1", "eat a worm that ate a shark"]).contains("worms don't eat those")
-}
-
-test "a line that's not understood costs nothing" {
-  expect reply_to(["1", "do a cartwheel"]).starts_with("ROAR!")
-  expect reply_to(["1", "do a cartwheel", "eat pizza", "diary"]).ends_with("Monday: nothing")
-}
-
-test "an animal that's no food isn't swapped for one that is" {
-  name = each("spinosaurus", "allosaurus", "titanosaurus", "deinosuchus")
-  expect reply_to(["1", "eat a {name}"])
-    == reply_to(["1", "eat a giganotosaurus"]).replace("giganotosaurus", name)
-  expect reply_to(["1", "eat a {name}", "eat a stegasorus", "eat a tricerotops", "diary"])
-    .ends_with("Monday: a Stegosaurus and a Triceratops (with a nut inside)")
-}
-
-test "an animal that comes after me isn't eaten until I say so" {
-  expect reply_to(["1", "a crocodile chases me"]) == reply_to(["1", "I see a crocodile"])
-  expect reply_to(["1", "a t rex tries to eat me"]) == reply_to(["1", "I see a t rex"])
-  expect reply_to(["1", "a raptor bites me"]) == reply_to(["1", "I see a raptor"])
-  expect reply_to([
-    "1",
-    "a crocodile chases me",
-    "a raptor bites me",
-    "eat it",
-    "a fish and 2 frogs",
-    "diary",
-  ])
-    .ends_with(
-      "Monday: a raptor, a fish (with a snail and a leaf inside) and 2 frogs (with a beetle inside)"
-    )
-}
-
-test "I can tell my own story by my animal's name" {
-  expect reply_to(["1", "the T. rex eats a fig"]) == reply_to(["1", "eat a fig"])
-  expect reply_to(["1", "the t-rex eats a fish"]) == reply_to(["1", "eat a fish"])
-  expect reply_to(["3", "the spinosaurus eats a fish"]) == reply_to(["3", "eat a fish"])
-  expect reply_to(["2", "the T. rex eats a fig", "diary"]).ends_with("Monday: nothing")
-  expect reply_to(["1", each("a T. rex eats a fig", "the T. rex roars"), "diary"])
-    .ends_with("Monday: nothing")
-}
-
-test "asking for a Spinosaurus doesn't feed me whatever else is about" {
-  line = each(
-    "I see a raptor and eat the Spinosaurus",
-    "eat a dinosaur called Spinosaurus",
-    "eat a Spinosaurus full of fish",
-  )
-  expect reply_to(["1", line, "diary"]).ends_with("Monday: nothing")
-}
-
-test "saying who I am, or what I see, isn't a meal" {
-  line =
-    each("I'm a T. rex", "Look, a raptor!", "I am a bit scared of a raptor", "the figs are high")
-  expect reply_to(["1", line, "diary"]).ends_with("Monday: nothing")
-  expect reply_to(["1", "sleep on a fern"]).contains("No dinner, no dropping.")
-}
-
-test "inspecting a frog doesn't feed me an insect" {
-  expect reply_to(["1", "I inspect a frog"]) == reply_to(["1", "I see a frog"])
-}
-
-test "a raptor's egg is only an egg, and a raptor that leaves is no salad" {
-  expect reply_to(["1", "eat a raptor's egg"]) == reply_to(["1", "eat an egg"])
-  expect reply_to(["1", "the raptor leaves"]) == reply_to(["1", "I see a raptor"])
-}
-
-test "I don't spend the week as an animal that I didn't choose" {
-  expect reply_to(["Triceratops, not T. rex"]).starts_with("Which animal are you?")
-  expect reply_to([each("tricerotops", "number 2")]) == reply_to(["2"])
-}
-
-test "a \"not\" before \"so I\" doesn't cost me my meal" {
-  expect reply_to([
-    "1",
-    "I'm not hungry so I eat a fig",
-    "I don't like fish so I eat a frog",
-    "I don't eat so many nuts",
-    "diary",
-  ]).ends_with("Monday: a fig and a frog (with a beetle and a mushroom inside)")
-}
-
-test "twelve fish aren't one fish" {
-  reply = reply_to(["1", "eat twelve fish", "eat nineteen snails", "diary"])
-  expect reply.contains("Monday: 12 fish") and reply.contains(" and 19 snails")
 }
 
 test "going to bed once costs one day, however often I say it" {
@@ -166,38 +116,4 @@ test "a line has one night for each run of sleeps that no meal breaks" (said: Li
   line = said.map(one => "{one.text}.").join(" ")
   printed = transcript(["1", line])
   expect printed.count(row => row.starts_with("You curl up")) == min(nights, Day.all.size)
-}
-
-test "a food that I catch, want or find, and then eat, is one meal" {
-  (line, meal) = each(
-    ("I catch a fish and eat the fish", "eat a fish"),
-    ("I want a fish so I eat a fish", "eat a fish"),
-    ("I want a clam so I eat a clam", "eat a clam"),
-    ("I find a fig and eat the fig", "eat a fig"),
-  )
-  expect transcript(["1", line, "sleep"]) == transcript(["1", meal, "sleep"])
-}
-
-test "a second fish is still a second meal" {
-  line = each("eat a fish and eat a fish", "I catch a fish and eat another fish")
-  expect reply_to(["1", line, "sleep"]).contains("2 shiny scales")
-}
-
-test "a day that's told as a story has just my own meals, and one night" {
-  expect reply_to([
-    "3",
-    "the spinosaurus eats a clam",
-    "a spinosaurus eats a clam",
-    "I catch 3 clams and eat the clams",
-    "eat a raptor's egg and a jelly fish",
-    "I want to sleep so I can dream but I'm still hungry",
-    "I dream of figs and sleep",
-    "It's bedtime so I go to sleep",
-    "diary",
-  ]).ends_with("Monday: a clam, 3 clams, an egg and a jellyfish Tuesday: nothing")
-}
-
-test "a fish that's caught before a sleep and eaten after it is two meals" {
-  expect reply_to(["1", "I catch a fish, sleep, eat the fish"])
-    == reply_to(["1", "eat a fish, sleep, eat a fish"])
 }

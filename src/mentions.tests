@@ -1,3 +1,4 @@
+import ./playing { reply_to, transcript }
 import ./sentences { actions_in }
 
 const lead_ups = [
@@ -112,4 +113,24 @@ test "what's said at the meal counts over what was said before it" {
     ("I want to eat 3 fish so I catch the fish and eat them", "eat 3 fish"),
   )
   expect actions_in(line) == actions_in(meal)
+}
+
+test "a food that I catch, want or find, and then eat, is one meal" {
+  (line, meal) = each(
+    ("I catch a fish and eat the fish", "eat a fish"),
+    ("I want a fish so I eat a fish", "eat a fish"),
+    ("I want a clam so I eat a clam", "eat a clam"),
+    ("I find a fig and eat the fig", "eat a fig"),
+  )
+  expect transcript(["1", line, "sleep"]) == transcript(["1", meal, "sleep"])
+}
+
+test "a second fish is still a second meal" {
+  line = each("eat a fish and eat a fish", "I catch a fish and eat another fish")
+  expect reply_to(["1", line, "sleep"]).contains("2 shiny scales")
+}
+
+test "a fish that's caught before a sleep and eaten after it is two meals" {
+  expect reply_to(["1", "I catch a fish, sleep, eat the fish"])
+    == reply_to(["1", "eat a fish, sleep, eat a fish"])
 }

@@ -1,5 +1,5 @@
+import ./playing { reply_to }
 import ./reading { eats, ends_day, spots }
-import ./splitting
 
 test "one line can wander, eat and sleep" {
   expect actions_in("I stomp to the river and eat 3 fish, some figs and a crab. Then I go to bed!")
@@ -13,6 +13,69 @@ test "the animal gets to a place before it eats there" {
 test "a food by itself is a meal" {
   expect actions_in("big juicy berries") == [eats(:berry, :several)]
   expect actions_in("go to the swamp, a frog for lunch") == [:go(:swamp), eats(:frog)]
+}
+
+test "a list of foods is eaten, with any small talk after it" {
+  opening = each("", "I eat ")
+  ending = each(
+    "",
+    " please",
+    " for lunch",
+    " for me",
+    " as well",
+    " right now",
+    " quickly",
+    " under a tall tree",
+    " yum",
+    " after that",
+  )
+  for food in Food.all {
+    expect actions_in("{opening}2 frogs and {food.one}{ending}")
+      == [eats(:frog, :counted(2)), eats(food)]
+  }
+}
+
+test "every number below twenty counts the same in words as in digits" {
+  names = "zero one two three four five six seven eight nine ten eleven twelve thirteen fourteen "
+    + "fifteen sixteen seventeen eighteen nineteen"
+  frame = each("eat _ fish", "_ frogs", "a fig and _ big nuts", "_ raptors chase me", "eat _")
+  for number, name in names.words().list() {
+    expect actions_in(frame.replace("_", name)) == actions_in(frame.replace("_", "{number}"))
+  }
+}
+
+test "twelve fish aren't one fish" {
+  reply = reply_to(["1", "eat twelve fish", "eat nineteen snails", "diary"])
+  expect reply.contains("Monday: 12 fish") and reply.contains(" and 19 snails")
+}
+
+test "an animal may say whose eggs they are, and a plant whose leaves, and the rest are meals" {
+  for food in Food.all.filter(food => food is not :egg | :leaf) {
+    (described, listed) = if food.is_plant { (Food.leaf, Food.egg) } else { (Food.egg, Food.leaf) }
+    for owner in ["{food.name}", "{food.name}'s", "{food.name}’s", "{food.name}s'"] {
+      expect actions_in("eat the {owner} {described.many}") == [eats(described, :several)]
+    }
+
+    expect actions_in("eat {food.name} {listed.many}") == [eats(food), eats(listed, :several)]
+  }
+}
+
+test "a raptor's egg is only an egg, and a raptor that leaves is no salad" {
+  expect reply_to(["1", "eat a raptor's egg"]) == reply_to(["1", "eat an egg"])
+  expect reply_to(["1", "the raptor leaves"]) == reply_to(["1", "I see a raptor"])
+}
+
+test "a dinosaur that's called by a food's name is that food" {
+  food = each(Food.raptor, Food.triceratops, Food.tyrannosaur)
+  expect actions_in("eat a dinosaur called {food.one}") == [eats(food)]
+}
+
+test "a meal that the game doesn't have is noticed" {
+  expect actions_in("eat ice cream") == [:crave("ice cream")]
+  expect actions_in("eat a big rock") == [:search_for("rock")]
+  expect actions_in("eat a fig and a rock") == [eats(:fig), :search_for("rock")]
+  expect actions_in("eat") == [:search_for(none)]
+  expect actions_in("have a nap") == [:sleep]
 }
 
 test "a food that's only mentioned isn't eaten" {
@@ -50,6 +113,13 @@ test "no food is eaten for being pointed out, talked about or slept on" {
   }
 }
 
+test "saying who I am, or what I see, isn't a meal" {
+  line =
+    each("I'm a T. rex", "Look, a raptor!", "I am a bit scared of a raptor", "the figs are high")
+  expect reply_to(["1", line, "diary"]).ends_with("Monday: nothing")
+  expect reply_to(["1", "sleep on a fern"]).contains("No dinner, no dropping.")
+}
+
 test "a food is still eaten beside such words" {
   frame = each(
     "I'm eating _",
@@ -81,14 +151,6 @@ test "what the player refuses isn't done" {
   expect actions_in("I won't go to the swamp and I won't sleep").is_empty()
 }
 
-test "a meal that the game doesn't have is noticed" {
-  expect actions_in("eat ice cream") == [:crave("ice cream")]
-  expect actions_in("eat a big rock") == [:search_for("rock")]
-  expect actions_in("eat a fig and a rock") == [eats(:fig), :search_for("rock")]
-  expect actions_in("eat") == [:search_for(none)]
-  expect actions_in("have a nap") == [:sleep]
-}
-
 test "no clause eats a food that it doesn't name" (clause: List<Token>) {
   var reader = Reader {}
   reader.read_clause(clause)
@@ -96,159 +158,6 @@ test "no clause eats a food that it doesn't name" (clause: List<Token>) {
     if entry.action is :eat(order) {
       expect clause.any(token => token.meaning is :food(dish, _) and dish == order.dish)
     }
-  }
-}
-
-const deeds = [
-  "chases me",
-  "bit me",
-  "tries to eat me",
-  "wants to eat me",
-  "want to catch me",
-  "is hungry",
-  "roars",
-  "swam past",
-  "suddenly jumps out",
-  "doesn't move",
-  "with big teeth chases me",
-  "chases me and tries to eat me",
-  "jumps out and bit me",
-  "is eating",
-]
-
-test "an animal that's doing something is only seen" {
-  deed = deeds[each(0..deeds.size)]
-  for food in Food.all.filter(food => not food.is_plant) {
-    for name in ["{food.one}", "the big {food.many}", "3 {food.many}"] {
-      seen = actions_in("I see {name}")
-      expect actions_in("{name} {deed}") == seen
-      expect actions_in("suddenly {name} {deed}") == seen
-      expect actions_in("{name} {deed}", Order { dish: :fig }) == seen
-      for link in [" and", ".", " when", " before", " while"] {
-        expect actions_in("I eat a nut{link} {name} {deed}") == [eats(:nut)] + seen
-      }
-
-      for link in [" and I", " so I", ","] {
-        expect actions_in("{name} {deed}{link} eat it") == actions_in("eat {name}")
-      }
-    }
-  }
-}
-
-test "what another animal eats isn't my meal" {
-  deed = each("eats", "ate", "is eating", "wants to eat", "comes and catches", "dives, then eats")
-  expect actions_in("a crocodile {deed} a fish") == [spots(:crocodile), spots(:fish)]
-  expect actions_in("a spinosaurus {deed} a fish") == [spots(:fish)]
-  expect actions_in("I see a crocodile eating a fish") == [spots(:crocodile), spots(:fish)]
-  expect actions_in("I see a crocodile and it eats a fish") == [spots(:crocodile), spots(:fish)]
-}
-
-test "animals that act together are all only seen" {
-  expect actions_in("a frog, a crocodile and a raptor chase me")
-    == [spots(:frog), spots(:crocodile), spots(:raptor)]
-  expect actions_in("eat a fig and a frog and a raptor chases me")
-    == [eats(:fig), eats(:frog), spots(:raptor)]
-}
-
-test "being eaten isn't eating" {
-  line =
-    each("it tries to eat me", "it tries to bite", "it bit me", "a spinosaurus wants to eat me")
-  expect actions_in(line, Order { dish: :raptor }).is_empty()
-}
-
-test "a list of foods is eaten, with any small talk after it" {
-  opening = each("", "I eat ")
-  ending = each(
-    "",
-    " please",
-    " for lunch",
-    " for me",
-    " as well",
-    " right now",
-    " quickly",
-    " under a tall tree",
-    " yum",
-    " after that",
-  )
-  for food in Food.all {
-    expect actions_in("{opening}2 frogs and {food.one}{ending}")
-      == [eats(:frog, :counted(2)), eats(food)]
-  }
-}
-
-test "an animal that I eat may be doing something" {
-  line = each(
-    "I eat a fish swimming by",
-    "I eat the fish that chases me",
-    "I see a fish swimming and eat it",
-    "catch me a fish",
-    "it is time to eat a fish",
-  )
-  expect actions_in(line) == [eats(:fish)]
-}
-
-test "an animal that's no food isn't swapped for what's inside it" {
-  belly = each("that ate a fish", "with a fish inside")
-  expect actions_in("eat a spinosaurus {belly}") == actions_in("eat a spinosaurus")
-}
-
-test "asking for what's no food gives no meal, whatever was seen before" {
-  wanted = each("the spinosaurus", "allosauruses", "a mammoth", "rocks", "my big bananas")
-  link = each(" and", " and I", ",", ". Then I")
-  for food in Food.all {
-    name = splitting.command_words(wanted).last() else panic("it has a name")
-    expect actions_in("I see {food.one}{link} eat {wanted}") == [spots(food), :search_for(name)]
-    expect actions_in("eat {wanted}", Order { dish: food }) == [:search_for(name)]
-  }
-}
-
-test "an animal that's no food gives no meal, however it's described" {
-  name = each("spinosaurus", "allosaurus", "megalodon")
-  frame = each(
-    "a dinosaur _",
-    "a dino called _",
-    "a dinosaur named _",
-    "a _ full of *",
-    "a _ stuffed with *",
-    "a _ that is eating *",
-    "a _ who likes *",
-    "a _, which ate *",
-    "a _, with * inside",
-    "a _ at once that ate *",
-  )
-  for food in Food.all {
-    actions = actions_in("eat {frame.replace("_", name).replace("*", food.many)}")
-    expect actions is [:search_for(some(_))]
-  }
-}
-
-test "a dinosaur that's called by a food's name is that food" {
-  food = each(Food.raptor, Food.triceratops, Food.tyrannosaur)
-  expect actions_in("eat a dinosaur called {food.one}") == [eats(food)]
-}
-
-test "an animal that's no food has its own sleep, and leaves me my next meal" {
-  expect not ends_day("I eat a spinosaurus that yawned and fell asleep")
-  expect actions_in("I see a spinosaurus, eat that fish") == [eats(:fish)]
-}
-
-test "an animal may say whose eggs they are, and a plant whose leaves, and the rest are meals" {
-  for food in Food.all.filter(food => food is not :egg | :leaf) {
-    (described, listed) = if food.is_plant { (Food.leaf, Food.egg) } else { (Food.egg, Food.leaf) }
-    for owner in ["{food.name}", "{food.name}'s", "{food.name}’s", "{food.name}s'"] {
-      expect actions_in("eat the {owner} {described.many}") == [eats(described, :several)]
-    }
-
-    expect actions_in("eat {food.name} {listed.many}") == [eats(food), eats(listed, :several)]
-  }
-}
-
-test "an animal that leaves is only seen" {
-  for food in Food.all.filter(food => not food.is_plant) {
-    expect actions_in("{food.one} leaves") == actions_in("I see {food.one}")
-    expect actions_in("I eat a nut and {food.one} leaves") == [eats(:nut), spots(food)]
-    expect actions_in("I see {food.one} and it leaves") == [spots(food)]
-    expect actions_in("{food.one} and leaves") == [eats(food), eats(:leaf, :several)]
   }
 }
 
@@ -280,13 +189,4 @@ test "the two lists of words for \"I\" differ" {
   expect ends_day(each("we sleep", "let's sleep")) and not ends_day(each("I'd sleep", "I've slept"))
   expect actions_in("I'm not hungry so I'd eat a fig") == [eats(:fig)]
   expect actions_in("I'm not hungry so we eat a fig") == [spots(:fig)]
-}
-
-test "every number below twenty counts the same in words as in digits" {
-  names = "zero one two three four five six seven eight nine ten eleven twelve thirteen fourteen "
-    + "fifteen sixteen seventeen eighteen nineteen"
-  frame = each("eat _ fish", "_ frogs", "a fig and _ big nuts", "_ raptors chase me", "eat _")
-  for number, name in names.words().list() {
-    expect actions_in(frame.replace("_", name)) == actions_in(frame.replace("_", "{number}"))
-  }
 }

@@ -1,4 +1,5 @@
 import ./animal
+import ./playing { reply_to }
 import ./prose { Page }
 import ./splitting { words_in }
 import ./world { Food }
@@ -94,4 +95,8 @@ test "a word that's spelled right isn't a slip for a food" {
   )
   for typed in ["{word}", "{word}s", "{word}ed"] { expect words_in(typed) == [:unknown(typed)] }
   expect food_named(each("insekt", "beatle", "bettle")) == :beetle
+}
+
+test "inspecting a frog doesn't feed me an insect" {
+  expect reply_to(["1", "I inspect a frog"]) == reply_to(["1", "I see a frog"])
 }
