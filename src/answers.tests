@@ -1,4 +1,5 @@
 import ./game { Game }
+import ./playing { Asked, game_after }
 import ./world { Food, Place }
 
 type Small = Int where 0 <= it <= 12
@@ -44,24 +45,14 @@ fn Answer.line(self) -> Text {
   }
 }
 
-type Said = dig | challenge(Small) | suggest(Food)
-type History = List<Said> where it.size <= 3
+// These are the lines that can change her mind.
+type Move = Asked where it is :dig | :challenge(0..=12) | :suggest(_)
+type History = List<Move> where it.size <= 3
 
 fn at_museum(history: History) -> Game {
-  var game = Game(1)
-  for line in ["1", "eat a fish that ate a snail and a fig, sleep, eat an egg", "skip"] {
-    _ = game.respond(line)
-  }
-
-  for said in history {
-    _ = game.respond(match said {
-      :dig => "dig"
-      :challenge(number) => "challenge {number}"
-      :suggest(dish) => "I ate {dish.many}"
-    })
-  }
-
-  game
+  week = ["1", "eat a fish that ate a snail and a fig, sleep, eat an egg", "skip"]
+  moves = history.map(move => move.line())
+  game_after(week + moves.map(line => line[..]))
 }
 
 fn ask(edit game: Game, asking: Asking) {

@@ -1,20 +1,7 @@
-import ./playing { reply_to, transcript }
+import ./playing { Asked, Small, game_after, reply_to, transcript }
 import ./world { Food, Place }
 
-type Small = Int where 0 <= it <= 20
-
 type Typed = eat(Food) | eat_stuffed(Food, Food) | go(Place) | sleep | nonsense(Text)
-
-type Asked =
-  | dig
-  | why(Small)
-  | challenge(Small)
-  | suggest(Food)
-  | undo
-  | trace(Small)
-  | lecture
-  | scraps
-  | nonsense(Text)
 
 fn Typed.line(self) -> Text {
   match self {
@@ -22,20 +9,6 @@ fn Typed.line(self) -> Text {
     :eat_stuffed(dish, prey) => "eat {dish.one} that ate {prey.one}"
     :go(place) => "go to {place.title}"
     :sleep => "sleep"
-    :nonsense(text) => text
-  }
-}
-
-fn Asked.line(self) -> Text {
-  match self {
-    :dig => "dig"
-    :why(number) => "why {number}"
-    :challenge(number) => "challenge {number}"
-    :suggest(dish) => "I ate {dish.many}"
-    :undo => "undo"
-    :trace(number) => "trace a{number}"
-    :lecture => "lecture"
-    :scraps => "scraps"
     :nonsense(text) => text
   }
 }
@@ -128,12 +101,6 @@ fn near_misses(command: Str) -> List<Text> {
   }
 
   lines
-}
-
-fn game_after(lines: [Str]) -> Game {
-  var game = Game(1)
-  for line in lines { _ = game.respond(line) }
-  game
 }
 
 test "the week is skipped just when a line says that and no more" {

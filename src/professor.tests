@@ -4,31 +4,29 @@ fn shown(fossils: [List<Remnant>]) -> Professor {
   professor
 }
 
-fn Professor.dishes(self) -> List<Food> { @theory.menu.sorted_by(dish => Int(dish)) }
-
-test "with no scraps she has no menu" { expect shown([[]]).dishes().is_empty() }
+test "with no scraps she has no menu" { expect shown([[]]).menu().is_empty() }
 
 test "one dish explains a scale and the shell beside it" {
-  expect shown([[:shiny_scale, :spiral_shell]]).dishes() == [:fish]
+  expect shown([[:shiny_scale, :spiral_shell]]).menu() == [:fish]
 }
 
 test "a shell with no scale beside it needs a dish of its own" {
-  expect shown([[:shiny_scale, :spiral_shell], [:spiral_shell]]).dishes() == [:snail, :fish]
+  expect shown([[:shiny_scale, :spiral_shell], [:spiral_shell]]).menu() == [:snail, :fish]
 }
 
 test "a new fossil can overturn the old menu" {
-  expect shown([[:fig_seed]]).dishes() == [:fig]
-  expect shown([[:fig_seed], [:nutshell]]).dishes() == [:shrew]
+  expect shown([[:fig_seed]]).menu() == [:fig]
+  expect shown([[:fig_seed], [:nutshell]]).menu() == [:shrew]
 }
 
 test "stomach contents tell one dinosaur from another" {
-  expect shown([[:pine_seed, :pebbly_scale]]).dishes() == [:duckbill]
-  expect shown([[:fig_seed, :pebbly_scale]]).dishes() == [:longneck]
+  expect shown([[:pine_seed, :pebbly_scale]]).menu() == [:duckbill]
+  expect shown([[:fig_seed, :pebbly_scale]]).menu() == [:longneck]
 }
 
 test "a fossil that shows nothing new doesn't change her mind" (fossil: Fossil, other: Fossil) {
-  expect shown([fossil.remnants, other.remnants, fossil.remnants]).dishes()
-    == shown([fossil.remnants, other.remnants]).dishes()
+  expect shown([fossil.remnants, other.remnants, fossil.remnants]).menu()
+    == shown([fossil.remnants, other.remnants]).menu()
 }
 
 test "each tag on her table has a reading, and no other has" {
@@ -78,9 +76,9 @@ test "she claims just the dishes on her menu" (first: Fossil, second: Fossil) {
 test "a challenge sends her to the next simplest story" {
   var professor = shown([[:shiny_scale, :spiral_shell]])
   expect professor.challenge(:stowaway(:snail)) == :gives_way
-  expect professor.dishes() == [:snail, :fish]
+  expect professor.menu() == [:snail, :fish]
   expect professor.challenge(:ate(:fish)) == :gives_way
-  expect professor.dishes() == [:snail, :pterosaur]
+  expect professor.menu() == [:snail, :pterosaur]
 }
 
 test "she stands firm on a scrap that nothing else explains" {
@@ -92,9 +90,9 @@ test "she stands firm on a scrap that nothing else explains" {
 test "when two challenges conflict, the newer one wins" {
   var professor = shown([[:fig_seed]])
   _ = professor.challenge(:ate(:fig))
-  expect professor.dishes() == [:shrew]
+  expect professor.menu() == [:shrew]
   _ = professor.challenge(:ate(:shrew))
-  expect professor.dishes() == [:fig]
+  expect professor.menu() == [:fig]
 }
 
 test "she remembers a challenge until a new fossil overrules it" {
@@ -102,7 +100,7 @@ test "she remembers a challenge until a new fossil overrules it" {
   _ = professor.challenge(:grazer)
   _ = professor.challenge(:ate(:duckbill))
   professor.examine(Fossil { remnants: [:pine_seed] })
-  expect professor.dishes() == [:bird, :triceratops]
+  expect professor.menu() == [:bird, :triceratops]
 
   professor.examine(Fossil { remnants: [:lily_seed] })
   expect professor.points().has(:grazer)
@@ -121,22 +119,22 @@ test "she forgets a dish that she turned down" {
   var professor = shown([[:fig_seed]])
   expect not professor.suggest(:frog)
   professor.examine(Fossil { remnants: [:wing_shell] })
-  expect professor.dishes() == [:fig, :beetle]
+  expect professor.menu() == [:fig, :beetle]
 }
 
 test "a suggestion that's set aside returns when there's room" {
   var professor = shown([[:pebbly_scale]])
   expect professor.suggest(:triceratops) and professor.suggest(:longneck)
-  expect professor.dishes() == [:longneck]
+  expect professor.menu() == [:longneck]
   professor.examine(Fossil { remnants: [:pebbly_scale] })
-  expect professor.dishes() == [:triceratops, :longneck]
+  expect professor.menu() == [:triceratops, :longneck]
 }
 
 test "of a suggestion and a challenge that conflict, the newer one wins" {
   var professor = shown([[:fig_seed]])
   expect professor.suggest(:shrew) and professor.challenge(:hunter) is :gives_way
-  expect professor.dishes() == [:fig]
-  expect professor.suggest(:shrew) and professor.dishes() == [:shrew]
+  expect professor.menu() == [:fig]
+  expect professor.suggest(:shrew) and professor.menu() == [:shrew]
 }
 
 test "a suggested dish still keeps away from a home that I've denied" {
