@@ -1,5 +1,5 @@
 import ./game { Game }
-import ./playing { Asked, game_after }
+import ./playing { Asked, fish_supper, game_after, reply_to }
 import ./world { Food, Place }
 
 type Small = Int where 0 <= it <= 12
@@ -106,4 +106,32 @@ test "any other line is read as if she hadn't asked, and her question lapses" (
     expect asked.respond(line).lines == unasked.respond(line).lines
     expect_alike(edit asked, edit unasked)
   }
+}
+
+test "answering her question finishes what I'd asked" {
+  (asking, answer, whole) = each(
+    ("why", "1", "why 1"),
+    ("why", "a2", "why a2"),
+    ("challenge", "4", "challenge 4"),
+    ("I ate", "fish", "I ate fish"),
+    ("I ate pizza", "frogs", "I ate frogs"),
+  )
+  expect reply_to(fish_supper[..] + [asking, answer]) == reply_to(fish_supper[..] + [whole])
+}
+
+test "an answer that's no dish only has her ask again" {
+  lines = fish_supper[..] + ["I ate", "1"]
+  expect reply_to(lines) == "PROFESSOR: Which dish? Name one, as in I ATE EGGS."
+  expect reply_to(lines + ["frogs and sharks"])
+    == reply_to(fish_supper[..] + ["I ate frogs and sharks"])
+}
+
+test "her question lapses if I go on to something else" {
+  expect reply_to(fish_supper[..] + ["I ate frogs", "why", "undo"])
+    .starts_with("You take back the frogs.")
+  expect reply_to(fish_supper[..] + ["why", "scraps", "a1"]).starts_with("Only you know the truth.")
+}
+
+test "\"Which scrap?\" waits for no answer" {
+  expect reply_to(fish_supper[..] + ["trace", "1"]) == reply_to(fish_supper[..] + ["challenge 1"])
 }

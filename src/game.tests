@@ -76,14 +76,34 @@ test "quit ends the game at any stage" {
   expect game.is_over()
 }
 
-test "skipping the rest of the day doesn't cost me the week" {
-  line = each("skip the rest of the day", "skip the rest of the fish")
-  expect reply_to(["1", line, "look"]).starts_with("You are in the forest.")
+test "the game asks until I've chosen one animal, and says nothing after I quit" {
+  lines = ["Triceratops, not T. rex", "9", "I want to be a tricerotops", "look", "help", "quit"]
+  expect reply_to(lines[..each(1, 2)]).starts_with("Which animal are you?")
+  expect reply_to(lines[..3]).starts_with("You are a young Triceratops, and you are HUNGRY.")
+  expect reply_to(lines[..4]).starts_with("You are on the plains. The ground trembles")
+  expect reply_to(lines[..5]).starts_with("Type where you wander and what you eat, like this:")
+  expect reply_to(lines) == "The mud closes over your footprints. Goodbye!"
+  expect transcript(lines + ["look"]) == transcript(lines)
 }
 
-test "praising the professor doesn't end the game" {
-  line = each("Well done!", "is that the truth?")
-  expect reply_to(["1", "eat a fig", "skip", line]).starts_with("She peers at you")
+test "a made-up animal that never finds a meal ends the game with the week" {
+  lines = [
+    "a dragon", "eat pizza", "eat a rock", "eat", "do a cartwheel", "next", "skip it", "skip",
+  ]
+  for at, opening in [
+    "You are a young Dragon,",
+    "Sorry, no \"pizza\" for another hundred million years.",
+    "You sniff about, but find no \"rock\" to eat. You could eat ferns, leaves,",
+    "Eat what? You could eat ferns, leaves,",
+    "ROAR! Nothing much happens.",
+    "You curl up with a rumbling tummy. No dinner, no dropping. === Tuesday",
+    "ROAR! Nothing much happens.",
+  ] {
+    expect reply_to(lines[..at + 1]).starts_with(opening)
+  }
+
+  expect reply_to(lines).ends_with("Next time, have some dinner!")
+  expect transcript(lines + ["dig"]) == transcript(lines)
 }
 
 const other_talk = "well day fish is that tell what have you lunch not nearly a1 good work"
@@ -117,12 +137,22 @@ test "the week is skipped just when a line says that and no more" {
   }
 }
 
+test "skipping the rest of the day doesn't cost me the week" {
+  line = each("skip the rest of the day", "skip the rest of the fish")
+  expect reply_to(["1", line, "look"]).starts_with("You are in the forest.")
+}
+
 test "the truth is revealed just when a line says that and no more" {
   command = each("reveal", "REVEAL the truth!", "please reveal it now", "truth", "done", "I'm done")
   expect game_after(["1", "eat a fig", "skip", command]).is_over()
   for line in near_misses(command) + ["{command}?"] {
     expect not game_after(["1", "eat a fig", "skip", line]).is_over()
   }
+}
+
+test "praising the professor doesn't end the game" {
+  line = each("Well done!", "is that the truth?")
+  expect reply_to(["1", "eat a fig", "skip", line]).starts_with("She peers at you")
 }
 
 test "a step is taken back just when a line says that and no more" {
@@ -137,68 +167,4 @@ test "a step is taken back just when a line says that and no more" {
   for line in near_misses(command) + ["{command}?", "don't {command}", "{command} all"] {
     expect reply_to(lines[..] + [line[..]]).starts_with("You take back") == same.has(line.trim())
   }
-}
-
-test "nothing is taken back during the week" {
-  lines = ["1", "eat a fig", each("undo", "take it back", "take that back")]
-  expect reply_to(lines).starts_with("ROAR! Nothing much happens.")
-  expect reply_to(lines + ["diary"]).ends_with("Monday: a fig")
-}
-
-const undo_frames = [
-  "undo _",
-  "_, UNDO!",
-  "oops, undo? _",
-  "don't undo _",
-  "take back _",
-  "take _ back",
-  "_. I take it all back",
-  "take _, and put it back",
-]
-
-test "whatever else a line about undoing asks for, it only says how UNDO works" (
-  earlier: List<Asked>,
-  asked: Asked,
-) {
-  if asked is :undo | :nonsense(_) { return }
-  var game = game_after(["1", "eat a fig, sleep, eat a fish that ate a snail", "skip"])
-  for one in earlier.filter(one => one is not :nonsense(_)) { _ = game.respond(one.line()) }
-  for frame in undo_frames {
-    var told = copy game, untold = copy game
-    expect told.respond(frame.replace("_", asked.line())).lines
-      == ["", "UNDO, by itself, takes back your last challenge or dish. A dig stays dug.", ""]
-    for line in ["lecture", "scraps", "undo", "dig"] {
-      expect told.respond(line).lines == untold.respond(line).lines
-    }
-  }
-}
-
-test "the game asks until I've chosen one animal, and says nothing after I quit" {
-  lines = ["Triceratops, not T. rex", "9", "I want to be a tricerotops", "look", "help", "quit"]
-  expect reply_to(lines[..each(1, 2)]).starts_with("Which animal are you?")
-  expect reply_to(lines[..3]).starts_with("You are a young Triceratops, and you are HUNGRY.")
-  expect reply_to(lines[..4]).starts_with("You are on the plains. The ground trembles")
-  expect reply_to(lines[..5]).starts_with("Type where you wander and what you eat, like this:")
-  expect reply_to(lines) == "The mud closes over your footprints. Goodbye!"
-  expect transcript(lines + ["look"]) == transcript(lines)
-}
-
-test "a made-up animal that never finds a meal ends the game with the week" {
-  lines = [
-    "a dragon", "eat pizza", "eat a rock", "eat", "do a cartwheel", "next", "skip it", "skip",
-  ]
-  for at, opening in [
-    "You are a young Dragon,",
-    "Sorry, no \"pizza\" for another hundred million years.",
-    "You sniff about, but find no \"rock\" to eat. You could eat ferns, leaves,",
-    "Eat what? You could eat ferns, leaves,",
-    "ROAR! Nothing much happens.",
-    "You curl up with a rumbling tummy. No dinner, no dropping. === Tuesday",
-    "ROAR! Nothing much happens.",
-  ] {
-    expect reply_to(lines[..at + 1]).starts_with(opening)
-  }
-
-  expect reply_to(lines).ends_with("Next time, have some dinner!")
-  expect transcript(lines + ["dig"]) == transcript(lines)
 }

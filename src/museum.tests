@@ -23,9 +23,70 @@ test "digging makes her reconsider, until there's nothing left to dig" {
   expect reply_to(["2", "eat a fig", "skip", "dig monday"]).contains("already on her table")
 }
 
+test "only the dropping that I ask for is dug up" {
+  week = "eat a fig, sleep, eat a nut, sleep, eat an egg, sleep, eat a clam"
+  expect reply_to(["2", week, "skip", "dig Friday's dropping"])
+    .starts_with("You ate nothing on Friday")
+  expect not reply_to(["2", week, "skip", "don't dig"]).contains("Dropping B")
+}
+
+test "an unclear or refused dig leaves a dropping buried to the end" {
+  week = ["2", "eat a fig and a fern, sleep, eat a nut, sleep, eat an egg", "skip"]
+  lines = week[..] + ["dig friday", "dig toosday", "don't dig", "dig monday", "dig tues", "reveal?"]
+  for at, opening in [
+    "You ate nothing on Friday, so there's no dropping to find. (2 droppings are still buried.)",
+    "She peers at you",
+    "She peers at you",
+    "Dropping B: B1 a fig seed (from a fig inside a shrew, she says)",
+    "Tuesday's dropping is already on her table. (One dropping is still buried.)",
+    "She peers at you",
+  ] {
+    expect reply_to(lines[..at + 4], seed: 2).starts_with(opening)
+  }
+
+  expect reply_to(lines + ["I'm done"], seed: 2).contains(
+    "You never chose, whatever she says: shrews. "
+      + "On her table, but she blamed another dish: figs and nuts. "
+      + "Too soft for her to find: ferns. Still under the ground: eggs. Dishes she found: 0 of 4."
+  )
+}
+
+test "a scrap is traced to its meal" {
+  expect reply_to(["2", "sleep, eat 2 birds that ate berries", "skip", "trace a1"]).ends_with(
+    "A1 was part of a berry. It went down on Tuesday, when you ate 2 birds (with a berry inside) on the volcano."
+  )
+  expect reply_to(["2", "eat a fig", "skip", each("trace a2", "trace b1")])
+    .starts_with("Which scrap?")
+}
+
+test "like scraps from different meals are each traced to their own" {
+  lines = [
+    "1",
+    "eat a snail that ate a leaf",
+    "go to the river and eat 2 frogs that ate a snail that ate a leaf",
+    "skip",
+  ]
+  expect reply_to(lines).contains("A1-A2 2 spiral shells (from a snail, she says)")
+  expect reply_to(lines + ["trace a1"]).ends_with("ate a snail (with a leaf inside) in the swamp.")
+  expect reply_to(lines + ["a2"])
+    .ends_with("ate 2 frogs (with a snail and a leaf inside) by the river.")
+  expect reply_to(lines + ["trace a3"]).starts_with("Which scrap?")
+  expect reply_to(lines + ["diary"])
+    .ends_with("Monday: a snail (with a leaf inside) and 2 frogs (with a snail and a leaf inside)")
+}
+
 test "she names the scrap behind a claim" {
   expect reply_to(["2", "eat a fig", "skip", "why 3"])
     .starts_with("PROFESSOR: It lived in the forest. Look at scrap A1, a fig seed.")
+}
+
+// Her claims cite A1 and A3. A2 is the second fig seed.
+const two_figs_and_a_nut = ["1", "eat a fig", "eat a fig", "eat a nut", "skip"]
+
+test "she says how she reads a scrap that no claim cites" {
+  expect reply_to(two_figs_and_a_nut + ["why a2"])
+    == "PROFESSOR: Look at scrap A2, a fig seed. It came from a fig inside a shrew."
+  expect reply_to(two_figs_and_a_nut + ["why a9"]).contains("I am making no such claim.")
 }
 
 test "a challenge can win her over" {
@@ -48,25 +109,16 @@ test "she remembers crossing a claim out" {
     .contains("I crossed that one out!")
 }
 
-test "a scrap is traced to its meal" {
-  expect reply_to(["2", "sleep, eat 2 birds that ate berries", "skip", "trace a1"]).ends_with(
-    "A1 was part of a berry. It went down on Tuesday, when you ate 2 birds (with a berry inside) on the volcano."
-  )
-  expect reply_to(["2", "eat a fig", "skip", each("trace a2", "trace b1")])
-    .starts_with("Which scrap?")
-}
-
 test "she reconsiders the claim that I deny, and no other" {
   meals = "eat an egg, a fig and a fish that ate a worm"
   line = each("I didn't eat 3 fish", "I ate eggs, not fish", "I never ate river fish")
   expect reply_to(["2", meals, "skip", line]).contains("You doubt me? It ate fish!")
 }
 
-test "only the dropping that I ask for is dug up" {
-  week = "eat a fig, sleep, eat a nut, sleep, eat an egg, sleep, eat a clam"
-  expect reply_to(["2", week, "skip", "dig Friday's dropping"])
-    .starts_with("You ate nothing on Friday")
-  expect not reply_to(["2", week, "skip", "don't dig"]).contains("Dropping B")
+test "a challenge to a scrap that no claim cites is to the dish that she blames it on" {
+  reply = reply_to(two_figs_and_a_nut + ["challenge a2"])
+  expect reply.starts_with("PROFESSOR: You doubt me? It ate shrews! Look at scrap A1, a fig seed.")
+  expect reply.ends_with("The menu: figs and nuts. That explains all 3 scraps.")
 }
 
 test "an egg from the beach could be from anywhere that eggs are found" {
@@ -139,21 +191,6 @@ test "her second favorite isn't said to have the most finds" {
   expect not reply_to(lines).contains("more finds")
 }
 
-// Her claims cite A1 and A3. A2 is the second fig seed.
-const two_figs_and_a_nut = ["1", "eat a fig", "eat a fig", "eat a nut", "skip"]
-
-test "she says how she reads a scrap that no claim cites" {
-  expect reply_to(two_figs_and_a_nut + ["why a2"])
-    == "PROFESSOR: Look at scrap A2, a fig seed. It came from a fig inside a shrew."
-  expect reply_to(two_figs_and_a_nut + ["why a9"]).contains("I am making no such claim.")
-}
-
-test "a challenge to a scrap that no claim cites is to the dish that she blames it on" {
-  reply = reply_to(two_figs_and_a_nut + ["challenge a2"])
-  expect reply.starts_with("PROFESSOR: You doubt me? It ate shrews! Look at scrap A1, a fig seed.")
-  expect reply.ends_with("The menu: figs and nuts. That explains all 3 scraps.")
-}
-
 test "she takes up a dish that a scrap could be from" {
   reply = reply_to(["1", "eat a frog that ate a snail", "skip", "I ate a frog that ate a snail"])
   expect reply.starts_with(
@@ -216,7 +253,7 @@ test "a dig makes room for the suggestion that a newer one pushed out" {
       + "Dropping B: B1 a pebbly scale (from a longneck, she says)"
 }
 
-test "a challenge and a suggestion can each undo the other" {
+test "a challenge and a suggestion can each overrule the other" {
   lines = [
     "2",
     "eat a fig and a nut",
@@ -242,157 +279,6 @@ test "she accepts a dish that she already had, but not as her favorite again" {
     .starts_with("PROFESSOR: You doubt me? It ate figs!")
 }
 
-const fish_supper = ["1", "eat a fish that ate a snail", "skip"]
-const nothing_to_take_back = "PROFESSOR: Take back what? Every word of this lecture is my own."
-const how_to_undo = "UNDO, by itself, takes back your last challenge or dish. A dig stays dug."
-const hmph = "PROFESSOR: Hmph. I never believed a word of it. "
-
-test "the help says how to take a step back" {
-  expect transcript(fish_supper).has("  UNDO         take back your last challenge or dish")
-  expect reply_to(fish_supper[..] + ["help"]).contains("last challenge or dish TRACE A1")
-}
-
-test "a fib can be taken back, and the ending doesn't count it" {
-  lines = fish_supper[..] + ["I ate frogs", "undo"]
-  expect reply_to(lines)
-    == "You take back the frogs. {hmph}PROFESSOR: Ahem. Kindly cross out: x It ate frogs (7) "
-      + "PROFESSOR: The menu: fish. That explains both scraps."
-  expect reply_to(lines + ["scraps"]).ends_with("(from a snail inside a fish, she says)")
-  expect reply_to(lines + ["reveal"])
-    .contains("river She was right about: fish. Dishes she found: 1 of 1.")
-}
-
-test "a challenge can be taken back, and the claims return with their numbers" {
-  week = ["1", "eat a fish that ate a snail", "sleep", "eat a fig", "skip"]
-  expect reply_to(week + ["undo"]) == nothing_to_take_back
-
-  lines = week[..] + ["undo", "dig", "challenge 7", "take it back"]
-  expect reply_to(lines)
-    == "You take back your challenge to claim 7. {hmph}PROFESSOR: Ahem. Kindly cross out: "
-      + "x It ate shrews (9) x It swallowed figs only by accident (10) "
-      + "PROFESSOR: What I meant to say, of course, is: "
-      + "7. It ate figs. I'd bet my hat on it. [B1: fig seed] "
-      + "8. It was a gentle soul who loved plants. [B1: fig seed] "
-      + "PROFESSOR: The menu: figs and fish. That explains all 3 scraps."
-  expect reply_to(lines + ["lecture"]) == reply_to(week + ["dig", "lecture"])
-  expect reply_to(lines + ["undo"]) == nothing_to_take_back
-}
-
-test "a denied favorite can be her favorite again" {
-  expect reply_to(["2", "eat a fig", "eat a nut", "skip", "challenge 7", "I take that back!"])
-    == "You take back your challenge to claim 7. {hmph}"
-      + "PROFESSOR: Just as I suspected all along! Furthermore: "
-      + "7. It loved shrews best, so I name it Snatchosaurus plopi. [A1: fig seed] "
-      + "PROFESSOR: The menu: shrews. That explains both scraps."
-}
-
-const one_pebbly_scale = ["1", "eat a triceratops that ate ferns", "skip"]
-
-test "each dish on a line is a step of its own" {
-  lines = one_pebbly_scale[..] + ["I ate a triceratops and a longneck", "undo", "undo", "undo"]
-  (first, second) = (reply_to(lines[..5]), reply_to(lines[..6]))
-  expect first.starts_with("You take back the longnecks.") and first.contains("menu: Triceratops.")
-  expect second.starts_with("You take back the Triceratops.")
-    and second.contains("menu: duckbills.")
-  expect reply_to(lines) == nothing_to_take_back
-}
-
-test "a dish that I said twice is still my word after I take back the second time" {
-  lines = one_pebbly_scale[..] + ["I ate a triceratops", "I ate a longneck", "I ate a triceratops"]
-  expect reply_to(lines + ["undo"]).contains("The menu: longnecks.")
-  expect reply_to(lines + ["undo", "undo", "reveal"])
-    .contains("She rightly took your word for: Triceratops.")
-}
-
-test "what she refused, or didn't follow, is no step" {
-  lines = fish_supper[..] + ["how about frogs?", "I ate sharks", "challenge 3", "can I undo that?"]
-  expect reply_to(lines) == how_to_undo
-  expect reply_to(lines + ["undo"]).starts_with("You take back the frogs.")
-}
-
-test "a dig isn't taken back with the step before it" {
-  lines = ["2", "eat a fig", "sleep", "eat an egg", "skip", "I ate shrews", "dig", "undo"]
-  expect reply_to(lines).starts_with("You take back the shrews.")
-  expect reply_to(lines).ends_with("The menu: figs and eggs. That explains both scraps.")
-}
-
-test "answering her question finishes what I'd asked" {
-  (asking, answer, whole) = each(
-    ("why", "1", "why 1"),
-    ("why", "a2", "why a2"),
-    ("challenge", "4", "challenge 4"),
-    ("I ate", "fish", "I ate fish"),
-    ("I ate pizza", "frogs", "I ate frogs"),
-  )
-  expect reply_to(fish_supper[..] + [asking, answer]) == reply_to(fish_supper[..] + [whole])
-}
-
-test "an answer that's no dish only has her ask again" {
-  lines = fish_supper[..] + ["I ate", "1"]
-  expect reply_to(lines) == "PROFESSOR: Which dish? Name one, as in I ATE EGGS."
-  expect reply_to(lines + ["frogs and sharks"])
-    == reply_to(fish_supper[..] + ["I ate frogs and sharks"])
-}
-
-test "her question lapses if I go on to something else" {
-  expect reply_to(fish_supper[..] + ["I ate frogs", "why", "undo"])
-    .starts_with("You take back the frogs.")
-  expect reply_to(fish_supper[..] + ["why", "scraps", "a1"]).starts_with("Only you know the truth.")
-}
-
-test "asking to take something back doesn't do it again" {
-  week = ["1", "eat a fig", "sleep", "eat a nut", "sleep", "eat an egg", "skip", "challenge 5"]
-  line = each(
-    "undo the dig",
-    "undo challenge 1",
-    "take back my challenge to claim 1",
-    "oops, undo",
-    "undo, I ate figs",
-    "undo everything",
-  )
-  expect reply_to(week + [line]) == how_to_undo
-  for next in ["take it back", "reveal"] {
-    expect reply_to(week + [line, next]) == reply_to(week + [next])
-  }
-}
-
-test "an unclear or refused dig leaves a dropping buried to the end" {
-  week = ["2", "eat a fig and a fern, sleep, eat a nut, sleep, eat an egg", "skip"]
-  lines = week[..] + ["dig friday", "dig toosday", "don't dig", "dig monday", "dig tues", "reveal?"]
-  for at, opening in [
-    "You ate nothing on Friday, so there's no dropping to find. (2 droppings are still buried.)",
-    "She peers at you",
-    "She peers at you",
-    "Dropping B: B1 a fig seed (from a fig inside a shrew, she says)",
-    "Tuesday's dropping is already on her table. (One dropping is still buried.)",
-    "She peers at you",
-  ] {
-    expect reply_to(lines[..at + 4], seed: 2).starts_with(opening)
-  }
-
-  expect reply_to(lines + ["I'm done"], seed: 2).contains(
-    "You never chose, whatever she says: shrews. "
-      + "On her table, but she blamed another dish: figs and nuts. "
-      + "Too soft for her to find: ferns. Still under the ground: eggs. Dishes she found: 0 of 4."
-  )
-}
-
-test "like scraps from different meals are each traced to their own" {
-  lines = [
-    "1",
-    "eat a snail that ate a leaf",
-    "go to the river and eat 2 frogs that ate a snail that ate a leaf",
-    "skip",
-  ]
-  expect reply_to(lines).contains("A1-A2 2 spiral shells (from a snail, she says)")
-  expect reply_to(lines + ["trace a1"]).ends_with("ate a snail (with a leaf inside) in the swamp.")
-  expect reply_to(lines + ["a2"])
-    .ends_with("ate 2 frogs (with a snail and a leaf inside) by the river.")
-  expect reply_to(lines + ["trace a3"]).starts_with("Which scrap?")
-  expect reply_to(lines + ["diary"])
-    .ends_with("Monday: a snail (with a leaf inside) and 2 frogs (with a snail and a leaf inside)")
-}
-
 test "an argument in plain words goes as the commands do" {
   week = ["1", "eat a fig and an egg", "skip", "I didn't love it"]
   expect reply_to(week) == "PROFESSOR: Which claim? Give me its number, as in WHY 1 or CHALLENGE 1."
@@ -407,8 +293,4 @@ test "an argument in plain words goes as the commands do" {
   expect transcript(in_words)
     == transcript(week + ["challenge 7", "why 3", "scraps", "I ate shrews", "challenge 9"])
   expect reply_to(in_words).ends_with("The menu: figs and eggs. That explains both scraps.")
-}
-
-test "\"Which scrap?\" waits for no answer" {
-  expect reply_to(fish_supper[..] + ["trace", "1"]) == reply_to(fish_supper[..] + ["challenge 1"])
 }

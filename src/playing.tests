@@ -2,6 +2,9 @@
 import ./game { Game }
 import ./world { Food }
 
+// A week that leaves one dropping, with a shiny scale and a spiral shell.
+pub const fish_supper = ["1", "eat a fish that ate a snail", "skip"]
+
 pub fn game_after(lines: [Str], seed: u64 = 1) -> Game {
   var game = Game(seed)
   for line in lines { _ = game.respond(line) }
