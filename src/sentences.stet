@@ -105,27 +105,36 @@ fn strange_dish(eating: [Token]) -> Text? {
   none
 }
 
-// The food that "it" would now mean.
-fn Reader.food_in_view(self) -> read Order? {
-  last = @entries.last() else return try @in_sight
-  if last.action is :spot(order) | :eat(order) { order } else { none }
+// Whether "it" would now mean an animal.
+fn Reader.has_animal_in_view(self) -> Bool {
+  if @is_after_other_animal { return true }
+  last = @entries.last() else return @in_sight is some(order) and order.dish.is_animal()
+  last.action is :spot(order) | :eat(order) and order.dish.is_animal()
 }
 
-fn Reader.has_animal_in_view(self) -> Bool {
-  @is_after_other_animal or @food_in_view() is some(order) and order.dish.is_animal()
+// The food that "it" would now mean, and how that was spoken of. If it has an entry on this line,
+// that's removed, so that the meal can take its place.
+fn Reader.take_food_in_view(edit self) -> (Order, Mention)? {
+  only_seen = Mention { progress: :seen }
+  if @entries.is_empty() { return (try @in_sight, only_seen) }
+  if @entries.last()?.action is not some(:spot(_) | :eat(_)) { return none }
+  Entry { action, mention } = try @entries.pop()
+  match take action {
+    :spot(order) | :eat(order) => (order, mention else only_seen)
+    else => none
+  }
 }
 
 // Reads an "eat" with no food after it, as in "find a fish and eat it".
 fn Reader.read_bare_eat(edit self, eating: [Token]) {
   if strange_dish(eating) is some(name) {
     @add(:search_for(name))
-  } else if @food_in_view() is some(order) {
-    // The meal replaces the food's own entry, if that's on this line.
-    meal = Action.eat(order)
-    mention = @entries.pop()?.mention else Mention { progress: :seen }
-    @add(meal, mention.followed_by(@progress))
-  } else {
-    @add(:search_for(none))
+    return
+  }
+
+  match @take_food_in_view() {
+    some((order, mention)) => @add(:eat(order), mention.followed_by(@progress))
+    none => @add(:search_for(none))
   }
 }
 
