@@ -75,7 +75,8 @@ misreads.
   such as "inspect". I sniff for about 140 well-known prehistoric animals, and don't find them.
 - A name may be in two words (`t-rex`, `Tyrannosaurus rex`, `jelly fish`), or have "dinosaur",
   "meat", "plant", "fruit" or "seed" after it.
-- `turtle eggs`, `a raptor's egg` and `fig leaves` are just eggs or leaves.
+- `turtle eggs`, `a raptor's egg` and `fig leaves` are just eggs or leaves. Any other two foods in
+  a row are two meals.
 
 ### Reading meals
 - A food is eaten after a word for eating, which may be "have" or "want", or in a bare list. It's
@@ -89,7 +90,8 @@ misreads.
 - "Another", "more", "other", "second" or "different" always makes a new meal, and so does saying
   the same thing twice (`eat a fish and eat the fish`).
 - "With ... in it" and "with ... in its tummy" (or belly, or stomach) mean "with ... inside". In
-  `with a snail and a leaf inside`, each food is in the one before.
+  `with a snail and a leaf inside`, each food is in the one before. Any other "with", or another
+  body part, is a second meal.
 - Any food later in a "that" clause is inside, whatever the verb. But in `a fish that ate a snail
   and a leaf`, the leaf is a second meal.
 - `so I` starts a new clause, as `, so I` does, so `I'm not hungry so I eat a fig` is a meal.
@@ -107,8 +109,8 @@ misreads.
 - After somebody else has done something, sleep needs an "I", or a comma and then `sleep`. A name is
   somebody else's only if it's one word, with a verb straight after it, and the sleep is told as a
   story (`Mom yawned and fell asleep`).
-- A night that a line names several times is taken at the first. But if "so I" clauses lead from one
-  sleep to another (`It's bedtime so I go to sleep`), only the later one counts.
+- Sleeps on one line are one night, taken at the first, unless I eat in between. But if "so I"
+  clauses lead from one to another (`It's bedtime so I go to sleep`), only the later one counts.
 
 ### Reading requests
 - `skip`, `reveal` (or `done`) and `undo` (or `undo that`, `take it back` or `take that back`) can't

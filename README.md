@@ -231,7 +231,7 @@ The game reads by keywords and a few simple rules, so it can misread you. These 
 - When she calls snails an accident, `I didn't eat snails` challenges that, and may talk her into
   them.
 - "Which scrap?" waits for no answer, so `trace` and then `1` challenges claim 1, as a bare number
-  or food does whenever she hasn't asked a question.
+  does whenever she hasn't asked a question.
 - `fish is not my favorite` challenges "It ate fish", and `challenge pine seed` challenges nuts.
 
 **She misses what you mean.**

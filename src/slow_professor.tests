@@ -1,5 +1,6 @@
-// A slow model of the professor, written from NOTES.md. It follows the food web by itself and tries
-// menus one after another, and shares only the tables in world.stet with the real one.
+// A slow model of the professor, written from the rules in README.md and NOTES.md. It follows the
+// food web by itself and tries menus one after another, and shares only the tables in world.stet
+// with the real one.
 import ./claims { Point, Talent }
 import ./world { Food, Place, Remnant }
 
